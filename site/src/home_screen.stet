@@ -1,0 +1,48 @@
+// The teams that someone is in, and a form to start another.
+import icons { Icon }
+import ../../src/teams { TeamSummary }
+import ./layout { AccountLayout, Field }
+
+view HomeScreen() at "/" in AccountLayout {
+  live my_teams = await Server.teams.mine()
+
+  <title>"Your teams"</title>
+  <h1>"Your teams"</h1>
+  if @my_teams.is_empty() {
+    <div class="empty">
+      <Icon name={icons.users}/>
+      <h2>"You aren't in a team yet"</h2>
+      <p>"Ask your product owner for an invitation link, or start a team below."</p>
+    </div>
+  } else {
+    <div class="stack">
+      for team in @my_teams { <TeamCard team={team}/> }
+    </div>
+  }
+  <section>
+    <hgroup>
+      <h2>"Start a team"</h2>
+      <p>"You'll be its product owner, and can hand that over later."</p>
+    </hgroup>
+    <form
+      on.submit={
+        _ = await Server.teams.start(form)
+        form.reset()
+      }
+    >
+      <Field label="Team name" name="name" required autocomplete="off"/>
+      <footer><button class="primary">"Start team"</button></footer>
+    </form>
+  </section>
+}
+
+view TeamCard(team: TeamSummary) {
+  live owner = if team.is_owner { "You're" } else { "{team.owner} is" }
+
+  <div class="card team-card">
+    <h2>{team.name}</h2>
+    <p class="muted">
+      "{team.member_count.with_noun("member", "members")} · {@owner} the product owner"
+    </p>
+  </div>
+}

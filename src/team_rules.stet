@@ -1,0 +1,32 @@
+// The rules about a team and its people. `State.rules` names them, and runs them after every
+// change.
+import ./state { State }
+
+// Whether this user was the team's product owner, or has just started the team.
+pub fn acts_as_owner(before: State, after: State, team_id: Str, user_id: Str) -> Bool {
+  if before.teams.has(team_id) {
+    before.is_owner(team_id, user_id)
+  } else {
+    after.is_owner(team_id, user_id)
+  }
+}
+
+pub fn only_owner_changes_team(before: State, after: State, user_id: Str) -> Bool {
+  after.teams.all_changes(before.teams, (id, _, _) => acts_as_owner(before, after, id, user_id))
+}
+
+pub fn only_self_joins(before: State, after: State, user_id: Str) -> Bool {
+  after.memberships.all_changes(before.memberships, ((team_id, member_id), _, member) => {
+    member_id == user_id or (member is none and before.is_owner(team_id, user_id))
+  })
+}
+
+pub fn owner_is_member(before: State, after: State) -> Bool {
+  after.teams.all_changes(before.teams, (id, old_team, new_team) => {
+    team = new_team else return true
+    old_team?.owner_id == team.owner_id or after.is_member(id, team.owner_id)
+  })
+    and after.memberships.all_changes(before.memberships, ((team_id, member_id), _, member) => {
+      member is not none or not after.is_owner(team_id, member_id)
+    })
+}

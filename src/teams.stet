@@ -1,0 +1,45 @@
+// Starting a team, and the teams that someone is in.
+import calls
+import server/backend { Tx, User }
+import ./access
+import ./account
+import ./state { Member, State, Team }
+
+pub type TeamName = state.TeamName
+
+pub data TeamSummary {
+  key id: Text,
+  name: TeamName,
+  owner: Text,
+  is_owner: Bool,
+  member_count: Int,
+}
+
+const max_teams_each = 50
+
+export query mine(user: User, db: State) -> List<TeamSummary> {
+  access.team_ids(db, user).map(team_id => summary(user, db, team_id))
+}
+
+export query summary(user: User, db: State, team_id: Text) -> TeamSummary {
+  viewer = access.permit(db, user, team_id, :take_part)
+  TeamSummary {
+    id: team_id,
+    name: viewer.team.name,
+    owner: account.name_of(db, viewer.team.owner_id),
+    is_owner: viewer.is_owner,
+    member_count: db.memberships.count_under(team_id),
+  }
+}
+
+// Whoever starts a team is its product owner.
+export mutation start(user: User, edit db: State, edit tx: Tx, name: TeamName) -> Text {
+  if access.team_ids(db, user).size >= max_teams_each {
+    fail calls.invalid("You're in {max_teams_each} teams already. Leave or delete one first.")
+  }
+
+  team_id = tx.new_id()
+  db.teams.insert(team_id, Team { name, owner_id: user.id })
+  db.memberships.insert((team_id, user.id), Member { joined_at: tx.now })
+  team_id
+}
