@@ -1,7 +1,9 @@
 // Who may see and do what. Each query and mutation about a team begins by calling `permit`, and
 // doesn't test the user itself.
 import calls
+import sha256
 import server/backend { User }
+import server/private_rows { Private, Reader }
 import ./state { State, Team }
 
 pub type Action = take_part | rank | commit | manage
@@ -20,6 +22,11 @@ pub check Viewer {
   pub readonly team_id: Text,
   pub readonly team: Team,
   pub readonly is_owner: Bool,
+  reader: Reader,
+}
+
+pub fn Viewer.open<T: Copy + Owned>(self, stored: Private<T>) -> T {
+  stored.read(@reader) else panic("a row that's under a team's id belongs to that team")
 }
 
 // An outsider gets the same answer whether or not the team exists.
@@ -28,11 +35,12 @@ pub fn permit(db: State, user: User, team_id: Str, action: Action) -> Viewer {
     == (db.teams.has(team_id)
       and db.is_member(team_id, user.id)
       and (action is :take_part or db.is_owner(team_id, user.id)))
+  claim if succeeds { result.reader.owner == team_id }
 
   if db.teams.get(team_id) is some(team) and db.is_member(team_id, user.id) {
     is_owner = team.owner_id == user.id
     if refusal(action, is_owner) is some(reason) { fail calls.forbidden(reason) }
-    return Viewer { id: user.id, team_id, team, is_owner }
+    return Viewer { id: user.id, team_id, team, is_owner, reader: private_rows.read_as(team_id) }
   }
 
   fail calls.not_found("You aren't in that team, or it no longer exists.")
@@ -40,4 +48,16 @@ pub fn permit(db: State, user: User, team_id: Str, action: Action) -> Viewer {
 
 pub fn team_ids(db: State, user: User) -> List<Text> {
   db.memberships.all_with_key(it => it.user, user.id).keys().map(key => key.0)
+}
+
+// Returns the team if `code` is the one in its current invitation link.
+pub fn invited_to(db: State, team_id: Str, code: Str) -> Team {
+  if db.teams.get(team_id) is some(team)
+      and db.invitation_codes.get(team_id) is some(stored)
+      and stored.read(private_rows.read_as(team_id)) is some(current)
+      and sha256.constant_time_eq(current, code) {
+    return team
+  }
+
+  fail calls.not_found("That invitation no longer works. Ask the product owner for a new link.")
 }

@@ -13,6 +13,12 @@ test "each route keeps users apart" with scenarios {
   access_test.run(play, set_up_users, [
     :shared("/_calls/account/join"),
     :shared("/_calls/reset/*"),
+
+    // An invitation works for whoever has it. invitations.tests tries wrong and ended ones.
+    :shared_input("POST /_calls/invitations/team_name", "team_id"),
+    :shared_input("POST /_calls/invitations/team_name", "code"),
+    :shared_input("POST /_calls/invitations/accept", "team_id"),
+    :shared_input("POST /_calls/invitations/accept", "code"),
   ])
 }
 

@@ -1,6 +1,7 @@
 // What the server saves, and the rules that it follows. Rows are held in memory, and each change is
 // synced to a log on disk before the reply is sent.
 import server/members
+import server/private_rows { Private }
 import server/saved_state
 import server/store
 import ./roles { Role }
@@ -28,6 +29,7 @@ pub type State {
 
   // By team id.
   pub teams: store.Table<Text, Team> = store.Table(),
+  pub invitation_codes: store.Table<Text, Private<Text>> = store.Table(),
 
   // By team id and user id.
   pub memberships: store.Table<(Text, Text), Member, store.InMemory, MemberIndexes> = store.Table(),
@@ -57,7 +59,7 @@ pub State is saved_state.Stored {
   // nothing is saved. `stet prove` shows that no mutation breaks one that has a `proved require`.
   fn rules(before: State, after: State, edit tx: saved_state.Tx) {
     // A new table won't compile until it's listed here. Give it a rule.
-    State { names, teams: _, memberships: _ } = after
+    State { names, teams: _, invitation_codes: _, memberships: _ } = after
 
     only_own_name = names.all_changes(before.names, (member_id, _, _) => member_id == tx.user_id)
     tx.guard_rule(
@@ -72,7 +74,7 @@ pub State is saved_state.Stored {
     proved require kept_teams
 
     kept_memberships = tx.keeps_rule(
-      "people join by themselves, and only the product owner can remove someone else",
+      "people join by invitation, and only the product owner can remove someone else",
       team_rules.only_self_joins(before, after, tx.user_id),
     )
     proved require kept_memberships

@@ -6,6 +6,8 @@ fn sample_state() -> State {
   var sample = State {}
   sample.teams.insert("t", Team { name: "Checkout", owner_id: "ann" })
   for id in ["ann", "bo", "cy"] { add_member(edit sample, "t", id) }
+  sample.invitation_codes.insert("t", Private("t", Text("a-code")))
+  sample.teams.insert("closed", Team { name: "Search", owner_id: "di" })
   sample
 }
 

@@ -13,11 +13,21 @@ pub fn acts_as_owner(before: State, after: State, team_id: Str, user_id: Str) ->
 
 pub fn only_owner_changes_team(before: State, after: State, user_id: Str) -> Bool {
   after.teams.all_changes(before.teams, (id, _, _) => acts_as_owner(before, after, id, user_id))
+    and after.invitation_codes.all_changes(
+      before.invitation_codes,
+      (id, _, _) => before.is_owner(id, user_id),
+    )
 }
 
+// A rule can't see a call's arguments, so `access.invited_to` is what compares the link's code.
 pub fn only_self_joins(before: State, after: State, user_id: Str) -> Bool {
   after.memberships.all_changes(before.memberships, ((team_id, member_id), _, member) => {
-    member_id == user_id or (member is none and before.is_owner(team_id, user_id))
+    if member is none {
+      return member_id == user_id or before.is_owner(team_id, user_id)
+    }
+
+    member_id == user_id
+      and (before.invitation_codes.has(team_id) or acts_as_owner(before, after, team_id, user_id))
   })
 }
 

@@ -1,9 +1,11 @@
+import server/private_rows { Private }
 import ./state { Team, add_member, who_may }
 
 test "only its product owner can change a team" {
   expect who_may(db => db.teams.put("t", Team { name: "Search", owner_id: "ann" })) == ["ann"]
   expect who_may(db => db.teams.put("t", Team { name: "Checkout", owner_id: "bo" })) == ["ann"]
   expect who_may(db => db.teams.remove("t")) == ["ann"]
+  expect who_may(db => db.invitation_codes.put("t", Private("t", Text("mine")))) == ["ann"]
 }
 
 test "nobody starts a team in someone else's name" {
@@ -15,8 +17,9 @@ test "nobody starts a team in someone else's name" {
   expect starters == ["bo"]
 }
 
-test "people join by themselves, and only the product owner can remove someone else" {
+test "people join by invitation, and only the product owner can remove someone else" {
   expect who_may(db => add_member(edit db, "t", "mal")) == ["mal"]
+  expect who_may(db => add_member(edit db, "closed", "mal")).is_empty()
   expect who_may(db => db.memberships.remove(("t", "bo"))) == ["ann", "bo"]
 }
 

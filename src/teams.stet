@@ -16,6 +16,7 @@ pub data TeamSummary {
 }
 
 const max_teams_each = 50
+const max_members = 50
 
 export query mine(user: User, db: State) -> List<TeamSummary> {
   access.team_ids(db, user).map(team_id => summary(user, db, team_id))
@@ -34,12 +35,20 @@ export query summary(user: User, db: State, team_id: Text) -> TeamSummary {
 
 // Whoever starts a team is its product owner.
 export mutation start(user: User, edit db: State, edit tx: Tx, name: TeamName) -> Text {
+  team_id = tx.new_id()
+  db.teams.insert(team_id, Team { name, owner_id: user.id })
+  add_member(edit db, user, team_id, tx.now)
+  team_id
+}
+
+pub fn add_member(edit db: State, user: User, team_id: Str, now: Moment) {
   if access.team_ids(db, user).size >= max_teams_each {
     fail calls.invalid("You're in {max_teams_each} teams already. Leave or delete one first.")
   }
 
-  team_id = tx.new_id()
-  db.teams.insert(team_id, Team { name, owner_id: user.id })
-  db.memberships.insert((team_id, user.id), Member { joined_at: tx.now })
-  team_id
+  if db.memberships.count_under(team_id) >= max_members {
+    fail calls.invalid("That team is full, with {max_members} members.")
+  }
+
+  db.memberships.insert((team_id, user.id), Member { joined_at: now })
 }

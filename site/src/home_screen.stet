@@ -1,5 +1,6 @@
 // The teams that someone is in, and a form to start another.
 import icons { Icon }
+import router
 import ../../src/teams { TeamSummary }
 import ./layout { AccountLayout, Field }
 
@@ -26,8 +27,8 @@ view HomeScreen() at "/" in AccountLayout {
     </hgroup>
     <form
       on.submit={
-        _ = await Server.teams.start(form)
-        form.reset()
+        team_id = await Server.teams.start(form)
+        router.push("/teams/{team_id}/team")
       }
     >
       <Field label="Team name" name="name" required autocomplete="off"/>
@@ -39,10 +40,10 @@ view HomeScreen() at "/" in AccountLayout {
 view TeamCard(team: TeamSummary) {
   live owner = if team.is_owner { "You're" } else { "{team.owner} is" }
 
-  <div class="card team-card">
+  <a class="card team-card" href="/teams/{team.id}/team">
     <h2>{team.name}</h2>
     <p class="muted">
       "{team.member_count.with_noun("member", "members")} · {@owner} the product owner"
     </p>
-  </div>
+  </a>
 }

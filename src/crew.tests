@@ -1,0 +1,25 @@
+// A team for scenes to start from.
+import server/scenarios { TestClient }
+import ./account { joined }
+import ./invitations
+import ./roster
+import ./teams
+
+// Ann is the product owner.
+pub data Crew { id: Text, ann: TestClient, bo: TestClient, cy: TestClient }
+
+pub fn new_crew() -> Crew {
+  ann = joined("Ann")
+  id = ann.send(Server.teams.start("Checkout"))
+  crew = Crew { id, ann, bo: joined("Bo"), cy: joined("Cy") }
+  crew.ann.send(Server.invitations.make_link(id))
+  crew.bo.send(Server.invitations.accept(id, crew.code()))
+  crew.cy.send(Server.invitations.accept(id, crew.code()))
+  crew
+}
+
+pub fn Crew.code(self) -> Text {
+  @ann.send(Server.invitations.current_code(@id)) else panic("the team has no link")
+}
+
+pub fn Crew.names(self) -> List<Text> { @ann.send(Server.roster.list(@id)).map(it => it.name) }
