@@ -1,8 +1,10 @@
 // A team for scenes to start from.
 import server/scenarios { TestClient }
+import ../share/specialty { Specialty }
 import ./account { joined }
 import ./invitations
 import ./roster
+import ./specialties
 import ./teams
 
 // Ann is the product owner.
@@ -23,3 +25,8 @@ pub fn Crew.code(self) -> Text {
 }
 
 pub fn Crew.names(self) -> List<Text> { @ann.send(Server.roster.list(@id)).map(it => it.name) }
+
+pub fn Crew.specialty(self, name: Str) -> Specialty {
+  all = @ann.send(Server.specialties.list(@id))
+  all.first_where(it => it.name == name) else panic("the team has no such specialty")
+}

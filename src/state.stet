@@ -4,6 +4,7 @@ import server/members
 import server/private_rows { Private }
 import server/saved_state
 import server/store
+import ../share/specialty { SpecialtyName }
 import ./roles { Role }
 import ./team_rules
 
@@ -33,6 +34,9 @@ pub type State {
 
   // By team id and user id.
   pub memberships: store.Table<(Text, Text), Member, store.InMemory, MemberIndexes> = store.Table(),
+
+  // By team id and the row's own id.
+  pub specialties: store.Table<(Text, Text), SpecialtyName> = store.Table(),
 }
 
 pub State is store.Tables
@@ -59,7 +63,7 @@ pub State is saved_state.Stored {
   // nothing is saved. `stet prove` shows that no mutation breaks one that has a `proved require`.
   fn rules(before: State, after: State, edit tx: saved_state.Tx) {
     // A new table won't compile until it's listed here. Give it a rule.
-    State { names, teams: _, invitation_codes: _, memberships: _ } = after
+    State { names, teams: _, invitation_codes: _, memberships: _, specialties: _ } = after
 
     only_own_name = names.all_changes(before.names, (member_id, _, _) => member_id == tx.user_id)
     tx.guard_rule(
@@ -82,6 +86,12 @@ pub State is saved_state.Stored {
     kept_owner =
       tx.keeps_rule("a team's product owner is a member", team_rules.owner_is_member(before, after))
     proved require kept_owner
+
+    kept_specialties = tx.keeps_rule(
+      "members add specialties, and only the product owner can rename or remove one",
+      team_rules.only_members_add_specialties(before, after, tx.user_id),
+    )
+    proved require kept_specialties
   }
 }
 

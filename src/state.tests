@@ -8,6 +8,7 @@ fn sample_state() -> State {
   for id in ["ann", "bo", "cy"] { add_member(edit sample, "t", id) }
   sample.invitation_codes.insert("t", Private("t", Text("a-code")))
   sample.teams.insert("closed", Team { name: "Search", owner_id: "di" })
+  sample.specialties.insert(("t", "design"), "Design")
   sample
 }
 

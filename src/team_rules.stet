@@ -40,3 +40,13 @@ pub fn owner_is_member(before: State, after: State) -> Bool {
       member is not none or not after.is_owner(team_id, member_id)
     })
 }
+
+pub fn only_members_add_specialties(before: State, after: State, user_id: Str) -> Bool {
+  after.specialties.all_changes(before.specialties, ((team_id, _), old_name, _) => {
+    if old_name is none {
+      after.is_member(team_id, user_id)
+    } else {
+      before.is_owner(team_id, user_id)
+    }
+  })
+}

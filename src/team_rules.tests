@@ -27,3 +27,9 @@ test "a team's product owner is a member" {
   expect who_may(db => db.memberships.remove(("t", "ann"))).is_empty()
   expect who_may(db => db.teams.put("t", Team { name: "Checkout", owner_id: "mal" })).is_empty()
 }
+
+test "members add specialties, and only the product owner can rename or remove one" {
+  expect who_may(db => db.specialties.put(("t", "data"), "Data")) == ["ann", "bo", "cy"]
+  expect who_may(db => db.specialties.put(("t", "design"), "Art")) == ["ann"]
+  expect who_may(db => db.specialties.remove(("t", "design"))) == ["ann"]
+}

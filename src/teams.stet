@@ -1,6 +1,7 @@
 // Starting a team, and the teams that someone is in.
 import calls
 import server/backend { Tx, User }
+import ../share/specialty { SpecialtyName }
 import ./access
 import ./account
 import ./state { Member, State, Team }
@@ -17,6 +18,7 @@ pub data TeamSummary {
 
 const max_teams_each = 50
 const max_members = 50
+const first_specialties: List<SpecialtyName> = ["Design", "Frontend", "Backend", "QA"]
 
 export query mine(user: User, db: State) -> List<TeamSummary> {
   access.team_ids(db, user).map(team_id => summary(user, db, team_id))
@@ -38,6 +40,10 @@ export mutation start(user: User, edit db: State, edit tx: Tx, name: TeamName) -
   team_id = tx.new_id()
   db.teams.insert(team_id, Team { name, owner_id: user.id })
   add_member(edit db, user, team_id, tx.now)
+  for specialty_name in first_specialties {
+    db.specialties.insert((team_id, tx.new_id()), specialty_name)
+  }
+
   team_id
 }
 

@@ -1,13 +1,16 @@
 // A team's people and its settings.
 import ../../src/roster
+import ../../src/specialties
 import ../../src/teams
 import ./invitation_link { InvitationLink }
 import ./roster_table { RosterTable }
+import ./specialty_list { SpecialtyList }
 import ./team_layout { TeamLayout }
 
 view TeamScreen(team_id: Text) at "/teams/{team_id}/team" in TeamLayout {
   live team = await Server.teams.summary(team_id)
   live people = await Server.roster.list(team_id)
+  live all_specialties = await Server.specialties.list(team_id)
 
   <title>"Team · {@team.name}"</title>
   <header>
@@ -17,5 +20,8 @@ view TeamScreen(team_id: Text) at "/teams/{team_id}/team" in TeamLayout {
     </hgroup>
   </header>
   <RosterTable people={@people}/>
-  if @team.is_owner { <InvitationLink team_id={team_id}/> }
+  <div class="columns">
+    <SpecialtyList team_id={team_id} all={@all_specialties} is_owner={@team.is_owner}/>
+    if @team.is_owner { <InvitationLink team_id={team_id}/> }
+  </div>
 }
