@@ -21,3 +21,5 @@ fieldset[name=code] { display: contents }
 
 .specialty { display: inline-flex; align-items: baseline; gap: 0.4em }
 .specialty::before { content: ""; flex: none; width: 0.6em; height: 0.6em; border-radius: 50%; background: var(--color) }
+
+.field-grid { display: grid; grid-template-columns: repeat(auto-fit, minmax(6rem, 1fr)); gap: 0.75rem }

@@ -1,8 +1,10 @@
 // A team for scenes to start from.
 import server/scenarios { TestClient }
+import ../share/plan { Plan }
 import ../share/specialty { Specialty }
 import ./account { joined }
 import ./invitations
+import ./planning
 import ./roster
 import ./specialties
 import ./teams
@@ -30,3 +32,5 @@ pub fn Crew.specialty(self, name: Str) -> Specialty {
   all = @ann.send(Server.specialties.list(@id))
   all.first_where(it => it.name == name) else panic("the team has no such specialty")
 }
+
+pub fn Crew.plan(self) -> Plan { @ann.send(Server.planning.current(@id)) }

@@ -5,9 +5,11 @@ import ./account
 import ./account_mail
 import ./invitations
 import ./people
+import ./planning
 import ./reset
 import ./roster
 import ./specialties
+import ./sprints
 import ./state { database }
 import ./teams
 
@@ -23,9 +25,11 @@ pub fn add(edit router: backend.Router) {
   account.add_routes(edit router)
   invitations.add_routes(edit router)
   people.add_routes(edit router)
+  planning.add_routes(edit router)
   reset.add_routes(edit router)
   roster.add_routes(edit router)
   specialties.add_routes(edit router)
+  sprints.add_routes(edit router)
   teams.add_routes(edit router)
   backend.add_sign_out(edit router, database)
   router.background(() => account_mail.send_codes(database))

@@ -5,6 +5,7 @@ import server/private_rows { Private }
 import server/saved_state
 import server/store
 import ../share/specialty { SpecialtyName }
+import ../share/sprint { Dates, Goal }
 import ./roles { Role }
 import ./team_rules
 
@@ -16,6 +17,8 @@ pub type TeamName = Text
   where not it.is_blank() and it.char_count() <= 60, "Enter a name of up to 60 characters."
 
 pub data Team { name: TeamName, owner_id: Text }
+
+pub data NextSprint { number: Int, goal: Goal = "", dates: Dates }
 
 pub data Member { joined_at: Moment }
 pub data MemberIndexes { user: store.Index<Text> }
@@ -31,6 +34,7 @@ pub type State {
   // By team id.
   pub teams: store.Table<Text, Team> = store.Table(),
   pub invitation_codes: store.Table<Text, Private<Text>> = store.Table(),
+  pub next_sprints: store.Table<Text, NextSprint> = store.Table(),
 
   // By team id and user id.
   pub memberships: store.Table<(Text, Text), Member, store.InMemory, MemberIndexes> = store.Table(),
@@ -63,7 +67,14 @@ pub State is saved_state.Stored {
   // nothing is saved. `stet prove` shows that no mutation breaks one that has a `proved require`.
   fn rules(before: State, after: State, edit tx: saved_state.Tx) {
     // A new table won't compile until it's listed here. Give it a rule.
-    State { names, teams: _, invitation_codes: _, memberships: _, specialties: _ } = after
+    State {
+      names,
+      teams: _,
+      invitation_codes: _,
+      next_sprints: _,
+      memberships: _,
+      specialties: _,
+    } = after
 
     only_own_name = names.all_changes(before.names, (member_id, _, _) => member_id == tx.user_id)
     tx.guard_rule(

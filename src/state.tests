@@ -1,5 +1,6 @@
 // These helpers are for breaking each rule on purpose. The mutations never do, so nothing else
 // would notice if a rule were weakened or removed.
+import ../share/sprint { dates }
 
 // Ann is the product owner of the team "t", and Bo and Cy are its other members.
 fn sample_state() -> State {
@@ -9,6 +10,8 @@ fn sample_state() -> State {
   sample.invitation_codes.insert("t", Private("t", Text("a-code")))
   sample.teams.insert("closed", Team { name: "Search", owner_id: "di" })
   sample.specialties.insert(("t", "design"), "Design")
+  fortnight = dates("2027-03-08", "2027-03-19")
+  sample.next_sprints.insert("t", NextSprint { number: 2, dates: fortnight })
   sample
 }
 

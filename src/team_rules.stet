@@ -13,6 +13,10 @@ pub fn acts_as_owner(before: State, after: State, team_id: Str, user_id: Str) ->
 
 pub fn only_owner_changes_team(before: State, after: State, user_id: Str) -> Bool {
   after.teams.all_changes(before.teams, (id, _, _) => acts_as_owner(before, after, id, user_id))
+    and after.next_sprints.all_changes(
+      before.next_sprints,
+      (id, _, _) => acts_as_owner(before, after, id, user_id),
+    )
     and after.invitation_codes.all_changes(
       before.invitation_codes,
       (id, _, _) => before.is_owner(id, user_id),

@@ -1,10 +1,12 @@
 // Starting a team, and the teams that someone is in.
 import calls
+import time
 import server/backend { Tx, User }
 import ../share/specialty { SpecialtyName }
+import ../share/sprint
 import ./access
 import ./account
-import ./state { Member, State, Team }
+import ./state { Member, NextSprint, State, Team }
 
 pub type TeamName = state.TeamName
 
@@ -40,6 +42,11 @@ export mutation start(user: User, edit db: State, edit tx: Tx, name: TeamName) -
   team_id = tx.new_id()
   db.teams.insert(team_id, Team { name, owner_id: user.id })
   add_member(edit db, user, team_id, tx.now)
+  db.next_sprints.insert(team_id, NextSprint {
+    number: 1,
+    dates: sprint.first_dates(time.date(tx.now)),
+  })
+
   for specialty_name in first_specialties {
     db.specialties.insert((team_id, tx.new_id()), specialty_name)
   }

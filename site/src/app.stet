@@ -7,6 +7,7 @@ import ./account_screen
 import ./home_screen
 import ./join_screen
 import ./people_screen
+import ./plan_screen
 import ./reset_screens
 import ./team_screen
 import ./welcome { Welcome }

@@ -28,7 +28,7 @@ view HomeScreen() at "/" in AccountLayout {
     <form
       on.submit={
         team_id = await Server.teams.start(form)
-        router.push("/teams/{team_id}/team")
+        router.push("/teams/{team_id}")
       }
     >
       <Field label="Team name" name="name" required autocomplete="off"/>
@@ -40,7 +40,7 @@ view HomeScreen() at "/" in AccountLayout {
 view TeamCard(team: TeamSummary) {
   live owner = if team.is_owner { "You're" } else { "{team.owner} is" }
 
-  <a class="card team-card" href="/teams/{team.id}/team">
+  <a class="card team-card" href="/teams/{team.id}">
     <h2>{team.name}</h2>
     <p class="muted">
       "{team.member_count.with_noun("member", "members")} · {@owner} the product owner"

@@ -34,7 +34,7 @@ view JoinScreen(team_id: Text) at "/join/{team_id}" in AccountLayout {
         class="primary"
         on.click={
           await Server.invitations.accept(team_id, @code)
-          router.replace("/teams/{team_id}/team")
+          router.replace("/teams/{team_id}")
         }
       >
         "Join the team"

@@ -19,6 +19,10 @@ pub view TeamLayout(team_id: Text, children: view()) at "/teams/{team_id}" in La
         <span>{@team.name}</span>
       </a>
       <nav>
+        <a href="/teams/{team_id}" aria-current={if @section == "" { "page" }}>
+          <Icon name={icons.list_ordered}/>
+          "Plan"
+        </a>
         <a href="/teams/{team_id}/team" aria-current={if @section == "team" { "page" }}>
           <Icon name={icons.users}/>
           "Team"

@@ -1,0 +1,27 @@
+// The plan for the next sprint, which is where a team does most of its work.
+import icons { Icon }
+import ../../src/planning
+import ../../src/teams
+import ./sprint_dialog { SprintDialog }
+import ./sprint_heading { SprintHeading }
+import ./team_layout { TeamLayout }
+
+view PlanScreen(team_id: Text) at "/teams/{team_id}" in TeamLayout {
+  live team = await Server.teams.summary(team_id)
+  live plan = await Server.planning.current(team_id)
+  var is_editing_sprint = false
+
+  <title>"Sprint {@plan.sprint.number} · {@team.name}"</title>
+  <header>
+    <SprintHeading sprint={@plan.sprint}/>
+    if @team.is_owner {
+      <button class="ghost" on.click={@is_editing_sprint = true}>
+        <Icon name={icons.calendar}/>
+        "Edit sprint"
+      </button>
+    }
+  </header>
+  if @is_editing_sprint {
+    <SprintDialog team_id={team_id} sprint={@plan.sprint} on.close={@is_editing_sprint = false}/>
+  }
+}

@@ -1,0 +1,37 @@
+// Where the product owner sets the next sprint's goal and dates.
+import editing { Draft }
+import widgets/dialog
+import ../../share/sprint { Sprint }
+import ../../src/sprints
+import ./layout { Field }
+
+pub view SprintDialog(team_id: Text, sprint: Sprint, on.close) {
+  var draft = Draft.of(sprint)
+
+  <dialog.Dialog aria-label="Edit sprint {sprint.number}" on.close={on.close()}>
+    <h2>"Edit sprint {sprint.number}"</h2>
+    <form
+      edits={edit @draft}
+      key={sprint.number}
+      on.submit={
+        await Server.sprints.reschedule(team_id, form)
+        on.close()
+      }
+    >
+      <Field
+        label="Goal"
+        value={edit @draft.goal}
+        placeholder="What is this sprint for?"
+        autofocus
+      />
+      <div class="field-grid">
+        <Field label="First day" type="date" value={edit @draft.dates.starts} required/>
+        <Field label="Last day" type="date" value={edit @draft.dates.ends} required/>
+      </div>
+      <footer>
+        <button type="button" on.click={on.close()}>"Cancel"</button>
+        <button class="primary">"Save sprint"</button>
+      </footer>
+    </form>
+  </dialog.Dialog>
+}

@@ -1,0 +1,46 @@
+import calls { ExportCall }
+import test_tabs
+import server/scenarios
+import ../share/sprint { dates }
+import ./crew { Crew, new_crew }
+import ./main { play }
+
+pub fn rescheduling(crew: Crew, starts: Str, ends: Str) -> ExportCall<Sprint> {
+  was = crew.plan().sprint
+  Server.sprints.reschedule(crew.id, Edit.of(was, Sprint { ..was, dates: dates(starts, ends) }))
+}
+
+test "the product owner sets the sprint's goal and dates" with scenarios, test_tabs {
+  play(() => {
+    crew = new_crew()
+    tab = crew.ann.open_tab("/teams/{crew.id}")
+    expect tab.is_visible("Sprint 1") and tab.is_visible("Mar 8 – Mar 19, 2027")
+    tab.click("Edit sprint")
+    tab.type("Goal", "Faster checkout")
+    tab.type("Last day", "2027-03-05")
+    tab.click("Save sprint")
+    expect tab.is_visible("A sprint lasts from one day to six weeks.")
+    tab.type("Last day", "2027-03-12")
+    tab.click("Save sprint")
+    expect tab.is_visible("Mar 8 – Mar 12, 2027 · Faster checkout")
+  })
+}
+
+test "a sprint can't be in the past, or years away" with scenarios {
+  play(() => {
+    crew = new_crew()
+    expect crew.ann.send(rescheduling(crew, "2027-02-15", "2027-02-26")) fails e
+      and e.message == "Those dates have already passed."
+    expect crew.ann.send(rescheduling(crew, "9999-12-20", "9999-12-31")) fails e
+      and e.message == "The next sprint has to start within a year."
+  })
+}
+
+test "a member can't edit the sprint" with scenarios, test_tabs {
+  play(() => {
+    crew = new_crew()
+    expect not crew.bo.open_tab("/teams/{crew.id}").is_visible("Edit sprint")
+    expect crew.bo.send(rescheduling(crew, "2027-03-08", "2027-03-12")) fails e
+      and e.kind is :forbidden
+  })
+}
