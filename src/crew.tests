@@ -1,8 +1,11 @@
 // A team for scenes to start from.
+import calls { Edit, Seen }
 import server/scenarios { TestClient }
+import ../share/days { EnteredDays }
 import ../share/plan { Plan }
 import ../share/specialty { Specialty }
 import ./account { joined }
+import ./availability { Entry }
 import ./invitations
 import ./planning
 import ./roster
@@ -34,3 +37,9 @@ pub fn Crew.specialty(self, name: Str) -> Specialty {
 }
 
 pub fn Crew.plan(self) -> Plan { @ann.send(Server.planning.current(@id)) }
+
+pub fn Crew.give(self, member: TestClient, specialty_name: Str, given: EnteredDays) {
+  was = member.send(Server.availability.mine(@id))
+  change = Edit.of(was, Entry { specialty_id: @specialty(specialty_name).id, days: given })
+  _ = member.send(Server.availability.enter(@id, Seen.of(@plan().sprint.dates), change))
+}

@@ -3,6 +3,7 @@ import server/backend { User }
 import ../share/plan { Plan }
 import ./access
 import ./access { Viewer }
+import ./availability
 import ./specialties
 import ./sprints
 import ./state { State }
@@ -15,5 +16,6 @@ pub fn plan_for(db: State, viewer: Viewer) -> Plan {
   Plan {
     sprint: sprints.next(db, viewer.team_id),
     specialties: specialties.of_team(db, viewer.team_id),
+    contributions: availability.contributions(db, viewer.team_id),
   }
 }

@@ -4,6 +4,7 @@ import unicode
 import server/backend { Tx, User }
 import ../share/specialty { Specialty, SpecialtyName }
 import ./access
+import ./availability
 import ./state { State }
 
 const max_specialties = 12
@@ -56,6 +57,7 @@ export mutation remove(user: User, edit db: State, team_id: Text, seen: Seen<Spe
     fail calls.invalid("A team needs at least one specialty.")
   }
 
+  availability.forget_specialty(edit db, team_id, id)
   db.specialties.remove((team_id, id))
 }
 

@@ -2,8 +2,10 @@
 import calls { Edit }
 import time
 import server/backend { Tx, User }
+import ../share/days { Days }
 import ../share/sprint { Sprint }
 import ./access
+import ./availability
 import ./state { NextSprint, State }
 
 pub fn next(db: State, team_id: Str) -> Sprint {
@@ -27,6 +29,7 @@ export mutation reschedule(
     fail calls.invalid("The next sprint has to start within a year.")
   }
 
+  availability.clear_days(edit db, team_id, limit: Days(dates.day_count()))
   db.next_sprints.put(team_id, NextSprint { number: saved.number, goal, dates })
   next(db, team_id)
 }

@@ -4,8 +4,10 @@ import server/members
 import server/private_rows { Private }
 import server/saved_state
 import server/store
+import ../share/days { EnteredDays }
 import ../share/specialty { SpecialtyName }
 import ../share/sprint { Dates, Goal }
+import ./plan_rules
 import ./roles { Role }
 import ./team_rules
 
@@ -27,6 +29,9 @@ pub MemberIndexes is store.Indexes<(Text, Text), Member> {
   fn add_keys(edit self, key: (Text, Text), _member: Member) { @user.add(key.1) }
 }
 
+// What a member gives to the next sprint. Their specialty stays when their days are cleared.
+pub data Offer { specialty_id: Text, days: EnteredDays? }
+
 pub type State {
   // By user id. Show these to others, and not email addresses.
   pub names: store.Table<Text, UserName> = store.Table(),
@@ -38,6 +43,7 @@ pub type State {
 
   // By team id and user id.
   pub memberships: store.Table<(Text, Text), Member, store.InMemory, MemberIndexes> = store.Table(),
+  pub offers: store.Table<(Text, Text), Offer> = store.Table(),
 
   // By team id and the row's own id.
   pub specialties: store.Table<(Text, Text), SpecialtyName> = store.Table(),
@@ -73,6 +79,7 @@ pub State is saved_state.Stored {
       invitation_codes: _,
       next_sprints: _,
       memberships: _,
+      offers: _,
       specialties: _,
     } = after
 
@@ -103,6 +110,17 @@ pub State is saved_state.Stored {
       team_rules.only_members_add_specialties(before, after, tx.user_id),
     )
     proved require kept_specialties
+
+    kept_offers = tx.keeps_rule(
+      "nobody enters someone else's days",
+      plan_rules.only_own_days(before, after, tx.user_id),
+    )
+    proved require kept_offers
+
+    tx.guard_rule(
+      "nobody gives more days than the sprint has",
+      plan_rules.days_fit_sprint(before, after),
+    )
   }
 }
 

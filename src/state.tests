@@ -12,6 +12,7 @@ fn sample_state() -> State {
   sample.specialties.insert(("t", "design"), "Design")
   fortnight = dates("2027-03-08", "2027-03-19")
   sample.next_sprints.insert("t", NextSprint { number: 2, dates: fortnight })
+  sample.offers.insert(("t", "bo"), Offer { specialty_id: "design", days: 8 })
   sample
 }
 

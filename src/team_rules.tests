@@ -5,7 +5,7 @@ test "only its product owner can change a team" {
   expect who_may(db => db.teams.put("t", Team { name: "Search", owner_id: "ann" })) == ["ann"]
   expect who_may(db => db.teams.put("t", Team { name: "Checkout", owner_id: "bo" })) == ["ann"]
   expect who_may(db => db.teams.remove("t")) == ["ann"]
-  expect who_may(db => db.next_sprints.remove("t")) == ["ann"]
+  expect who_may(db => _ = db.next_sprints.update("t", next => { next.goal = "Ship" })) == ["ann"]
   expect who_may(db => db.invitation_codes.put("t", Private("t", Text("mine")))) == ["ann"]
 }
 

@@ -19,7 +19,7 @@ view TeamScreen(team_id: Text) at "/teams/{team_id}/team" in TeamLayout {
       <p>"{@team.owner} is the product owner, who ranks the work and commits the plan."</p>
     </hgroup>
   </header>
-  <RosterTable people={@people}/>
+  <RosterTable people={@people} specialties={@all_specialties}/>
   <div class="columns">
     <SpecialtyList team_id={team_id} all={@all_specialties} is_owner={@team.is_owner}/>
     if @team.is_owner { <InvitationLink team_id={team_id}/> }

@@ -1,0 +1,82 @@
+// The specialty and the days that each member gives to the next sprint.
+import calls { Edit, Seen }
+import server/backend { User }
+import ../share/days { Days, EnteredDays }
+import ../share/plan { Contribution }
+import ../share/sprint { Dates }
+import ./access
+import ./account
+import ./specialties
+import ./sprints
+import ./state { Offer, State }
+
+// What a member's form has. The specialty is "" until they've chosen one.
+pub data Entry { specialty_id: Text, days: EnteredDays? }
+
+export query mine(user: User, db: State, team_id: Text) -> Entry {
+  _ = access.permit(db, user, team_id, :take_part)
+  offer = db.offers.get((team_id, user.id)) else return Entry { specialty_id: "", days: none }
+  Entry { specialty_id: offer.specialty_id, days: offer.days }
+}
+
+// `seen` keeps a screen that's out of date from giving one sprint's days to another.
+export mutation enter(
+  user: User,
+  edit db: State,
+  team_id: Text,
+  seen: Seen<Dates>,
+  change: Edit<Entry>,
+) -> Entry {
+  saved = mine(user, db, team_id)
+  dates = sprints.next(db, team_id).dates
+  seen.check_unchanged(
+    dates,
+    message: "The next sprint has different dates now. Check your days, and save again.",
+  )
+  entry = change.over(saved)
+  _ = specialties.name_of(db, team_id, entry.specialty_id)
+  length = Days(dates.day_count())
+  if (entry.days else 0) > length {
+    fail calls.invalid("The sprint has only {days.in_words(length)}.")
+  }
+
+  db.offers.put((team_id, user.id), Offer { specialty_id: entry.specialty_id, days: entry.days })
+  entry
+}
+
+pub fn contributions(db: State, team_id: Str) -> List<Contribution> {
+  var found = List<Contribution>()
+  for row in db.offers.all().under(team_id) {
+    (person_id, offer) = (row.key().1, row.value())
+    given = offer.days else continue
+    name = account.name_of(db, person_id)
+    found.push(Contribution { person_id, name, specialty_id: offer.specialty_id, days: given })
+  }
+
+  found
+}
+
+// Clears the days of those who gave more than `limit`, or with no limit everyone's. They're then
+// asked again.
+pub fn clear_days(edit db: State, team_id: Str, limit: Days? = none) {
+  for key in db.offers.keys_in(:under(team_id)) {
+    offer = db.offers.get(key) else continue
+    if limit is some(most) and (offer.days else 0) <= most { continue }
+    db.offers.put(key, Offer { ..offer, days: none })
+  }
+}
+
+// Someone who isn't giving any days of it just has to choose another specialty.
+pub fn forget_specialty(edit db: State, team_id: Str, specialty_id: Str) {
+  for key in db.offers.keys_in(:under(team_id)) {
+    offer = db.offers.get(key) else continue
+    if offer.specialty_id != specialty_id { continue }
+    if (offer.days else 0) > 0 {
+      fail calls.invalid(
+        "{account.name_of(db, key.1)} is giving days of that specialty, so it has to stay."
+      )
+    }
+
+    db.offers.remove(key)
+  }
+}

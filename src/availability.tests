@@ -1,0 +1,62 @@
+import test_tabs { css }
+import server/scenarios
+import ./crew { new_crew }
+import ./main { play }
+import ./sprints { rescheduling }
+
+test "a member enters their specialty and days, and the team sees them" with scenarios, test_tabs {
+  play(() => {
+    crew = new_crew()
+    tab = crew.bo.open_tab("/teams/{crew.id}")
+    expect tab.is_visible("The sprint has 10 weekdays.")
+    tab.type("Specialty", "Backend")
+    tab.type("Days", "13")
+    tab.click("Save my days")
+    expect tab.is_visible("The sprint has only 12 days.")
+    tab.type("Days", "7.5")
+    tab.click("Save my days")
+    crew.give(crew.cy, "QA", 0)
+    expect crew.ann.open_tab("/teams/{crew.id}/team").texts(css("td .specialty, td .given"))
+      == ["Not entered", "Backend", "7.5 days", "QA", "0 days"]
+  })
+}
+
+test "shortening the sprint clears only the days that no longer fit" with scenarios {
+  play(() => {
+    crew = new_crew()
+    crew.give(crew.bo, "Backend", 8)
+    crew.give(crew.cy, "Design", 5)
+    _ = crew.ann.send(rescheduling(crew, "2027-03-08", "2027-03-12"))
+    expect crew.plan().contributions.map(it => it.name) == ["Cy"]
+    expect crew.bo.send(Server.availability.mine(crew.id))
+      == Entry { specialty_id: crew.specialty("Backend").id, days: none }
+  })
+}
+
+test "days aren't saved for other dates than the member saw, or for an unknown specialty"
+    with scenarios {
+  play(() => {
+    crew = new_crew()
+    (seen, blank) = (Seen.of(crew.plan().sprint.dates), Entry { specialty_id: "", days: none })
+    unknown = Edit.of(blank, Entry { specialty_id: "gone", days: 3 })
+    expect crew.bo.send(Server.availability.enter(crew.id, seen, unknown)) fails e
+      and e.message == "That specialty has been removed."
+
+    _ = crew.ann.send(rescheduling(crew, "2027-04-05", "2027-04-16"))
+    change = Edit.of(blank, Entry { specialty_id: crew.specialty("QA").id, days: 3 })
+    expect crew.bo.send(Server.availability.enter(crew.id, seen, change)) fails e
+      and e.message.contains("different dates")
+  })
+}
+
+test "a specialty stays while someone gives days of it" with scenarios {
+  play(() => {
+    crew = new_crew()
+    crew.give(crew.bo, "QA", 2)
+    removing = Server.specialties.remove(crew.id, Seen.of(crew.specialty("QA")))
+    expect crew.ann.send(removing) fails e and e.message.starts_with("Bo is giving days")
+    crew.give(crew.bo, "QA", 0)
+    crew.ann.send(removing)
+    expect crew.plan().contributions.is_empty()
+  })
+}
