@@ -1,13 +1,20 @@
 // All that goes into planning one sprint.
 import ./cutoff { days_of }
 import ./days { Days, EnteredDays }
+import ./item { Item }
 import ./specialty { Specialty }
 import ./sprint { Sprint }
 
 // The days that one person gives.
 pub data Contribution { key person_id: Text, name: Text, specialty_id: Text, days: EnteredDays }
 
-pub data Plan { sprint: Sprint, specialties: List<Specialty>, contributions: List<Contribution> }
+// The items are in the order of their ranking.
+pub data Plan {
+  sprint: Sprint,
+  specialties: List<Specialty>,
+  contributions: List<Contribution>,
+  items: List<Item>,
+}
 
 // A specialty's available days are the sum of what its people give.
 pub fn available(contributions: [Contribution]) -> Map<Text, Days> {

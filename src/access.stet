@@ -4,7 +4,7 @@ import calls
 import sha256
 import server/backend { User }
 import server/private_rows { Private, Reader }
-import ./state { State, Team }
+import ./state { SavedItem, State, Team }
 
 pub type Action = take_part | rank | commit | manage
 
@@ -60,4 +60,22 @@ pub fn invited_to(db: State, team_id: Str, code: Str) -> Team {
   }
 
   fail calls.not_found("That invitation no longer works. Ask the product owner for a new link.")
+}
+
+// Any member may read or estimate any of their team's items.
+pub fn item(db: State, viewer: Viewer, id: Str) -> SavedItem {
+  stored = db.items.get((viewer.team_id, id))
+    else fail calls.not_found("That item has been withdrawn, or committed to a sprint.")
+  viewer.open(stored)
+}
+
+pub fn Viewer.may_change(self, saved: SavedItem) -> Bool { @is_owner or saved.author_id == @id }
+
+pub fn item_to_change(db: State, viewer: Viewer, id: Str) -> SavedItem {
+  saved = item(db, viewer, id)
+  if not viewer.may_change(saved) {
+    fail calls.forbidden("Only its author or the product owner can reword or withdraw an item.")
+  }
+
+  saved
 }

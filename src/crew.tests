@@ -1,12 +1,14 @@
 // A team for scenes to start from.
-import calls { Edit, Seen }
+import calls { Edit, ExportCall, Seen }
 import server/scenarios { TestClient }
 import ../share/days { EnteredDays }
+import ../share/item { Item, Need, Title, Wording, needs_of }
 import ../share/plan { Plan }
 import ../share/specialty { Specialty }
 import ./account { joined }
 import ./availability { Entry }
 import ./invitations
+import ./items
 import ./planning
 import ./roster
 import ./specialties
@@ -42,4 +44,26 @@ pub fn Crew.give(self, member: TestClient, specialty_name: Str, given: EnteredDa
   was = member.send(Server.availability.mine(@id))
   change = Edit.of(was, Entry { specialty_id: @specialty(specialty_name).id, days: given })
   _ = member.send(Server.availability.enter(@id, Seen.of(@plan().sprint.dates), change))
+}
+
+// Takes an estimate such as [("Backend", 3), ("QA", 1)].
+pub fn Crew.needs(self, amounts: [(Str, EnteredDays)]) -> List<Need> {
+  amounts.map(((name, amount)) => Need { specialty_id: @specialty(name).id, days: amount })
+}
+
+// Bo is the author.
+pub fn Crew.propose(self, title: Title, amounts: [(Str, EnteredDays)]) {
+  @bo.send(Server.items.propose(@id, Wording { title }, @needs(amounts)))
+}
+
+pub fn Crew.item(self, title: Str) -> Item {
+  @plan().items.first_where(it => it.wording.title == title) else panic("there's no such item")
+}
+
+pub fn Crew.titles(self) -> List<Text> { @plan().items.map(it => Text(it.wording.title)) }
+
+pub fn Crew.estimating(self, title: Str, amounts: [(Str, EnteredDays)]) -> ExportCall<List<Need>> {
+  found = @item(title)
+  was = needs_of(found.estimate, @plan().specialties)
+  Server.items.set_estimate(@id, found.id, Edit.of(was, @needs(amounts)))
 }

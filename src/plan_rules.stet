@@ -1,6 +1,7 @@
 // The rules about planning a sprint. `State.rules` names them, and runs them after every change.
+import server/private_rows { Private }
 import ../share/days { Days }
-import ./state { Offer, State }
+import ./state { Offer, SavedItem, State }
 
 // The product owner can only clear someone's days, as a commit does, or remove their row.
 pub fn only_own_days(before: State, after: State, user_id: Str) -> Bool {
@@ -22,4 +23,34 @@ pub fn days_fit_sprint(before: State, after: State) -> Bool {
 fn offers_fit(db: State, team_id: Str) -> Bool {
   most = Days(db.next_sprints.get(team_id)?.dates.day_count() else 0)
   db.offers.all().under(team_id).values().all(offer => (offer.days else 0) <= most)
+}
+
+pub fn only_members_change_items(before: State, after: State, user_id: Str) -> Bool {
+  after.items.all_changes(before.items, ((team_id, _), old_row, new_row) => {
+    before.is_member(team_id, user_id)
+      and (new_row is none or new_row?.owner == team_id)
+      and may_change_item(
+        inside(old_row),
+        inside(new_row),
+        user_id,
+        before.is_owner(team_id, user_id),
+      )
+  })
+}
+
+fn may_change_item(
+  old_item: SavedItem?,
+  new_item: SavedItem?,
+  user_id: Str,
+  is_owner: Bool,
+) -> Bool {
+  was = old_item else return new_item?.author_id == user_id
+  is_theirs = is_owner or was.author_id == user_id
+  now = new_item else return is_theirs
+  now.author_id == was.author_id and (is_theirs or now.wording == was.wording)
+}
+
+fn inside<T: Copy + Owned>(row: Private<T>?) -> T? {
+  stored = try row
+  stored.read(private_rows.read_as(stored.owner))
 }

@@ -1,6 +1,6 @@
 import ../share/days { EnteredDays }
 import ../share/sprint { dates }
-import ./state { NextSprint, who_may }
+import ./state { NextSprint, put_item, sample_item, who_may }
 
 fn who_may_offer(member_id: Str, specialty_id: Str, given: EnteredDays?) -> List<Text> {
   who_may(db => db.offers.put(("t", member_id), Offer { specialty_id, days: given }))
@@ -19,4 +19,20 @@ test "nobody gives more days than the sprint has" {
   expect who_may_offer("bo", "design", 12.1).is_empty()
   one_week = NextSprint { number: 2, dates: dates("2027-03-08", "2027-03-12") }
   expect who_may(db => db.next_sprints.put("t", one_week)).is_empty()
+}
+
+test "members propose and estimate, and only an item's author or the product owner does more" {
+  expect who_may(db => put_item(edit db, "icon", sample_item("cy"))) == ["cy"]
+  expect who_may(db => put_item(edit db, "icon", sample_item("mal"))).is_empty()
+  expect who_may(db => put_item(edit db, "logo", sample_item("bo", 5))) == ["ann", "bo", "cy"]
+  expect who_may(db => put_item(edit db, "logo", sample_item("cy"))).is_empty()
+  expect who_may(db => db.items.remove(("t", "logo"))) == ["ann", "bo"]
+
+  var reworded = sample_item("bo")
+  reworded.wording.notes = "In blue"
+  expect who_may(db => put_item(edit db, "logo", reworded)) == ["ann", "bo"]
+}
+
+test "an item is private to the team that it's filed under" {
+  expect who_may(db => db.items.put(("t", "logo"), Private("u", sample_item("bo")))).is_empty()
 }

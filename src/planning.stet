@@ -4,6 +4,7 @@ import ../share/plan { Plan }
 import ./access
 import ./access { Viewer }
 import ./availability
+import ./items
 import ./specialties
 import ./sprints
 import ./state { State }
@@ -17,5 +18,6 @@ pub fn plan_for(db: State, viewer: Viewer) -> Plan {
     sprint: sprints.next(db, viewer.team_id),
     specialties: specialties.of_team(db, viewer.team_id),
     contributions: availability.contributions(db, viewer.team_id),
+    items: items.ids(db, viewer.team_id).map(id => items.shown(db, viewer, id)),
   }
 }

@@ -5,6 +5,7 @@ import ./account
 import ./account_mail
 import ./availability
 import ./invitations
+import ./items
 import ./people
 import ./planning
 import ./reset
@@ -26,6 +27,7 @@ pub fn add(edit router: backend.Router) {
   account.add_routes(edit router)
   availability.add_routes(edit router)
   invitations.add_routes(edit router)
+  items.add_routes(edit router)
   people.add_routes(edit router)
   planning.add_routes(edit router)
   reset.add_routes(edit router)

@@ -5,6 +5,7 @@ import server/backend { Tx, User }
 import ../share/specialty { Specialty, SpecialtyName }
 import ./access
 import ./availability
+import ./items
 import ./state { State }
 
 const max_specialties = 12
@@ -49,7 +50,7 @@ export mutation rename(
 }
 
 export mutation remove(user: User, edit db: State, team_id: Text, seen: Seen<Specialty>) {
-  _ = access.permit(db, user, team_id, :manage)
+  viewer = access.permit(db, user, team_id, :manage)
   id = seen.value.id
   name = name_of(db, team_id, id)
   seen.check_unchanged(Specialty { id, name })
@@ -57,6 +58,7 @@ export mutation remove(user: User, edit db: State, team_id: Text, seen: Seen<Spe
     fail calls.invalid("A team needs at least one specialty.")
   }
 
+  items.check_none_needs(db, viewer, id)
   availability.forget_specialty(edit db, team_id, id)
   db.specialties.remove((team_id, id))
 }

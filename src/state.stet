@@ -4,7 +4,9 @@ import server/members
 import server/private_rows { Private }
 import server/saved_state
 import server/store
+import ../share/cutoff { Estimate }
 import ../share/days { EnteredDays }
+import ../share/item { Wording }
 import ../share/specialty { SpecialtyName }
 import ../share/sprint { Dates, Goal }
 import ./plan_rules
@@ -32,6 +34,8 @@ pub MemberIndexes is store.Indexes<(Text, Text), Member> {
 // What a member gives to the next sprint. Their specialty stays when their days are cleared.
 pub data Offer { specialty_id: Text, days: EnteredDays? }
 
+pub data SavedItem { wording: Wording, author_id: Text, estimate: Estimate }
+
 pub type State {
   // By user id. Show these to others, and not email addresses.
   pub names: store.Table<Text, UserName> = store.Table(),
@@ -47,6 +51,7 @@ pub type State {
 
   // By team id and the row's own id.
   pub specialties: store.Table<(Text, Text), SpecialtyName> = store.Table(),
+  pub items: store.Table<(Text, Text), Private<SavedItem>> = store.Table(),
 }
 
 pub State is store.Tables
@@ -81,6 +86,7 @@ pub State is saved_state.Stored {
       memberships: _,
       offers: _,
       specialties: _,
+      items: _,
     } = after
 
     only_own_name = names.all_changes(before.names, (member_id, _, _) => member_id == tx.user_id)
@@ -116,6 +122,12 @@ pub State is saved_state.Stored {
       plan_rules.only_own_days(before, after, tx.user_id),
     )
     proved require kept_offers
+
+    kept_items = tx.keeps_rule(
+      "members propose and estimate, and only an item's author or the product owner does more",
+      plan_rules.only_members_change_items(before, after, tx.user_id),
+    )
+    proved require kept_items
 
     tx.guard_rule(
       "nobody gives more days than the sprint has",

@@ -13,7 +13,18 @@ fn sample_state() -> State {
   fortnight = dates("2027-03-08", "2027-03-19")
   sample.next_sprints.insert("t", NextSprint { number: 2, dates: fortnight })
   sample.offers.insert(("t", "bo"), Offer { specialty_id: "design", days: 8 })
+  put_item(edit sample, "logo", sample_item("bo"))
   sample
+}
+
+pub fn sample_item(author_id: Str, design_days: EnteredDays = 3) -> SavedItem {
+  var estimate = Map<Text, EnteredDays>()
+  estimate["design"] = design_days
+  SavedItem { wording: Wording { title: "Logo" }, author_id, estimate }
+}
+
+pub fn put_item(edit db: State, id: Str, saved: SavedItem) {
+  db.items.put(("t", id), Private("t", saved))
 }
 
 pub fn add_member(edit db: State, team_id: Str, user_id: Str) {

@@ -1,0 +1,20 @@
+// A piece of work that someone has proposed.
+import ./cutoff { Estimate }
+import ./days { EnteredDays }
+import ./specialty { Specialty }
+
+pub type Title = Text
+  where not it.is_blank() and it.char_count() <= 120, "Enter a title of up to 120 characters."
+
+pub type Notes = Text where it.char_count() <= 1_000, "Keep the notes to 1,000 characters."
+
+pub data Wording { title: Title, notes: Notes = "" }
+
+pub data Item { key id: Text, wording: Wording, author: Text, estimate: Estimate }
+
+// One field of an estimate's form. It's blank if the item needs none of that specialty.
+pub data Need { key specialty_id: Text, days: EnteredDays? }
+
+pub fn needs_of(estimate: Estimate, specialties: [Specialty]) -> List<Need> {
+  specialties.map(one => Need { specialty_id: one.id, days: estimate.get(one.id) })
+}

@@ -1,0 +1,103 @@
+// Proposing work, and estimating it.
+import calls { Edit, Seen }
+import server/backend { Tx, User }
+import server/private_rows { Private }
+import ../share/cutoff { Estimate }
+import ../share/days { EnteredDays }
+import ../share/item { Item, Need, Wording, needs_of }
+import ./access
+import ./access { Viewer }
+import ./account
+import ./specialties
+import ./state { SavedItem, State }
+
+const max_items = 200
+
+pub fn shown(db: State, viewer: Viewer, id: Str) -> Item {
+  SavedItem { wording, author_id, estimate } = access.item(db, viewer, id)
+  Item { id, wording, author: account.name_of(db, author_id), estimate }
+}
+
+// They're in the order in which they were proposed.
+pub fn ids(db: State, team_id: Str) -> List<Text> {
+  db.items.keys_in(:under(team_id)).map(key => key.1)
+}
+
+// The items that the user may reword or withdraw.
+export query changeable_ids(user: User, db: State, team_id: Text) -> List<Text> {
+  viewer = access.permit(db, user, team_id, :take_part)
+  ids(db, team_id).filter(id => viewer.may_change(access.item(db, viewer, id)))
+}
+
+export mutation propose(
+  user: User,
+  edit db: State,
+  edit tx: Tx,
+  team_id: Text,
+  wording: Wording,
+  needs: List<Need>,
+) {
+  _ = access.permit(db, user, team_id, :take_part)
+  if db.items.count_under(team_id) >= max_items {
+    fail calls.invalid("The list is full, with {max_items} items. Withdraw one first.")
+  }
+
+  saved = SavedItem { wording, author_id: user.id, estimate: estimate_of(db, team_id, needs) }
+  db.items.insert((team_id, tx.new_id()), Private(team_id, saved))
+}
+
+export mutation set_estimate(
+  user: User,
+  edit db: State,
+  team_id: Text,
+  id: Text,
+  change: Edit<List<Need>>,
+) -> List<Need> {
+  saved = access.item(db, access.permit(db, user, team_id, :take_part), id)
+  all = specialties.of_team(db, team_id)
+  estimate = estimate_of(db, team_id, change.over(needs_of(saved.estimate, all)))
+  db.items.put((team_id, id), Private(team_id, SavedItem { ..saved, estimate }))
+  needs_of(estimate, all)
+}
+
+export mutation reword(
+  user: User,
+  edit db: State,
+  team_id: Text,
+  id: Text,
+  change: Edit<Wording>,
+) -> Wording {
+  saved = access.item_to_change(db, access.permit(db, user, team_id, :take_part), id)
+  wording = change.over(saved.wording)
+  db.items.put((team_id, id), Private(team_id, SavedItem { ..saved, wording }))
+  wording
+}
+
+export mutation withdraw(user: User, edit db: State, team_id: Text, seen: Seen<Item>) {
+  (viewer, id) = (access.permit(db, user, team_id, :take_part), seen.value.id)
+  _ = access.item_to_change(db, viewer, id)
+  seen.check_unchanged(shown(db, viewer, id))
+  db.items.remove((team_id, id))
+}
+
+// A saved estimate has only the specialties that the item needs some of.
+fn estimate_of(db: State, team_id: Str, needs: [Need]) -> Estimate {
+  var estimate = Map<Text, EnteredDays>()
+  for need in needs {
+    if need.days is some(amount) and amount > 0 {
+      _ = specialties.name_of(db, team_id, need.specialty_id)
+      estimate[need.specialty_id] = amount
+    }
+  }
+
+  estimate
+}
+
+pub fn check_none_needs(db: State, viewer: Viewer, specialty_id: Str) {
+  for id in ids(db, viewer.team_id) {
+    saved = access.item(db, viewer, id)
+    if saved.estimate.has(specialty_id) {
+      fail calls.invalid("“{saved.wording.title}” needs that specialty, so it has to stay.")
+    }
+  }
+}
