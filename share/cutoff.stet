@@ -1,13 +1,12 @@
 // The walk down the ranking, which decides what's in the sprint. The page runs it to draw a plan,
 // and the server to commit one. Every Map here is by specialty id.
-import ./days { Days, EnteredDays }
-
-pub type Estimate = Map<Text, EnteredDays>
+import ./days { Days }
+import ./item { Estimate, Item }
 
 pub type Verdict = taken | skipped(shortfalls: Map<Text, Days>) | unestimated
 
 // What became of one item.
-pub data Step { estimate: Estimate, verdict: Verdict }
+pub data Line { item: Item, verdict: Verdict }
 
 // The walk and its claims both use these two, so each has a claim of its own.
 pub fn need(estimate: Estimate, specialty: Str) -> Days {
@@ -22,11 +21,11 @@ pub fn days_of(totals: Map<Text, Days>, specialty: Str) -> Days {
   totals.get(specialty) else 0
 }
 
-// Returns a step for each estimate, in the order of their ranking.
-pub fn walk(available: Map<Text, Days>, ranked: [Estimate]) -> List<Step> {
+// Returns a line for each item, in the order of their ranking.
+pub fn walk(available: Map<Text, Days>, ranked: [Item]) -> List<Line> {
   require every _, days in available { days >= 0 }
   claim result.size == ranked.size
-  claim every i in 0..ranked.size { identical(result[i].estimate, ranked[i]) }
+  claim every i in 0..ranked.size { identical(result[i].item, ranked[i]) }
   claim every i in 0..ranked.size { is_right(available, result[..i], result[i]) }
 
   // The chosen items never need more days of a specialty than are available.
@@ -34,21 +33,21 @@ pub fn walk(available: Map<Text, Days>, ranked: [Estimate]) -> List<Step> {
     used(result, specialty) <= days_of(available, specialty).units
   }
 
-  var left = copy available, steps = List<Step>()
-  for at, estimate in ranked {
-    invariant steps.size == at
-    invariant every i in 0..at { identical(steps[i].estimate, ranked[i]) }
-    invariant every i in 0..at { is_right(available, steps[..i], steps[i]) }
+  var left = copy available, lines = List<Line>()
+  for at, next in ranked {
+    invariant lines.size == at
+    invariant every i in 0..at { identical(lines[i].item, ranked[i]) }
+    invariant every i in 0..at { is_right(available, lines[..i], lines[i]) }
     invariant every specialty: Text {
-      0 <= days_of(left, specialty).units == room(available, steps, specialty)
+      0 <= days_of(left, specialty).units == room(available, lines, specialty)
     }
 
-    verdict = judge(left, estimate)
-    if verdict is :taken { use_up(edit left, estimate) }
-    steps.push(Step { estimate, verdict })
+    verdict = judge(left, next.estimate)
+    if verdict is :taken { use_up(edit left, next.estimate) }
+    lines.push(Line { item: next, verdict })
   }
 
-  steps
+  lines
 }
 
 fn judge(left: Map<Text, Days>, estimate: Estimate) -> Verdict {
@@ -86,33 +85,37 @@ fn use_up(edit left: Map<Text, Days>, estimate: Estimate) {
 // ## What the walk is proved to do
 // These count in tenths of a day.
 
-spec fn used(steps: [Step], specialty: Str) -> Int {
-  steps.sum(step => if step.verdict is :taken { need(step.estimate, specialty).units } else { 0 })
+pub spec fn used(lines: [Line], specialty: Str) -> Int {
+  lines.sum(line => if line.verdict is :taken {
+    need(line.item.estimate, specialty).units
+  } else {
+    0
+  })
 }
 
-// What's left of a specialty after the items that were taken in these steps.
-spec fn room(available: Map<Text, Days>, steps: [Step], specialty: Str) -> Int {
-  days_of(available, specialty).units - used(steps, specialty)
+// What's left of a specialty after the items that were taken in these lines.
+spec fn room(available: Map<Text, Days>, lines: [Line], specialty: Str) -> Int {
+  days_of(available, specialty).units - used(lines, specialty)
 }
 
 // An item is taken just when it has an estimate that fits in what those above it have left.
 // Otherwise its verdict has each specialty that's short, with the exact amount, and no other.
-spec fn is_right(available: Map<Text, Days>, above: [Step], step: Step) -> Bool {
-  is_estimated = any _, days in step.estimate { days > 0 }
-  match step.verdict {
+pub spec fn is_right(available: Map<Text, Days>, above: [Line], line: Line) -> Bool {
+  is_estimated = any _, days in line.item.estimate { days > 0 }
+  match line.verdict {
     :unestimated => not is_estimated
     :taken => is_estimated
-      and every specialty: Text { excess(available, above, step, specialty) <= 0 }
+      and every specialty: Text { excess(available, above, line, specialty) <= 0 }
     :skipped(short) => not short.is_empty() and every specialty: Text {
       if short.get(specialty) is some(days) {
-        0 < days.units == excess(available, above, step, specialty)
+        0 < days.units == excess(available, above, line, specialty)
       } else {
-        excess(available, above, step, specialty) <= 0
+        excess(available, above, line, specialty) <= 0
       }
     }
   }
 }
 
-spec fn excess(available: Map<Text, Days>, above: [Step], step: Step, specialty: Str) -> Int {
-  need(step.estimate, specialty).units - room(available, above, specialty)
+spec fn excess(available: Map<Text, Days>, above: [Line], line: Line, specialty: Str) -> Int {
+  need(line.item.estimate, specialty).units - room(available, above, specialty)
 }

@@ -1,3 +1,10 @@
+import ./days { EnteredDays }
+import ./item { Wording }
+
+fn item_with(estimate: Estimate) -> Item {
+  Item { id: "", wording: Wording { title: "Refunds" }, author: "Bo", estimate }
+}
+
 fn needing(design: EnteredDays, backend: EnteredDays) -> Estimate {
   var estimate = Map<Text, EnteredDays>()
   estimate["design"] = design
@@ -8,7 +15,8 @@ fn needing(design: EnteredDays, backend: EnteredDays) -> Estimate {
 fn totals(pairs: [(Text, Days)]) -> Map<Text, Days> { Map.of(pairs, pair => pair) }
 
 fn verdicts(design: Days, backend: Days, ranked: [Estimate]) -> List<Verdict> {
-  walk(totals([("design", design), ("backend", backend)]), ranked).map(step => step.verdict)
+  walk(totals([("design", design), ("backend", backend)]), ranked.map(item_with))
+    .map(line => line.verdict)
 }
 
 test "a small item is still taken below one that's skipped, which uses up nothing" {
@@ -30,7 +38,7 @@ test "tenths of a day add up exactly" {
 }
 
 test "a specialty that nobody gives has no days" {
-  expect walk(Map(), [needing(0, 2)])[0].verdict == :skipped(totals([("backend", 2)]))
+  expect walk(Map(), [item_with(needing(0, 2))])[0].verdict == :skipped(totals([("backend", 2)]))
 }
 
 test "an item that needs no days hasn't been estimated, and isn't taken for free" {

@@ -1,5 +1,4 @@
 // A piece of work that someone has proposed.
-import ./cutoff { Estimate }
 import ./days { EnteredDays }
 import ./specialty { Specialty }
 
@@ -9,6 +8,9 @@ pub type Title = Text
 pub type Notes = Text where it.char_count() <= 1_000, "Keep the notes to 1,000 characters."
 
 pub data Wording { title: Title, notes: Notes = "" }
+
+// The days that an item needs, by specialty id.
+pub type Estimate = Map<Text, EnteredDays>
 
 pub data Item { key id: Text, wording: Wording, author: Text, estimate: Estimate }
 

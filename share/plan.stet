@@ -32,6 +32,6 @@ pub fn available(contributions: [Contribution]) -> Map<Text, Days> {
   totals
 }
 
-spec fn given(contributions: [Contribution], specialty_id: Str) -> Int {
+pub spec fn given(contributions: [Contribution], specialty_id: Str) -> Int {
   contributions.sum(one => if one.specialty_id == specialty_id { one.days.units } else { 0 })
 }

@@ -23,3 +23,25 @@ fieldset[name=code] { display: contents }
 .specialty::before { content: ""; flex: none; width: 0.6em; height: 0.6em; border-radius: 50%; background: var(--color) }
 
 .field-grid { display: grid; grid-template-columns: repeat(auto-fit, minmax(6rem, 1fr)); gap: 0.75rem }
+
+/* A plan has its ranked list, and beside that the days behind it. */
+.plan { display: grid; grid-template-columns: minmax(0, 1fr) 19rem; align-items: start; gap: 2rem }
+.plan-list { --cutoff-height: 3.5rem; display: grid; gap: 0.375rem; margin: 0; padding: 0; list-style: none }
+
+.plan-list > li {
+  position: relative;
+  display: flex;
+  min-width: 0;
+  padding: 0.625rem 0.5rem;
+  border: 1px dashed var(--border);
+  border-radius: var(--radius);
+  background: var(--muted);
+}
+
+.plan-list > li:has(.taken) { border-style: solid; background: var(--card); box-shadow: inset 3px 0 var(--success-mark) }
+.plan-list > li:has(.cutoff.above) { margin-top: var(--cutoff-height) }
+.plan-list > li:has(.cutoff.below) { margin-bottom: calc(var(--cutoff-height) - 0.375rem) }
+
+@media (width < 60rem) {
+  .plan { grid-template-columns: minmax(0, 1fr) }
+}

@@ -1,5 +1,6 @@
 // A team for scenes to start from.
 import calls { Edit, ExportCall, Seen }
+import test_tabs { BrowserTab, css }
 import server/scenarios { TestClient }
 import ../share/days { EnteredDays }
 import ../share/item { Item, Need, Title, Wording, needs_of }
@@ -67,3 +68,28 @@ pub fn Crew.estimating(self, title: Str, amounts: [(Str, EnteredDays)]) -> Expor
   was = needs_of(found.estimate, @plan().specialties)
   Server.items.set_estimate(@id, found.id, Edit.of(was, @needs(amounts)))
 }
+
+// A plan that has one of each kind of line. Design has 4 days, and Backend has 10 from two people.
+//
+//     Refunds     taken, which leaves Design 3 and Backend 4
+//     Gift cards  skipped, since Backend is 1.5 short
+//     Receipts    taken, which leaves Design 1 and Backend 0
+//     Wallet      skipped, since Design is 1 short and Backend 2
+//     Dark mode   not estimated
+pub fn planning_crew() -> Crew {
+  crew = new_crew()
+  crew.give(crew.ann, "Design", 4)
+  crew.give(crew.bo, "Backend", 7.5)
+  crew.give(crew.cy, "Backend", 2.5)
+  crew.propose("Refunds", [("Design", 1), ("Backend", 6)])
+  crew.propose("Gift cards", [("Design", 3), ("Backend", 5.5)])
+  crew.propose("Receipts", [("Design", 2), ("Backend", 4)])
+  crew.propose("Wallet", [("Design", 2), ("Backend", 2)])
+  crew.propose("Dark mode", [])
+  crew
+}
+
+// Each title on the screen, with the cutoff where it's drawn.
+pub fn ranking_in(tab: BrowserTab) -> List<Text> { tab.texts(css(".line h3, .cutoff strong")) }
+
+pub fn verdicts_in(tab: BrowserTab) -> List<Text> { tab.texts(css(".verdict > *")) }

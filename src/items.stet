@@ -2,9 +2,8 @@
 import calls { Edit, Seen }
 import server/backend { Tx, User }
 import server/private_rows { Private }
-import ../share/cutoff { Estimate }
 import ../share/days { EnteredDays }
-import ../share/item { Item, Need, Wording, needs_of }
+import ../share/item { Estimate, Item, Need, Wording, needs_of }
 import ./access
 import ./access { Viewer }
 import ./account

@@ -4,9 +4,8 @@ import server/members
 import server/private_rows { Private }
 import server/saved_state
 import server/store
-import ../share/cutoff { Estimate }
 import ../share/days { EnteredDays }
-import ../share/item { Wording }
+import ../share/item { Estimate, Wording }
 import ../share/specialty { SpecialtyName }
 import ../share/sprint { Dates, Goal }
 import ./plan_rules

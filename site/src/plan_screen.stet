@@ -1,9 +1,11 @@
 // The plan for the next sprint, which is where a team does most of its work.
 import icons { Icon }
+import ../../share/outcome { outcome_of }
 import ../../src/availability
 import ../../src/planning
 import ../../src/teams
 import ./my_days { MyDays }
+import ./ranked_list { RankedList }
 import ./sprint_dialog { SprintDialog }
 import ./sprint_heading { SprintHeading }
 import ./team_layout { TeamLayout }
@@ -12,6 +14,7 @@ view PlanScreen(team_id: Text) at "/teams/{team_id}" in TeamLayout {
   live team = await Server.teams.summary(team_id)
   live plan = await Server.planning.current(team_id)
   live my_entry = await Server.availability.mine(team_id)
+  live shown = outcome_of(@plan)
   var is_editing_sprint = false
 
   <title>"Sprint {@plan.sprint.number} · {@team.name}"</title>
@@ -24,12 +27,17 @@ view PlanScreen(team_id: Text) at "/teams/{team_id}" in TeamLayout {
       </button>
     }
   </header>
-  <MyDays
-    team_id={team_id}
-    saved={@my_entry}
-    dates={@plan.sprint.dates}
-    specialties={@plan.specialties}
-  />
+  <div class="plan">
+    <RankedList shown={@shown}/>
+    <aside class="stack">
+      <MyDays
+        team_id={team_id}
+        saved={@my_entry}
+        dates={@plan.sprint.dates}
+        specialties={@plan.specialties}
+      />
+    </aside>
+  </div>
   if @is_editing_sprint {
     <SprintDialog team_id={team_id} sprint={@plan.sprint} on.close={@is_editing_sprint = false}/>
   }

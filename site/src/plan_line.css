@@ -1,0 +1,53 @@
+.line {
+  display: grid;
+  flex: 1;
+  grid-template: "rank about verdict buttons" / 1.5rem minmax(0, 1fr) auto auto;
+  align-items: center;
+  gap: 0.375rem 0.75rem;
+  min-width: 0;
+}
+
+.rank { grid-area: rank; color: var(--muted-foreground); font-variant-numeric: tabular-nums; text-align: center }
+.about { grid-area: about; display: grid; gap: 0.125rem }
+.verdict { grid-area: verdict; display: flex; flex-direction: column; align-items: end; gap: 0.25rem }
+.buttons { grid-area: buttons; display: flex; align-items: center }
+
+h3 { font-size: 1em; font-weight: 500; overflow-wrap: anywhere }
+.taken h3 { font-weight: 600 }
+.notes, .needs { color: var(--muted-foreground); font-size: 0.8125rem }
+.notes { overflow: hidden; text-overflow: ellipsis; white-space: nowrap }
+.needs { display: flex; flex-wrap: wrap; gap: 0 0.875rem }
+.needs b { color: var(--foreground); font-weight: 600 }
+
+/* The cutoff is drawn in its row's margin, which style.css makes room for. */
+.cutoff {
+  position: absolute;
+  inset-inline: 0;
+  display: flex;
+  align-items: center;
+  gap: 0.5rem;
+  height: var(--cutoff-height);
+  color: var(--primary-text);
+  pointer-events: none;
+}
+
+.cutoff.above { bottom: 100% }
+.cutoff.below { top: 100% }
+.cutoff strong { flex: none }
+.cutoff::after { content: ""; flex: 1 0 1rem; border-top: 2px dashed }
+
+.cutoff span {
+  order: 1;
+  padding: 0.25rem 0.75rem;
+  border-radius: 1rem;
+  background: var(--primary);
+  color: var(--primary-foreground);
+  font-size: 0.8125rem;
+  font-weight: 600;
+  line-height: 1.25;
+}
+
+@media (width < 40rem) {
+  .line { grid-template: "rank about about" ". verdict buttons" / 1.25rem minmax(0, 1fr) auto; column-gap: 0.5rem }
+  .verdict { align-items: start }
+}

@@ -1,0 +1,51 @@
+import test_tabs { css }
+import server/scenarios { becomes_true }
+import ./crew { new_crew, planning_crew, ranking_in, verdicts_in }
+import ./main { play }
+
+const cut = "The sprint ends here"
+
+test "the list shows what's taken, what fell short, and where the sprint ends"
+    with scenarios, test_tabs {
+  play(() => {
+    crew = planning_crew()
+    tab = crew.cy.open_tab("/teams/{crew.id}")
+    expect ranking_in(tab) == ["Refunds", "Gift cards", "Receipts", cut, "Wallet", "Dark mode"]
+    expect tab.texts(css(".rank")) == ["1", "2", "3", "4", "5"]
+    expect tab.texts(css(".cutoff span")) == ["Backend and Design ran out"]
+    expect tab.texts(css(".needs b")) == ["1", "6", "3", "5.5", "2", "4", "2", "2"]
+    expect tab.texts(css(".needs .specialty"))[..2] == ["Design", "Backend"]
+    expect verdicts_in(tab) == [
+      "Taken",
+      "Backend short by 1.5 days",
+      "Taken",
+      "Design short by 1 day",
+      "Backend short by 2 days",
+      "Not estimated",
+    ]
+  })
+}
+
+test "the cutoff moves on everyone's screen as people give more days" with scenarios, test_tabs {
+  play(() => {
+    crew = planning_crew()
+    tab = crew.bo.open_tab("/teams/{crew.id}")
+    crew.give(crew.cy, "Backend", 4)
+    expect becomes_true(5s, () => ranking_in(tab)[..3] == ["Refunds", "Gift cards", cut])
+    crew.give(crew.cy, "Backend", 10)
+    crew.give(crew.ann, "Design", 8)
+    expect becomes_true(5s, () => ranking_in(tab)[4] == cut)
+    expect tab.texts(css(".cutoff span")) == ["Everything that's estimated fits"]
+  })
+}
+
+test "with no items there's no cutoff, and with no days it's at the top" with scenarios, test_tabs {
+  play(() => {
+    crew = new_crew()
+    tab = crew.ann.open_tab("/teams/{crew.id}")
+    expect tab.is_visible("No work has been proposed") and ranking_in(tab).is_empty()
+    crew.propose("Refunds", [("QA", 2)])
+    expect becomes_true(5s, () => ranking_in(tab) == [cut, "Refunds"])
+    expect tab.is_visible("QA ran out") and verdicts_in(tab) == ["QA short by 2 days"]
+  })
+}
