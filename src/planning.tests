@@ -49,3 +49,36 @@ test "with no items there's no cutoff, and with no days it's at the top" with sc
     expect tab.is_visible("QA ran out") and verdicts_in(tab) == ["QA short by 2 days"]
   })
 }
+
+test "each meter shows a specialty's days, who gives them and what uses them"
+    with scenarios, test_tabs {
+  play(() => {
+    crew = planning_crew()
+    tab = crew.cy.open_tab("/teams/{crew.id}")
+    expect tab.texts(css(".total")) == ["13 of 14 days planned"]
+    expect tab.texts(css(".meter .specialty")) == ["Design", "Frontend", "Backend", "QA"]
+    expect tab.texts(css(".usage"))
+      == ["3 of 4 days", "0 of 0 days", "10 of 10 days", "0 of 0 days"]
+    expect tab.texts(css(".left")) == ["1 left", "0 left", "0 left", "0 left"]
+    expect tab.texts(css(".givers")) == ["Ann 4", "Nobody", "Bo 7.5, Cy 2.5", "Nobody"]
+    expect tab.texts(css(".ran-out"))
+      == ["Ran out, and holds back 1 item", "Ran out, and holds back 2 items"]
+
+    blocks = ["Refunds: 1 day", "Receipts: 2 days", "Refunds: 6 days", "Receipts: 4 days"]
+    expect tab.count(css(".bar span")) == blocks.size
+    for i, percent in [25, 50, 60, 40] {
+      style = tab.attribute(css("[data-tip='{blocks[i]}']"), "style") else ""
+      expect style.contains("width: {percent}")
+    }
+  })
+}
+
+test "the plan says whose days are still missing" with scenarios, test_tabs {
+  play(() => {
+    crew = new_crew()
+    tab = crew.ann.open_tab("/teams/{crew.id}")
+    expect tab.is_visible("Waiting for days from Bo and Cy.")
+    crew.give(crew.bo, "QA", 0)
+    expect becomes_true(5s, () => tab.is_visible("Waiting for days from Cy."))
+  })
+}

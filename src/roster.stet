@@ -13,6 +13,7 @@ pub data Teammate {
   is_me: Bool,
   specialty_id: Text?,
   days: Days?,
+  is_awaited: Bool,
 }
 
 export query list(user: User, db: State, team_id: Text) -> List<Teammate> {
@@ -23,12 +24,16 @@ export query list(user: User, db: State, team_id: Text) -> List<Teammate> {
 
 fn teammate(db: State, viewer: Viewer, id: Str) -> Teammate {
   offer = db.offers.get((viewer.team_id, id))
+  is_owner = id == viewer.team.owner_id
   Teammate {
     id,
     name: account.name_of(db, id),
-    is_owner: id == viewer.team.owner_id,
+    is_owner,
     is_me: id == viewer.id,
     specialty_id: offer?.specialty_id,
     days: offer?.days,
+
+    // Many product owners give no days, so one who has no specialty isn't waited for.
+    is_awaited: offer?.days is none and not (is_owner and offer is none),
   }
 }

@@ -1,9 +1,12 @@
 // The plan for the next sprint, which is where a team does most of its work.
 import icons { Icon }
+import locale
 import ../../share/outcome { outcome_of }
 import ../../src/availability
 import ../../src/planning
+import ../../src/roster
 import ../../src/teams
+import ./capacity { Capacity }
 import ./my_days { MyDays }
 import ./ranked_list { RankedList }
 import ./sprint_dialog { SprintDialog }
@@ -14,6 +17,8 @@ view PlanScreen(team_id: Text) at "/teams/{team_id}" in TeamLayout {
   live team = await Server.teams.summary(team_id)
   live plan = await Server.planning.current(team_id)
   live my_entry = await Server.availability.mine(team_id)
+  live people = await Server.roster.list(team_id)
+  live silent = @people.filter(it => it.is_awaited).map(it => it.name)
   live shown = outcome_of(@plan)
   var is_editing_sprint = false
 
@@ -36,6 +41,11 @@ view PlanScreen(team_id: Text) at "/teams/{team_id}" in TeamLayout {
         dates={@plan.sprint.dates}
         specialties={@plan.specialties}
       />
+      <Capacity shown={@shown}>
+        if not @silent.is_empty() {
+          <p class="alert warning">"Waiting for days from {locale.list(@silent)}."</p>
+        }
+      </Capacity>
     </aside>
   </div>
   if @is_editing_sprint {
