@@ -1,5 +1,6 @@
-import server/scenarios { kill, start }
-import ./crew { new_crew }
+import test_tabs { css }
+import server/scenarios { kill, start, wait }
+import ./crew { new_crew, verdicts_in }
 import ./main { play }
 
 test "any member can estimate, but not over an estimate that they haven't seen" with scenarios {
@@ -57,5 +58,73 @@ test "an item is proposed once, even if it's sent again after a crash" with scen
     start([])
     same_call.send(Server.items.propose(crew.id, Wording { title: "Refunds" }, []))
     expect crew.titles() == ["Refunds"]
+  })
+}
+
+// ## Through the page
+
+test "a member proposes, estimates, rewords and withdraws an item" with scenarios, test_tabs {
+  play(() => {
+    crew = new_crew()
+    crew.give(crew.bo, "Backend", 5)
+    tab = crew.bo.open_tab("/teams/{crew.id}")
+    tab.click("Propose an item")
+    tab.type("Title", "Refunds")
+    tab.type("Backend", "-1")
+    tab.click("Propose")
+    expect tab.is_visible("Enter 0 to 999 days, such as 3 or 2.5.")
+    tab.type("Backend", "6.5")
+    tab.click("Propose")
+    expect verdicts_in(tab) == ["Backend short by 1.5 days"]
+    expect not crew.cy.open_tab("/teams/{crew.id}").is_visible("More for Refunds")
+
+    tab.click("Estimate Refunds")
+    tab.type("Backend", "5")
+    tab.click("Save estimate")
+    expect verdicts_in(tab) == ["Taken"]
+
+    tab.click("More for Refunds")
+    tab.click("Reword")
+    tab.type("Title", "Returns")
+    tab.type("Notes", "Cards only")
+    tab.click("Save")
+    expect tab.texts(css(".line h3, .line .notes")) == ["Returns", "Cards only"]
+
+    tab.click("More for Returns")
+    tab.click("Withdraw")
+    tab.click("Withdraw it")
+    expect tab.is_visible("No work has been proposed")
+  })
+}
+
+test "two people estimate their own specialties at once, and both are kept"
+    with scenarios, test_tabs {
+  play(() => {
+    crew = new_crew()
+    crew.propose("Refunds", [])
+    (bo, cy) = (crew.bo.open_tab("/teams/{crew.id}"), crew.cy.open_tab("/teams/{crew.id}"))
+    bo.click("Estimate Refunds")
+    cy.click("Estimate Refunds")
+    bo.type("Backend", "4")
+    cy.type("Design", "2")
+    bo.click("Save estimate")
+    cy.click("Save estimate")
+    expect cy.has_text(css("dialog"), "changed")
+    wait(1s)
+    cy.click("Save estimate")
+    expect cy.texts(css(".needs b")) == ["2", "4"]
+  })
+}
+
+test "an item is proposed once, whatever the network does" with scenarios, test_tabs {
+  play(() => {
+    crew = new_crew()
+    tab = crew.bo.open_tab("/teams/{crew.id}")
+    tab.click("Propose an item")
+    tab.type("Title", "Refunds")
+    tab.set_network(each(:lost_request(1), :lost_reply(1), :repeat(5s)))
+    tab.click("Propose")
+    wait(45s)
+    expect crew.titles() == ["Refunds"] and verdicts_in(tab) == ["Not estimated"]
   })
 }

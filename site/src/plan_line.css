@@ -51,3 +51,6 @@ h3 { font-size: 1em; font-weight: 500; overflow-wrap: anywhere }
   .line { grid-template: "rank about about" ". verdict buttons" / 1.25rem minmax(0, 1fr) auto; column-gap: 0.5rem }
   .verdict { align-items: start }
 }
+
+/* A menu that someone can't use keeps its space, so that the rows line up. */
+.buttons > :global(button:disabled) { visibility: hidden }

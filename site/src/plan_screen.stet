@@ -3,6 +3,7 @@ import icons { Icon }
 import locale
 import ../../share/outcome { outcome_of }
 import ../../src/availability
+import ../../src/items
 import ../../src/planning
 import ../../src/roster
 import ../../src/teams
@@ -17,6 +18,7 @@ view PlanScreen(team_id: Text) at "/teams/{team_id}" in TeamLayout {
   live team = await Server.teams.summary(team_id)
   live plan = await Server.planning.current(team_id)
   live my_entry = await Server.availability.mine(team_id)
+  live changeable_ids = await Server.items.changeable_ids(team_id)
   live people = await Server.roster.list(team_id)
   live silent = @people.filter(it => it.is_awaited).map(it => it.name)
   live shown = outcome_of(@plan)
@@ -33,7 +35,7 @@ view PlanScreen(team_id: Text) at "/teams/{team_id}" in TeamLayout {
     }
   </header>
   <div class="plan">
-    <RankedList shown={@shown}/>
+    <RankedList team_id={team_id} shown={@shown} changeable_ids={@changeable_ids}/>
     <aside class="stack">
       <MyDays
         team_id={team_id}

@@ -5,7 +5,7 @@ import icons { Icon }
 import widgets/dialog
 import ../../share/specialty { Specialty }
 import ../../src/specialties
-import ./layout { Field }
+import ./layout { DialogButtons, Field }
 import ./specialty_label { SpecialtyLabel }
 
 pub view SpecialtyList(team_id: Text, all: List<Specialty>, is_owner: Bool) {
@@ -82,10 +82,7 @@ view RenameDialog(team_id: Text, shown: Specialty, on.close) {
       }
     >
       <Field label="Name" value={edit @draft} required autofocus/>
-      <footer>
-        <button type="button" on.click={on.close()}>"Cancel"</button>
-        <button class="primary">"Save"</button>
-      </footer>
+      <DialogButtons accept="Save" on.cancel={on.close()}/>
     </form>
   </dialog.Dialog>
 }

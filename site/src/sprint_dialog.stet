@@ -3,7 +3,7 @@ import editing { Draft }
 import widgets/dialog
 import ../../share/sprint { Sprint }
 import ../../src/sprints
-import ./layout { Field }
+import ./layout { DialogButtons, Field }
 
 pub view SprintDialog(team_id: Text, sprint: Sprint, on.close) {
   var draft = Draft.of(sprint)
@@ -28,10 +28,7 @@ pub view SprintDialog(team_id: Text, sprint: Sprint, on.close) {
         <Field label="First day" type="date" value={edit @draft.dates.starts} required/>
         <Field label="Last day" type="date" value={edit @draft.dates.ends} required/>
       </div>
-      <footer>
-        <button type="button" on.click={on.close()}>"Cancel"</button>
-        <button class="primary">"Save sprint"</button>
-      </footer>
+      <DialogButtons accept="Save sprint" on.cancel={on.close()}/>
     </form>
   </dialog.Dialog>
 }

@@ -1,0 +1,54 @@
+// What a member can do to one item of the list.
+import calls
+import icons { Icon }
+import widgets/dialog
+import widgets/menus
+import ../../share/item { Item }
+import ../../share/specialty { Specialty }
+import ../../src/items
+import ./item_dialogs { EstimateDialog, RewordDialog }
+
+type OpenDialog = estimate | reword
+
+pub view ItemButtons(team_id: Text, shown: Item, specialties: List<Specialty>, may_change: Bool) {
+  live title = shown.wording.title
+  live decision = calls.deciding_on(shown)
+  var open: OpenDialog? = none
+
+  action withdraw() {
+    skip if running
+
+    if await dialog.confirm(
+      "Withdraw “{@title}”?",
+      detail: "Its notes and its estimate go with it.",
+      accept: "Withdraw it",
+      is_destructive: true,
+    ) {
+      await Server.items.withdraw(team_id, @decision.seen)
+    }
+  }
+
+  <button
+    class="small"
+    class.ghost={not shown.estimate.is_empty()}
+    aria-label="Estimate {@title}"
+    on.click={@open = :estimate}
+  >
+    "Estimate"
+  </button>
+  <menus.Menu class="ghost icon small" aria-label="More for {@title}" disabled={not may_change}>
+    view label() { <Icon name={icons.ellipsis}/> }
+    <menus.MenuItem on.click={@open = :reword}>"Reword"</menus.MenuItem>
+    <menus.MenuItem on.click={withdraw()}>"Withdraw"</menus.MenuItem>
+  </menus.Menu>
+  match @open {
+    some(:estimate) => <EstimateDialog
+      team_id={team_id}
+      shown={shown}
+      specialties={specialties}
+      on.close={@open = none}
+    />
+    some(:reword) => <RewordDialog team_id={team_id} shown={shown} on.close={@open = none}/>
+    none => {}
+  }
+}

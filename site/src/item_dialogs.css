@@ -1,0 +1,1 @@
+.notes { white-space: pre-line; overflow-wrap: anywhere }

@@ -1,0 +1,98 @@
+// The forms that propose, estimate and reword an item.
+import editing { Draft }
+import widgets/dialog
+import widgets/toasts
+import ../../share/item { Item, needs_of }
+import ../../share/specialty { Specialty }
+import ../../src/items
+import ./layout { DialogButtons, Field }
+import ./specialty_label { SpecialtyLabel }
+
+pub view ProposeDialog(team_id: Text, specialties: List<Specialty>, on.close) {
+  <dialog.Dialog aria-label="Propose work" on.close={on.close()}>
+    <h2>"Propose work"</h2>
+    <form
+      on.submit={
+        await Server.items.propose(team_id, form)
+        toasts.show("It's been added at the end of the list.", kind: :success)
+        on.close()
+      }
+    >
+      <Field label="Title" name="title" required autocomplete="off" autofocus/>
+      <label>"Notes" <textarea name="notes"></textarea></label>
+      <fieldset>
+        <legend>"Days needed"</legend>
+        <div class="field-grid">
+          for i, one in specialties {
+            <div>
+              <input type="hidden" name="needs[{i}].specialty_id" value={one.id}/>
+              <label>
+                <SpecialtyLabel specialties={specialties} id={one.id}/>
+                <input name="needs[{i}].days" inputmode="decimal" autocomplete="off"/>
+              </label>
+            </div>
+          }
+        </div>
+        <small class="muted">"Leave these blank to let the team estimate it later."</small>
+      </fieldset>
+      <DialogButtons accept="Propose" on.cancel={on.close()}/>
+    </form>
+  </dialog.Dialog>
+}
+
+// Each need has a key, so two people who estimate different specialties at once both keep theirs.
+pub view EstimateDialog(team_id: Text, shown: Item, specialties: List<Specialty>, on.close) {
+  var draft = Draft.of(needs_of(shown.estimate, specialties))
+
+  <dialog.Dialog aria-label="Estimate an item" on.close={on.close()}>
+    <hgroup>
+      <h2>{shown.wording.title}</h2>
+      <p>"Proposed by {shown.author}"</p>
+    </hgroup>
+    if not shown.wording.notes.is_blank() { <p class="notes">{shown.wording.notes}</p> }
+    <form
+      edits={edit @draft}
+      key={shown.id}
+      on.submit={
+        await Server.items.set_estimate(team_id, shown.id, form)
+        on.close()
+      }
+    >
+      <fieldset>
+        <legend>"Days needed"</legend>
+        <div class="field-grid">
+          for i, need in @draft {
+            <div>
+              <label>
+                <SpecialtyLabel specialties={specialties} id={need.specialty_id.text()}/>
+                <input value={edit @draft[i].days} inputmode="decimal" autocomplete="off"/>
+              </label>
+            </div>
+          }
+        </div>
+        <small class="muted">"Leave a specialty blank if this needs none of it."</small>
+      </fieldset>
+      <DialogButtons accept="Save estimate" on.cancel={on.close()}/>
+    </form>
+  </dialog.Dialog>
+}
+
+pub view RewordDialog(team_id: Text, shown: Item, on.close) {
+  var draft = Draft.of(shown.wording)
+
+  <dialog.Dialog aria-label="Reword an item" on.close={on.close()}>
+    <h2>"Reword an item"</h2>
+    <form
+      edits={edit @draft}
+      key={shown.id}
+      on.submit={
+        await Server.items.reword(team_id, shown.id, form)
+        on.close()
+      }
+    >
+      <Field label="Title" value={edit @draft.title} required autofocus/>
+      <label>"Notes" <textarea value={edit @draft.notes}></textarea></label>
+      <DialogButtons accept="Save" on.cancel={on.close()}/>
+    </form>
+  </dialog.Dialog>
+}
