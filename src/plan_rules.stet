@@ -12,6 +12,10 @@ pub fn only_own_days(before: State, after: State, user_id: Str) -> Bool {
   })
 }
 
+pub fn only_owner_ranks(before: State, after: State, user_id: Str) -> Bool {
+  after.rankings.all_changes(before.rankings, (team_id, _, _) => before.is_owner(team_id, user_id))
+}
+
 pub fn days_fit_sprint(before: State, after: State) -> Bool {
   after.offers.all_changes(before.offers, ((team_id, _), _, _) => offers_fit(after, team_id))
     and after.next_sprints.all_changes(

@@ -1,6 +1,6 @@
 import ../share/days { EnteredDays }
 import ../share/sprint { dates }
-import ./state { NextSprint, put_item, sample_item, who_may }
+import ./state { NextSprint, Ranking, put_item, sample_item, who_may }
 
 fn who_may_offer(member_id: Str, specialty_id: Str, given: EnteredDays?) -> List<Text> {
   who_may(db => db.offers.put(("t", member_id), Offer { specialty_id, days: given }))
@@ -35,4 +35,8 @@ test "members propose and estimate, and only an item's author or the product own
 
 test "an item is private to the team that it's filed under" {
   expect who_may(db => db.items.put(("t", "logo"), Private("u", sample_item("bo")))).is_empty()
+}
+
+test "only the product owner can reorder the plan" {
+  expect who_may(db => db.rankings.put("t", Ranking { item_ids: ["logo"] })) == ["ann"]
 }

@@ -1,13 +1,15 @@
 // The plan for a team's next sprint.
+import calls
 import server/backend { User }
 import ../share/plan { Plan }
+import ../share/ranking
 import ./access
 import ./access { Viewer }
 import ./availability
 import ./items
 import ./specialties
 import ./sprints
-import ./state { State }
+import ./state { Ranking, State }
 
 export query current(user: User, db: State, team_id: Text) -> Plan {
   plan_for(db, access.permit(db, user, team_id, :take_part))
@@ -18,6 +20,18 @@ pub fn plan_for(db: State, viewer: Viewer) -> Plan {
     sprint: sprints.next(db, viewer.team_id),
     specialties: specialties.of_team(db, viewer.team_id),
     contributions: availability.contributions(db, viewer.team_id),
-    items: items.ids(db, viewer.team_id).map(id => items.shown(db, viewer, id)),
+    items: ranked_ids(db, viewer.team_id).map(id => items.shown(db, viewer, id)),
   }
+}
+
+// Moves one item, and not the whole list, so a screen that's behind can't undo other moves.
+export mutation move(user: User, edit db: State, team_id: Text, id: Text, before: Text?) {
+  _ = access.permit(db, user, team_id, :rank)
+  item_ids = ranking.moved(ranked_ids(db, team_id), id, before)
+    else fail calls.invalid("The list changed while you were moving that. Try again.")
+  db.rankings.put(team_id, Ranking { item_ids })
+}
+
+fn ranked_ids(db: State, team_id: Str) -> List<Text> {
+  ranking.in_order(items.ids(db, team_id), db.rankings.get(team_id)?.item_ids else [])
 }

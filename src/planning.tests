@@ -1,5 +1,6 @@
+import calls { Seen }
 import test_tabs { css }
-import server/scenarios { becomes_true }
+import server/scenarios { becomes_true, kill, start, wait }
 import ./crew { new_crew, planning_crew, ranking_in, verdicts_in }
 import ./main { play }
 
@@ -80,5 +81,69 @@ test "the plan says whose days are still missing" with scenarios, test_tabs {
     expect tab.is_visible("Waiting for days from Bo and Cy.")
     crew.give(crew.bo, "QA", 0)
     expect becomes_true(5s, () => tab.is_visible("Waiting for days from Cy."))
+  })
+}
+
+// ## Ranking
+
+test "the product owner reorders the list, and the cutoff follows" with scenarios, test_tabs {
+  play(() => {
+    crew = planning_crew()
+    tab = crew.ann.open_tab("/teams/{crew.id}")
+    tab.click("More for Gift cards")
+    tab.click("Move to the top")
+    expect ranking_in(tab) == ["Gift cards", cut, "Refunds", "Receipts", "Wallet", "Dark mode"]
+    expect verdicts_in(tab)[..3] == ["Taken", "Backend short by 1.5 days", "Design short by 1 day"]
+
+    tab.click("More for Refunds")
+    tab.click("Move to the bottom")
+    expect tab.texts(css(".cutoff span")) == ["Design and Backend ran out"]
+    kill()
+    start([])
+    crew.propose("Coupons", [])
+    expect crew.titles() == ["Gift cards", "Receipts", "Wallet", "Dark mode", "Refunds", "Coupons"]
+  })
+}
+
+test "an item can be dragged to a new rank" with scenarios, test_tabs {
+  play(() => {
+    crew = planning_crew()
+    tab = crew.ann.open_tab("/teams/{crew.id}")
+    tab.drag(css(".line h3", text: "Wallet"), css(".line h3", text: "Refunds"))
+    expect becomes_true(5s, () => crew.titles()[..2] == ["Wallet", "Refunds"])
+    expect ranking_in(tab)[..3] == ["Wallet", "Refunds", cut]
+  })
+}
+
+test "a move shows at once, and goes back if it can't be saved" with scenarios, test_tabs {
+  play(() => {
+    crew = planning_crew()
+    tab = crew.ann.open_tab("/teams/{crew.id}")
+    tab.set_network(:offline)
+    tab.click("More for Gift cards")
+    tab.click("Move to the top")
+    expect ranking_in(tab)[..2] == ["Gift cards", cut]
+    wait(1m)
+    expect ranking_in(tab)[..2] == ["Refunds", "Gift cards"]
+  })
+}
+
+test "a member can't reorder the list" with scenarios, test_tabs {
+  play(() => {
+    crew = planning_crew()
+    tab = crew.bo.open_tab("/teams/{crew.id}")
+    tab.click("More for Wallet")
+    expect not tab.is_visible("Move to the top")
+    expect crew.bo.send(Server.planning.move(crew.id, crew.item("Wallet").id, none)) fails e
+      and e.message == "Only the product owner can reorder the plan."
+  })
+}
+
+test "an item can't be moved next to one that has been withdrawn" with scenarios {
+  play(() => {
+    crew = planning_crew()
+    late = Server.planning.move(crew.id, crew.item("Wallet").id, crew.item("Refunds").id)
+    crew.bo.send(Server.items.withdraw(crew.id, Seen.of(crew.item("Refunds"))))
+    expect crew.ann.send(late) fails e and e.message.starts_with("The list changed")
   })
 }

@@ -23,6 +23,9 @@ pub data Team { name: TeamName, owner_id: Text }
 
 pub data NextSprint { number: Int, goal: Goal = "", dates: Dates }
 
+// The order that the product owner last set. Proposing or withdrawing an item doesn't touch it.
+pub data Ranking { item_ids: List<Text> }
+
 pub data Member { joined_at: Moment }
 pub data MemberIndexes { user: store.Index<Text> }
 
@@ -43,6 +46,7 @@ pub type State {
   pub teams: store.Table<Text, Team> = store.Table(),
   pub invitation_codes: store.Table<Text, Private<Text>> = store.Table(),
   pub next_sprints: store.Table<Text, NextSprint> = store.Table(),
+  pub rankings: store.Table<Text, Ranking> = store.Table(),
 
   // By team id and user id.
   pub memberships: store.Table<(Text, Text), Member, store.InMemory, MemberIndexes> = store.Table(),
@@ -82,6 +86,7 @@ pub State is saved_state.Stored {
       teams: _,
       invitation_codes: _,
       next_sprints: _,
+      rankings: _,
       memberships: _,
       offers: _,
       specialties: _,
@@ -127,6 +132,12 @@ pub State is saved_state.Stored {
       plan_rules.only_members_change_items(before, after, tx.user_id),
     )
     proved require kept_items
+
+    kept_rankings = tx.keeps_rule(
+      "only the product owner can reorder the plan",
+      plan_rules.only_owner_ranks(before, after, tx.user_id),
+    )
+    proved require kept_rankings
 
     tx.guard_rule(
       "nobody gives more days than the sprint has",

@@ -10,7 +10,14 @@ import ./item_dialogs { EstimateDialog, RewordDialog }
 
 type OpenDialog = estimate | reword
 
-pub view ItemButtons(team_id: Text, shown: Item, specialties: List<Specialty>, may_change: Bool) {
+// `children` has more choices for the menu.
+pub view ItemButtons(
+  team_id: Text,
+  shown: Item,
+  specialties: List<Specialty>,
+  may_change: Bool,
+  children: view(),
+) {
   live title = shown.wording.title
   live decision = calls.deciding_on(shown)
   var open: OpenDialog? = none
@@ -38,6 +45,7 @@ pub view ItemButtons(team_id: Text, shown: Item, specialties: List<Specialty>, m
   </button>
   <menus.Menu class="ghost icon small" aria-label="More for {@title}" disabled={not may_change}>
     view label() { <Icon name={icons.ellipsis}/> }
+    children()
     <menus.MenuItem on.click={@open = :reword}>"Reword"</menus.MenuItem>
     <menus.MenuItem on.click={withdraw()}>"Withdraw"</menus.MenuItem>
   </menus.Menu>

@@ -2,6 +2,8 @@
 import icons { Icon }
 import locale
 import ../../share/outcome { outcome_of }
+import ../../share/plan { Plan }
+import ../../share/ranking
 import ../../src/availability
 import ../../src/items
 import ../../src/planning
@@ -21,7 +23,7 @@ view PlanScreen(team_id: Text) at "/teams/{team_id}" in TeamLayout {
   live changeable_ids = await Server.items.changeable_ids(team_id)
   live people = await Server.roster.list(team_id)
   live silent = @people.filter(it => it.is_awaited).map(it => it.name)
-  live shown = outcome_of(@plan)
+  live shown = outcome_of(with_pending_moves(@plan))
   var is_editing_sprint = false
 
   <title>"Sprint {@plan.sprint.number} · {@team.name}"</title>
@@ -35,7 +37,12 @@ view PlanScreen(team_id: Text) at "/teams/{team_id}" in TeamLayout {
     }
   </header>
   <div class="plan">
-    <RankedList team_id={team_id} shown={@shown} changeable_ids={@changeable_ids}/>
+    <RankedList
+      team_id={team_id}
+      shown={@shown}
+      changeable_ids={@changeable_ids}
+      may_rank={@team.is_owner}
+    />
     <aside class="stack">
       <MyDays
         team_id={team_id}
@@ -53,4 +60,14 @@ view PlanScreen(team_id: Text) at "/teams/{team_id}" in TeamLayout {
   if @is_editing_sprint {
     <SprintDialog team_id={team_id} sprint={@plan.sprint} on.close={@is_editing_sprint = false}/>
   }
+}
+
+// A move shows at once, with its effect on the cutoff, and goes back if it isn't saved.
+fn with_pending_moves(saved: Plan) -> Plan {
+  var order = saved.items.map(it => it.id)
+  for call in Server.planning.move.pending {
+    order = ranking.moved(order, call.args.id, call.args.before) else order
+  }
+
+  Plan { ..saved, items: saved.items.sorted_by(it => order.find(it.id) else order.size) }
 }

@@ -1,11 +1,15 @@
 // The proposed work, in the product owner's order.
 import icons { Icon }
+import extra/sortable { Sortable }
+import widgets/menus
 import ../../share/outcome { Outcome }
+import ../../share/specialty { Specialty }
+import ../../src/planning
 import ./item_buttons { ItemButtons }
 import ./item_dialogs { ProposeDialog }
-import ./plan_line { PlanLine, rows_of }
+import ./plan_line { PlanLine, PlanRow, rows_of }
 
-pub view RankedList(team_id: Text, shown: Outcome, changeable_ids: List<Text>) {
+pub view RankedList(team_id: Text, shown: Outcome, changeable_ids: List<Text>, may_rank: Bool) {
   live rows = rows_of(shown)
   var is_proposing = false
 
@@ -13,7 +17,10 @@ pub view RankedList(team_id: Text, shown: Outcome, changeable_ids: List<Text>) {
     <div class="row">
       <hgroup>
         <h2>"Ranked work"</h2>
-        <p>"Going down the list, each item is taken if all of it still fits."</p>
+        <p>
+          "Each item in turn is taken if all of it still fits."
+          if may_rank { " Drag to reorder." }
+        </p>
       </hgroup>
       <button class="end" on.click={@is_proposing = true}>
         <Icon name={icons.plus}/>"Propose an item"
@@ -32,21 +39,78 @@ pub view RankedList(team_id: Text, shown: Outcome, changeable_ids: List<Text>) {
         <h3>"No work has been proposed"</h3>
         <p>"Propose an item and estimate it, and you'll see whether it fits."</p>
       </div>
+    } else if may_rank {
+      <Sortable
+        class="plan-list"
+        label="Ranked work"
+        items={@rows}
+        id={row => row.id}
+        name={row => Text(row.line.item.wording.title)}
+        on.move={Server.planning.move(team_id, value.id, value.before)}
+      >
+        view row(row) {
+          <ItemRow
+            team_id={team_id}
+            row={row}
+            specialties={shown.specialties}
+            may_change={changeable_ids.has(row.id)}
+          >
+            <MoveChoices
+              team_id={team_id}
+              id={row.id}
+              first_id={@rows.first()?.id}
+              last_id={@rows.last()?.id}
+            />
+          </ItemRow>
+        }
+      </Sortable>
     } else {
       <ol class="plan-list" aria-label="Ranked work">
         for row in @rows {
           <li>
-            <PlanLine row={row} specialties={shown.specialties}>
-              <ItemButtons
-                team_id={team_id}
-                shown={row.line.item}
-                specialties={shown.specialties}
-                may_change={changeable_ids.has(row.id)}
-              />
-            </PlanLine>
+            <ItemRow
+              team_id={team_id}
+              row={row}
+              specialties={shown.specialties}
+              may_change={changeable_ids.has(row.id)}
+            />
           </li>
         }
       </ol>
     }
   </div>
+}
+
+// `children` has more choices for the row's menu.
+view ItemRow(
+  team_id: Text,
+  row: PlanRow,
+  specialties: List<Specialty>,
+  may_change: Bool,
+  children: view(),
+) {
+  <PlanLine row={row} specialties={specialties}>
+    <ItemButtons
+      team_id={team_id}
+      shown={row.line.item}
+      specialties={specialties}
+      may_change={may_change}
+    >
+      children()
+    </ItemButtons>
+  </PlanLine>
+}
+
+// These save a long drag.
+view MoveChoices(team_id: Text, id: Text, first_id: Text?, last_id: Text?) {
+  if id != first_id {
+    <menus.MenuItem on.click={Server.planning.move(team_id, id, first_id)}>
+      "Move to the top"
+    </menus.MenuItem>
+  }
+  if id != last_id {
+    <menus.MenuItem on.click={Server.planning.move(team_id, id, none)}>
+      "Move to the bottom"
+    </menus.MenuItem>
+  }
 }
