@@ -14,9 +14,11 @@ pub fn moved(ids: [Text], id: Text, before: Text?) -> List<Text>? {
   claim if result is some(order) { is_permutation(order, ids) }
   claim if result is some(order) { order.filter(it => it != id) == ids.filter(it => it != id) }
 
-  var order: List<Text> = copy ids
-  _ = order.remove(try ids.find(id))
-  place = if before is some(next) { try order.find(next) } else { order.size }
-  order.insert(place, id)
-  order
+  from = try ids.find(id)
+  others: List<Text> = ids[..from] + ids[from + 1..]
+  place = if before is some(next) { try others.find(next) } else { others.size }
+  prove ids == ids[..from] + [id] + ids[from + 1..]
+  prove others == others[..place] + others[place..]
+  prove others.filter(it => it != id) == ids.filter(it => it != id)
+  others[..place] + [id] + others[place..]
 }
