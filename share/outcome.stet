@@ -22,7 +22,7 @@ pub fn outcome_of(proposed: Plan) -> Outcome {
   // The chosen items never need more days of a specialty than its people have given.
   claim every id: Text { used(result.lines, id) <= given(result.contributions, id) }
 
-  Plan { sprint: next, specialties, contributions, items } = proposed
+  Plan { sprint: next, specialties, contributions, items, revision: _ } = proposed
   Outcome {
     sprint: next,
     specialties,
@@ -45,6 +45,13 @@ pub fn Outcome.planned_days(self, specialty_id: Str) -> Days {
   } else {
     0
   })
+}
+
+pub fn Outcome.is_within_days(self) -> Bool {
+  claim result
+    == every one in @specialties { used(@lines, one.id) <= given(@contributions, one.id) }
+
+  @specialties.all(one => @planned_days(one.id) <= @available_days(one.id))
 }
 
 pub fn Outcome.total_available(self) -> Days { @specialties.sum(one => @available_days(one.id)) }

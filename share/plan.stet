@@ -1,7 +1,7 @@
 // All that goes into planning one sprint.
 import ./cutoff { days_of }
 import ./days { Days, EnteredDays }
-import ./item { Item }
+import ./item { Estimate, Item }
 import ./specialty { Specialty }
 import ./sprint { Sprint }
 
@@ -14,7 +14,29 @@ pub data Plan {
   specialties: List<Specialty>,
   contributions: List<Contribution>,
   items: List<Item>,
+
+  // This goes up whenever an item or anyone's days change, so it shows a change that was undone.
+  revision: Int,
 }
+
+// Tells the product owner why a plan that they were shown can no longer be committed.
+pub fn describe_change(shown: Plan, current: Plan) -> Text {
+  if current.sprint.number != shown.sprint.number {
+    return "Sprint {shown.sprint.number} has already been committed."
+  }
+
+  what = if current.contributions != shown.contributions {
+    "Someone's availability has"
+  } else if current.estimates() != shown.estimates() {
+    "The estimates have"
+  } else {
+    "Something has"
+  }
+
+  "{what} changed since this plan was shown, so it can't be committed."
+}
+
+fn Plan.estimates(self) -> Map<Text, Estimate> { Map.of(@items, it => (it.id, it.estimate)) }
 
 // A specialty's available days are the sum of what its people give.
 pub fn available(contributions: [Contribution]) -> Map<Text, Days> {

@@ -21,6 +21,11 @@ pub fn first_dates(today: Date) -> Dates {
   dates_from(today.monday(), days_later: 7, day_count: 12)
 }
 
+// The sprint after this one is as long, and starts on the same day of the week.
+pub fn Dates.following(self) -> Dates {
+  dates_from(@starts, days_later: @day_count().ceil_div(7) * 7, day_count: @day_count())
+}
+
 fn dates_from(day: Date, days_later: Int, day_count: Int) -> Dates {
   starts = day.plus_days(days_later) else panic("sprints are far from the calendar's end")
   ends = starts.plus_days(day_count - 1) else panic("sprints are far from the calendar's end")

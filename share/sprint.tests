@@ -17,3 +17,8 @@ test "a sprint isn't over while it's still its last day anywhere" {
   expect not fortnight.are_over(day("2027-03-20").start_of_day() + 11h)
   expect fortnight.are_over(day("2027-03-20").start_of_day() + 12h)
 }
+
+test "the following sprint keeps the length and the weekday, and doesn't overlap" {
+  expect dates("2027-03-08", "2027-03-19").following() == dates("2027-03-22", "2027-04-02")
+  expect dates("2027-03-03", "2027-03-09").following() == dates("2027-03-10", "2027-03-16")
+}

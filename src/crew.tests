@@ -8,6 +8,7 @@ import ../share/plan { Plan }
 import ../share/specialty { Specialty }
 import ./account { joined }
 import ./availability { Entry }
+import ./commitments
 import ./invitations
 import ./items
 import ./planning
@@ -68,6 +69,9 @@ pub fn Crew.estimating(self, title: Str, amounts: [(Str, EnteredDays)]) -> Expor
   was = needs_of(found.estimate, @plan().specialties)
   Server.items.set_estimate(@id, found.id, Edit.of(was, @needs(amounts)))
 }
+
+// The call that commits the plan as it is now.
+pub fn Crew.committing(self) -> ExportCall<()> { Server.commitments.commit(@id, Seen.of(@plan())) }
 
 // A plan that has one of each kind of line. Design has 4 days, and Backend has 10 from two people.
 //

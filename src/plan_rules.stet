@@ -1,5 +1,6 @@
 // The rules about planning a sprint. `State.rules` names them, and runs them after every change.
 import server/private_rows { Private }
+import server/store
 import ../share/days { Days }
 import ./state { Offer, SavedItem, State }
 
@@ -14,6 +15,21 @@ pub fn only_own_days(before: State, after: State, user_id: Str) -> Bool {
 
 pub fn only_owner_ranks(before: State, after: State, user_id: Str) -> Bool {
   after.rankings.all_changes(before.rankings, (team_id, _, _) => before.is_owner(team_id, user_id))
+}
+
+// A commitment only goes when its whole team does.
+pub fn only_owner_commits(before: State, after: State, user_id: Str) -> Bool {
+  after.commitments.all_changes(before.commitments, ((team_id, _), old_row, new_row) => {
+    before.is_owner(team_id, user_id)
+      and (old_row is none or (new_row is none and not after.teams.has(team_id)))
+  })
+}
+
+pub fn commitments_fit(before: State, after: State) -> Bool {
+  after.commitments.all_changes(before.commitments, ((team_id, _), _, new_row) => {
+    stored = new_row else return true
+    stored.owner == team_id and inside(stored) is some(saved) and saved.outcome.is_within_days()
+  })
 }
 
 pub fn days_fit_sprint(before: State, after: State) -> Bool {
@@ -48,13 +64,32 @@ fn may_change_item(
   user_id: Str,
   is_owner: Bool,
 ) -> Bool {
-  was = old_item else return new_item?.author_id == user_id
-  is_theirs = is_owner or was.author_id == user_id
-  now = new_item else return is_theirs
-  now.author_id == was.author_id and (is_theirs or now.wording == was.wording)
+  now = new_item else return is_owner or old_item?.author_id == user_id
+  was = old_item else return now.author_id == user_id
+  now.author_id == was.author_id
+    and (is_owner or was.author_id == user_id or now.wording == was.wording)
 }
 
 fn inside<T: Copy + Owned>(row: Private<T>?) -> T? {
   stored = try row
   stored.read(private_rows.read_as(stored.owner))
+}
+
+// The teams in which this change has touched an item or someone's days.
+pub fn teams_with_new_inputs(before: State, after: State) -> Set<Text> {
+  var team_ids = Set<Text>()
+  add_changed_teams(edit team_ids, before.items, after.items)
+  add_changed_teams(edit team_ids, before.offers, after.offers)
+  team_ids
+}
+
+fn add_changed_teams<V: store.Row + Equal + Copy + Owned>(
+  edit team_ids: Set<Text>,
+  before: store.Table<(Text, Text), V>,
+  after: store.Table<(Text, Text), V>,
+) {
+  _ = after.all_changes(before, ((team_id, _), _, _) => {
+    team_ids.add(team_id)
+    true
+  })
 }

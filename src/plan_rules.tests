@@ -1,6 +1,6 @@
 import ../share/days { EnteredDays }
 import ../share/sprint { dates }
-import ./state { NextSprint, Ranking, put_item, sample_item, who_may }
+import ./state { NextSprint, Ranking, force_commit, put_item, sample_item, who_may }
 
 fn who_may_offer(member_id: Str, specialty_id: Str, given: EnteredDays?) -> List<Text> {
   who_may(db => db.offers.put(("t", member_id), Offer { specialty_id, days: given }))
@@ -39,4 +39,15 @@ test "an item is private to the team that it's filed under" {
 
 test "only the product owner can reorder the plan" {
   expect who_may(db => db.rankings.put("t", Ranking { item_ids: ["logo"] })) == ["ann"]
+}
+
+test "only the product owner can commit the plan, and it then never changes" {
+  expect who_may(db => force_commit(edit db, 2, 3)) == ["ann"]
+  expect who_may(db => force_commit(edit db, 1, 4)).is_empty()
+  expect who_may(db => db.commitments.remove(("t", 1))).is_empty()
+}
+
+test "the chosen items never need more days of a specialty than are available" {
+  expect who_may(db => force_commit(edit db, 2, 8)) == ["ann"]
+  expect who_may(db => force_commit(edit db, 2, 8.1)).is_empty()
 }

@@ -21,6 +21,7 @@ pub fn plan_for(db: State, viewer: Viewer) -> Plan {
     specialties: specialties.of_team(db, viewer.team_id),
     contributions: availability.contributions(db, viewer.team_id),
     items: ranked_ids(db, viewer.team_id).map(id => items.shown(db, viewer, id)),
+    revision: db.revisions.get(viewer.team_id) else 0,
   }
 }
 

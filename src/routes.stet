@@ -4,6 +4,7 @@ import server/http
 import ./account
 import ./account_mail
 import ./availability
+import ./commitments
 import ./invitations
 import ./items
 import ./people
@@ -26,6 +27,7 @@ pub fn config() -> http.Config {
 pub fn add(edit router: backend.Router) {
   account.add_routes(edit router)
   availability.add_routes(edit router)
+  commitments.add_routes(edit router)
   invitations.add_routes(edit router)
   items.add_routes(edit router)
   people.add_routes(edit router)

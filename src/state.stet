@@ -6,6 +6,7 @@ import server/saved_state
 import server/store
 import ../share/days { EnteredDays }
 import ../share/item { Estimate, Wording }
+import ../share/outcome { Outcome }
 import ../share/specialty { SpecialtyName }
 import ../share/sprint { Dates, Goal }
 import ./plan_rules
@@ -38,6 +39,9 @@ pub data Offer { specialty_id: Text, days: EnteredDays? }
 
 pub data SavedItem { wording: Wording, author_id: Text, estimate: Estimate }
 
+// A committed plan keeps its own copy of every name and figure, so later edits can't change it.
+pub data Commitment { outcome: Outcome, committed_by: Text, committed_at: Moment }
+
 pub type State {
   // By user id. Show these to others, and not email addresses.
   pub names: store.Table<Text, UserName> = store.Table(),
@@ -47,6 +51,7 @@ pub type State {
   pub invitation_codes: store.Table<Text, Private<Text>> = store.Table(),
   pub next_sprints: store.Table<Text, NextSprint> = store.Table(),
   pub rankings: store.Table<Text, Ranking> = store.Table(),
+  pub revisions: store.Table<Text, Int> = store.Table(),
 
   // By team id and user id.
   pub memberships: store.Table<(Text, Text), Member, store.InMemory, MemberIndexes> = store.Table(),
@@ -55,6 +60,9 @@ pub type State {
   // By team id and the row's own id.
   pub specialties: store.Table<(Text, Text), SpecialtyName> = store.Table(),
   pub items: store.Table<(Text, Text), Private<SavedItem>> = store.Table(),
+
+  // By team id and sprint number.
+  pub commitments: store.Table<(Text, Int), Private<Commitment>> = store.Table(),
 }
 
 pub State is store.Tables
@@ -77,6 +85,13 @@ pub State is saved_state.Stored {
   keeps_jobs = true
   staff_role = Role.staff.rank()  // The lowest rank for an export that takes `Staff`.
 
+  // Raising a team's revision here means that no mutation can forget to.
+  fn add_to_change(before: State, edit after: State, edit _tx: saved_state.Tx) {
+    for team_id in plan_rules.teams_with_new_inputs(before, after) {
+      after.revisions.put(team_id, (before.revisions.get(team_id) else 0) + 1)
+    }
+  }
+
   // This runs after every change, whichever mutation, job or sign-up made it. If a rule is broken,
   // nothing is saved. `stet prove` shows that no mutation breaks one that has a `proved require`.
   fn rules(before: State, after: State, edit tx: saved_state.Tx) {
@@ -91,6 +106,8 @@ pub State is saved_state.Stored {
       offers: _,
       specialties: _,
       items: _,
+      revisions: _,
+      commitments: _,
     } = after
 
     only_own_name = names.all_changes(before.names, (member_id, _, _) => member_id == tx.user_id)
@@ -138,6 +155,18 @@ pub State is saved_state.Stored {
       plan_rules.only_owner_ranks(before, after, tx.user_id),
     )
     proved require kept_rankings
+
+    kept_commitments = tx.keeps_rule(
+      "only the product owner can commit the plan, and it then never changes",
+      plan_rules.only_owner_commits(before, after, tx.user_id),
+    )
+    proved require kept_commitments
+
+    // The walk is proved to keep this. The guard is for any other way of saving a commitment.
+    tx.guard_rule(
+      "the chosen items never need more days of a specialty than are available",
+      plan_rules.commitments_fit(before, after),
+    )
 
     tx.guard_rule(
       "nobody gives more days than the sprint has",

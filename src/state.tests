@@ -1,6 +1,10 @@
 // These helpers are for breaking each rule on purpose. The mutations never do, so nothing else
 // would notice if a rule were weakened or removed.
-import ../share/sprint { dates }
+import ../share/cutoff { Line }
+import ../share/item { Item }
+import ../share/plan { Contribution }
+import ../share/specialty { Specialty }
+import ../share/sprint { Sprint, dates }
 
 // Ann is the product owner of the team "t", and Bo and Cy are its other members.
 fn sample_state() -> State {
@@ -14,6 +18,7 @@ fn sample_state() -> State {
   sample.next_sprints.insert("t", NextSprint { number: 2, dates: fortnight })
   sample.offers.insert(("t", "bo"), Offer { specialty_id: "design", days: 8 })
   put_item(edit sample, "logo", sample_item("bo"))
+  force_commit(edit sample, 1, 3)
   sample
 }
 
@@ -25,6 +30,20 @@ pub fn sample_item(author_id: Str, design_days: EnteredDays = 3) -> SavedItem {
 
 pub fn put_item(edit db: State, id: Str, saved: SavedItem) {
   db.items.put(("t", id), Private("t", saved))
+}
+
+// Commits to one item, without any of the mutation's checks. Design has 8 days.
+pub fn force_commit(edit db: State, number: Int, design_days: EnteredDays) {
+  SavedItem { wording, estimate, .. } = sample_item("bo", design_days)
+  chosen = Outcome {
+    sprint: Sprint { number, goal: "", dates: dates("2027-02-22", "2027-03-05") },
+    specialties: [Specialty { id: "design", name: "Design" }],
+    contributions: [Contribution { person_id: "bo", name: "Bo", specialty_id: "design", days: 8 }],
+    lines: [Line { item: Item { id: "old", wording, author: "Bo", estimate }, verdict: :taken }],
+  }
+
+  saved = Commitment { outcome: chosen, committed_by: "Ann", committed_at: Moment.epoch() }
+  db.commitments.put(("t", number), Private("t", saved))
 }
 
 pub fn add_member(edit db: State, team_id: Str, user_id: Str) {

@@ -11,6 +11,7 @@ import ./specialty_label { SpecialtyLabel }
 pub view ProposeDialog(team_id: Text, specialties: List<Specialty>, on.close) {
   <dialog.Dialog aria-label="Propose work" on.close={on.close()}>
     <h2>"Propose work"</h2>
+    // allow(unchecked-edit): The hidden fields only say which specialty each amount is for.
     <form
       on.submit={
         await Server.items.propose(team_id, form)
