@@ -5,6 +5,7 @@ import ./account
 import ./account_mail
 import ./availability
 import ./commitments
+import ./history
 import ./invitations
 import ./items
 import ./people
@@ -28,6 +29,7 @@ pub fn add(edit router: backend.Router) {
   account.add_routes(edit router)
   availability.add_routes(edit router)
   commitments.add_routes(edit router)
+  history.add_routes(edit router)
   invitations.add_routes(edit router)
   items.add_routes(edit router)
   people.add_routes(edit router)

@@ -4,6 +4,8 @@ import calls { CallError }
 import site
 import ./layout { Layout }
 import ./account_screen
+import ./committed_screen
+import ./history_screen
 import ./home_screen
 import ./join_screen
 import ./people_screen

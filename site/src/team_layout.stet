@@ -23,6 +23,10 @@ pub view TeamLayout(team_id: Text, children: view()) at "/teams/{team_id}" in La
           <Icon name={icons.list_ordered}/>
           "Plan"
         </a>
+        <a href="/teams/{team_id}/sprints" aria-current={if @section == "sprints" { "page" }}>
+          <Icon name={icons.calendar_check}/>
+          "Committed"
+        </a>
         <a href="/teams/{team_id}/team" aria-current={if @section == "team" { "page" }}>
           <Icon name={icons.users}/>
           "Team"
