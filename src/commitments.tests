@@ -1,5 +1,6 @@
 import tasks
-import server/scenarios { wait }
+import test_tabs { css }
+import server/scenarios { becomes_true, wait }
 import ../share/sprint { dates }
 import ./crew { new_crew, planning_crew }
 import ./main { play }
@@ -130,5 +131,56 @@ test "a commit is saved whole and once, even if the server crashes or its disk f
     _ = simulate(() => same_call.post_call(committing))
     same_call.send(committing)
     expect crew.plan().sprint.number == 2 and crew.titles() == ["Gift cards", "Wallet", "Dark mode"]
+  })
+}
+
+// ## Through the page
+
+const days_changed =
+  "Someone's availability has changed since this plan was shown, so it can't be committed."
+
+test "the product owner reviews the plan and commits it, even if the reply is lost"
+    with scenarios, test_tabs {
+  play(() => {
+    crew = planning_crew()
+    (ann, bo) = (crew.ann.open_tab("/teams/{crew.id}"), crew.bo.open_tab("/teams/{crew.id}"))
+    expect not bo.is_visible("Commit plan")
+    ann.click("Commit plan")
+    expect ann.texts(css(".chosen li")) == ["Refunds", "Receipts"]
+    expect ann.is_visible("That uses 13 of 14 days. Backend and Design ran out.")
+    ann.set_network(each(:ok, :lost_reply(1)))
+    ann.click("Commit")
+    expect becomes_true(20s, () => ann.address() == "/teams/{crew.id}/sprints/1")
+    expect becomes_true(5s, () => bo.is_visible("Sprint 2") and bo.value("Days") == "")
+    expect bo.is_visible("Waiting for days from Ann, Bo, and Cy.")
+  })
+}
+
+test "a plan that changes during its review has to be looked at again" with scenarios, test_tabs {
+  play(() => {
+    crew = planning_crew()
+    tab = crew.ann.open_tab("/teams/{crew.id}")
+    tab.click("Commit plan")
+    crew.give(crew.cy, "Backend", 4)
+    expect becomes_true(5s, () => tab.is_visible(days_changed)) and tab.is_disabled("Commit")
+    expect tab.texts(css(".chosen li")) == ["Refunds", "Receipts"]
+    wait(1s)
+    tab.click("Show the current plan")
+    expect tab.texts(css(".chosen li")) == ["Refunds", "Gift cards"]
+    tab.click("Commit")
+    expect crew.titles() == ["Receipts", "Wallet", "Dark mode"]
+  })
+}
+
+test "a commit fails if a change overtakes it on the way to the server" with scenarios, test_tabs {
+  play(() => {
+    crew = planning_crew()
+    tab = crew.ann.open_tab("/teams/{crew.id}")
+    tab.click("Commit plan")
+    tab.set_network(:late_request(1s))
+    tab.click("Commit")
+    crew.give(crew.cy, "Backend", 0)
+    expect becomes_true(20s, () => tab.is_visible(days_changed))
+    expect crew.plan().sprint.number == 1
   })
 }

@@ -10,6 +10,7 @@ import ../../src/planning
 import ../../src/roster
 import ../../src/teams
 import ./capacity { Capacity }
+import ./commit_dialog { CommitDialog }
 import ./my_days { MyDays }
 import ./ranked_list { RankedList }
 import ./sprint_dialog { SprintDialog }
@@ -22,9 +23,10 @@ view PlanScreen(team_id: Text) at "/teams/{team_id}" in TeamLayout {
   live my_entry = await Server.availability.mine(team_id)
   live changeable_ids = await Server.items.changeable_ids(team_id)
   live people = await Server.roster.list(team_id)
-  live silent = @people.filter(it => it.is_awaited).map(it => it.name)
+  live awaited = @people.filter(it => it.is_awaited).map(it => it.name)
   live shown = outcome_of(with_pending_moves(@plan))
   var is_editing_sprint = false
+  var is_committing = false
 
   <title>"Sprint {@plan.sprint.number} · {@team.name}"</title>
   <header>
@@ -33,6 +35,14 @@ view PlanScreen(team_id: Text) at "/teams/{team_id}" in TeamLayout {
       <button class="ghost" on.click={@is_editing_sprint = true}>
         <Icon name={icons.calendar}/>
         "Edit sprint"
+      </button>
+      <button
+        class="primary"
+        disabled={@shown.taken_count() == 0 or not Server.planning.move.pending.is_empty()}
+        on.click={@is_committing = true}
+      >
+        <Icon name={icons.lock}/>
+        "Commit plan"
       </button>
     }
   </header>
@@ -51,12 +61,20 @@ view PlanScreen(team_id: Text) at "/teams/{team_id}" in TeamLayout {
         specialties={@plan.specialties}
       />
       <Capacity shown={@shown}>
-        if not @silent.is_empty() {
-          <p class="alert warning">"Waiting for days from {locale.list(@silent)}."</p>
+        if not @awaited.is_empty() {
+          <p class="alert warning">"Waiting for days from {locale.list(@awaited)}."</p>
         }
       </Capacity>
     </aside>
   </div>
+  if @is_committing {
+    <CommitDialog
+      team_id={team_id}
+      current={@plan}
+      awaited={@awaited}
+      on.close={@is_committing = false}
+    />
+  }
   if @is_editing_sprint {
     <SprintDialog team_id={team_id} sprint={@plan.sprint} on.close={@is_editing_sprint = false}/>
   }
