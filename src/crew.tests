@@ -35,6 +35,11 @@ pub fn Crew.code(self) -> Text {
 
 pub fn Crew.names(self) -> List<Text> { @ann.send(Server.roster.list(@id)).map(it => it.name) }
 
+pub fn Crew.id_of(self, name: Str) -> Text {
+  everyone = @ann.send(Server.roster.list(@id))
+  everyone.first_where(it => it.name == name)?.id else panic("they aren't in the team")
+}
+
 pub fn Crew.specialty(self, name: Str) -> Specialty {
   all = @ann.send(Server.specialties.list(@id))
   all.first_where(it => it.name == name) else panic("the team has no such specialty")

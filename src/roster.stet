@@ -1,10 +1,11 @@
-// Who is in a team.
+// Who is in a team, and who its product owner is.
+import calls
 import server/backend { User }
 import ../share/days { Days }
 import ./access
 import ./access { Viewer }
 import ./account
-import ./state { State }
+import ./state { State, Team }
 
 pub data Teammate {
   key id: Text,
@@ -36,4 +37,35 @@ fn teammate(db: State, viewer: Viewer, id: Str) -> Teammate {
     // Many product owners give no days, so one who has no specialty isn't waited for.
     is_awaited: offer?.days is none and not (is_owner and offer is none),
   }
+}
+
+export mutation leave(user: User, edit db: State, team_id: Text) {
+  drop_member(edit db, access.permit(db, user, team_id, :take_part), user.id)
+}
+
+// This ends the invitation link too, or they could come straight back in by it.
+export mutation remove(user: User, edit db: State, team_id: Text, id: Text) {
+  drop_member(edit db, access.permit(db, user, team_id, :manage), id)
+  db.invitation_codes.remove(team_id)
+}
+
+export mutation hand_over(user: User, edit db: State, team_id: Text, id: Text) {
+  viewer = access.permit(db, user, team_id, :manage)
+  check_is_member(db, team_id, id)
+  db.teams.put(team_id, Team { ..viewer.team, owner_id: id })
+}
+
+// Their days go with them, and the items that they proposed stay.
+fn drop_member(edit db: State, viewer: Viewer, id: Str) {
+  check_is_member(db, viewer.team_id, id)
+  if id == viewer.team.owner_id {
+    fail calls.invalid("A team needs a product owner. Hand that over before you leave.")
+  }
+
+  db.memberships.remove((viewer.team_id, id))
+  db.offers.remove((viewer.team_id, id))
+}
+
+fn check_is_member(db: State, team_id: Str, id: Str) {
+  if not db.is_member(team_id, id) { fail calls.not_found("They're no longer in this team.") }
 }

@@ -1,7 +1,10 @@
 // The people in a team.
 import avatar { Avatar }
 import fields
+import icons { Icon }
 import extra/data_table
+import widgets/dialog
+import widgets/menus
 import ../../share/days { in_words }
 import ../../share/specialty { Specialty }
 import ../../src/roster { Teammate }
@@ -12,7 +15,12 @@ data Row { person: Teammate, specialty_name: Text? }
 
 Row is fields.Fields
 
-pub view RosterTable(people: List<Teammate>, specialties: List<Specialty>) {
+pub view RosterTable(
+  team_id: Text,
+  people: List<Teammate>,
+  specialties: List<Specialty>,
+  is_owner: Bool,
+) {
   live rows = people.map(person => Row {
     person,
     specialty_name: specialties.first_where(it => it.id == person.specialty_id)?.name,
@@ -22,6 +30,7 @@ pub view RosterTable(people: List<Teammate>, specialties: List<Specialty>) {
     data_table.column("person.name", "Name"),
     data_table.column("specialty_name", "Specialty"),
     data_table.column("person.days", "Next sprint"),
+    data_table.actions_column("Actions"),
   ]
   live table = data_table.table(@rows, row => row.person.id, @columns)
 
@@ -33,7 +42,10 @@ pub view RosterTable(people: List<Teammate>, specialties: List<Specialty>) {
           specialties={specialties}
           id={row.person.specialty_id else ""}
         />
-        else => <GivenDays person={row.person}/>
+        "person.days" => <GivenDays person={row.person}/>
+        else => if is_owner and not row.person.is_me {
+          <PersonMenu team_id={team_id} person={row.person}/>
+        }
       }
     }
   </data_table.Table>
@@ -55,4 +67,39 @@ view GivenDays(person: Teammate) {
   } else {
     <span class="given muted">"Not entered"</span>
   }
+}
+
+view PersonMenu(team_id: Text, person: Teammate) {
+  action hand_over() {
+    skip if running
+
+    detail = "You'll stay a member, and only they will be able to rank the work and commit it."
+    if await dialog.confirm(
+      "Make {person.name} the product owner?",
+      detail: detail,
+      accept: "Hand over",
+    ) {
+      await Server.roster.hand_over(team_id, person.id)
+    }
+  }
+
+  action remove() {
+    skip if running
+
+    detail = "Their days will no longer count, and the invitation link will be turned off."
+    if await dialog.confirm(
+      "Remove {person.name}?",
+      detail: detail,
+      accept: "Remove",
+      is_destructive: true,
+    ) {
+      await Server.roster.remove(team_id, person.id)
+    }
+  }
+
+  <menus.Menu class="ghost icon small" aria-label="More for {person.name}">
+    view label() { <Icon name={icons.ellipsis}/> }
+    <menus.MenuItem on.click={hand_over()}>"Make product owner"</menus.MenuItem>
+    <menus.MenuItem on.click={remove()}>"Remove from the team"</menus.MenuItem>
+  </menus.Menu>
 }

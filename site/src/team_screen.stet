@@ -1,4 +1,6 @@
 // A team's people and its settings.
+import router
+import widgets/dialog
 import ../../src/roster
 import ../../src/specialties
 import ../../src/teams
@@ -18,10 +20,34 @@ view TeamScreen(team_id: Text) at "/teams/{team_id}/team" in TeamLayout {
       <h1>{@team.name}</h1>
       <p>"{@team.owner} is the product owner, who ranks the work and commits the plan."</p>
     </hgroup>
+    if not @team.is_owner {
+      <button class="ghost" on.click={leave(team_id)}>"Leave team"</button>
+    }
   </header>
-  <RosterTable people={@people} specialties={@all_specialties}/>
+  <RosterTable
+    team_id={team_id}
+    people={@people}
+    specialties={@all_specialties}
+    is_owner={@team.is_owner}
+  />
   <div class="columns">
     <SpecialtyList team_id={team_id} all={@all_specialties} is_owner={@team.is_owner}/>
     if @team.is_owner { <InvitationLink team_id={team_id}/> }
   </div>
+}
+
+// This isn't in the view, which goes as soon as they've left.
+action leave(team_id: Text) {
+  skip if running
+
+  detail = "Your days will no longer count, and you'll need an invitation link to come back."
+  if await dialog.confirm(
+    "Leave this team?",
+    detail: detail,
+    accept: "Leave",
+    is_destructive: true,
+  ) {
+    await Server.roster.leave(team_id)
+    router.replace("/")
+  }
 }

@@ -1,0 +1,63 @@
+import test_tabs
+import server/scenarios { becomes_true }
+import ./crew { planning_crew }
+import ./main { play }
+import ./invitations
+
+test "someone who is removed takes their days, and can't see the team or come back"
+    with scenarios, test_tabs {
+  play(() => {
+    crew = planning_crew()
+    (code, late) = (crew.code(), crew.committing())
+    (ann, bo) = (crew.ann.open_tab("/teams/{crew.id}/team"), crew.bo.open_tab("/teams/{crew.id}"))
+    ann.click("More for Bo")
+    ann.click("Remove from the team")
+    ann.click("Remove")
+    expect crew.names() == ["Ann", "Cy"] and crew.titles().size == 5
+    expect crew.plan().contributions.map(it => it.name) == ["Ann", "Cy"]
+    expect crew.ann.send(late) fails e and e.message.contains("availability has changed")
+    expect becomes_true(5s, () => bo.is_visible("You aren't in that team, or it no longer exists."))
+    expect crew.bo.send(Server.invitations.accept(crew.id, code)) fails e and e.kind is :not_found
+  })
+}
+
+test "after a handover, only the new product owner can commit" with scenarios, test_tabs {
+  play(() => {
+    crew = planning_crew()
+    tab = crew.ann.open_tab("/teams/{crew.id}/team")
+    tab.click("More for Bo")
+    tab.click("Make product owner")
+    tab.click("Hand over")
+    expect not tab.is_visible("More for Cy") and not tab.screen().contains("Only the product owner")
+    expect crew.ann.send(crew.committing()) fails e and e.kind is :forbidden
+    crew.bo.send(crew.committing())
+  })
+}
+
+test "a member leaves, but the team is never left without a product owner"
+    with scenarios, test_tabs {
+  play(() => {
+    crew = planning_crew()
+    (cy_id, tab) = (crew.id_of("Cy"), crew.cy.open_tab("/teams/{crew.id}/team"))
+    tab.click("Leave team")
+    tab.click("Leave")
+    expect tab.is_visible("You aren't in a team yet")
+    expect crew.plan().contributions.map(it => it.name) == ["Ann", "Bo"]
+    expect crew.ann.send(Server.roster.hand_over(crew.id, cy_id)) fails e and e.kind is :not_found
+    expect crew.ann.send(Server.roster.leave(crew.id)) fails e
+      and e.message.contains("Hand that over")
+    expect crew.ann.send(Server.roster.remove(crew.id, crew.id_of("Ann"))) fails e
+      and e.kind is :invalid
+  })
+}
+
+test "a member can't remove anyone, or make themselves product owner" with scenarios, test_tabs {
+  play(() => {
+    crew = planning_crew()
+    expect not crew.bo.open_tab("/teams/{crew.id}/team").is_visible("More for Cy")
+    expect crew.bo.send(Server.roster.remove(crew.id, crew.id_of("Cy"))) fails e
+      and e.kind is :forbidden
+    expect crew.bo.send(Server.roster.hand_over(crew.id, crew.id_of("Bo"))) fails e
+      and e.kind is :forbidden
+  })
+}
