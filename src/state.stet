@@ -88,6 +88,7 @@ pub State is saved_state.Stored {
   // Raising a team's revision here means that no mutation can forget to.
   fn add_to_change(before: State, edit after: State, edit _tx: saved_state.Tx) {
     for team_id in plan_rules.teams_with_new_inputs(before, after) {
+      if not after.teams.has(team_id) { continue }
       after.revisions.put(team_id, (before.revisions.get(team_id) else 0) + 1)
     }
   }
@@ -186,4 +187,17 @@ pub fn State.is_owner(self, team_id: Str, user_id: Str) -> Bool {
   claim result == (@teams.row(team_id) is some(team) and team.owner_id == user_id)
 
   @teams.get(team_id)?.owner_id == user_id
+}
+
+pub fn State.remove_team(edit self, team_id: Str) {
+  @teams.remove(team_id)
+  @invitation_codes.remove(team_id)
+  @next_sprints.remove(team_id)
+  @rankings.remove(team_id)
+  @revisions.remove(team_id)
+  _ = @memberships.remove_range(:under(team_id))
+  _ = @offers.remove_range(:under(team_id))
+  _ = @specialties.remove_range(:under(team_id))
+  _ = @items.remove_range(:under(team_id))
+  _ = @commitments.remove_range(:under(team_id))
 }

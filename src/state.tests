@@ -69,3 +69,19 @@ test "only staff can set someone else's name" {
   expect who_may(db => db.names.put("bo", "Bo")) == ["bo"]
   expect is_allowed("cy", Role.staff.rank(), db => db.names.put("bo", "Bo"))
 }
+
+test "only the product owner can delete a team, and that leaves none of its rows" {
+  expect who_may(db => db.remove_team("t")) == ["ann"]
+  var db = sample_state()
+  db.rankings.put("t", Ranking { item_ids: ["logo"] })
+  db.revisions.put("t", 1)
+  db.remove_team("t")
+  expect db.teams.all().keys() == ["closed"]
+  expect db.invitation_codes.size()
+      + db.next_sprints.size()
+      + db.rankings.size()
+      + db.revisions.size()
+    == 0
+  expect db.memberships.size() + db.offers.size() + db.specialties.size() == 0
+  expect db.items.size() + db.commitments.size() == 0
+}

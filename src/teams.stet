@@ -1,5 +1,5 @@
-// Starting a team, and the teams that someone is in.
-import calls
+// Starting, renaming and deleting a team, and the teams that someone is in.
+import calls { Edit }
 import time
 import server/backend { Tx, User }
 import ../share/specialty { SpecialtyName }
@@ -64,4 +64,25 @@ pub fn add_member(edit db: State, user: User, team_id: Str, now: Moment) {
   }
 
   db.memberships.insert((team_id, user.id), Member { joined_at: now })
+}
+
+export mutation rename(
+  user: User,
+  edit db: State,
+  team_id: Text,
+  change: Edit<TeamName>,
+) -> TeamName {
+  viewer = access.permit(db, user, team_id, :manage)
+  name = change.over(viewer.team.name)
+  db.teams.put(team_id, Team { ..viewer.team, name })
+  name
+}
+
+export mutation delete(user: User, edit db: State, team_id: Text, typed_name: Text) {
+  viewer = access.permit(db, user, team_id, :manage)
+  if typed_name.trim() != viewer.team.name.trim() {
+    fail calls.invalid("That isn't the team's name.", field: "typed_name")
+  }
+
+  db.remove_team(team_id)
 }

@@ -8,6 +8,7 @@ import ./invitation_link { InvitationLink }
 import ./roster_table { RosterTable }
 import ./specialty_list { SpecialtyList }
 import ./team_layout { TeamLayout }
+import ./team_settings { TeamSettings }
 
 view TeamScreen(team_id: Text) at "/teams/{team_id}/team" in TeamLayout {
   live team = await Server.teams.summary(team_id)
@@ -32,7 +33,12 @@ view TeamScreen(team_id: Text) at "/teams/{team_id}/team" in TeamLayout {
   />
   <div class="columns">
     <SpecialtyList team_id={team_id} all={@all_specialties} is_owner={@team.is_owner}/>
-    if @team.is_owner { <InvitationLink team_id={team_id}/> }
+    if @team.is_owner {
+      <div class="stack owner-sections">
+        <InvitationLink team_id={team_id}/>
+        <TeamSettings team={@team}/>
+      </div>
+    }
   </div>
 }
 

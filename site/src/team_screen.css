@@ -1,0 +1,1 @@
+.owner-sections { gap: 2.5rem }
