@@ -2,7 +2,7 @@
 // doesn't test the user itself.
 import calls
 import sha256
-import server/backend { User }
+import server/backend { Tx, User }
 import server/private_rows { Private, Reader }
 import ./state { SavedItem, State, Team }
 
@@ -44,6 +44,15 @@ pub fn permit(db: State, user: User, team_id: Str, action: Action) -> Viewer {
   }
 
   fail calls.not_found("You aren't in that team, or it no longer exists.")
+}
+
+pub fn team_to_take_over(db: State, user: User, tx: Tx, team_id: Str) -> Team {
+  viewer = permit(db, user, team_id, :take_part)
+  if not viewer.team.has_lost_owner(tx) {
+    fail calls.forbidden("The team has a product owner, and only they can hand that over.")
+  }
+
+  viewer.team
 }
 
 pub fn team_ids(db: State, user: User) -> List<Text> {

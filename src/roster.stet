@@ -1,11 +1,11 @@
 // Who is in a team, and who its product owner is.
 import calls
-import server/backend { User }
+import server/backend { Tx, User }
 import ../share/days { Days }
 import ./access
 import ./access { Viewer }
 import ./account
-import ./state { State, Team }
+import ./state { database, State, Team }
 
 pub data Teammate {
   key id: Text,
@@ -53,6 +53,18 @@ export mutation hand_over(user: User, edit db: State, team_id: Text, id: Text) {
   viewer = access.permit(db, user, team_id, :manage)
   check_is_member(db, team_id, id)
   db.teams.put(team_id, Team { ..viewer.team, owner_id: id })
+}
+
+// Accounts aren't in the State, so this doesn't take `db`.
+export query may_take_over(user: User, team_id: Text) -> Bool {
+  owner_id = copy access.permit(database.state(), user, team_id, :take_part).team.owner_id
+  database.members().get(owner_id)?.disabled == true
+}
+
+// Otherwise a team would be stuck once its product owner had left the company.
+export mutation take_over(user: User, edit db: State, edit tx: Tx, team_id: Text) {
+  team = access.team_to_take_over(db, user, tx, team_id)
+  db.teams.put(team_id, Team { ..team, owner_id: user.id })
 }
 
 // Their days go with them, and the items that they proposed stay.

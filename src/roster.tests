@@ -1,8 +1,11 @@
 import test_tabs
 import server/scenarios { becomes_true }
+import ./account { joined, signed_in }
 import ./crew { planning_crew }
 import ./main { play }
 import ./invitations
+import ./people
+import ./teams
 
 test "someone who is removed takes their days, and can't see the team or come back"
     with scenarios, test_tabs {
@@ -59,5 +62,23 @@ test "a member can't remove anyone, or make themselves product owner" with scena
       and e.kind is :forbidden
     expect crew.bo.send(Server.roster.hand_over(crew.id, crew.id_of("Bo"))) fails e
       and e.kind is :forbidden
+  })
+}
+
+test "one member can take over, but only from a product owner who is disabled"
+    with scenarios, test_tabs {
+  play(() => {
+    crew = planning_crew()
+    (tab, taking_over) =
+      (crew.bo.open_tab("/teams/{crew.id}/team"), Server.roster.take_over(crew.id))
+    expect not tab.is_visible("Become product owner")
+    expect crew.bo.send(taking_over) fails e and e.kind is :forbidden
+
+    signed_in("admin").send(Server.people.set_disabled(crew.id_of("Ann"), true))
+    expect joined("Mal").send(taking_over) fails e and e.kind is :not_found
+    tab.reload()
+    tab.click("Become product owner")
+    expect crew.cy.send(Server.teams.summary(crew.id)).owner == "Bo"
+    expect crew.cy.send(taking_over) fails e and e.kind is :forbidden
   })
 }

@@ -22,6 +22,11 @@ pub type TeamName = Text
 
 pub data Team { name: TeamName, owner_id: Text }
 
+// Whether staff have disabled the product owner's account.
+pub fn Team.has_lost_owner(self, tx: saved_state.Tx) -> Bool {
+  tx.members.get(@owner_id)?.disabled == true
+}
+
 pub data NextSprint { number: Int, goal: Goal = "", dates: Dates }
 
 // The order that the product owner last set. Proposing or withdrawing an item doesn't touch it.
@@ -119,7 +124,7 @@ pub State is saved_state.Stored {
 
     kept_teams = tx.keeps_rule(
       "only its product owner can change a team",
-      team_rules.only_owner_changes_team(before, after, tx.user_id),
+      team_rules.only_owner_changes_team(before, after, tx),
     )
     proved require kept_teams
 

@@ -1,5 +1,6 @@
 // The rules about a team and its people. `State.rules` names them, and runs them after every
 // change.
+import server/saved_state { Tx }
 import ./state { State }
 
 // Whether this user was the team's product owner, or has just started the team.
@@ -11,8 +12,13 @@ pub fn acts_as_owner(before: State, after: State, team_id: Str, user_id: Str) ->
   }
 }
 
-pub fn only_owner_changes_team(before: State, after: State, user_id: Str) -> Bool {
-  after.teams.all_changes(before.teams, (id, _, _) => acts_as_owner(before, after, id, user_id))
+// If that person's account is disabled, a member can take over.
+pub fn only_owner_changes_team(before: State, after: State, tx: Tx) -> Bool {
+  user_id = tx.user_id
+  after.teams.all_changes(before.teams, (id, old_team, _) => {
+    acts_as_owner(before, after, id, user_id)
+      or (before.is_member(id, user_id) and old_team is some(team) and team.has_lost_owner(tx))
+  })
     and after.next_sprints.all_changes(
       before.next_sprints,
       (id, _, _) => acts_as_owner(before, after, id, user_id),

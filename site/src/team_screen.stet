@@ -13,6 +13,7 @@ import ./team_settings { TeamSettings }
 view TeamScreen(team_id: Text) at "/teams/{team_id}/team" in TeamLayout {
   live team = await Server.teams.summary(team_id)
   live people = await Server.roster.list(team_id)
+  live may_take_over = await Server.roster.may_take_over(team_id)
   live all_specialties = await Server.specialties.list(team_id)
 
   <title>"Team · {@team.name}"</title>
@@ -25,6 +26,14 @@ view TeamScreen(team_id: Text) at "/teams/{team_id}/team" in TeamLayout {
       <button class="ghost" on.click={leave(team_id)}>"Leave team"</button>
     }
   </header>
+  if @may_take_over {
+    <div class="alert warning row">
+      "{@team.owner}'s account has been disabled, so nobody can rank or commit the plan."
+      <button class="end" on.click={await Server.roster.take_over(team_id)}>
+        "Become product owner"
+      </button>
+    </div>
+  }
   <RosterTable
     team_id={team_id}
     people={@people}
