@@ -84,6 +84,23 @@ test "the plan says whose days are still missing" with scenarios, test_tabs {
   })
 }
 
+test "What if shows what other days would bring in or push out, and saves nothing"
+    with scenarios, test_tabs {
+  play(() => {
+    crew = planning_crew()
+    (before, tab) = (crew.plan(), crew.cy.open_tab("/teams/{crew.id}"))
+    tab.click("What if?")
+    tab.type("Extra Backend days", "1")
+    expect tab.is_visible("The same items would be taken.")
+    tab.type("Extra Backend days", "2")
+    expect tab.texts(css(".effect p")) == ["Comes in Gift cards", "Drops out Receipts"]
+    tab.type("Extra Design days", "-20")
+    expect tab.texts(css(".tried")) == ["4 → 0 days", "0 days", "10 → 12 days", "0 days"]
+    expect tab.texts(css(".effect p")) == ["Drops out Refunds", "Drops out Receipts"]
+    expect crew.plan() == before
+  })
+}
+
 // ## Ranking
 
 test "the product owner reorders the list, and the cutoff follows" with scenarios, test_tabs {

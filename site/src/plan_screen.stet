@@ -16,6 +16,9 @@ import ./ranked_list { RankedList }
 import ./sprint_dialog { SprintDialog }
 import ./sprint_heading { SprintHeading }
 import ./team_layout { TeamLayout }
+import ./what_if { WhatIfDialog }
+
+type OpenDialog = sprint | what_if | commit
 
 view PlanScreen(team_id: Text) at "/teams/{team_id}" in TeamLayout {
   live team = await Server.teams.summary(team_id)
@@ -25,21 +28,20 @@ view PlanScreen(team_id: Text) at "/teams/{team_id}" in TeamLayout {
   live people = await Server.roster.list(team_id)
   live awaited = @people.filter(it => it.is_awaited).map(it => it.name)
   live shown = outcome_of(with_pending_moves(@plan))
-  var is_editing_sprint = false
-  var is_committing = false
+  var open: OpenDialog? = none
 
   <title>"Sprint {@plan.sprint.number} · {@team.name}"</title>
   <header>
     <SprintHeading sprint={@plan.sprint}/>
     if @team.is_owner {
-      <button class="ghost" on.click={@is_editing_sprint = true}>
+      <button class="ghost" on.click={@open = :sprint}>
         <Icon name={icons.calendar}/>
         "Edit sprint"
       </button>
       <button
         class="primary"
         disabled={@shown.taken_count() == 0 or not Server.planning.move.pending.is_empty()}
-        on.click={@is_committing = true}
+        on.click={@open = :commit}
       >
         <Icon name={icons.lock}/>
         "Commit plan"
@@ -64,19 +66,22 @@ view PlanScreen(team_id: Text) at "/teams/{team_id}" in TeamLayout {
         if not @awaited.is_empty() {
           <p class="alert warning">"Waiting for days from {locale.list(@awaited)}."</p>
         }
+        <button on.click={@open = :what_if}>
+          <Icon name={icons.sliders_horizontal}/>"What if?"
+        </button>
       </Capacity>
     </aside>
   </div>
-  if @is_committing {
-    <CommitDialog
+  match @open {
+    some(:sprint) => <SprintDialog team_id={team_id} sprint={@plan.sprint} on.close={@open = none}/>
+    some(:what_if) => <WhatIfDialog current={@plan} on.close={@open = none}/>
+    some(:commit) => <CommitDialog
       team_id={team_id}
       current={@plan}
       awaited={@awaited}
-      on.close={@is_committing = false}
+      on.close={@open = none}
     />
-  }
-  if @is_editing_sprint {
-    <SprintDialog team_id={team_id} sprint={@plan.sprint} on.close={@is_editing_sprint = false}/>
+    none => {}
   }
 }
 
