@@ -1,16 +1,44 @@
+import calls { Edit, Seen }
 import server/access_test { Customer }
-import server/scenarios { anonymous }
+import server/scenarios { TestClient, anonymous }
 import server/two_worlds
+import ../share/sprint { Sprint }
 import ./account { joined, signed_in }
+import ./crew { Crew, planning_crew }
 import ./main { play }
 import ./people { invited }
+import ./teams
+import ./roster
+import ./invitations
+import ./planning
+import ./items
+import ./specialties
+import ./sprints
+import ./history
+import ./commitments
 
 // This fails if a user can see or change what's another's, or use what's only for staff. It finds
-// each export by itself, so keep it when you replace the example. If the app is meant to share
+// each export by itself. If the app is meant to share
 // something, list that here.
 test "each route keeps users apart" with scenarios {
   set_time_limit(5m)
-  access_test.run(play, set_up_users, [
+  access_test.run(play, set_up_users, shared_routes())
+}
+
+// This has no staff, whose made-up requests can sign the product owner out before they've removed
+// anyone. The test above covers the staff's routes.
+test "each route refuses someone who has been removed from a team" with scenarios {
+  set_time_limit(5m)
+  var exceptions = shared_routes()
+  exceptions.push(:untested("/_calls/people/*"))
+
+  // The test starts more teams, whose links stay open. roster.tests shows that this team's ends.
+  exceptions.push(:outlives_removal("POST /_calls/invitations/team_name"))
+  access_test.run(play, set_up_team, exceptions)
+}
+
+fn shared_routes() -> List<access_test.Exception> {
+  [
     :shared("/_calls/account/join"),
     :shared("/_calls/reset/*"),
 
@@ -19,10 +47,11 @@ test "each route keeps users apart" with scenarios {
     :shared_input("POST /_calls/invitations/team_name", "code"),
     :shared_input("POST /_calls/invitations/accept", "team_id"),
     :shared_input("POST /_calls/invitations/accept", "code"),
-  ])
+    :untested("/_calls/roster/take_over"),  // It needs a disabled account, so it's in roster.tests.
+  ]
 }
 
-// The test above lets a `:shared` route send anything. This one plays a scene twice, changing only
+// Those tests let a `:shared` route send anything. This one plays a scene twice, changing only
 // a secret, and fails if any route then sends an outsider something different. Copy it for each
 // thing that your app hides, such as a private title or a bid.
 test "only staff can tell what a member's email address is" with scenarios {
@@ -38,10 +67,42 @@ test "only staff can tell what a member's email address is" with scenarios {
   })
 }
 
+test "no outsider, even an admin, can tell what a team has proposed or committed" with scenarios {
+  set_time_limit(5m)
+  two_worlds.run(play, worlds => {
+    (crew, mal) = (planning_crew(), joined("Mal"))
+    _ = worlds.secretly(owner: crew.ann, outsiders: [mal, signed_in("admin"), anonymous()], () => {
+      crew.propose("Buy a rival", [("Design", 1)])
+      crew.ann.post_call(crew.committing())
+    })
+  })
+}
+
+// These are the calls that the tests above report that they can't judge.
+test "a stranger who knows a team's ids gets the same refusal as for no team" with scenarios {
+  play(() => {
+    (crew, mal) = (planning_crew(), joined("Mal"))
+    (id, qa_id) = (if each(false, true) { crew.id } else { "none" }, crew.specialty("QA").id)
+    replies = [
+      mal.post_call(Server.history.list(id)),
+      mal.post_call(Server.items.changeable_ids(id)),
+      mal.post_call(Server.planning.move(id, crew.item("Wallet").id, none)),
+      mal.post_call(Server.commitments.commit(id, Seen.of(crew.plan()))),
+      mal.post_call(Server.specialties.rename(id, qa_id, Edit.of("QA", "Art"))),
+      mal.post_call(Server.teams.rename(id, Edit.of("Checkout", "Mine"))),
+    ]
+    expect replies.all(reply => reply.status() == 404 and reply.contains("You aren't in that team"))
+  })
+}
+
 // List what a lower role may use after `except`, so that a route that's added later is refused too.
 const only_for_admins = """
   /_calls/people/* except /_calls/people/list /_calls/people/invite /_calls/people/withdraw
   /_calls/people/set_disabled
+  """
+
+const only_for_product_owners = """
+  /_calls/commitments/* /_calls/sprints/* /_calls/planning/* except /_calls/planning/current
   """
 
 // This is called for each of two users, on one server. If the test can't make an export work, it
@@ -51,11 +112,52 @@ fn set_up_users(name: Str) -> Customer {
   expect signed_out.post("/_calls/sign_out", "").status() == 204
   ((clerk, _), (leaver, leaver_id)) =
     (invited("clerk-{name}", :staff), invited("left-{name}", :staff))
+  crew = busy_crew(user, name)
   Customer {
-    people: [user],
-    staff: [copy admin, copy clerk],  // They may see every user's data.
+    people: [user, crew.bo],
+    staff: [copy admin, copy clerk],  // They manage every user's account.
     staff_only: ["/_calls/people/*"],
     refused: [(signed_out, "/_calls/account/my_name"), (clerk, only_for_admins)],
     leavers: [(leaver, admin.new_call(Server.people.set_disabled(leaver_id, true)))],
   }
+}
+
+fn set_up_team(name: Str) -> Customer {
+  crew = busy_crew(joined(name), name)
+  removing = Server.roster.remove(crew.id, crew.id_of("spare-{name}"))
+  Customer {
+    people: [crew.ann, crew.bo],
+    refused: [(crew.bo, only_for_product_owners)],
+    leavers: [(crew.cy, crew.ann.new_call(removing))],
+  }
+}
+
+// Sends the calls that the test can't make up by itself, and leaves something for each query to
+// show.
+fn busy_crew(owner: TestClient, name: Str) -> Crew {
+  owner.send(Server.teams.delete(owner.send(Server.teams.start("Trial")), "Trial"))
+  id = owner.send(Server.teams.start("{name} team"))
+  crew = Crew { id, ann: owner, bo: joined("mate-{name}"), cy: joined("spare-{name}") }
+  crew.ann.send(Server.invitations.make_link(crew.id))
+  for member in [copy crew.bo, copy crew.cy] {
+    member.send(Server.invitations.accept(crew.id, crew.code()))
+  }
+
+  for title in ["{name} one", "{name} two", "{name} three", "{name} four"] {
+    crew.propose(title, [("QA", 2)])
+  }
+
+  first = crew.plan().sprint
+  _ = crew.ann.send(Server.sprints.reschedule(id, Edit.of(first, Sprint { ..first, goal: name })))
+  crew.give(crew.ann, "QA", 3)
+  crew.ann.send(crew.committing())
+  crew.give(crew.ann, "QA", 3)
+
+  (two, design) = (crew.item("{name} two"), crew.specialty("Design"))
+  crew.ann.send(Server.planning.move(crew.id, crew.item("{name} three").id, two.id))
+  crew.ann.send(Server.items.withdraw(crew.id, Seen.of(crew.item("{name} four"))))
+  _ = crew.ann.send(crew.estimating("{name} two", [("QA", 2)]))
+  _ = crew.ann.send(Server.items.reword(crew.id, two.id, Edit.of(two.wording, two.wording)))
+  _ = crew.ann.send(Server.specialties.rename(crew.id, design.id, Edit.of("Design", "Design")))
+  crew
 }

@@ -20,6 +20,8 @@ test "someone who is removed takes their days, and can't see the team or come ba
     expect crew.plan().contributions.map(it => it.name) == ["Ann", "Cy"]
     expect crew.ann.send(late) fails e and e.message.contains("availability has changed")
     expect becomes_true(5s, () => bo.is_visible("You aren't in that team, or it no longer exists."))
+    expect crew.bo.send(Server.invitations.team_name(crew.id, code)) fails e
+      and e.kind is :not_found
     expect crew.bo.send(Server.invitations.accept(crew.id, code)) fails e and e.kind is :not_found
   })
 }

@@ -20,6 +20,7 @@ pub view CommitDialog(team_id: Text, current: Plan, awaited: List<Text>, on.clos
   action commit() {
     skip if running
 
+    // allow(unchecked-edit): `reviewed` only changes when they press "Show the current plan".
     await Server.commitments.commit(team_id, Seen.of(@reviewed)) catch error {
       if error.code == "changed_elsewhere" and @is_out_of_date { return }  // The alert says so.
       fail error
