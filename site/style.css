@@ -22,7 +22,7 @@ fieldset[name=code] { display: contents }
 .specialty { display: inline-flex; align-items: baseline; gap: 0.4em }
 .specialty::before { content: ""; flex: none; width: 0.6em; height: 0.6em; border-radius: 50%; background: var(--color) }
 
-.field-grid { display: grid; grid-template-columns: repeat(auto-fit, minmax(6rem, 1fr)); gap: 0.75rem }
+.field-grid { display: grid; grid-template-columns: repeat(auto-fit, minmax(5.25rem, 1fr)); overflow-wrap: anywhere; gap: 0.75rem }
 
 /* A plan has its ranked list, and beside that the days behind it. */
 .plan { display: grid; grid-template-columns: minmax(0, 1fr) 19rem; align-items: start; gap: 2rem }
@@ -42,6 +42,13 @@ fieldset[name=code] { display: contents }
 .plan-list > li:has(.cutoff.above) { margin-top: var(--cutoff-height) }
 .plan-list > li:has(.cutoff.below) { margin-bottom: calc(var(--cutoff-height) - 0.375rem) }
 
+/* The cutoff would travel with its row, so it's hidden until the drop. */
+.plan-list.moving .cutoff { visibility: hidden }
+
+/* Someone whose days are still awaited gets that form first. */
+.plan .awaited { order: -1; border-color: var(--primary) }
+
 @media (width < 60rem) {
   .plan { grid-template-columns: minmax(0, 1fr) }
+  .plan > aside { display: contents }
 }

@@ -48,6 +48,9 @@ test "with no items there's no cutoff, and with no days it's at the top" with sc
     crew.propose("Refunds", [("QA", 2)])
     expect becomes_true(5s, () => ranking_in(tab) == [cut, "Refunds"])
     expect tab.is_visible("QA ran out") and verdicts_in(tab) == ["QA short by 2 days"]
+    expect tab.is_disabled("Commit plan")
+    crew.propose("Wallet", [("Design", 1), ("Frontend", 1), ("Backend", 1)])
+    expect becomes_true(5s, () => tab.is_visible("QA and 3 others ran out"))
   })
 }
 

@@ -2,7 +2,7 @@
 import icons { Icon }
 import router
 import ../../src/teams { TeamSummary }
-import ./layout { AccountLayout, Field }
+import ./layout { AccountLayout }
 
 view HomeScreen() at "/" in AccountLayout {
   live my_teams = await Server.teams.mine()
@@ -26,13 +26,22 @@ view HomeScreen() at "/" in AccountLayout {
       <p>"You'll be its product owner, and can hand that over later."</p>
     </hgroup>
     <form
+      class="row"
       on.submit={
         team_id = await Server.teams.start(form)
         router.push("/teams/{team_id}")
       }
     >
-      <Field label="Team name" name="name" required autocomplete="off"/>
-      <footer><button class="primary">"Start team"</button></footer>
+      <div>
+        <input
+          name="name"
+          aria-label="Team name"
+          placeholder="Team name"
+          required
+          autocomplete="off"
+        />
+      </div>
+      <button class="primary">"Start team"</button>
     </form>
   </section>
 }

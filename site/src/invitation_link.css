@@ -1,1 +1,1 @@
-input { flex: 1 1 16rem }
+input { flex: 1 1 100% }

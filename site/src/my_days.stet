@@ -7,13 +7,19 @@ import ../../share/sprint { Dates }
 import ../../src/availability { Entry }
 import ./layout { Field }
 
-pub view MyDays(team_id: Text, saved: Entry, dates: Dates, specialties: List<Specialty>) {
+pub view MyDays(
+  team_id: Text,
+  saved: Entry,
+  dates: Dates,
+  specialties: List<Specialty>,
+  is_awaited: Bool,
+) {
   live decision = calls.deciding_on(dates)
   var draft = Draft.of(saved)
 
   <form
-    class="card my-days"
-    class.waiting={saved.days is none}
+    class="card"
+    class.awaited={is_awaited}
     edits={edit @draft}
     key={team_id}
     on.submit={
@@ -23,7 +29,7 @@ pub view MyDays(team_id: Text, saved: Entry, dates: Dates, specialties: List<Spe
   >
     <hgroup>
       <h2>
-        if saved.days is none { "What can you give?" } else { "Your days" }
+        if is_awaited { "What can you give?" } else { "Your days" }
       </h2>
       <p>"The sprint has {dates.weekday_count().with_noun("weekday", "weekdays")}."</p>
     </hgroup>

@@ -12,11 +12,13 @@
 .verdict { grid-area: verdict; display: flex; flex-direction: column; align-items: end; gap: 0.25rem }
 .buttons { grid-area: buttons; display: flex; align-items: center }
 
+h3, p { max-width: none; margin: 0 }
 h3 { font-size: 1em; font-weight: 500; overflow-wrap: anywhere }
 .taken h3 { font-weight: 600 }
 .notes, .needs { color: var(--muted-foreground); font-size: 0.8125rem }
 .notes { overflow: hidden; text-overflow: ellipsis; white-space: nowrap }
 .needs { display: flex; flex-wrap: wrap; gap: 0 0.875rem }
+.needs:empty { display: none }
 .needs b { color: var(--foreground); font-weight: 600 }
 
 /* The cutoff is drawn in its row's margin, which style.css makes room for. */

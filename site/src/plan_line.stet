@@ -24,6 +24,7 @@ pub fn rows_of(shown: Outcome) -> List<PlanRow> {
 
 pub fn cutoff_reason(shown: Outcome) -> Text {
   names = shown.ran_out()
+  if names.size > 3 { return "{names[0]} and {names.size - 1} others ran out" }
   if not names.is_empty() { return "{locale.list(names)} ran out" }
   if shown.taken_count() == 0 {
     "Nothing is estimated yet"

@@ -48,6 +48,14 @@ view PlanScreen(team_id: Text) at "/teams/{team_id}" in TeamLayout {
       </button>
     }
   </header>
+  if @team.member_count == 1 {
+    <p class="alert primary alone">
+      <span>
+        "You're the only one here so far. "
+        <a href="/teams/{team_id}/team">"Invite your team, and check its specialties"</a> "."
+      </span>
+    </p>
+  }
   <div class="plan">
     <RankedList
       team_id={team_id}
@@ -56,12 +64,6 @@ view PlanScreen(team_id: Text) at "/teams/{team_id}" in TeamLayout {
       may_rank={@team.is_owner}
     />
     <aside class="stack">
-      <MyDays
-        team_id={team_id}
-        saved={@my_entry}
-        dates={@plan.sprint.dates}
-        specialties={@plan.specialties}
-      />
       <Capacity shown={@shown}>
         if not @awaited.is_empty() {
           <p class="alert warning">"Waiting for days from {locale.list(@awaited)}."</p>
@@ -70,6 +72,13 @@ view PlanScreen(team_id: Text) at "/teams/{team_id}" in TeamLayout {
           <Icon name={icons.sliders_horizontal}/>"What if?"
         </button>
       </Capacity>
+      <MyDays
+        team_id={team_id}
+        saved={@my_entry}
+        dates={@plan.sprint.dates}
+        specialties={@plan.specialties}
+        is_awaited={@people.any(it => it.is_me and it.is_awaited)}
+      />
     </aside>
   </div>
   match @open {

@@ -1,6 +1,6 @@
 // The proposed work, in the product owner's order.
 import icons { Icon }
-import extra/sortable { Sortable }
+import extra/sortable
 import widgets/menus
 import ../../share/outcome { Outcome }
 import ../../share/specialty { Specialty }
@@ -11,6 +11,12 @@ import ./plan_line { PlanLine, PlanRow, rows_of }
 
 pub view RankedList(team_id: Text, shown: Outcome, changeable_ids: List<Text>, may_rank: Bool) {
   live rows = rows_of(shown)
+  live board = sortable.board(
+    [@rows],
+    row => row.id,
+    row => Text(row.line.item.wording.title),
+    on.move: Server.planning.move(team_id, value.id, value.before),
+  )
   var is_proposing = false
 
   <div class="stack">
@@ -40,13 +46,12 @@ pub view RankedList(team_id: Text, shown: Outcome, changeable_ids: List<Text>, m
         <p>"Propose an item and estimate it, and you'll see whether it fits."</p>
       </div>
     } else if may_rank {
-      <Sortable
-        class="plan-list"
+      <sortable.Column
+        board={@board}
+        index={0}
         label="Ranked work"
-        items={@rows}
-        id={row => row.id}
-        name={row => Text(row.line.item.wording.title)}
-        on.move={Server.planning.move(team_id, value.id, value.before)}
+        class="plan-list"
+        class.moving={@board.holding is not none}
       >
         view row(row) {
           <ItemRow
@@ -63,7 +68,7 @@ pub view RankedList(team_id: Text, shown: Outcome, changeable_ids: List<Text>, m
             />
           </ItemRow>
         }
-      </Sortable>
+      </sortable.Column>
     } else {
       <ol class="plan-list" aria-label="Ranked work">
         for row in @rows {

@@ -28,6 +28,9 @@ pub view SprintDialog(team_id: Text, sprint: Sprint, on.close) {
         <Field label="First day" type="date" value={edit @draft.dates.starts} required/>
         <Field label="Last day" type="date" value={edit @draft.dates.ends} required/>
       </div>
+      <small class="muted">
+        "People's days stay as they entered them. Anyone who gave more than the sprint now has is asked again."
+      </small>
       <DialogButtons accept="Save sprint" on.cancel={on.close()}/>
     </form>
   </dialog.Dialog>

@@ -43,10 +43,8 @@ view TeamScreen(team_id: Text) at "/teams/{team_id}/team" in TeamLayout {
   <div class="columns">
     <SpecialtyList team_id={team_id} all={@all_specialties} is_owner={@team.is_owner}/>
     if @team.is_owner {
-      <div class="stack owner-sections">
-        <InvitationLink team_id={team_id}/>
-        <TeamSettings team={@team}/>
-      </div>
+      <InvitationLink team_id={team_id}/>
+      <TeamSettings team={@team}/>
     }
   </div>
 }

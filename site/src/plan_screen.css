@@ -1,0 +1,1 @@
+.alone { max-width: none; margin-bottom: 1.5rem }

@@ -1,1 +1,0 @@
-.owner-sections { gap: 2.5rem }
