@@ -1,0 +1,77 @@
+#!/usr/bin/env python3
+"""Commits the longest list that's allowed on the built server, and reads it back after a kill."""
+import contextlib
+import http.cookiejar
+import json
+import os
+import subprocess
+import tempfile
+import time
+import urllib.error
+import urllib.request
+import uuid
+
+URL = os.environ["URL"]
+EMAIL, PASSWORD = "admin@example.com", "a-long-test-password"
+WIDEST = "\x01"  # This takes six bytes in JSON, and a commit sends the whole plan.
+
+browser = urllib.request.build_opener(
+    urllib.request.ProxyHandler({}), urllib.request.HTTPCookieProcessor(http.cookiejar.CookieJar())
+)
+
+
+def call(export, **arguments):
+    headers = {"Content-Type": "application/json", "Origin": URL, "Idempotency-Key": uuid.uuid4().hex}
+    request = urllib.request.Request(f"{URL}/_calls/{export}", json.dumps(arguments).encode(), headers)
+    with browser.open(request, timeout=30) as reply:
+        return json.load(reply)
+
+
+@contextlib.contextmanager
+def server(folder):
+    settings = {"DATA": f"{folder}/data", "ADMIN_EMAIL": EMAIL, "ADMIN_PASSWORD": PASSWORD}
+    process = subprocess.Popen([os.environ["PROGRAM"]], env=os.environ | settings)
+    try:
+        for _ in range(300):
+            with contextlib.suppress(OSError), browser.open(f"{URL}/healthz", timeout=5):
+                break
+            time.sleep(0.1)
+        call("account/sign_in", email=EMAIL, password=PASSWORD)
+        yield
+    finally:
+        process.kill()
+        process.wait()
+
+
+def fill(team_id):
+    for number in range(8):
+        call("specialties/add", team_id=team_id, name=f"Craft {number}")
+    plan = call("planning/current", team_id=team_id)
+    needs = [{"specialty_id": one["id"], "days": 2.5} for one in plan["specialties"]]
+    change = {"was": call("availability/mine", team_id=team_id), "now": needs[0]}
+    call("availability/enter", team_id=team_id, seen=plan["sprint"]["dates"], change=change)
+
+    # Only the last item fits.
+    wording = {"title": "x" + WIDEST * 119, "notes": WIDEST * 1000}
+    for item_needs in [needs] * 199 + [needs[:1]]:
+        call("items/propose", team_id=team_id, wording=wording, needs=item_needs)
+    try:
+        call("items/propose", team_id=team_id, wording=wording, needs=[])
+    except urllib.error.HTTPError as refusal:
+        assert b"The list is full" in refusal.read()
+    else:
+        raise AssertionError("a 201st item was accepted")
+
+
+with tempfile.TemporaryDirectory() as data_folder:
+    with server(data_folder):
+        team = call("teams/start", name="Largest")
+        fill(team)
+        started = time.monotonic()
+        call("commitments/commit", team_id=team, seen=call("planning/current", team_id=team))
+        print(f"Reading and committing the plan took {time.monotonic() - started:.2f} s.")
+    with server(data_folder):
+        [sprint] = call("history/list", team_id=team)
+        assert (sprint["taken_count"], sprint["planned"], len(sprint["ran_out"])) == (1, 2.5, 11)
+        assert len(call("history/one", team_id=team, number=1)["outcome"]["lines"]) == 200
+        assert len(call("planning/current", team_id=team)["items"]) == 199
