@@ -13,6 +13,8 @@ pub data Outcome {
 }
 
 pub fn outcome_of(proposed: Plan) -> Outcome {
+  claim result.sprint == proposed.sprint and result.specialties == proposed.specialties
+  claim result.contributions == proposed.contributions
   claim result.lines.size == proposed.items.size
   claim every i, line in result.lines {
     identical(line.item, proposed.items[i])

@@ -101,7 +101,8 @@ pub State is saved_state.Stored {
   // This runs after every change, whichever mutation, job or sign-up made it. If a rule is broken,
   // nothing is saved. `stet prove` shows that no mutation breaks one that has a `proved require`.
   fn rules(before: State, after: State, edit tx: saved_state.Tx) {
-    // A new table won't compile until it's listed here. Give it a rule.
+    // A new table won't compile until it's listed here. Each has a rule but `revisions`, which is
+    // only for `add_to_change` to raise.
     State {
       names,
       teams: _,
