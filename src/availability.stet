@@ -1,6 +1,7 @@
 // The specialty and the days that each member gives to the next sprint.
 import calls { Edit, Seen }
 import server/backend { User }
+import server/store
 import ../share/days { Days, EnteredDays }
 import ../share/plan { Contribution }
 import ../share/sprint { Dates }
@@ -58,11 +59,15 @@ pub fn contributions(db: State, team_id: Str) -> List<Contribution> {
 
 // Clears the days of those who gave more than `limit`, or with no limit everyone's. They're then
 // asked again.
-pub fn clear_days(edit db: State, team_id: Str, limit: Days? = none) {
-  for key in db.offers.keys_in(:under(team_id)) {
-    offer = db.offers.get(key) else continue
+pub fn clear_days(
+  edit offers: store.Table<(Text, Text), Offer>,
+  team_id: Str,
+  limit: Days? = none,
+) {
+  for key in offers.keys_in(:under(team_id)) {
+    offer = offers.get(key) else continue
     if limit is some(most) and (offer.days else 0) <= most { continue }
-    db.offers.put(key, Offer { ..offer, days: none })
+    offers.put(key, Offer { ..offer, days: none })
   }
 }
 

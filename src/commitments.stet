@@ -53,7 +53,7 @@ fn outcome_to_commit(seen: Seen<Plan>, current: Plan, now: Moment) -> Outcome {
 // What was skipped stays in the list, in its order, and everyone is asked for their days again.
 fn open_following_sprint(edit db: State, team_id: Str, agreed: Outcome) {
   remove_taken(edit db.items, team_id, agreed.lines)
-  availability.clear_days(edit db, team_id)
+  availability.clear_days(edit db.offers, team_id)
   following = NextSprint {
     number: agreed.sprint.number + 1,
     dates: agreed.sprint.dates.following(),

@@ -29,7 +29,7 @@ export mutation reschedule(
     fail calls.invalid("The next sprint has to start within a year.")
   }
 
-  availability.clear_days(edit db, team_id, limit: Days(dates.day_count()))
+  availability.clear_days(edit db.offers, team_id, limit: Days(dates.day_count()))
   db.next_sprints.put(team_id, NextSprint { number: saved.number, goal, dates })
   next(db, team_id)
 }
