@@ -58,26 +58,106 @@ pub fn Outcome.is_within_days(self) -> Bool {
 
 pub fn Outcome.total_available(self) -> Days { @specialties.sum(one => @available_days(one.id)) }
 pub fn Outcome.total_planned(self) -> Days { @specialties.sum(one => @planned_days(one.id)) }
-pub fn Outcome.taken_count(self) -> Int { @lines.count(line => line.verdict is :taken) }
+
+pub fn Outcome.taken_count(self) -> Int {
+  claim (result > 0) == any line in @lines { line.verdict is :taken }
+
+  @lines.count(line => line.verdict is :taken)
+}
 
 // How many lines are above the cutoff, which is drawn after the last item that's taken.
 pub fn Outcome.lines_above_cutoff(self) -> Int {
+  claim 0 <= result <= @lines.size
+  claim result == 0 or @lines[result - 1].verdict is :taken
+
+  // Nothing below the line is in the sprint.
+  claim every i in result..@lines.size { @lines[i].verdict is not :taken }
+
   (@lines.find_last_where(line => line.verdict is :taken) else return 0) + 1
 }
 
 // How many skipped items this specialty fell short for.
 pub fn Outcome.held_back_by(self, specialty_id: Str) -> Int {
+  claim result == @lines.count(line => lacks(line, specialty_id))
+
   @lines.count(line => is_short_of(line, specialty_id))
 }
 
 // The names of the specialties that fell short for any item, in the order in which they did.
 pub fn Outcome.ran_out(self) -> List<Text> {
-  @specialties
-    .filter(one => @held_back_by(one.id) > 0)
-    .sorted_by(one => @lines.find_where(line => is_short_of(line, one.id)) else @lines.size)
-    .map(one => Text(one.name))
+  claim result.size == @short_specialties().size
+  claim every i, one in @short_specialties() { result[i] == one.name }
+
+  @short_specialties().map(one => Text(one.name))
+}
+
+fn Outcome.short_specialties(self) -> List<Specialty> {
+  claim is_permutation(result, @specialties.filter(one => @held_back_by(one.id) > 0))
+  claim every later in 0..result.size {
+    every earlier in 0..later {
+      first_to_lack(@lines, result[earlier].id) <= first_to_lack(@lines, result[later].id)
+    }
+  }
+
+  @specialties.filter(one => @held_back_by(one.id) > 0).sorted_by(one => @first_short_of(one.id))
+}
+
+fn Outcome.first_short_of(self, specialty_id: Str) -> Int {
+  claim result == first_to_lack(@lines, specialty_id)
+
+  @lines.find_where(line => is_short_of(line, specialty_id)) else @lines.size
 }
 
 fn is_short_of(line: Line, specialty_id: Str) -> Bool {
   line.verdict is :skipped(shortfalls) and shortfalls.has(specialty_id)
+}
+
+// ## What the cutoff is proved to say
+
+// The claims keep their own version of `is_short_of`, so that a slip in that can't change them too.
+spec fn lacks(line: Line, specialty_id: Str) -> Bool {
+  match line.verdict {
+    :skipped(shortfalls) => shortfalls.get(specialty_id) is not none
+    :taken | :unestimated => false
+  }
+}
+
+spec fn first_to_lack(lines: [Line], specialty_id: Str) -> Int {
+  lines.find_where(line => lacks(line, specialty_id)) else lines.size
+}
+
+// A team may find more people for a specialty that's blamed, so it has to be one that some item
+// really needed more of than was left. And no such specialty goes unnamed. `outcome_of` claims
+// what this requires.
+pub proof fn only_real_shortages_are_named(
+  shown: Outcome,
+  totals: Map<Text, Days>,
+  one: Specialty,
+) {
+  spec total = cutoff.days_of(totals, one.id).units
+
+  require every i, line in shown.lines { is_right(totals, shown.lines[..i], line) }
+  require used(shown.lines, one.id) <= total
+
+  claim shown.short_specialties().has(one)
+    == (shown.specialties.has(one)
+      and any i in 0..shown.lines.size { needed_through(shown.lines, i, one.id) > total })
+
+  prove every i in 0..shown.lines.size {
+    used(shown.lines[..i], one.id) <= used(shown.lines, one.id)
+  }
+
+  prove every i, line in shown.lines {
+    lacks(line, one.id) == (needed_through(shown.lines, i, one.id) > total)
+  }
+
+  prove shown.short_specialties().has(one)
+    == (shown.specialties.has(one) and shown.held_back_by(one.id) > 0)
+}
+
+// What the item at this position needs, together with those that were taken above it.
+spec fn needed_through(lines: [Line], at: Int, specialty_id: Str) -> Int {
+  require 0 <= at < lines.size
+
+  used(lines[..at], specialty_id) + need(lines[at].item.estimate, specialty_id).units
 }
