@@ -22,8 +22,10 @@ pub type TeamName = Text
 
 pub data Team { name: TeamName, owner_id: Text }
 
-// Whether staff have disabled the product owner's account.
+// Whether staff have disabled the product owner's account. A rule and a mutation both rely on this.
 pub fn Team.has_lost_owner(self, tx: saved_state.Tx) -> Bool {
+  claim result == (tx.members.get(@owner_id) is some(owner) and owner.disabled)
+
   tx.members.get(@owner_id)?.disabled == true
 }
 

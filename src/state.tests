@@ -7,7 +7,7 @@ import ../share/specialty { Specialty }
 import ../share/sprint { Sprint, dates }
 
 // Ann is the product owner of the team "t", and Bo and Cy are its other members.
-fn sample_state() -> State {
+pub fn sample_state() -> State {
   var sample = State {}
   sample.teams.insert("t", Team { name: "Checkout", owner_id: "ann" })
   for id in ["ann", "bo", "cy"] { add_member(edit sample, "t", id) }
@@ -52,11 +52,15 @@ pub fn add_member(edit db: State, team_id: Str, user_id: Str) {
 
 // Returns whether the rules let `user_id` make this edit to the sample.
 pub fn is_allowed(user_id: Str, role: Int = 0, make_edit: fn(edit State)) -> Bool {
-  before = sample_state()
-  var after = copy before, tx = saved_state.fake_tx(user_id, Moment.epoch(), role)
+  var tx = saved_state.fake_tx(user_id, Moment.epoch(), role)
+  first_broken_rule(sample_state(), edit tx, db => make_edit(edit db)) is none
+}
+
+pub fn first_broken_rule(before: State, edit tx: saved_state.Tx, make_edit: fn(edit State)) -> Text? {
+  var after = copy before
   make_edit(edit after)
   saved_state.run_rules(before, after, edit tx)
-  tx.broken_rule is none
+  tx.broken_rule.map(rule => "{rule.text()}")
 }
 
 // Returns who may make this edit, of the three members and Mal, who is a stranger.

@@ -1,7 +1,7 @@
 // The rules about a team and its people. `State.rules` names them, and runs them after every
 // change.
 import server/saved_state { Tx }
-import ./state { State }
+import ./state { State, Team }
 
 // Whether this user was the team's product owner, or has just started the team.
 pub fn acts_as_owner(before: State, after: State, team_id: Str, user_id: Str) -> Bool {
@@ -12,12 +12,15 @@ pub fn acts_as_owner(before: State, after: State, team_id: Str, user_id: Str) ->
   }
 }
 
-// If that person's account is disabled, a member can take over.
+// If that person's account is disabled, a member can take over, and change nothing else.
 pub fn only_owner_changes_team(before: State, after: State, tx: Tx) -> Bool {
   user_id = tx.user_id
-  after.teams.all_changes(before.teams, (id, old_team, _) => {
-    acts_as_owner(before, after, id, user_id)
-      or (before.is_member(id, user_id) and old_team is some(team) and team.has_lost_owner(tx))
+  after.teams.all_changes(before.teams, (id, old_team, new_team) => {
+    if acts_as_owner(before, after, id, user_id) { return true }
+    team = old_team else return false
+    team.has_lost_owner(tx)
+      and before.is_member(id, user_id)
+      and new_team == Team { ..team, owner_id: user_id }
   })
     and after.next_sprints.all_changes(
       before.next_sprints,

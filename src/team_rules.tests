@@ -1,5 +1,7 @@
+import server/members
 import server/private_rows { Private }
-import ./state { Team, add_member, who_may }
+import server/saved_state
+import ./state { add_member, database, first_broken_rule, sample_state, who_may }
 
 test "only its product owner can change a team" {
   expect who_may(db => db.teams.put("t", Team { name: "Search", owner_id: "ann" })) == ["ann"]
@@ -7,6 +9,44 @@ test "only its product owner can change a team" {
   expect who_may(db => db.teams.remove("t")) == ["ann"]
   expect who_may(db => _ = db.next_sprints.update("t", next => { next.goal = "Ship" })) == ["ann"]
   expect who_may(db => db.invitation_codes.put("t", Private("t", Text("mine")))) == ["ann"]
+}
+
+// Returns who may make this edit once the team's product owner is Di, who has an account.
+fn who_may_without_owner(is_disabled: Bool = true, make_edit: fn(edit State)) -> List<Text> {
+  others: List<Text> = ["bo", "cy", "mal"]
+  others.filter(id => {
+    var before = sample_state(), tx = saved_state.fake_tx(id, Moment.epoch())
+    di = members.add_account(edit tx, "di", members.no_password(), database)
+    if is_disabled {
+      members.disable(edit tx, di.id, members.allowed_by_app(), database)
+    }
+
+    add_member(edit before, "t", di.id)
+    set_team(edit before, "Checkout", di.id)
+    first_broken_rule(before, edit tx, db => make_edit(edit db)) is none
+  })
+}
+
+fn set_team(edit db: State, name: state.TeamName, owner_id: Str) {
+  db.teams.put("t", Team { name, owner_id })
+}
+
+test "a member can take over from a disabled product owner, and change nothing else" {
+  expect who_may_without_owner(db => set_team(edit db, "Checkout", "bo")) == ["bo"]
+  expect who_may_without_owner(is_disabled: false, db => set_team(edit db, "Checkout", "bo"))
+    .is_empty()
+  expect who_may_without_owner(db => set_team(edit db, "Mine", "bo")).is_empty()
+  expect who_may_without_owner(db => _ = db.teams.update("t", team => { team.name = "Mine" }))
+    .is_empty()
+  expect who_may_without_owner(db => db.teams.remove("t")).is_empty()
+
+  // Nor can a stranger join and take over in one change.
+  joiners = who_may_without_owner(db => {
+    add_member(edit db, "t", "mal")
+    set_team(edit db, "Checkout", "mal")
+  })
+
+  expect joiners.is_empty()
 }
 
 test "nobody starts a team in someone else's name" {
