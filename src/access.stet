@@ -35,7 +35,11 @@ pub fn permit(db: State, user: User, team_id: Str, action: Action) -> Viewer {
     == (db.teams.has(team_id)
       and db.is_member(team_id, user.id)
       and (action is :take_part or db.is_owner(team_id, user.id)))
-  claim if succeeds { result.reader.owner == team_id }
+  claim if succeeds {
+    result.id == user.id and result.team_id == team_id and result.reader.owner == team_id
+  }
+
+  claim if succeeds { result.is_owner == db.is_owner(team_id, user.id) }
 
   if db.teams.get(team_id) is some(team) and db.is_member(team_id, user.id) {
     is_owner = team.owner_id == user.id

@@ -64,16 +64,62 @@ pub fn clear_days(
   team_id: Str,
   limit: Days? = none,
 ) {
-  for key in offers.keys_in(:under(team_id)) {
+  claim every key: (Text, Text) {
+    offers.row(key)
+      == if key.0 == team_id {
+        cleared((old offers).row(key), limit)
+      } else {
+        (old offers).row(key)
+      }
+  }
+
+  keys = offers.keys_in(:under(team_id))
+  for done, key in keys {
+    invariant every other: (Text, Text) {
+      offers.row(other)
+        == if keys[..done].has(other) {
+          cleared((old offers).row(other), limit)
+        } else {
+          (old offers).row(other)
+        }
+    }
+
     offer = offers.get(key) else continue
     if limit is some(most) and (offer.days else 0) <= most { continue }
     offers.put(key, Offer { ..offer, days: none })
   }
 }
 
+spec fn cleared(row: Offer?, limit: Days?) -> Offer? {
+  offer = try row
+  if limit is some(most) and (offer.days else 0) <= most {
+    offer
+  } else {
+    Offer { ..offer, days: none }
+  }
+}
+
 // Someone who isn't giving any days of it just has to choose another specialty.
 pub fn forget_specialty(edit db: State, team_id: Str, specialty_id: Str) {
-  for key in db.offers.keys_in(:under(team_id)) {
+  claim identical(db, State { ..old db, offers: db.offers })
+  claim every key: (Text, Text) {
+    db.offers.row(key) is none or db.offers.row(key) == (old db).offers.row(key)
+  }
+
+  claim every key: (Text, Text) {
+    key.0 == team_id or db.offers.row(key) == (old db).offers.row(key)
+  }
+
+  claim if succeeds {
+    every key: (Text, Text) {
+      key.0 != team_id or db.offers.row(key)?.specialty_id != specialty_id
+    }
+  }
+
+  keys = db.offers.keys_in(:under(team_id))
+  for done, key in keys {
+    invariant every i in 0..done { db.offers.row(keys[i])?.specialty_id != specialty_id }
+
     offer = db.offers.get(key) else continue
     if offer.specialty_id != specialty_id { continue }
     if (offer.days else 0) > 0 {

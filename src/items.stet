@@ -7,6 +7,7 @@ import ../share/item { Estimate, Item, Need, Wording, needs_of }
 import ./access
 import ./access { Viewer }
 import ./account
+import ./references
 import ./specialties
 import ./state { SavedItem, State }
 
@@ -19,6 +20,9 @@ pub fn shown(db: State, viewer: Viewer, id: Str) -> Item {
 
 // They're in the order in which they were proposed.
 pub fn ids(db: State, team_id: Str) -> List<Text> {
+  claim every id: Text { result.has(id) == (db.items.row((team_id, id)) is not none) }
+  claim every i in 1..result.size { result[i - 1] < result[i] }
+
   db.items.keys_in(:under(team_id)).map(key => key.1)
 }
 
@@ -81,6 +85,10 @@ export mutation withdraw(user: User, edit db: State, team_id: Text, seen: Seen<I
 
 // A saved estimate has only the specialties that the item needs some of.
 fn estimate_of(db: State, team_id: Str, needs: [Need]) -> Estimate {
+  claim if succeeds {
+    every id, _ in result { db.specialties.row((team_id, id)) is not none }
+  }
+
   var estimate = Map<Text, EnteredDays>()
   for need in needs {
     if need.days is some(amount) and amount > 0 {
@@ -93,7 +101,18 @@ fn estimate_of(db: State, team_id: Str, needs: [Need]) -> Estimate {
 }
 
 pub fn check_none_needs(db: State, viewer: Viewer, specialty_id: Str) {
-  for id in ids(db, viewer.team_id) {
+  claim if succeeds {
+    every key: (Text, Text) {
+      key.0 != viewer.team_id or not references.needs(db.items.row(key), specialty_id)
+    }
+  }
+
+  listed = ids(db, viewer.team_id)
+  for done, id in listed {
+    invariant every i in 0..done {
+      not references.needs(db.items.row((viewer.team_id, listed[i])), specialty_id)
+    }
+
     saved = access.item(db, viewer, id)
     if saved.estimate.has(specialty_id) {
       fail calls.invalid("“{saved.wording.title}” needs that specialty, so it has to stay.")

@@ -70,7 +70,8 @@ fn may_change_item(
     and (is_owner or was.author_id == user_id or now.wording == was.wording)
 }
 
-fn inside<T: Copy + Owned>(row: Private<T>?) -> T? {
+// main.stet lets only the rules call this.
+pub fn inside<T: Copy + Owned>(row: Private<T>?) -> T? {
   stored = try row
   stored.read(private_rows.read_as(stored.owner))
 }

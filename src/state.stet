@@ -10,6 +10,7 @@ import ../share/outcome { Outcome }
 import ../share/specialty { SpecialtyName }
 import ../share/sprint { Dates, Goal }
 import ./plan_rules
+import ./references
 import ./roles { Role }
 import ./team_rules
 
@@ -181,6 +182,26 @@ pub State is saved_state.Stored {
       "nobody gives more days than the sprint has",
       plan_rules.days_fit_sprint(before, after),
     )
+
+    // The guards in `invariants` only look at the rows that changed. This is about all of them.
+    if not tx.skips_proof {
+      proved require if references.are_sound(before) { references.are_sound(after) }
+    }
+  }
+
+  // These are true of all the rows, whichever release saved them, or the server doesn't start.
+  fn invariants(before: State, after: State, edit checks: saved_state.Checks) {
+    kept_needs = checks.keeps_rule(
+      "an estimate only names specialties that the team has",
+      references.needs_stay_listed(before, after),
+    )
+    proved require kept_needs
+
+    kept_offers = checks.keeps_rule(
+      "everyone's days are of a specialty that the team has",
+      references.offers_stay_listed(before, after),
+    )
+    proved require kept_offers
   }
 }
 

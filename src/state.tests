@@ -14,6 +14,7 @@ pub fn sample_state() -> State {
   sample.invitation_codes.insert("t", Private("t", Text("a-code")))
   sample.teams.insert("closed", Team { name: "Search", owner_id: "di" })
   sample.specialties.insert(("t", "design"), "Design")
+  sample.specialties.insert(("t", "backend"), "Backend")
   fortnight = dates("2027-03-08", "2027-03-19")
   sample.next_sprints.insert("t", NextSprint { number: 2, dates: fortnight })
   sample.offers.insert(("t", "bo"), Offer { specialty_id: "design", days: 8 })
@@ -56,11 +57,21 @@ pub fn is_allowed(user_id: Str, role: Int = 0, make_edit: fn(edit State)) -> Boo
   first_broken_rule(sample_state(), edit tx, db => make_edit(edit db)) is none
 }
 
-pub fn first_broken_rule(before: State, edit tx: saved_state.Tx, make_edit: fn(edit State)) -> Text? {
+pub fn first_broken_rule(
+  before: State,
+  edit tx: saved_state.Tx,
+  make_edit: fn(edit State),
+) -> Text? {
   var after = copy before
   make_edit(edit after)
   saved_state.run_rules(before, after, edit tx)
   tx.broken_rule.map(rule => "{rule.text()}")
+}
+
+// Returns the name of the first rule that stops `user_id` from making this edit to the sample.
+pub fn refusal_for(user_id: Str, make_edit: fn(edit State)) -> Text? {
+  var tx = saved_state.fake_tx(user_id, Moment.epoch())
+  first_broken_rule(sample_state(), edit tx, db => make_edit(edit db))
 }
 
 // Returns who may make this edit, of the three members and Mal, who is a stranger.

@@ -72,5 +72,5 @@ test "a team's product owner is a member" {
 test "members add specialties, and only the product owner can rename or remove one" {
   expect who_may(db => db.specialties.put(("t", "data"), "Data")) == ["ann", "bo", "cy"]
   expect who_may(db => db.specialties.put(("t", "design"), "Art")) == ["ann"]
-  expect who_may(db => db.specialties.remove(("t", "design"))) == ["ann"]
+  expect who_may(db => db.specialties.remove(("t", "backend"))) == ["ann"]
 }
