@@ -2,7 +2,7 @@
 import server/private_rows { Private }
 import server/store
 import ../share/days { Days }
-import ./state { Offer, SavedItem, State }
+import ./state { NextSprint, Offer, SavedItem, State }
 
 // The product owner can only clear someone's days, as a commit does, or remove their row.
 pub fn only_own_days(before: State, after: State, user_id: Str) -> Bool {
@@ -32,17 +32,34 @@ pub fn commitments_fit(before: State, after: State) -> Bool {
   })
 }
 
+pub spec fn every_offer_fits(db: State) -> Bool {
+  every key: (Text, Text) {
+    if db.offers.row(key)?.days is some(given) {
+      given <= Days(db.next_sprints.row(key.0)?.dates.day_count() else 0)
+    }
+  }
+}
+
 pub fn days_fit_sprint(before: State, after: State) -> Bool {
-  after.offers.all_changes(before.offers, ((team_id, _), _, _) => offers_fit(after, team_id))
+  after.offers.all_changes(
+    before.offers,
+    ((team_id, _), _, offer) => fits(offer, after.next_sprints.get(team_id)),
+  )
     and after.next_sprints.all_changes(
       before.next_sprints,
-      (team_id, _, _) => offers_fit(after, team_id),
+      (team_id, _, next) => offers_fit(after, team_id, next),
     )
 }
 
-fn offers_fit(db: State, team_id: Str) -> Bool {
-  most = Days(db.next_sprints.get(team_id)?.dates.day_count() else 0)
-  db.offers.all().under(team_id).values().all(offer => (offer.days else 0) <= most)
+fn offers_fit(db: State, team_id: Str, next: NextSprint?) -> Bool {
+  claim result == every key: (Text, Text) { key.0 != team_id or fits(db.offers.row(key), next) }
+
+  db.offers.keys_in(:under(team_id)).all(key => fits(db.offers.get(key), next))
+}
+
+fn fits(offer: Offer?, next: NextSprint?) -> Bool {
+  given = offer?.days else return true
+  given <= Days(next?.dates.day_count() else 0)
 }
 
 pub fn only_members_change_items(before: State, after: State, user_id: Str) -> Bool {

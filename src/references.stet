@@ -5,9 +5,9 @@ import server/private_rows { Private }
 import ./plan_rules { inside }
 import ./state { SavedItem, State }
 
-pub spec fn are_sound(db: State) -> Bool { every_need_is_listed(db) and every_offer_is_listed(db) }
-
-pub proof fn a_new_server_is_sound() { claim are_sound(State {}) }
+pub spec fn are_sound(db: State) -> Bool {
+  every_need_is_listed(db) and every_offer_is_listed(db) and every_offer_has_a_member(db)
+}
 
 // The page draws a shortfall for each of the team's specialties, so it would hide one of any other.
 spec fn every_need_is_listed(db: State) -> Bool {
@@ -76,4 +76,20 @@ fn none_offers(db: State, team_id: Str, id: Str) -> Bool {
     == every key: (Text, Text) { key.0 != team_id or db.offers.row(key)?.specialty_id != id }
 
   db.offers.keys_in(:under(team_id)).all(key => db.offers.get(key)?.specialty_id != id)
+}
+
+// The plan counts every offer, so it would rely on the days of someone who had gone.
+spec fn every_offer_has_a_member(db: State) -> Bool {
+  every key: (Text, Text) {
+    db.offers.row(key) is none or db.memberships.row(key) is not none
+  }
+}
+
+pub fn offers_keep_their_members(before: State, after: State) -> Bool {
+  after.offers.all_changes(before.offers, (key, old_offer, _) => {
+    old_offer is not none or after.memberships.has(key)
+  })
+    and after.memberships.all_changes(before.memberships, (key, _, member) => {
+      member is not none or not after.offers.has(key)
+    })
 }

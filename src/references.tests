@@ -44,3 +44,17 @@ test "a specialty stays while an estimate or someone's days name it" {
   expect removing_design(is_needed: false, is_offered: true) == unlisted_offer
   expect removing_design(is_needed: false, is_offered: false) is none
 }
+
+test "someone who leaves takes their days" {
+  from_nobody = "only a team's members give it days"
+  expect refusal_for("bo", db => db.memberships.remove(("t", "bo"))) == from_nobody
+  expect refusal_for("cy", db => {
+    db.offers.put(("t", "cy"), Offer { specialty_id: "design", days: 2 })
+    db.memberships.remove(("t", "cy"))
+  }) == from_nobody
+
+  expect refusal_for("bo", db => {
+    db.memberships.remove(("t", "bo"))
+    db.offers.remove(("t", "bo"))
+  }) is none
+}

@@ -178,13 +178,15 @@ pub State is saved_state.Stored {
       plan_rules.commitments_fit(before, after),
     )
 
-    tx.guard_rule(
-      "nobody gives more days than the sprint has",
-      plan_rules.days_fit_sprint(before, after),
-    )
+    days_fit = plan_rules.days_fit_sprint(before, after)
+    tx.guard_rule("nobody gives more days than the sprint has", days_fit)
 
-    // The guards in `invariants` only look at the rows that changed. This is about all of them.
+    // That guard and those in `invariants` only look at what changed. These are about all the rows.
     if not tx.skips_proof {
+      proved require if plan_rules.every_offer_fits(before) {
+        days_fit and plan_rules.every_offer_fits(after)
+      }
+
       proved require if references.are_sound(before) { references.are_sound(after) }
     }
   }
@@ -202,7 +204,17 @@ pub State is saved_state.Stored {
       references.offers_stay_listed(before, after),
     )
     proved require kept_offers
+
+    kept_givers = checks.keeps_rule(
+      "only a team's members give it days",
+      references.offers_keep_their_members(before, after),
+    )
+    proved require kept_givers
   }
+}
+
+pub proof fn a_new_server_is_valid() {
+  claim plan_rules.every_offer_fits(State {}) and references.are_sound(State {})
 }
 
 // The rules and the mutations both rely on these two, so only their claims would notice a mistake.

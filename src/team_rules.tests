@@ -61,7 +61,7 @@ test "nobody starts a team in someone else's name" {
 test "people join by invitation, and only the product owner can remove someone else" {
   expect who_may(db => add_member(edit db, "t", "mal")) == ["mal"]
   expect who_may(db => add_member(edit db, "closed", "mal")).is_empty()
-  expect who_may(db => db.memberships.remove(("t", "bo"))) == ["ann", "bo"]
+  expect who_may(db => db.memberships.remove(("t", "cy"))) == ["ann", "cy"]
 }
 
 test "a team's product owner is a member" {
