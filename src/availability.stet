@@ -7,6 +7,7 @@ import ../share/plan { Contribution }
 import ../share/sprint { Dates }
 import ./access
 import ./account
+import ./commit_rules
 import ./specialties
 import ./sprints
 import ./state { Offer, State }
@@ -46,9 +47,30 @@ export mutation enter(
 }
 
 pub fn contributions(db: State, team_id: Str) -> List<Contribution> {
+  claim commit_rules.are_saved_days(db, team_id, result)
+
   var found = List<Contribution>()
-  for row in db.offers.all().under(team_id) {
-    (person_id, offer) = (row.key().1, row.value())
+  keys = db.offers.keys_in(:under(team_id))
+  for done, key in keys {
+    invariant every i in 0..done {
+      db.offers.row(keys[i])?.days is none or any one in found { one.person_id == keys[i].1 }
+    }
+
+    invariant every one in found {
+      db.offers.row((team_id, one.person_id))
+        == Offer { specialty_id: one.specialty_id, days: one.days }
+    }
+
+    invariant every one in found {
+      every i in done..keys.size { one.person_id != keys[i].1 }
+    }
+
+    invariant every later in 0..found.size {
+      every i in 0..later { found[i].person_id != found[later].person_id }
+    }
+
+    person_id = key.1
+    offer = db.offers.get(key) else continue
     given = offer.days else continue
     name = account.name_of(db, person_id)
     found.push(Contribution { person_id, name, specialty_id: offer.specialty_id, days: given })

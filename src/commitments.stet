@@ -7,15 +7,24 @@ import ../share/cutoff { Line }
 import ../share/outcome { Outcome, outcome_of }
 import ../share/plan { Plan, describe_change }
 import ./access
+import ./access { Viewer }
 import ./account
 import ./availability
+import ./commit_rules
+import ./plan_rules
 import ./planning
 import ./state { Commitment, NextSprint, SavedItem, State }
 
 // `seen` comes from the browser, so it's only compared. What's saved is worked out from the rows.
 export mutation commit(user: User, edit db: State, edit tx: Tx, team_id: Text, seen: Seen<Plan>) {
+  claim if succeeds {
+    plan_rules.inside(db.commitments.row((team_id, seen.value.sprint.number))) is some(kept)
+      and commit_rules.is_copy_of_rows(old db, team_id, kept.outcome)
+      and is_as_shown(kept.outcome, seen.value)
+  }
+
   viewer = access.permit(db, user, team_id, :commit)
-  agreed = outcome_to_commit(seen, planning.plan_for(db, viewer), tx.now)
+  agreed = agreed_outcome(db, viewer, seen, tx.now)
   saved = Commitment {
     outcome: agreed,
     committed_by: account.name_of(db, user.id),
@@ -24,6 +33,23 @@ export mutation commit(user: User, edit db: State, edit tx: Tx, team_id: Text, s
 
   db.commitments.insert((team_id, agreed.sprint.number), Private(team_id, saved))
   open_following_sprint(edit db, team_id, agreed)
+}
+
+fn agreed_outcome(db: State, viewer: Viewer, seen: Seen<Plan>, now: Moment) -> Outcome {
+  claim if succeeds { commit_rules.is_copy_of_rows(db, viewer.team_id, result) }
+  claim if succeeds { is_as_shown(result, seen.value) }
+
+  current = planning.plan_for(db, viewer)
+  agreed = outcome_to_commit(seen, current, now)
+  prove identical(agreed.lines.map(line => line.item), current.items)
+  agreed
+}
+
+spec fn is_as_shown(agreed: Outcome, shown: Plan) -> Bool {
+  shown.sprint == agreed.sprint
+    and shown.specialties == agreed.specialties
+    and shown.contributions == agreed.contributions
+    and shown.items == agreed.lines.map(line => line.item)
 }
 
 fn outcome_to_commit(seen: Seen<Plan>, current: Plan, now: Moment) -> Outcome {

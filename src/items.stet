@@ -7,6 +7,7 @@ import ../share/item { Estimate, Item, Need, Wording, needs_of }
 import ./access
 import ./access { Viewer }
 import ./account
+import ./commit_rules
 import ./references
 import ./specialties
 import ./state { SavedItem, State }
@@ -14,6 +15,11 @@ import ./state { SavedItem, State }
 const max_items = 200
 
 pub fn shown(db: State, viewer: Viewer, id: Str) -> Item {
+  claim succeeds == (db.items.row((viewer.team_id, id)) is not none)
+  claim if succeeds {
+    result.id == id and commit_rules.is_saved_item(db, viewer.team_id, result)
+  }
+
   SavedItem { wording, author_id, estimate } = access.item(db, viewer, id)
   Item { id, wording, author: account.name_of(db, author_id), estimate }
 }
@@ -21,7 +27,10 @@ pub fn shown(db: State, viewer: Viewer, id: Str) -> Item {
 // They're in the order in which they were proposed.
 pub fn ids(db: State, team_id: Str) -> List<Text> {
   claim every id: Text { result.has(id) == (db.items.row((team_id, id)) is not none) }
-  claim every i in 1..result.size { result[i - 1] < result[i] }
+  claim result.size == db.items.count_under(team_id)
+  claim every later in 0..result.size {
+    every i in 0..later { result[i] < result[later] }
+  }
 
   db.items.keys_in(:under(team_id)).map(key => key.1)
 }

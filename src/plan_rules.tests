@@ -1,6 +1,8 @@
 import ../share/days { EnteredDays }
 import ../share/sprint { dates }
-import ./state { NextSprint, Ranking, force_commit, put_item, sample_item, who_may }
+import ./state {
+  NextSprint, Ranking, force_commit, put_item, refusal_in, sample_item, sample_state, who_may,
+}
 
 fn who_may_offer(member_id: Str, specialty_id: Str, given: EnteredDays?) -> List<Text> {
   who_may(db => db.offers.put(("t", member_id), Offer { specialty_id, days: given }))
@@ -47,7 +49,14 @@ test "only the product owner can commit the plan, and it then never changes" {
   expect who_may(db => db.commitments.remove(("t", 1))).is_empty()
 }
 
+fn committing_to(design_days: EnteredDays) -> Text? {
+  var before = sample_state()
+  put_item(edit before, "logo", sample_item("bo", design_days))
+  refusal_in(before, "ann", db => force_commit(edit db, 2, design_days))
+}
+
 test "the chosen items never need more days of a specialty than are available" {
-  expect who_may(db => force_commit(edit db, 2, 8)) == ["ann"]
-  expect who_may(db => force_commit(edit db, 2, 8.1)).is_empty()
+  expect committing_to(8) is none
+  expect committing_to(8.1)
+    == "the chosen items never need more days of a specialty than are available"
 }

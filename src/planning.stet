@@ -6,6 +6,7 @@ import ../share/ranking
 import ./access
 import ./access { Viewer }
 import ./availability
+import ./commit_rules
 import ./items
 import ./specialties
 import ./sprints
@@ -16,6 +17,8 @@ export query current(user: User, db: State, team_id: Text) -> Plan {
 }
 
 pub fn plan_for(db: State, viewer: Viewer) -> Plan {
+  claim succeeds and commit_rules.is_saved_plan(db, viewer.team_id, result)
+
   Plan {
     sprint: sprints.next(db, viewer.team_id),
     specialties: specialties.of_team(db, viewer.team_id),
@@ -34,5 +37,8 @@ export mutation move(user: User, edit db: State, team_id: Text, id: Text, before
 }
 
 fn ranked_ids(db: State, team_id: Str) -> List<Text> {
+  claim every id in result { db.items.row((team_id, id)) is not none }
+  claim commit_rules.is_saved_order(db, team_id, result)
+
   ranking.in_order(items.ids(db, team_id), db.rankings.get(team_id)?.item_ids else [])
 }

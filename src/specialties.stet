@@ -5,6 +5,7 @@ import server/backend { Tx, User }
 import ../share/specialty { Specialty, SpecialtyName }
 import ./access
 import ./availability
+import ./commit_rules
 import ./items
 import ./state { State }
 
@@ -17,7 +18,12 @@ export query list(user: User, db: State, team_id: Text) -> List<Specialty> {
 
 // They're in the order in which they were added.
 pub fn of_team(db: State, team_id: Str) -> List<Specialty> {
-  db.specialties.all().under(team_id).map(row => Specialty { id: row.key().1, name: row.value() })
+  claim commit_rules.are_saved_specialties(db, team_id, result)
+
+  db.specialties.keys_in(:under(team_id)).map(key => Specialty {
+    id: key.1,
+    name: db.specialties.get(key) else panic("its key was just listed"),
+  })
 }
 
 pub fn name_of(db: State, team_id: Str, id: Str) -> SpecialtyName {

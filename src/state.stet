@@ -9,6 +9,7 @@ import ../share/item { Estimate, Wording }
 import ../share/outcome { Outcome }
 import ../share/specialty { SpecialtyName }
 import ../share/sprint { Dates, Goal }
+import ./commit_rules
 import ./plan_rules
 import ./references
 import ./roles { Role }
@@ -171,6 +172,12 @@ pub State is saved_state.Stored {
       plan_rules.only_owner_commits(before, after, tx.user_id),
     )
     proved require kept_commitments
+
+    kept_copies = tx.keeps_rule(
+      "a commit has the team's saved sprint, specialties, days, estimates and order",
+      commit_rules.copies_the_rows(before, after),
+    )
+    proved require kept_copies
 
     // The walk is proved to keep this. The guard is for any other way of saving a commitment.
     tx.guard_rule(

@@ -1,6 +1,6 @@
 // These helpers are for breaking each rule on purpose. The mutations never do, so nothing else
 // would notice if a rule were weakened or removed.
-import ../share/cutoff { Line }
+import ../share/cutoff { Line, Verdict }
 import ../share/item { Item }
 import ../share/plan { Contribution }
 import ../share/specialty { Specialty }
@@ -33,16 +33,29 @@ pub fn put_item(edit db: State, id: Str, saved: SavedItem) {
   db.items.put(("t", id), Private("t", saved))
 }
 
-// Commits to one item, without any of the mutation's checks. Design has 8 days.
+// Commits to the sample's item, without any of the mutation's checks. Design has 8 days.
 pub fn force_commit(edit db: State, number: Int, design_days: EnteredDays) {
-  SavedItem { wording, estimate, .. } = sample_item("bo", design_days)
-  chosen = Outcome {
-    sprint: Sprint { number, goal: "", dates: dates("2027-02-22", "2027-03-05") },
-    specialties: [Specialty { id: "design", name: "Design" }],
-    contributions: [Contribution { person_id: "bo", name: "Bo", specialty_id: "design", days: 8 }],
-    lines: [Line { item: Item { id: "old", wording, author: "Bo", estimate }, verdict: :taken }],
-  }
+  put_commitment(edit db, number, sample_outcome(number, design_days))
+}
 
+pub fn sample_outcome(number: Int, design_days: EnteredDays) -> Outcome {
+  Outcome {
+    sprint: Sprint { number, goal: "", dates: dates("2027-03-08", "2027-03-19") },
+    specialties: [
+      Specialty { id: "backend", name: "Backend" },
+      Specialty { id: "design", name: "Design" },
+    ],
+    contributions: [Contribution { person_id: "bo", name: "Bo", specialty_id: "design", days: 8 }],
+    lines: [sample_line("logo", design_days, :taken)],
+  }
+}
+
+pub fn sample_line(id: Str, design_days: EnteredDays, verdict: Verdict) -> Line {
+  SavedItem { wording, estimate, .. } = sample_item("bo", design_days)
+  Line { item: Item { id, wording, author: "Bo", estimate }, verdict }
+}
+
+pub fn put_commitment(edit db: State, number: Int, chosen: Outcome) {
   saved = Commitment { outcome: chosen, committed_by: "Ann", committed_at: Moment.epoch() }
   db.commitments.put(("t", number), Private("t", saved))
 }
@@ -70,8 +83,12 @@ pub fn first_broken_rule(
 
 // Returns the name of the first rule that stops `user_id` from making this edit to the sample.
 pub fn refusal_for(user_id: Str, make_edit: fn(edit State)) -> Text? {
+  refusal_in(sample_state(), user_id, db => make_edit(edit db))
+}
+
+pub fn refusal_in(before: State, user_id: Str, make_edit: fn(edit State)) -> Text? {
   var tx = saved_state.fake_tx(user_id, Moment.epoch())
-  first_broken_rule(sample_state(), edit tx, db => make_edit(edit db))
+  first_broken_rule(before, edit tx, db => make_edit(edit db))
 }
 
 // Returns who may make this edit, of the three members and Mal, who is a stranger.

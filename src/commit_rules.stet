@@ -1,0 +1,87 @@
+// The rules that tie a commit to the team's saved rows. `State.rules` names them, and runs them
+// after every change. They don't call the code that gathers a plan, which is proved against them.
+import ../share/item { Item }
+import ../share/outcome { Outcome }
+import ../share/plan { Contribution, Plan }
+import ../share/ranking
+import ../share/specialty { Specialty }
+import ../share/sprint { Sprint }
+import ./plan_rules { inside }
+import ./state { NextSprint, Offer, State }
+
+pub fn copies_the_rows(before: State, after: State) -> Bool {
+  after.commitments.all_changes(before.commitments, ((team_id, number), _, new_row) => {
+    saved = inside(new_row) else return true
+    saved.outcome.sprint.number == number and is_copy_of_rows(before, team_id, saved.outcome)
+  })
+}
+
+pub fn is_copy_of_rows(db: State, team_id: Str, agreed: Outcome) -> Bool {
+  is_saved_sprint(db, team_id, agreed.sprint)
+    and are_saved_specialties(db, team_id, agreed.specialties)
+    and are_saved_days(db, team_id, agreed.contributions)
+    and are_saved_items(db, team_id, agreed.lines.map(line => line.item))
+}
+
+pub spec fn is_saved_plan(db: State, team_id: Str, current: Plan) -> Bool {
+  is_saved_sprint(db, team_id, current.sprint)
+    and are_saved_specialties(db, team_id, current.specialties)
+    and are_saved_days(db, team_id, current.contributions)
+    and are_saved_items(db, team_id, current.items)
+    and current.revision == (db.revisions.row(team_id) else 0)
+}
+
+fn is_saved_sprint(db: State, team_id: Str, next: Sprint) -> Bool {
+  db.next_sprints.get(team_id)
+    == NextSprint { number: next.number, goal: next.goal, dates: next.dates }
+}
+
+pub fn are_saved_specialties(db: State, team_id: Str, listed: [Specialty]) -> Bool {
+  keys = db.specialties.keys_in(:under(team_id))
+  listed.size == keys.size
+    and keys.all(key => listed.any(one => one.id == key.1))
+    and listed.all(one => db.specialties.get((team_id, one.id)) == one.name)
+}
+
+// Everyone who has given days is there once, with just what they gave.
+pub fn are_saved_days(db: State, team_id: Str, listed: [Contribution]) -> Bool {
+  has_everyone = db.offers.keys_in(:under(team_id)).all(key => {
+    db.offers.get(key)?.days is none or listed.any(one => one.person_id == key.1)
+  })
+
+  are_as_given = listed.all(one => {
+    db.offers.get((team_id, one.person_id))
+      == Offer { specialty_id: one.specialty_id, days: one.days }
+  })
+
+  has_everyone and are_as_given and every later in 0..listed.size {
+    every i in 0..later { listed[i].person_id != listed[later].person_id }
+  }
+}
+
+// Every item is there once, as it was saved, and in the product owner's order.
+pub fn are_saved_items(db: State, team_id: Str, listed: [Item]) -> Bool {
+  is_saved_order(db, team_id, listed.map(one => one.id))
+    and listed.all(one => is_saved_item(db, team_id, one))
+}
+
+pub fn is_saved_item(db: State, team_id: Str, one: Item) -> Bool {
+  saved = inside(db.items.get((team_id, one.id))) else return false
+  one.wording == saved.wording and one.estimate == saved.estimate
+}
+
+pub fn is_saved_order(db: State, team_id: Str, ids: [Text]) -> Bool {
+  (keys, order) = (db.items.keys_in(:under(team_id)), db.rankings.get(team_id)?.item_ids else [])
+  ids.size == keys.size
+    and keys.all(key => ids.has(key.1))
+    and every i in 1..ids.size { is_ahead(order, ids[i - 1], ids[i]) }
+}
+
+// Items that haven't been ranked come last, oldest first, which is the order of their ids.
+pub fn is_ahead(order: [Text], id: Text, other: Text) -> Bool {
+  match (order.find(id), order.find(other)) {
+    (some(rank), some(other_rank)) => rank < other_rank
+    (none, none) => id < other
+    (rank, _) => rank is not none
+  }
+}

@@ -1,0 +1,83 @@
+import ../share/days { Days }
+import ../share/sprint { dates }
+import ./state {
+  Ranking, put_commitment, put_item, refusal_in, sample_item, sample_line, sample_outcome,
+  sample_state,
+}
+
+// Design has Bo's 8 days and Cy's 1. The poster and the logo are ranked, and the others are new.
+fn planned_state() -> State {
+  var db = sample_state()
+  db.offers.put(("t", "cy"), Offer { specialty_id: "design", days: 1 })
+  db.offers.put(("t", "ann"), Offer { specialty_id: "design", days: none })
+  put_item(edit db, "poster", sample_item("bo", 2))
+  put_item(edit db, "banner", sample_item("bo", 7))
+  put_item(edit db, "icon", sample_item("bo", 0))
+  db.rankings.put("t", Ranking { item_ids: ["poster", "withdrawn", "logo"] })
+  db
+}
+
+fn true_outcome() -> Outcome {
+  var agreed = sample_outcome(2, 3), short = Map<Text, Days>()
+  agreed.contributions.push(Contribution {
+    person_id: "cy",
+    name: "Cy",
+    specialty_id: "design",
+    days: 1,
+  })
+
+  short["design"] = 3
+  agreed.lines = [
+    sample_line("poster", 2, :taken),
+    sample_line("logo", 3, :taken),
+    sample_line("banner", 7, :skipped(short)),
+    sample_line("icon", 0, :unestimated),
+  ]
+  agreed
+}
+
+// Returns the rule that stops Ann from saving the true outcome with this slip in it.
+fn saving(slip: fn(edit Outcome)) -> Text? {
+  var agreed = true_outcome()
+  slip(edit agreed)
+  refusal_in(planned_state(), "ann", db => put_commitment(edit db, 2, agreed))
+}
+
+const not_a_copy = "a commit has the team's saved sprint, specialties, days, estimates and order"
+
+test "a true commit is accepted" {
+  expect saving(_ => {}) is none
+}
+
+test "a commit has the team's sprint and specialties" {
+  expect saving(it => { it.sprint.number = 3 }) == not_a_copy
+  expect saving(it => { it.sprint.goal = "Ship" }) == not_a_copy
+  expect saving(it => { it.sprint.dates = dates("2027-03-08", "2027-03-26") }) == not_a_copy
+  expect saving(it => _ = it.specialties.pop()) == not_a_copy
+  expect saving(it => { it.specialties[1] = copy it.specialties[0] }) == not_a_copy
+  expect saving(it => { it.specialties[0].name = "Server" }) == not_a_copy
+  expect refusal_in(planned_state(), "ann", db => put_commitment(edit db, 3, true_outcome()))
+    == not_a_copy
+}
+
+test "a commit has everyone's days once, as they gave them" {
+  expect saving(it => { it.contributions[0].days = 9 }) == not_a_copy
+  expect saving(it => { it.contributions[1].specialty_id = "backend" }) == not_a_copy
+  expect saving(it => _ = it.contributions.pop()) == not_a_copy
+  expect saving(it => it.contributions.push(copy it.contributions[0])) == not_a_copy
+  expect saving(it => it.contributions.push(Contribution {
+    ..it.contributions[0],
+    person_id: "ann",
+  })) == not_a_copy
+}
+
+test "a commit has every item once, with its saved estimate and rank" {
+  expect saving(it => { it.lines[0].item.estimate["design"] = 1 }) == not_a_copy
+  expect saving(it => { it.lines[0].item.wording.notes = "In blue" }) == not_a_copy
+  expect saving(it => _ = it.lines.pop()) == not_a_copy
+  expect saving(it => it.lines.push(copy it.lines[3])) == not_a_copy
+  expect saving(it => { it.lines[3].item.id = "unknown" }) == not_a_copy
+
+  // That's two ranked items, a ranked one and a new one, and two new ones.
+  for at in 0..3 { expect saving(it => it.lines.swap(at, at + 1)) == not_a_copy }
+}
