@@ -21,6 +21,10 @@ pub fn outcome_of(proposed: Plan) -> Outcome {
       and is_right(available(proposed.contributions), result.lines[..i], line)
   }
 
+  claim result.follows_the_walk() by {
+    prove identical(result.lines.map(line => line.item), proposed.items)
+  }
+
   // The chosen items never need more days of a specialty than its people have given.
   claim every id: Text { used(result.lines, id) <= given(result.contributions, id) }
 
@@ -49,11 +53,27 @@ pub fn Outcome.planned_days(self, specialty_id: Str) -> Days {
   })
 }
 
-pub fn Outcome.is_within_days(self) -> Bool {
-  claim result
-    == every one in @specialties { used(@lines, one.id) <= given(@contributions, one.id) }
+// This covers a specialty that isn't in the outcome's own list too.
+pub spec fn Outcome.overdraws_nothing(self) -> Bool {
+  every id: Text { used(@lines, id) <= given(@contributions, id) }
+}
 
-  @specialties.all(one => @planned_days(one.id) <= @available_days(one.id))
+pub fn Outcome.is_within_days(self) -> Bool {
+  claim result == @overdraws_nothing()
+
+  var needed = Set<Text>()
+  for done, line in @lines {
+    invariant every id: Text { needed.has(id) or used(@lines[..done], id) == 0 }
+
+    for id, _ in line.item.estimate { needed.add(id) }
+  }
+
+  needed.all(id => @planned_days(id) <= @available_days(id))
+}
+
+// Whether each verdict is the one that the walk gives.
+pub fn Outcome.follows_the_walk(self) -> Bool {
+  @lines == cutoff.walk(available(@contributions), @lines.map(line => line.item))
 }
 
 pub fn Outcome.total_available(self) -> Days { @specialties.sum(one => @available_days(one.id)) }

@@ -45,3 +45,11 @@ test "a specialty ran out if it fell short, and not if it was only used up" {
   expect shown.ran_out() == ["Backend"]
   expect ["design", "backend", "qa"].map(id => shown.held_back_by(id)) == [0, 2, 0]
 }
+
+test "an outcome isn't within its days if it overdraws a specialty that it doesn't list" {
+  var shown = outcome_for([(0, 0, 5), (0, 0, 0.1)])
+  shown.specialties.truncate(2)
+  expect shown.is_within_days()
+  shown.lines[1].verdict = :taken
+  expect not shown.is_within_days()
+}

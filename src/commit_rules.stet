@@ -7,7 +7,7 @@ import ../share/ranking
 import ../share/specialty { Specialty }
 import ../share/sprint { Sprint }
 import ./plan_rules { inside }
-import ./state { NextSprint, Offer, State }
+import ./state { Commitment, NextSprint, Offer, State }
 
 pub fn copies_the_rows(before: State, after: State) -> Bool {
   after.commitments.all_changes(before.commitments, ((team_id, number), _, new_row) => {
@@ -15,6 +15,15 @@ pub fn copies_the_rows(before: State, after: State) -> Bool {
     saved.outcome.sprint.number == number and is_copy_of_rows(before, team_id, saved.outcome)
   })
 }
+
+pub fn has_the_walks_verdicts(before: State, after: State) -> Bool {
+  after.commitments.all_changes(before.commitments, (_, _, new_row) => {
+    saved = inside(new_row) else return true
+    saved.outcome.follows_the_walk()
+  })
+}
+
+// ## What it means to be a copy of the rows
 
 pub fn is_copy_of_rows(db: State, team_id: Str, agreed: Outcome) -> Bool {
   is_saved_sprint(db, team_id, agreed.sprint)

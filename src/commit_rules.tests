@@ -81,3 +81,10 @@ test "a commit has every item once, with its saved estimate and rank" {
   // That's two ranked items, a ranked one and a new one, and two new ones.
   for at in 0..3 { expect saving(it => it.lines.swap(at, at + 1)) == not_a_copy }
 }
+
+test "a commit takes each item that still fits, and has the others' shortfalls" {
+  not_the_walk = "a commit takes each item that still fits, and has the others' shortfalls"
+  expect saving(it => { it.lines[1].verdict = copy it.lines[2].verdict }) == not_the_walk
+  expect saving(it => { it.lines[2].verdict = :skipped(Map()) }) == not_the_walk
+  expect saving(it => { it.lines[3].verdict = :taken }) == not_the_walk
+}

@@ -21,6 +21,8 @@ export mutation commit(user: User, edit db: State, edit tx: Tx, team_id: Text, s
     plan_rules.inside(db.commitments.row((team_id, seen.value.sprint.number))) is some(kept)
       and commit_rules.is_copy_of_rows(old db, team_id, kept.outcome)
       and is_as_shown(kept.outcome, seen.value)
+      and kept.outcome.follows_the_walk()
+      and kept.outcome.overdraws_nothing()
   }
 
   viewer = access.permit(db, user, team_id, :commit)
@@ -38,6 +40,7 @@ export mutation commit(user: User, edit db: State, edit tx: Tx, team_id: Text, s
 fn agreed_outcome(db: State, viewer: Viewer, seen: Seen<Plan>, now: Moment) -> Outcome {
   claim if succeeds { commit_rules.is_copy_of_rows(db, viewer.team_id, result) }
   claim if succeeds { is_as_shown(result, seen.value) }
+  claim if succeeds { result.follows_the_walk() and result.overdraws_nothing() }
 
   current = planning.plan_for(db, viewer)
   agreed = outcome_to_commit(seen, current, now)
@@ -60,7 +63,7 @@ fn outcome_to_commit(seen: Seen<Plan>, current: Plan, now: Moment) -> Outcome {
       and not current.sprint.dates.are_over(now)
       and outcome_of(current).taken_count() > 0)
   claim if succeeds {
-    identical(result, outcome_of(current)) and result.is_within_days()
+    identical(result, outcome_of(current)) and result.overdraws_nothing()
   }
 
   seen.check_unchanged(current, message: describe_change(seen.value, current))

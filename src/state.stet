@@ -179,10 +179,15 @@ pub State is saved_state.Stored {
     )
     proved require kept_copies
 
-    // The walk is proved to keep this. The guard is for any other way of saving a commitment.
+    // `commit` claims these two. The guards are for any other way of saving a commitment.
     tx.guard_rule(
       "the chosen items never need more days of a specialty than are available",
       plan_rules.commitments_fit(before, after),
+    )
+
+    tx.guard_rule(
+      "a commit takes each item that still fits, and has the others' shortfalls",
+      commit_rules.has_the_walks_verdicts(before, after),
     )
 
     days_fit = plan_rules.days_fit_sprint(before, after)
