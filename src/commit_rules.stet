@@ -1,5 +1,6 @@
 // The rules that tie a commit to the team's saved rows. `State.rules` names them, and runs them
 // after every change. They don't call the code that gathers a plan, which is proved against them.
+import ../share/cutoff { Line }
 import ../share/item { Item }
 import ../share/outcome { Outcome }
 import ../share/plan { Contribution, Plan }
@@ -7,7 +8,7 @@ import ../share/ranking
 import ../share/specialty { Specialty }
 import ../share/sprint { Sprint }
 import ./plan_rules { inside }
-import ./state { Commitment, NextSprint, Offer, State }
+import ./state { ItemRows, Commitment, NextSprint, Offer, State }
 
 pub fn copies_the_rows(before: State, after: State) -> Bool {
   after.commitments.all_changes(before.commitments, ((team_id, number), _, new_row) => {
@@ -21,6 +22,69 @@ pub fn has_the_walks_verdicts(before: State, after: State) -> Bool {
     saved = inside(new_row) else return true
     saved.outcome.follows_the_walk()
   })
+}
+
+// ## What a commit leaves behind
+
+pub fn removes_just_what_is_taken(before: State, after: State) -> Bool {
+  after.commitments.all_changes(before.commitments, ((team_id, _), _, new_row) => {
+    saved = inside(new_row) else return true
+    has_lost_just_the_taken(before, after, team_id, saved.outcome.lines)
+      and after.rankings.get(team_id) == before.rankings.get(team_id)
+  })
+}
+
+fn has_lost_just_the_taken(before: State, after: State, team_id: Str, lines: [Line]) -> Bool {
+  claim if is_without_taken(after.items, before.items, team_id, lines) { result }
+
+  before.items.keys_in(:under(team_id)).all(key => {
+    after.items.get(key) == if takes(lines, key.1) { none } else { before.items.get(key) }
+  }) and after.items.keys_in(:under(team_id)).all(key => before.items.has(key))
+}
+
+pub spec fn is_without_taken(
+  rows: ItemRows,
+  old_rows: ItemRows,
+  team_id: Str,
+  lines: [Line],
+) -> Bool {
+  opaque
+  every key: (Text, Text) {
+    if key.0 == team_id and takes(lines, key.1) {
+      rows.row(key) is none
+    } else {
+      identical(rows.row(key), old_rows.row(key))
+    }
+  }
+}
+
+fn takes(lines: [Line], item_id: Str) -> Bool {
+  lines.any(line => line.verdict is :taken and line.item.id == item_id)
+}
+
+// Days that were left would be promised to a sprint that nobody gave them for.
+pub fn clears_the_days(before: State, after: State) -> Bool {
+  after.commitments.all_changes(before.commitments, ((team_id, _), _, new_row) => {
+    new_row is none or has_no_days(after, team_id)
+  })
+}
+
+fn has_no_days(db: State, team_id: Str) -> Bool {
+  claim result == every key: (Text, Text) { key.0 != team_id or db.offers.row(key)?.days is none }
+
+  db.offers.keys_in(:under(team_id)).all(key => db.offers.get(key)?.days is none)
+}
+
+pub fn moves_on_one_sprint(before: State, after: State) -> Bool {
+  after.commitments.all_changes(before.commitments, ((team_id, number), _, new_row) => {
+    new_row is none
+      or (after.next_sprints.get(team_id) is some(next) and number.checked_add(1) == next.number)
+  })
+    and after.next_sprints.all_changes(before.next_sprints, (team_id, old_next, new_next) => {
+      (some(was), some(now)) = (old_next?.number, new_next?.number) else return true
+      now == was
+        or (after.commitments.has((team_id, was)) and not before.commitments.has((team_id, was)))
+    })
 }
 
 // ## What it means to be a copy of the rows

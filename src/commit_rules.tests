@@ -2,14 +2,14 @@ import ../share/days { Days }
 import ../share/sprint { dates }
 import ./state {
   Ranking, put_commitment, put_item, refusal_in, sample_item, sample_line, sample_outcome,
-  sample_state,
+  sample_state, set_days, set_sprint_number,
 }
 
 // Design has Bo's 8 days and Cy's 1. The poster and the logo are ranked, and the others are new.
 fn planned_state() -> State {
   var db = sample_state()
-  db.offers.put(("t", "cy"), Offer { specialty_id: "design", days: 1 })
-  db.offers.put(("t", "ann"), Offer { specialty_id: "design", days: none })
+  set_days(edit db, "cy", 1)
+  set_days(edit db, "ann", none)
   put_item(edit db, "poster", sample_item("bo", 2))
   put_item(edit db, "banner", sample_item("bo", 7))
   put_item(edit db, "icon", sample_item("bo", 0))
@@ -36,11 +36,26 @@ fn true_outcome() -> Outcome {
   agreed
 }
 
+fn commit_by_hand(edit db: State, agreed: Outcome) {
+  put_commitment(edit db, 2, agreed)
+  for id in ["poster", "logo"] { db.items.remove(("t", id)) }
+  for id in ["bo", "cy"] { set_days(edit db, id, none) }
+  set_sprint_number(edit db, 3)
+}
+
 // Returns the rule that stops Ann from saving the true outcome with this slip in it.
 fn saving(slip: fn(edit Outcome)) -> Text? {
   var agreed = true_outcome()
   slip(edit agreed)
-  refusal_in(planned_state(), "ann", db => put_commitment(edit db, 2, agreed))
+  refusal_in(planned_state(), "ann", db => commit_by_hand(edit db, agreed))
+}
+
+// The same, for a slip in the rows that a true commit leaves.
+fn leaving(slip: fn(edit State)) -> Text? {
+  refusal_in(planned_state(), "ann", db => {
+    commit_by_hand(edit db, true_outcome())
+    slip(edit db)
+  })
 }
 
 const not_a_copy = "a commit has the team's saved sprint, specialties, days, estimates and order"
@@ -87,4 +102,30 @@ test "a commit takes each item that still fits, and has the others' shortfalls" 
   expect saving(it => { it.lines[1].verdict = copy it.lines[2].verdict }) == not_the_walk
   expect saving(it => { it.lines[2].verdict = :skipped(Map()) }) == not_the_walk
   expect saving(it => { it.lines[3].verdict = :taken }) == not_the_walk
+}
+
+test "a commit removes just the taken items, and leaves the others as they were" {
+  wrong_list = "a commit removes just the taken items, and leaves the others as they were"
+  expect leaving(db => put_item(edit db, "logo", sample_item("bo"))) == wrong_list
+  expect leaving(db => db.items.remove(("t", "banner"))) == wrong_list
+  expect leaving(db => db.items.remove(("t", "icon"))) == wrong_list
+  expect leaving(db => put_item(edit db, "banner", sample_item("bo", 0))) == wrong_list
+  expect leaving(db => put_item(edit db, "flyer", sample_item("ann"))) == wrong_list
+  expect leaving(db => db.rankings.remove("t")) == wrong_list
+}
+
+test "a commit clears everyone's days" {
+  expect leaving(db => set_days(edit db, "cy", 1)) == "a commit clears everyone's days"
+}
+
+test "a commit opens the following sprint, and nothing else does" {
+  wrong_sprint = "a commit opens the following sprint, and nothing else does"
+  for number in [2, 4] {
+    expect leaving(db => set_sprint_number(edit db, number)) == wrong_sprint
+  }
+
+  for number in [1, 3] {
+    expect refusal_in(planned_state(), "ann", db => set_sprint_number(edit db, number))
+      == wrong_sprint
+  }
 }

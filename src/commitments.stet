@@ -2,7 +2,6 @@
 import calls { Seen }
 import server/backend { Tx, User }
 import server/private_rows { Private }
-import server/store
 import ../share/cutoff { Line }
 import ../share/outcome { Outcome, outcome_of }
 import ../share/plan { Plan, describe_change }
@@ -13,7 +12,7 @@ import ./availability
 import ./commit_rules
 import ./plan_rules
 import ./planning
-import ./state { Commitment, NextSprint, SavedItem, State }
+import ./state { Commitment, ItemRows, NextSprint, State }
 
 // `seen` comes from the browser, so it's only compared. What's saved is worked out from the rows.
 export mutation commit(user: User, edit db: State, edit tx: Tx, team_id: Text, seen: Seen<Plan>) {
@@ -23,6 +22,11 @@ export mutation commit(user: User, edit db: State, edit tx: Tx, team_id: Text, s
       and is_as_shown(kept.outcome, seen.value)
       and kept.outcome.follows_the_walk()
       and kept.outcome.overdraws_nothing()
+  }
+
+  claim if succeeds
+      and plan_rules.inside(db.commitments.row((team_id, seen.value.sprint.number))) is some(kept) {
+    commit_rules.is_without_taken(db.items, (old db).items, team_id, kept.outcome.lines)
   }
 
   viewer = access.permit(db, user, team_id, :commit)
@@ -35,6 +39,10 @@ export mutation commit(user: User, edit db: State, edit tx: Tx, team_id: Text, s
 
   db.commitments.insert((team_id, agreed.sprint.number), Private(team_id, saved))
   open_following_sprint(edit db, team_id, agreed)
+  prove seen.value.sprint.number == agreed.sprint.number
+  prove plan_rules.inside(db.commitments.row((team_id, agreed.sprint.number))) is some(kept)
+    and identical(kept.outcome.lines, agreed.lines)
+  prove commit_rules.is_without_taken(db.items, (old db).items, team_id, agreed.lines)
 }
 
 fn agreed_outcome(db: State, viewer: Viewer, seen: Seen<Plan>, now: Moment) -> Outcome {
@@ -81,6 +89,8 @@ fn outcome_to_commit(seen: Seen<Plan>, current: Plan, now: Moment) -> Outcome {
 
 // What was skipped stays in the list, in its order, and everyone is asked for their days again.
 fn open_following_sprint(edit db: State, team_id: Str, agreed: Outcome) {
+  claim commit_rules.is_without_taken(db.items, (old db).items, team_id, agreed.lines)
+
   remove_taken(edit db.items, team_id, agreed.lines)
   availability.clear_days(edit db.offers, team_id)
   following = NextSprint {
@@ -91,16 +101,12 @@ fn open_following_sprint(edit db: State, team_id: Str, agreed: Outcome) {
   db.next_sprints.put(team_id, following)
 }
 
-fn remove_taken(
-  edit rows: store.Table<(Text, Text), Private<SavedItem>>,
-  team_id: Str,
-  lines: [Line],
-) {
-  claim every key: (Text, Text) {
-    identical(rows.row(key), (old rows).row(key)) or (key.0 == team_id and rows.row(key) is none)
-  }
+fn remove_taken(edit rows: ItemRows, team_id: Str, lines: [Line]) {
+  claim commit_rules.is_without_taken(rows, old rows, team_id, lines)
 
-  for line in lines {
+  for done, line in lines {
+    invariant commit_rules.is_without_taken(rows, old rows, team_id, lines[..done])
+
     if line.verdict is :taken { rows.remove((team_id, line.item.id)) }
   }
 }

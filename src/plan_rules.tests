@@ -1,7 +1,8 @@
 import ../share/days { EnteredDays }
 import ../share/sprint { dates }
 import ./state {
-  NextSprint, Ranking, force_commit, put_item, refusal_in, sample_item, sample_state, who_may,
+  NextSprint, Ranking, force_commit, put_item, refusal_for, refusal_in, sample_item, sample_state,
+  who_may,
 }
 
 fn who_may_offer(member_id: Str, specialty_id: Str, given: EnteredDays?) -> List<Text> {
@@ -47,6 +48,10 @@ test "only the product owner can commit the plan, and it then never changes" {
   expect who_may(db => force_commit(edit db, 2, 3)) == ["ann"]
   expect who_may(db => force_commit(edit db, 1, 4)).is_empty()
   expect who_may(db => db.commitments.remove(("t", 1))).is_empty()
+
+  // Other rules refuse that rewrite too, so this names the one that's meant to.
+  expect refusal_for("ann", db => force_commit(edit db, 1, 4))
+    == "only the product owner can commit the plan, and it then never changes"
 }
 
 fn committing_to(design_days: EnteredDays) -> Text? {

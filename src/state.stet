@@ -47,6 +47,7 @@ pub MemberIndexes is store.Indexes<(Text, Text), Member> {
 pub data Offer { specialty_id: Text, days: EnteredDays? }
 
 pub data SavedItem { wording: Wording, author_id: Text, estimate: Estimate }
+pub type ItemRows = store.Table<(Text, Text), Private<SavedItem>>
 
 // A committed plan keeps its own copy of every name and figure, so later edits can't change it.
 pub data Commitment { outcome: Outcome, committed_by: Text, committed_at: Moment }
@@ -189,6 +190,22 @@ pub State is saved_state.Stored {
       "a commit takes each item that still fits, and has the others' shortfalls",
       commit_rules.has_the_walks_verdicts(before, after),
     )
+
+    kept_list = tx.keeps_rule(
+      "a commit removes just the taken items, and leaves the others as they were",
+      commit_rules.removes_just_what_is_taken(before, after),
+    )
+    proved require kept_list
+
+    kept_clearing =
+      tx.keeps_rule("a commit clears everyone's days", commit_rules.clears_the_days(before, after))
+    proved require kept_clearing
+
+    kept_numbers = tx.keeps_rule(
+      "a commit opens the following sprint, and nothing else does",
+      commit_rules.moves_on_one_sprint(before, after),
+    )
+    proved require kept_numbers
 
     days_fit = plan_rules.days_fit_sprint(before, after)
     tx.guard_rule("nobody gives more days than the sprint has", days_fit)

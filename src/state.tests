@@ -19,7 +19,7 @@ pub fn sample_state() -> State {
   sample.next_sprints.insert("t", NextSprint { number: 2, dates: fortnight })
   sample.offers.insert(("t", "bo"), Offer { specialty_id: "design", days: 8 })
   put_item(edit sample, "logo", sample_item("bo"))
-  force_commit(edit sample, 1, 3)
+  put_commitment(edit sample, 1, sample_outcome(1, 3))
   sample
 }
 
@@ -36,6 +36,17 @@ pub fn put_item(edit db: State, id: Str, saved: SavedItem) {
 // Commits to the sample's item, without any of the mutation's checks. Design has 8 days.
 pub fn force_commit(edit db: State, number: Int, design_days: EnteredDays) {
   put_commitment(edit db, number, sample_outcome(number, design_days))
+  db.items.remove(("t", "logo"))
+  set_days(edit db, "bo", none)
+  set_sprint_number(edit db, number + 1)
+}
+
+pub fn set_days(edit db: State, member_id: Str, given: EnteredDays?) {
+  db.offers.put(("t", member_id), Offer { specialty_id: "design", days: given })
+}
+
+pub fn set_sprint_number(edit db: State, number: Int) {
+  _ = db.next_sprints.update("t", next => { next.number = number })
 }
 
 pub fn sample_outcome(number: Int, design_days: EnteredDays) -> Outcome {
