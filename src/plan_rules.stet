@@ -93,6 +93,13 @@ pub fn inside<T: Copy + Owned>(row: Private<T>?) -> T? {
   stored.read(private_rows.read_as(stored.owner))
 }
 
+// If one went back, a plan that was shown before a change could be committed after it.
+pub fn revisions_only_rise(before: State, after: State) -> Bool {
+  after.revisions.all_changes(before.revisions, (team_id, was, now) => {
+    not after.teams.has(team_id) or (now else 0) > (was else 0)
+  })
+}
+
 // The teams in which this change has touched an item or someone's days.
 pub fn teams_with_new_inputs(before: State, after: State) -> Set<Text> {
   var team_ids = Set<Text>()

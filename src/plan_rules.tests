@@ -65,3 +65,12 @@ test "the chosen items never need more days of a specialty than are available" {
   expect committing_to(8.1)
     == "the chosen items never need more days of a specialty than are available"
 }
+
+test "a plan's revision never goes back" {
+  var before = sample_state()
+  before.revisions.put("t", 5)
+  went_back = "a plan's revision never goes back"
+  expect refusal_in(before, "ann", db => db.revisions.put("t", 6)) is none
+  expect refusal_in(before, "ann", db => db.revisions.put("t", 4)) == went_back
+  expect refusal_in(before, "ann", db => db.revisions.remove("t")) == went_back
+}

@@ -106,8 +106,7 @@ pub State is saved_state.Stored {
   // This runs after every change, whichever mutation, job or sign-up made it. If a rule is broken,
   // nothing is saved. `stet prove` shows that no mutation breaks one that has a `proved require`.
   fn rules(before: State, after: State, edit tx: saved_state.Tx) {
-    // A new table won't compile until it's listed here. Each has a rule but `revisions`, which is
-    // only for `add_to_change` to raise.
+    // A new table won't compile until it's listed here. Each has a rule.
     State {
       names,
       teams: _,
@@ -206,6 +205,12 @@ pub State is saved_state.Stored {
       commit_rules.moves_on_one_sprint(before, after),
     )
     proved require kept_numbers
+
+    kept_revisions = tx.keeps_rule(
+      "a plan's revision never goes back",
+      plan_rules.revisions_only_rise(before, after),
+    )
+    proved require kept_revisions
 
     days_fit = plan_rules.days_fit_sprint(before, after)
     tx.guard_rule("nobody gives more days than the sprint has", days_fit)
