@@ -81,17 +81,27 @@ test "no outsider, even an admin, can tell what a team has proposed or committed
 // These are the calls that the tests above report that they can't judge.
 test "a stranger who knows a team's ids gets the same refusal as for no team" with scenarios {
   play(() => {
-    (crew, mal) = (planning_crew(), joined("Mal"))
+    (crew, mal) =
+      (planning_crew(), if each(false, true) { signed_in("admin") } else { joined("Mal") })
     (id, qa_id) = (if each(false, true) { crew.id } else { "none" }, crew.specialty("QA").id)
+    before = (crew.plan(), crew.names(), crew.code())
     replies = [
       mal.post_call(Server.history.list(id)),
       mal.post_call(Server.items.changeable_ids(id)),
       mal.post_call(Server.planning.move(id, crew.item("Wallet").id, none)),
       mal.post_call(Server.commitments.commit(id, Seen.of(crew.plan()))),
+      mal.post_call(Server.invitations.make_link(id)),
+      mal.post_call(Server.roster.leave(id)),
+      mal.post_call(Server.roster.remove(id, crew.id_of("Bo"))),
+      mal.post_call(Server.roster.remove(id, crew.id_of("Ann"))),
+      mal.post_call(Server.roster.remove(id, "nobody")),
+      mal.post_call(Server.roster.may_take_over(id)),
+      mal.post_call(Server.roster.take_over(id)),
       mal.post_call(Server.specialties.rename(id, qa_id, Edit.of("QA", "Art"))),
       mal.post_call(Server.teams.rename(id, Edit.of("Checkout", "Mine"))),
     ]
     expect replies.all(reply => reply.status() == 404 and reply.contains("You aren't in that team"))
+    expect (crew.plan(), crew.names(), crew.code()) == before
   })
 }
 

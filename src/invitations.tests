@@ -1,8 +1,10 @@
+import tasks
 import test_tabs { css, open_tab }
 import server/scenarios
 import ./account { join_by_form, joined }
 import ./crew { new_crew }
 import ./main { play }
+import ./roster
 
 test "a newcomer follows the link, creates an account and joins" with scenarios, test_tabs {
   play(() => {
@@ -53,5 +55,38 @@ test "making a link twice, or joining twice, changes nothing" with scenarios {
     crew.ann.send(Server.invitations.make_link(crew.id))
     crew.bo.send(Server.invitations.accept(crew.id, code))
     expect crew.names() == ["Ann", "Bo", "Cy"]
+  })
+}
+
+test "a team has up to 50 members, even if two race for the last place" with scenarios {
+  set_time_limit(2m)
+  play(() => {
+    crew = new_crew()
+    joining = Server.invitations.accept(crew.id, crew.code())
+    for number in 4..=49 { joined("member-{number}").send(joining) }
+
+    rivals = [joined("Di"), joined("Ed")]
+    replies = tasks.map_index(2, i => rivals[i].post_call(joining))
+    expect replies.count(reply => reply.status() == 200) == 1 and crew.names().size == 50
+    loser = if replies[0].status() == 200 { 1 } else { 0 }
+    expect replies[loser].contains("That team is full, with 50 members.")
+
+    // A member can still follow the link, and one who leaves makes room.
+    crew.bo.send(joining)
+    crew.bo.send(Server.roster.leave(crew.id))
+    rivals[loser].send(joining)
+    expect crew.names().size == 50
+  })
+}
+
+test "someone who is in 50 teams can't join another, until they're in fewer" with scenarios {
+  play(() => {
+    (crew, di) = (new_crew(), joined("Di"))
+    own_ids = List.filled_by(50, _ => di.send(Server.teams.start("Search")))
+    joining = Server.invitations.accept(crew.id, crew.code())
+    expect di.send(joining) fails e and e.message.contains("50 teams")
+    di.send(Server.teams.delete(own_ids[0], "Search"))
+    di.send(joining)
+    expect crew.names() == ["Ann", "Bo", "Cy", "Di"]
   })
 }
