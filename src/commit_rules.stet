@@ -4,11 +4,10 @@ import ../share/cutoff { Line }
 import ../share/item { Item }
 import ../share/outcome { Outcome }
 import ../share/plan { Contribution, Plan }
-import ../share/ranking
 import ../share/specialty { Specialty }
 import ../share/sprint { Sprint }
 import ./plan_rules { inside }
-import ./state { ItemRows, Commitment, NextSprint, Offer, State }
+import ./state { ItemRows, NextSprint, Offer, State }
 
 pub fn copies_the_rows(before: State, after: State) -> Bool {
   after.commitments.all_changes(before.commitments, ((team_id, number), _, new_row) => {
@@ -151,7 +150,7 @@ pub fn is_saved_order(db: State, team_id: Str, ids: [Text]) -> Bool {
 }
 
 // Items that haven't been ranked come last, oldest first, which is the order of their ids.
-pub fn is_ahead(order: [Text], id: Text, other: Text) -> Bool {
+fn is_ahead(order: [Text], id: Text, other: Text) -> Bool {
   match (order.find(id), order.find(other)) {
     (some(rank), some(other_rank)) => rank < other_rank
     (none, none) => id < other

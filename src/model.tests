@@ -199,3 +199,9 @@ test "a change that's undone stops a commit, unless it was only a move" with sce
   )
   check_against_model(opening + undone + [:commit_reviewed, :review_and_commit])
 }
+
+test "each move starts from the order that the last one left" with scenarios {
+  check_against_model(
+    opening + [:move(0, 2), :propose(1, 0), :move(3, 1), :review_and_commit, :move(1, 0)]
+  )
+}
