@@ -15,7 +15,7 @@ The brief leaves these open. Each says what the app does today.
 - **Anyone with an account** can start a team, or join one by its invitation link. They see nothing of a team that they aren't in, except its name if they hold its link.
 - A **member** sees their team's plan, people and committed sprints. They enter their own specialty and days, add a specialty, propose items, estimate any item, and reword or withdraw the items that they proposed. They can leave.
 - The **product owner** is a member who also ranks the items, commits the plan, sets the sprint's dates, rewords or withdraws any item, and manages the team: its name, specialties, link and members. They can delete it.
-- If the product owner's account is disabled, any **member** can take over from them.
+- If the product owner's account is disabled, any **member** can take over from them. That changes nothing else about the team.
 - **Staff and admins** of the site manage accounts. That shows them nothing of any team.
 
 ### The plan
@@ -26,23 +26,25 @@ The brief leaves these open. Each says what the app does today.
 - Only the product owner can reorder the plan.
 - Only the product owner can commit the plan.
 - Committing fails if an estimate or anyone's availability has changed since the plan was shown.
-- What's committed is exactly what the product owner was shown.
+- What's committed is exactly what the product owner was shown, and what the team had saved.
+- A commit takes exactly the chosen items off the list, and leaves the others as they were.
+- Every estimate and everyone's days name a specialty that the team has.
 - A committed plan never changes, and only goes if its team is deleted.
 
 ### The team
 - Nobody outside a team can change anything in it.
-- Nobody enters someone else's days.
+- Nobody enters someone else's days, and only members give any.
 - Nobody gives more days than the sprint has.
 - A team always has one product owner, who is one of its members.
 
 ## Other rules that a user would notice
 - Days are entered to a tenth. A blank in an estimate means that the item needs none of that specialty.
 - A shortfall is what the item needs, less what the items taken above it have left.
-- A specialty "ran out" if it fell short for any item, even if it has a few days left. The cutoff names up to three, in the order in which they did. With more, it names the first and counts the rest.
+- A specialty "ran out" if it fell short for any item, even if it has a few days left. The cutoff names up to three, in the order in which they did, and in the team's order if that's a tie. With more, it names the first and counts the rest.
 - A new item goes to the end of the ranking. One that's proposed again has no estimate.
 - A commit is of the plan as its dialog shows it. Any later change to an item or to someone's days stops it, even one that's undone. So does a different ranking, goal, date or list of specialties.
 - A plan in which nothing fits can't be committed. One that's still waiting for someone's days can.
-- A commit takes the chosen items off the list, and clears everyone's days but not their specialties. The next sprint is as long, and starts on the same weekday, as soon as this one has ended.
+- A commit clears everyone's days but not their specialties. The next sprint is as long, and starts on the same weekday, as soon as this one has ended.
 - A sprint lasts from one day to six weeks, and weekends count toward the most that someone can give. A team's first is two working weeks from next Monday.
 - A sprint that has ended in every time zone can't be set or committed, and none can be set to start over a year ahead. It may overlap a committed one, as when that was cut short.
 - Changing the dates keeps people's days, but clears those that no longer fit.

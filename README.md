@@ -11,17 +11,42 @@ Members enter their specialty and the days that they can give, and estimate each
 Create an account with the code that's printed, start a team, and send the others its link from the Team screen. It needs Node 22.15 or later, and the tests need Chromium and Python 3.
 
 ## What's proved
+Each proof is about calls that return, and takes Stet's store and sign-in on trust.
+
+**The answer**
 - An item is taken exactly when it has an estimate and all of that fits in what the items taken above it have left. Any other estimated item has each specialty that's short, with the exact days.
-- The chosen items never need more days of a specialty than its people have given. That's also checked whenever a commit is saved.
-- The check that a commit makes refuses a plan that differs in any way from the current one. It accepts one that doesn't, unless its dates have passed or nothing fits. Gathering the current plan from the saved rows, saving the result, and noticing a change that was undone are only tested.
-- No mutation lets anyone but the product owner change the saved ranking, commit, or change the sprint's dates. None changes a committed plan, or removes one without its team.
-- A move loses no item, and leaves the others in order. Where the item lands is only tested.
-- No mutation lets someone enter another's days, lets an outsider change a team's items, or leaves a team with a product owner who isn't a member.
+- The chosen items never need more days of a specialty than its people have given.
+- The cutoff falls just after the last taken item, or at the top if there's none.
+- The specialties that "ran out" are exactly those of the team that some item needed more of than was left, in the order in which that happened. Each has the right count of items that it holds back. The order of two that ran out on the same item is only tested.
+
+**The plan and its commit**
+- The plan has exactly the team's saved sprint, specialties, days and items. Ranked items are in the product owner's order, and new ones follow in the order of their ids. People's names, and that ids go from oldest to newest, are only tested.
+- A move puts the item where it was asked to, loses none, and leaves the others in order. The product owner's move is only refused if either item has gone, or they're the same one.
+- A commit only succeeds if the plan that was shown matches the saved rows and their revision. It saves that plan, with the answer above. Its check accepts a matching plan, unless the dates have passed or nothing fits.
+- No mutation lowers a revision. That every change to an item or to someone's days raises it, which is how a change that was undone stops a commit, is only tested.
+
+**Every mutation**
+
+These are also checked whenever a change is saved.
+- Only the product owner changes the ranking, commits, or changes the sprint's dates. A committed plan never changes, and only goes with its team.
+- A new commit has the team's saved sprint, specialties, days, estimates and order. Just the taken items leave the list, everyone's days are cleared, and the sprint's number goes up by one. Nothing else changes that number.
+- Nobody enters another's days, no outsider changes a team's items, and a team's product owner is a member.
+- Only the product owner renames, hands over or deletes a team. If their account is disabled, a member can make themselves product owner, and change nothing else in the team's row.
+- Every estimate and everyone's days name a specialty that the team has, and only members give days. A new release also checks this of all the saved rows, and won't start if it's false.
+- Nobody gives more days than the sprint has, given rows that began that way. Counting a sprint's days is only tested.
+
+**Outsiders**
+- Someone who isn't in a team, even an admin, gets one fixed refusal from each export that src/privacy.stet lists, whatever is saved and whether or not the team exists. So does anyone with a wrong invitation link. That's every export that takes a team's id, apart from `make_link` and `may_take_over`, which are only tested. It says nothing of timing.
+
+## What's only checked as it runs
+- That a commit which is saved by any code but `commit` has the right verdicts, and fits the days.
+- That only staff set someone else's name.
 
 ## What's only tested
-- All that the page shows, including where the cutoff is drawn and which specialties it names.
-- That outsiders, the site's admins and removed members see nothing of a team, and that only the right link lets someone in. Items, committed plans and links are private rows, and the compiler checks which functions can open them.
-- That nobody gives more days than the sprint has, which is also checked on every change.
+- All that the page shows, including that it draws the cutoff, the shortfalls and the names that were worked out.
+- That days, estimates and proposals are saved as they were entered, and that valid requests are accepted. src/model.tests compares the server with a plain model, on generated actions.
+- That a person's own teams show nothing of any other, and that only the product owner sees the link. Items, committed plans and links are private rows, and the compiler checks which functions can open them.
+- A sprint's dates, that a deleted team leaves no rows, and the limits on items, members, specialties and teams.
 - Screens that are out of date, people who act at once, lost replies, crashes and the longest allowed list.
 
 ## Finding your way

@@ -29,7 +29,9 @@ export mutation commit(user: User, edit db: State, edit tx: Tx, team_id: Text, s
     commit_rules.is_without_taken(db.items, (old db).items, team_id, kept.outcome.lines)
   }
 
-  claim if succeeds { seen.value.revision == ((old db).revisions.row(team_id) else 0) }
+  claim if succeeds {
+    seen.value.revision == ((old db).revisions.row(team_id) else 0)
+  }
 
   viewer = access.permit(db, user, team_id, :commit)
   agreed = agreed_outcome(db, viewer, seen, tx.now)
@@ -50,7 +52,10 @@ export mutation commit(user: User, edit db: State, edit tx: Tx, team_id: Text, s
 fn agreed_outcome(db: State, viewer: Viewer, seen: Seen<Plan>, now: Moment) -> Outcome {
   claim if succeeds { commit_rules.is_copy_of_rows(db, viewer.team_id, result) }
   claim if succeeds { is_as_shown(result, seen.value) }
-  claim if succeeds { seen.value.revision == (db.revisions.row(viewer.team_id) else 0) }
+  claim if succeeds {
+    seen.value.revision == (db.revisions.row(viewer.team_id) else 0)
+  }
+
   claim if succeeds { result.follows_the_walk() and result.overdraws_nothing() }
 
   current = planning.plan_for(db, viewer)

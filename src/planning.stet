@@ -32,7 +32,10 @@ pub fn plan_for(db: State, viewer: Viewer) -> Plan {
 export mutation move(user: User, edit db: State, team_id: Text, id: Text, before: Text?) {
   // It starts from the order that the plan shows, and only refuses a move that can't be made there.
   spec wanted = ranking.moved(ranked_ids(old db, team_id), id, before)
-  claim succeeds == ((old db).is_owner(team_id, user.id) and (old db).is_member(team_id, user.id) and wanted is not none)
+  claim succeeds
+    == ((old db).is_owner(team_id, user.id)
+      and (old db).is_member(team_id, user.id)
+      and wanted is not none)
   claim if succeeds { db.rankings.row(team_id)?.item_ids == wanted }
 
   _ = access.permit(db, user, team_id, :rank)
