@@ -13,6 +13,8 @@ import ./sprints
 import ./state { Ranking, State }
 
 export query current(user: User, db: State, team_id: Text) -> Plan {
+  claim if succeeds { commit_rules.is_saved_plan(db, team_id, result) }
+
   plan_for(db, access.permit(db, user, team_id, :take_part))
 }
 
