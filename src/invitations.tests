@@ -1,9 +1,10 @@
 import tasks
 import test_tabs { css, open_tab }
 import server/scenarios
-import ./account { join_by_form, joined }
+import ./account { join_by_form, joined, signed_in }
 import ./crew { new_crew }
 import ./main { play }
+import ./people
 import ./roster
 
 test "a newcomer follows the link, creates an account and joins" with scenarios, test_tabs {
@@ -35,6 +36,18 @@ test "a link that's been turned off, or guessed, lets nobody in" with scenarios,
     expect mal.send(Server.invitations.accept(crew.id, old_code)) fails e and e.kind is :not_found
     expect mal.send(Server.invitations.accept(crew.id, "")) fails e and e.kind is :not_found
     expect mal.open_tab("/join/{crew.id}#{old_code}").has_text(css("main"), "no longer works")
+  })
+}
+
+test "someone who has been disabled can't come back by their link, with a new account"
+    with scenarios {
+  play(() => {
+    crew = new_crew()
+    joining = Server.invitations.accept(crew.id, crew.code())
+    signed_in("admin").send(Server.people.set_disabled(crew.id_of(each("Ann", "Cy")), true))
+    again = joined("Mal")
+    expect again.send(joining) fails e and e.kind is :forbidden
+    expect again.send(Server.roster.take_over(crew.id)) fails e and e.kind is :not_found
   })
 }
 
