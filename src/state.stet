@@ -139,6 +139,12 @@ pub State is saved_state.Stored {
     )
     proved require kept_memberships
 
+    kept_closed = tx.keeps_rule(
+      "nobody joins a team that has a disabled member",
+      team_rules.none_join_beside_disabled(before, after, tx),
+    )
+    proved require kept_closed
+
     kept_owner =
       tx.keeps_rule("a team's product owner is a member", team_rules.owner_is_member(before, after))
     proved require kept_owner
@@ -251,7 +257,7 @@ pub proof fn a_new_server_is_valid() {
   claim plan_rules.every_offer_fits(State {}) and references.are_sound(State {})
 }
 
-// The rules and the mutations both rely on these two, so only their claims would notice a mistake.
+// The rules and the mutations both rely on these, so only their claims would notice a mistake.
 pub fn State.is_member(self, team_id: Str, user_id: Str) -> Bool {
   claim result == (@memberships.row((team_id, user_id)) is not none)
 
@@ -262,6 +268,14 @@ pub fn State.is_owner(self, team_id: Str, user_id: Str) -> Bool {
   claim result == (@teams.row(team_id) is some(team) and team.owner_id == user_id)
 
   @teams.get(team_id)?.owner_id == user_id
+}
+
+pub fn State.has_disabled_member(self, tx: saved_state.Tx, team_id: Str) -> Bool {
+  claim result == any key: (Text, Text) {
+    key.0 == team_id and @memberships.row(key) is not none and tx.members.get(key.1)?.disabled == true
+  }
+
+  @memberships.keys_in(:under(team_id)).any(key => tx.members.get(key.1)?.disabled == true)
 }
 
 pub fn State.remove_team(edit self, team_id: Str) {

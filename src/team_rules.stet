@@ -44,6 +44,13 @@ pub fn only_self_joins(before: State, after: State, user_id: Str) -> Bool {
   })
 }
 
+// A disabled member may still have the link, and could use it from a new account.
+pub fn none_join_beside_disabled(before: State, after: State, tx: Tx) -> Bool {
+  after.memberships.all_changes(before.memberships, ((team_id, _), old_member, _) => {
+    old_member is not none or not before.has_disabled_member(tx, team_id)
+  })
+}
+
 pub fn owner_is_member(before: State, after: State) -> Bool {
   after.teams.all_changes(before.teams, (id, old_team, new_team) => {
     team = new_team else return true

@@ -64,6 +64,26 @@ test "people join by invitation, and only the product owner can remove someone e
   expect who_may(db => db.memberships.remove(("t", "cy"))) == ["ann", "cy"]
 }
 
+// Returns the rule that stops this edit once Di, who has an account, is a member. It's given her
+// id.
+fn refusal_beside_di(user_id: Str, is_disabled: Bool, make_edit: fn(edit State, Str)) -> Text? {
+  var before = sample_state(), tx = saved_state.fake_tx(user_id, Moment.epoch())
+  di = members.add_account(edit tx, "di", members.no_password(), database)
+  if is_disabled {
+    members.disable(edit tx, di.id, members.allowed_by_app(), database)
+  }
+
+  add_member(edit before, "t", di.id)
+  first_broken_rule(before, edit tx, db => make_edit(edit db, di.id))
+}
+
+test "nobody joins a team that has a disabled member" {
+  expect refusal_beside_di("mal", false, (db, _) => add_member(edit db, "t", "mal")) is none
+  expect refusal_beside_di("mal", true, (db, _) => add_member(edit db, "t", "mal"))
+    == "nobody joins a team that has a disabled member"
+  expect refusal_beside_di("cy", true, (db, _) => db.memberships.remove(("t", "cy"))) is none
+}
+
 test "a team's product owner is a member" {
   expect who_may(db => db.memberships.remove(("t", "ann"))).is_empty()
   expect who_may(db => db.teams.put("t", Team { name: "Checkout", owner_id: "mal" })).is_empty()
