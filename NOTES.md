@@ -33,6 +33,7 @@ The brief leaves these open. Each says what the app does today.
 
 ### The team
 - Nobody outside a team can change anything in it.
+- Nobody joins a team while one of its members is disabled, since that person may still have the link.
 - Nobody enters someone else's days, and only members give any.
 - Nobody gives more days than the sprint has.
 - A team always has one product owner, who is one of its members.

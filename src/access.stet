@@ -75,6 +75,15 @@ pub fn invited_to(db: State, team_id: Str, code: Str) -> Team {
   fail calls.not_found("That invitation no longer works. Ask the product owner for a new link.")
 }
 
+// A disabled member may still have the link. Removing them ends it, and opens the team again.
+pub fn check_may_join(db: State, tx: Tx, team_id: Str) {
+  claim fails == db.has_disabled_member(tx, team_id)
+
+  if db.has_disabled_member(tx, team_id) {
+    fail calls.forbidden("That team isn't taking new members at the moment. Ask its product owner.")
+  }
+}
+
 // Any member may read or estimate any of their team's items.
 pub fn item(db: State, viewer: Viewer, id: Str) -> SavedItem {
   stored = db.items.get((viewer.team_id, id))

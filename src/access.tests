@@ -91,6 +91,7 @@ test "a stranger who knows a team's ids gets the same refusal as for no team" wi
       mal.post_call(Server.planning.move(id, crew.item("Wallet").id, none)),
       mal.post_call(Server.commitments.commit(id, Seen.of(crew.plan()))),
       mal.post_call(Server.invitations.make_link(id)),
+      mal.post_call(Server.invitations.disabled_names(id)),
       mal.post_call(Server.roster.leave(id)),
       mal.post_call(Server.roster.remove(id, crew.id_of("Bo"))),
       mal.post_call(Server.roster.remove(id, crew.id_of("Ann"))),

@@ -3,7 +3,8 @@ import codec
 import server/backend { After, Tx, User }
 import server/private_rows { Private }
 import ./access
-import ./state { State }
+import ./account
+import ./state { database, State }
 import ./teams
 
 export query current_code(user: User, db: State, team_id: Text) -> Text? {
@@ -33,11 +34,21 @@ export mutation end_link(user: User, edit db: State, team_id: Text) {
   db.invitation_codes.remove(team_id)
 }
 
+// Nobody can join until these members have been removed. Accounts aren't in the State, so this
+// doesn't take `db`.
+export query disabled_names(user: User, team_id: Text) -> List<Text> {
+  _ = access.permit(database.state(), user, team_id, :manage)
+  database.state().memberships
+    .keys_in(:under(team_id))
+    .filter(key => database.members().get(key.1)?.disabled == true)
+    .map(key => account.name_of(database.state(), key.1))
+}
+
 export query team_name(_user: User, db: State, team_id: Text, code: Text) -> Text {
   access.invited_to(db, team_id, code).name
 }
 
 export mutation accept(user: User, edit db: State, edit tx: Tx, team_id: Text, code: Text) {
   _ = access.invited_to(db, team_id, code)
-  if not db.is_member(team_id, user.id) { teams.add_member(edit db, user, team_id, tx.now) }
+  if not db.is_member(team_id, user.id) { teams.add_member(edit db, user, tx, team_id) }
 }

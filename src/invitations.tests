@@ -1,6 +1,6 @@
 import tasks
 import test_tabs { css, open_tab }
-import server/scenarios
+import server/scenarios { becomes_true }
 import ./account { join_by_form, joined, signed_in }
 import ./crew { new_crew }
 import ./main { play }
@@ -48,6 +48,26 @@ test "someone who has been disabled can't come back by their link, with a new ac
     again = joined("Mal")
     expect again.send(joining) fails e and e.kind is :forbidden
     expect again.send(Server.roster.take_over(crew.id)) fails e and e.kind is :not_found
+  })
+}
+
+test "the product owner is told whom to remove, and then only a new link works"
+    with scenarios, test_tabs {
+  play(() => {
+    (crew, di) = (new_crew(), joined("Di"))
+    old_code = crew.code()
+    signed_in("admin").send(Server.people.set_disabled(crew.id_of("Cy"), true))
+    owner = crew.ann.open_tab("/teams/{crew.id}/team")
+    expect owner.texts(css(".alert"))
+      == ["Nobody can join while a member's account is disabled. Remove Cy first."]
+
+    owner.click("More for Cy")
+    owner.click("Remove from the team")
+    owner.click("Remove")
+    expect becomes_true(5s, () => owner.count(css(".alert")) == 0)
+    crew.ann.send(Server.invitations.make_link(crew.id))
+    expect di.send(Server.invitations.accept(crew.id, old_code)) fails e and e.kind is :not_found
+    di.send(Server.invitations.accept(crew.id, crew.code()))
   })
 }
 

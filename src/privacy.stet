@@ -1,6 +1,7 @@
 // Proves that someone who isn't in a team gets one fixed refusal, whatever they ask and whatever is
 // saved, and whichever role they have on the site. Nothing calls this code. Add each new export
-// that's about a team. `make_link` and `may_take_over` use ports, so they're in access.tests.
+// that's about a team. `make_link`, `disabled_names` and `may_take_over` use ports, so they're in
+// access.tests.
 import calls { CallError, Edit, Seen }
 import error
 import server/backend { Tx, User }

@@ -272,7 +272,9 @@ pub fn State.is_owner(self, team_id: Str, user_id: Str) -> Bool {
 
 pub fn State.has_disabled_member(self, tx: saved_state.Tx, team_id: Str) -> Bool {
   claim result == any key: (Text, Text) {
-    key.0 == team_id and @memberships.row(key) is not none and tx.members.get(key.1)?.disabled == true
+    key.0 == team_id
+      and @memberships.row(key) is not none
+      and tx.members.get(key.1)?.disabled == true
   }
 
   @memberships.keys_in(:under(team_id)).any(key => tx.members.get(key.1)?.disabled == true)

@@ -41,7 +41,7 @@ export query summary(user: User, db: State, team_id: Text) -> TeamSummary {
 export mutation start(user: User, edit db: State, edit tx: Tx, name: TeamName) -> Text {
   team_id = tx.new_id()
   db.teams.insert(team_id, Team { name, owner_id: user.id })
-  add_member(edit db, user, team_id, tx.now)
+  add_member(edit db, user, tx, team_id)
   db.next_sprints.insert(team_id, NextSprint {
     number: 1,
     dates: sprint.first_dates(time.date(tx.now)),
@@ -54,7 +54,8 @@ export mutation start(user: User, edit db: State, edit tx: Tx, name: TeamName) -
   team_id
 }
 
-pub fn add_member(edit db: State, user: User, team_id: Str, now: Moment) {
+pub fn add_member(edit db: State, user: User, tx: Tx, team_id: Str) {
+  access.check_may_join(db, tx, team_id)
   if access.team_ids(db, user).size >= max_teams_each {
     fail calls.invalid("You're in {max_teams_each} teams already. Leave or delete one first.")
   }
@@ -63,7 +64,7 @@ pub fn add_member(edit db: State, user: User, team_id: Str, now: Moment) {
     fail calls.invalid("That team is full, with {max_members} members.")
   }
 
-  db.memberships.insert((team_id, user.id), Member { joined_at: now })
+  db.memberships.insert((team_id, user.id), Member { joined_at: tx.now })
 }
 
 export mutation rename(

@@ -1,17 +1,24 @@
 // The link by which a product owner lets people in.
 import browser
 import icons { Icon }
+import locale
 import widgets/toasts
 import ../../src/invitations
 
 pub view InvitationLink(team_id: Text) {
   live current = Server.invitations.current_code(team_id)
+  live disabled_names = Server.invitations.disabled_names(team_id)
 
   <section>
     <hgroup>
       <h2>"Invite people"</h2>
       <p>"Anyone who has the link can join this team."</p>
     </hgroup>
+    if @disabled_names is some(names) and not names.is_empty() {
+      <p class="alert warning">
+        "Nobody can join while a member's account is disabled. Remove {locale.list(names)} first."
+      </p>
+    }
     match @current {
       some(some(code)) => <OpenLink team_id={team_id} code={code}/>
       some(none) => <div>
