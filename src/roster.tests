@@ -39,6 +39,16 @@ test "after a handover, only the new product owner can commit" with scenarios, t
   })
 }
 
+test "a team can't be handed over to someone who is disabled" with scenarios {
+  play(() => {
+    crew = planning_crew()
+    signed_in("admin").send(Server.people.set_disabled(crew.id_of("Bo"), true))
+    expect crew.ann.send(Server.roster.hand_over(crew.id, crew.id_of("Bo"))) fails e
+      and e.message == "Their account has been disabled, so they can't be the product owner."
+    expect crew.cy.send(Server.roster.take_over(crew.id)) fails e and e.kind is :forbidden
+  })
+}
+
 test "a member leaves, but the team is never left without a product owner"
     with scenarios, test_tabs {
   play(() => {
