@@ -149,6 +149,12 @@ pub State is saved_state.Stored {
       tx.keeps_rule("a team's product owner is a member", team_rules.owner_is_member(before, after))
     proved require kept_owner
 
+    kept_successor = tx.keeps_rule(
+      "nobody passes a team to someone who is disabled",
+      team_rules.none_passed_to_disabled(before, after, tx),
+    )
+    proved require kept_successor
+
     kept_specialties = tx.keeps_rule(
       "members add specialties, and only the product owner can rename or remove one",
       team_rules.only_members_add_specialties(before, after, tx.user_id),

@@ -61,6 +61,16 @@ pub fn owner_is_member(before: State, after: State) -> Bool {
     })
 }
 
+// Any member could then take the team over.
+pub fn none_passed_to_disabled(before: State, after: State, tx: Tx) -> Bool {
+  after.teams.all_changes(before.teams, (_, old_team, new_team) => {
+    team = new_team else return true
+    old_team?.owner_id == team.owner_id
+      or team.owner_id == tx.user_id
+      or not team.has_lost_owner(tx)
+  })
+}
+
 pub fn only_members_add_specialties(before: State, after: State, user_id: Str) -> Bool {
   after.specialties.all_changes(before.specialties, ((team_id, _), old_name, _) => {
     if old_name is none {

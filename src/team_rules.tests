@@ -84,6 +84,12 @@ test "nobody joins a team that has a disabled member" {
   expect refusal_beside_di("cy", true, (db, _) => db.memberships.remove(("t", "cy"))) is none
 }
 
+test "nobody passes a team to someone who is disabled" {
+  expect refusal_beside_di("ann", false, (db, di) => set_team(edit db, "Checkout", di)) is none
+  expect refusal_beside_di("ann", true, (db, di) => set_team(edit db, "Checkout", di))
+    == "nobody passes a team to someone who is disabled"
+}
+
 test "a team's product owner is a member" {
   expect who_may(db => db.memberships.remove(("t", "ann"))).is_empty()
   expect who_may(db => db.teams.put("t", Team { name: "Checkout", owner_id: "mal" })).is_empty()
