@@ -36,7 +36,7 @@ The brief leaves these open. Each says what the app does today.
 - Nobody joins a team while one of its members is disabled, since that person may still have the link.
 - Nobody enters someone else's days, and only members give any.
 - Nobody gives more days than the sprint has.
-- A team always has one product owner, who is one of its members.
+- A team always has one product owner, who is one of its members. They can't hand over to someone who is disabled.
 
 ## Other rules that a user would notice
 - Days are entered to a tenth. A blank in an estimate means that the item needs none of that specialty.

@@ -32,7 +32,7 @@ These are also checked whenever a change is saved.
 - A new commit has the team's saved sprint, specialties, days, estimates and order. Just the taken items leave the list, everyone's days are cleared, and the sprint's number goes up by one. Nothing else changes that number.
 - Nobody enters another's days, no outsider changes a team's items, and a team's product owner is a member.
 - Only the product owner renames, hands over or deletes a team. If their account is disabled, a member can make themselves product owner, and change nothing else in the team's row.
-- Nobody joins a team while one of its members is disabled.
+- Nobody joins a team while one of its members is disabled, or hands one over to someone who is.
 - Every estimate and everyone's days name a specialty that the team has, and only members give days. A new release also checks this of all the saved rows, and won't start if it's false.
 - Nobody gives more days than the sprint has, given rows that began that way. Counting a sprint's days is only tested.
 

@@ -82,7 +82,7 @@ pub fn outsiders_change_nothing(
     and is_refused(() => _ = items.set_estimate(user, edit db, team_id, id, asked.new_needs))
     and is_refused(() => items.withdraw(user, edit db, team_id, asked.seen_item))
     and is_refused(() => planning.move(user, edit db, team_id, id, asked.before))
-    and is_refused(() => roster.hand_over(user, edit db, team_id, id))
+    and is_refused(() => roster.hand_over(user, edit db, edit tx, team_id, id))
     and is_refused(() => roster.leave(user, edit db, team_id))
     and is_refused(() => roster.remove(user, edit db, team_id, id))
     and is_refused(() => roster.take_over(user, edit db, edit tx, team_id))

@@ -49,10 +49,15 @@ export mutation remove(user: User, edit db: State, team_id: Text, id: Text) {
   db.invitation_codes.remove(team_id)
 }
 
-export mutation hand_over(user: User, edit db: State, team_id: Text, id: Text) {
+export mutation hand_over(user: User, edit db: State, edit tx: Tx, team_id: Text, id: Text) {
   viewer = access.permit(db, user, team_id, :manage)
   check_is_member(db, team_id, id)
-  db.teams.put(team_id, Team { ..viewer.team, owner_id: id })
+  team = Team { ..viewer.team, owner_id: id }
+  if team.has_lost_owner(tx) {
+    fail calls.invalid("Their account has been disabled, so they can't be the product owner.")
+  }
+
+  db.teams.put(team_id, team)
 }
 
 // Accounts aren't in the State, so this doesn't take `db`.
