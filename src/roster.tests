@@ -1,5 +1,5 @@
 import test_tabs
-import server/scenarios { becomes_true }
+import server/scenarios { becomes_true, wait }
 import ./account { joined, signed_in }
 import ./crew { planning_crew }
 import ./main { play }
@@ -22,6 +22,20 @@ test "someone who is removed takes their days, and can't see the team or come ba
     expect becomes_true(5s, () => bo.is_visible("You aren't in that team, or it no longer exists."))
     expect crew.bo.send(Server.invitations.team_name(crew.id, code)) fails e
       and e.kind is :not_found
+    expect crew.bo.send(Server.invitations.accept(crew.id, code)) fails e and e.kind is :not_found
+  })
+}
+
+test "someone who leaves just before they're removed can't come back either"
+    with scenarios, test_tabs {
+  play(() => {
+    crew = planning_crew()
+    (code, tab) = (crew.code(), crew.ann.open_tab("/teams/{crew.id}/team"))
+    tab.click("More for Bo")
+    tab.click("Remove from the team")
+    crew.bo.send(Server.roster.leave(crew.id))
+    wait(2s)
+    tab.click("Remove")
     expect crew.bo.send(Server.invitations.accept(crew.id, code)) fails e and e.kind is :not_found
   })
 }
