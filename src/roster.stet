@@ -45,6 +45,15 @@ export mutation leave(user: User, edit db: State, team_id: Text) {
 
 // This ends the invitation link too, or they could come straight back in by it.
 export mutation remove(user: User, edit db: State, team_id: Text, id: Text) {
+  // Nothing that the other person does first can stop it.
+  claim succeeds
+    == ((old db).is_owner(team_id, user.id)
+      and (old db).is_member(team_id, user.id)
+      and id != user.id)
+  claim if succeeds {
+    not db.is_member(team_id, id) and db.invitation_codes.row(team_id) is none
+  }
+
   drop_member(edit db, access.permit(db, user, team_id, :manage), id)
   db.invitation_codes.remove(team_id)
 }

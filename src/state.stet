@@ -139,6 +139,12 @@ pub State is saved_state.Stored {
     )
     proved require kept_memberships
 
+    kept_out = tx.keeps_rule(
+      "removing someone ends the invitation link",
+      team_rules.removal_ends_link(before, after, tx.user_id),
+    )
+    proved require kept_out
+
     kept_closed = tx.keeps_rule(
       "nobody joins a team that has a disabled member",
       team_rules.none_join_beside_disabled(before, after, tx),

@@ -44,6 +44,12 @@ pub fn only_self_joins(before: State, after: State, user_id: Str) -> Bool {
   })
 }
 
+pub fn removal_ends_link(before: State, after: State, user_id: Str) -> Bool {
+  after.memberships.all_changes(before.memberships, ((team_id, member_id), _, member) => {
+    member is not none or member_id == user_id or not after.invitation_codes.has(team_id)
+  })
+}
+
 // A disabled member may still have the link, and could use it from a new account.
 pub fn none_join_beside_disabled(before: State, after: State, tx: Tx) -> Bool {
   after.memberships.all_changes(before.memberships, ((team_id, _), old_member, _) => {

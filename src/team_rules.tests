@@ -1,7 +1,7 @@
 import server/members
 import server/private_rows { Private }
 import server/saved_state
-import ./state { add_member, database, first_broken_rule, sample_state, who_may }
+import ./state { add_member, database, first_broken_rule, refusal_for, sample_state, who_may }
 
 test "only its product owner can change a team" {
   expect who_may(db => db.teams.put("t", Team { name: "Search", owner_id: "ann" })) == ["ann"]
@@ -61,7 +61,22 @@ test "nobody starts a team in someone else's name" {
 test "people join by invitation, and only the product owner can remove someone else" {
   expect who_may(db => add_member(edit db, "t", "mal")) == ["mal"]
   expect who_may(db => add_member(edit db, "closed", "mal")).is_empty()
-  expect who_may(db => db.memberships.remove(("t", "cy"))) == ["ann", "cy"]
+  expect who_may(db => shut_out(edit db, "cy")) == ["ann"]
+  expect who_may(db => db.memberships.remove(("t", "cy"))) == ["cy"]
+
+  // Other rules refuse that too, so this names the one that's meant to.
+  expect refusal_for("bo", db => db.memberships.remove(("t", "cy")))
+    == "people join by invitation, and only the product owner can remove someone else"
+}
+
+fn shut_out(edit db: State, member_id: Str) {
+  db.memberships.remove(("t", member_id))
+  db.invitation_codes.remove("t")
+}
+
+test "removing someone ends the invitation link" {
+  expect refusal_for("ann", db => db.memberships.remove(("t", "cy")))
+    == "removing someone ends the invitation link"
 }
 
 // Returns the rule that stops this edit once Di, who has an account, is a member. It's given her
