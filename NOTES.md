@@ -50,5 +50,5 @@ The brief leaves these open. Each says what the app does today.
 - A sprint that has ended in every time zone can't be set or committed, and none can be set to start over a year ahead. It may overlap a committed one, as when that was cut short.
 - Changing the dates keeps people's days, but clears those that no longer fit.
 - A team starts with Design, Frontend, Backend and QA. A specialty can't be removed while an estimate needs it or someone gives days of it.
-- Someone who leaves or is removed takes their days, and their items stay. A removal also turns off the invitation link. A disabled account's days count until they're removed or the plan is committed.
+- Someone who leaves or is removed takes their days, and their items stay. A removal also turns off the invitation link, even if they had just left. A disabled account's days count until they're removed or the plan is committed.
 - A team has up to 200 listed items, 50 members and 12 specialties. A person can be in 50 teams.

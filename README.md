@@ -33,11 +33,13 @@ These are also checked whenever a change is saved.
 - Nobody enters another's days, no outsider changes a team's items, and a team's product owner is a member.
 - Only the product owner renames, hands over or deletes a team. If their account is disabled, a member can make themselves product owner, and change nothing else in the team's row.
 - Nobody joins a team while one of its members is disabled, or hands one over to someone who is.
+- Removing someone ends the team's invitation link.
 - Every estimate and everyone's days name a specialty that the team has, and only members give days. A new release also checks this of all the saved rows, and won't start if it's false.
 - Nobody gives more days than the sprint has, given rows that began that way. Counting a sprint's days is only tested.
 
 **Outsiders**
 - Someone who isn't in a team, even an admin, gets one fixed refusal from each export that src/privacy.stet lists, whatever is saved and whether or not the team exists. So does anyone with a wrong invitation link. That's every export that takes a team's id, apart from `make_link`, `disabled_names` and `may_take_over`, which are only tested. It says nothing of timing.
+- The product owner's request to remove someone else is never refused, and leaves that person out of the team, with no link to come back by.
 
 ## What's only checked as it runs
 - That a commit which is saved by any code but `commit` has the right verdicts, and fits the days.

@@ -60,7 +60,7 @@ export mutation remove(user: User, edit db: State, team_id: Text, id: Text) {
 
 export mutation hand_over(user: User, edit db: State, edit tx: Tx, team_id: Text, id: Text) {
   viewer = access.permit(db, user, team_id, :manage)
-  check_is_member(db, team_id, id)
+  if not db.is_member(team_id, id) { fail calls.not_found("They're no longer in this team.") }
   team = Team { ..viewer.team, owner_id: id }
   if team.has_lost_owner(tx) {
     fail calls.invalid("Their account has been disabled, so they can't be the product owner.")
@@ -83,15 +83,10 @@ export mutation take_over(user: User, edit db: State, edit tx: Tx, team_id: Text
 
 // Their days go with them, and the items that they proposed stay.
 fn drop_member(edit db: State, viewer: Viewer, id: Str) {
-  check_is_member(db, viewer.team_id, id)
   if id == viewer.team.owner_id {
     fail calls.invalid("A team needs a product owner. Hand that over before you leave.")
   }
 
   db.memberships.remove((viewer.team_id, id))
   db.offers.remove((viewer.team_id, id))
-}
-
-fn check_is_member(db: State, team_id: Str, id: Str) {
-  if not db.is_member(team_id, id) { fail calls.not_found("They're no longer in this team.") }
 }
