@@ -1,6 +1,6 @@
 import test_tabs { css }
 import server/scenarios
-import ./crew { new_crew }
+import ./crew { new_crew, planning_crew }
 import ./main { play }
 import ./sprints { rescheduling }
 
@@ -28,6 +28,16 @@ test "shortening the sprint clears only the days that no longer fit" with scenar
     crew.give(crew.cy, "Design", 5)
     _ = crew.ann.send(rescheduling(crew, "2027-03-08", "2027-03-12"))
     expect crew.plan().contributions.map(it => it.name) == ["Cy"]
+    expect crew.bo.send(Server.availability.mine(crew.id))
+      == Entry { specialty_id: crew.specialty("Backend").id, days: none }
+  })
+}
+
+test "days that were given for March can't be committed to a sprint in August" with scenarios {
+  play(() => {
+    crew = planning_crew()
+    _ = crew.ann.send(rescheduling(crew, "2027-08-02", "2027-08-13"))
+    expect crew.ann.send(crew.committing()) fails e and e.message.starts_with("No item fits")
     expect crew.bo.send(Server.availability.mine(crew.id))
       == Entry { specialty_id: crew.specialty("Backend").id, days: none }
   })
