@@ -68,7 +68,7 @@ pub fn clears_the_days(before: State, after: State) -> Bool {
   })
 }
 
-fn has_no_days(db: State, team_id: Str) -> Bool {
+pub fn has_no_days(db: State, team_id: Str) -> Bool {
   claim result == every key: (Text, Text) { key.0 != team_id or db.offers.row(key)?.days is none }
 
   db.offers.keys_in(:under(team_id)).all(key => db.offers.get(key)?.days is none)

@@ -2,6 +2,7 @@
 import server/private_rows { Private }
 import server/store
 import ../share/days { Days }
+import ./commit_rules
 import ./state { NextSprint, Offer, SavedItem, State }
 
 // The product owner can only clear someone's days, as a commit does, or remove their row.
@@ -60,6 +61,14 @@ fn offers_fit(db: State, team_id: Str, next: NextSprint?) -> Bool {
 fn fits(offer: Offer?, next: NextSprint?) -> Bool {
   given = offer?.days else return true
   given <= Days(next?.dates.day_count() else 0)
+}
+
+// Nobody says which dates their days fall on, so any date that's dropped may have been one of them.
+pub fn days_keep_their_dates(before: State, after: State) -> Bool {
+  after.next_sprints.all_changes(before.next_sprints, (team_id, old_next, new_next) => {
+    (some(was), some(now)) = (old_next?.dates, new_next?.dates) else return true
+    now.include(was) or commit_rules.has_no_days(after, team_id)
+  })
 }
 
 pub fn only_members_change_items(before: State, after: State, user_id: Str) -> Bool {

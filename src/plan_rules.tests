@@ -2,7 +2,7 @@ import ../share/days { EnteredDays }
 import ../share/sprint { dates }
 import ./state {
   NextSprint, Ranking, force_commit, put_item, refusal_for, refusal_in, sample_item, sample_state,
-  who_may,
+  set_days, who_may,
 }
 
 fn who_may_offer(member_id: Str, specialty_id: Str, given: EnteredDays?) -> List<Text> {
@@ -22,6 +22,28 @@ test "nobody gives more days than the sprint has" {
   expect who_may_offer("bo", "design", 12.1).is_empty()
   one_week = NextSprint { number: 2, dates: dates("2027-03-08", "2027-03-12") }
   expect who_may(db => db.next_sprints.put("t", one_week)).is_empty()
+  expect refusal_for("ann", db => db.next_sprints.put("t", one_week))
+    == "nobody gives more days than the sprint has"
+}
+
+fn set_dates(edit db: State, starts: Str, ends: Str) {
+  db.next_sprints.put("t", NextSprint { number: 2, dates: dates(starts, ends) })
+}
+
+test "days only count while the sprint has every date that they were given for" {
+  expect refusal_for("ann", db => set_dates(edit db, "2027-03-07", "2027-03-20")) is none
+
+  (starts, ends) =
+    each(("2027-03-09", "2027-03-19"), ("2027-03-08", "2027-03-18"), ("2027-08-02", "2027-08-13"))
+  expect refusal_for("ann", db => set_dates(edit db, starts, ends))
+    == "days only count while the sprint has every date that they were given for"
+
+  after_clearing = refusal_for("ann", db => {
+    set_dates(edit db, starts, ends)
+    set_days(edit db, "bo", none)
+  })
+
+  expect after_clearing is none
 }
 
 test "members propose and estimate, and only an item's author or the product owner does more" {

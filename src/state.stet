@@ -241,6 +241,12 @@ pub State is saved_state.Stored {
 
       proved require if references.are_sound(before) { references.are_sound(after) }
     }
+
+    kept_dates = tx.keeps_rule(
+      "days only count while the sprint has every date that they were given for",
+      plan_rules.days_keep_their_dates(before, after),
+    )
+    proved require kept_dates
   }
 
   // These are true of all the rows, whichever release saved them, or the server doesn't start.
