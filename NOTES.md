@@ -6,6 +6,7 @@ The brief leaves these open. Each says what the app does today.
 - **Where is the cutoff, when a small item fits below a skipped one?** After the last item that's taken, so nothing below the line is in the sprint. A skipped item above it is marked where it stands.
 - **Does an item with no estimate fit?** No. It would look free, so it's passed over until it needs some days of some specialty.
 - **Can a person split their days between specialties?** No. They give one specialty in each sprint.
+- **Do people's days survive a change of dates?** Only if the sprint keeps every date that it had. If it starts later or ends sooner, even by a day, everyone is asked again. Keeping them would save typing, but could promise days that nobody has.
 - **Can a commit be undone?** No. Work that wasn't finished can be proposed again.
 - **Who is the product owner?** Each team has one: whoever started it, until they hand it over.
 
@@ -36,6 +37,7 @@ The brief leaves these open. Each says what the app does today.
 - Nobody joins a team while one of its members is disabled, since that person may still have the link.
 - Nobody enters someone else's days, and only members give any.
 - Nobody gives more days than the sprint has.
+- Days only count while the sprint has every date that they were given for.
 - A team always has one product owner, who is one of its members. They can't hand over to someone who is disabled.
 
 ## Other rules that a user would notice
@@ -48,7 +50,6 @@ The brief leaves these open. Each says what the app does today.
 - A commit clears everyone's days but not their specialties. The next sprint is as long, and starts on the same weekday, as soon as this one has ended.
 - A sprint lasts from one day to six weeks, and weekends count toward the most that someone can give. A team's first is two working weeks from next Monday.
 - A sprint that has ended in every time zone can't be set or committed, and none can be set to start over a year ahead. It may overlap a committed one, as when that was cut short.
-- Changing the dates keeps people's days, but clears those that no longer fit.
 - A team starts with Design, Frontend, Backend and QA. A specialty can't be removed while an estimate needs it or someone gives days of it.
 - Someone who leaves or is removed takes their days, and their items stay. A removal also turns off the invitation link, even if they had just left. A disabled account's days count until they're removed or the plan is committed.
 - A team has up to 200 listed items, 50 members and 12 specialties. A person can be in 50 teams.

@@ -36,6 +36,7 @@ These are also checked whenever a change is saved.
 - Removing someone ends the team's invitation link.
 - Every estimate and everyone's days name a specialty that the team has, and only members give days. A new release also checks this of all the saved rows, and won't start if it's false.
 - Nobody gives more days than the sprint has, given rows that began that way. Counting a sprint's days is only tested.
+- A change that drops any of a sprint's dates clears everyone's days. Comparing the dates is only tested.
 
 **Outsiders**
 - Someone who isn't in a team, even an admin, gets one fixed refusal from each export that src/privacy.stet lists, whatever is saved and whether or not the team exists. So does anyone with a wrong invitation link. That's every export that takes a team's id, apart from `make_link`, `disabled_names` and `may_take_over`, which are only tested. It says nothing of timing.

@@ -13,7 +13,9 @@ pub fn Dates.day_count(self) -> Int { time.days_between(@starts, @ends) + 1 }
 
 pub fn Dates.weekday_count(self) -> Int { @starts.through(@ends).count(day => day.weekday() <= 5) }
 
-pub fn Dates.include(self, other: Dates) -> Bool { @starts <= other.starts and other.ends <= @ends }
+pub fn Dates.include(self, other: Dates) -> Bool {
+  time.days_between(@starts, other.starts) >= 0 and time.days_between(other.ends, @ends) >= 0
+}
 
 // A team has no time zone, so a sprint is over once its last day has ended everywhere.
 pub fn Dates.are_over(self, now: Moment) -> Bool { @ends < time.date(now - 12h) }

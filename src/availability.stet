@@ -79,20 +79,11 @@ pub fn contributions(db: State, team_id: Str) -> List<Contribution> {
   found
 }
 
-// Clears the days of those who gave more than `limit`, or with no limit everyone's. They're then
-// asked again.
-pub fn clear_days(
-  edit offers: store.Table<(Text, Text), Offer>,
-  team_id: Str,
-  limit: Days? = none,
-) {
+// Everyone is then asked for their days again.
+pub fn clear_days(edit offers: store.Table<(Text, Text), Offer>, team_id: Str) {
   claim every key: (Text, Text) {
     offers.row(key)
-      == if key.0 == team_id {
-        cleared((old offers).row(key), limit)
-      } else {
-        (old offers).row(key)
-      }
+      == if key.0 == team_id { cleared((old offers).row(key)) } else { (old offers).row(key) }
   }
 
   keys = offers.keys_in(:under(team_id))
@@ -100,25 +91,20 @@ pub fn clear_days(
     invariant every other: (Text, Text) {
       offers.row(other)
         == if keys[..done].has(other) {
-          cleared((old offers).row(other), limit)
+          cleared((old offers).row(other))
         } else {
           (old offers).row(other)
         }
     }
 
     offer = offers.get(key) else continue
-    if limit is some(most) and (offer.days else 0) <= most { continue }
     offers.put(key, Offer { ..offer, days: none })
   }
 }
 
-spec fn cleared(row: Offer?, limit: Days?) -> Offer? {
+spec fn cleared(row: Offer?) -> Offer? {
   offer = try row
-  if limit is some(most) and (offer.days else 0) <= most {
-    offer
-  } else {
-    Offer { ..offer, days: none }
-  }
+  Offer { ..offer, days: none }
 }
 
 // Someone who isn't giving any days of it just has to choose another specialty.

@@ -21,13 +21,15 @@ test "a member enters their specialty and days, and the team sees them" with sce
   })
 }
 
-test "shortening the sprint clears only the days that no longer fit" with scenarios {
+test "everyone's days stay if the sprint only gains dates, and go if it loses any" with scenarios {
   play(() => {
     crew = new_crew()
     crew.give(crew.bo, "Backend", 8)
     crew.give(crew.cy, "Design", 5)
+    _ = crew.ann.send(rescheduling(crew, "2027-03-08", each("2027-03-19", "2027-03-26")))
+    expect crew.plan().contributions.map(it => it.days) == [8, 5]
     _ = crew.ann.send(rescheduling(crew, "2027-03-08", "2027-03-12"))
-    expect crew.plan().contributions.map(it => it.name) == ["Cy"]
+    expect crew.plan().contributions.is_empty()
     expect crew.bo.send(Server.availability.mine(crew.id))
       == Entry { specialty_id: crew.specialty("Backend").id, days: none }
   })

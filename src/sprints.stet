@@ -2,7 +2,6 @@
 import calls { Edit }
 import time
 import server/backend { Tx, User }
-import ../share/days { Days }
 import ../share/sprint { Sprint }
 import ./access
 import ./availability
@@ -29,7 +28,7 @@ export mutation reschedule(
     fail calls.invalid("The next sprint has to start within a year.")
   }
 
-  availability.clear_days(edit db.offers, team_id, limit: Days(dates.day_count()))
+  if not dates.include(saved.dates) { availability.clear_days(edit db.offers, team_id) }
   db.next_sprints.put(team_id, NextSprint { number: saved.number, goal, dates })
   next(db, team_id)
 }

@@ -29,7 +29,7 @@ pub view SprintDialog(team_id: Text, sprint: Sprint, on.close) {
         <Field label="Last day" type="date" value={edit @draft.dates.ends} required/>
       </div>
       <small class="muted">
-        "People's days stay as they entered them. Anyone who gave more than the sprint now has is asked again."
+        "If the sprint starts later or ends sooner, everyone is asked for their days again."
       </small>
       <DialogButtons accept="Save sprint" on.cancel={on.close()}/>
     </form>
