@@ -104,6 +104,18 @@ test "What if shows what other days would bring in or push out, and saves nothin
   })
 }
 
+test "on a phone, no shortfall runs under a button" with scenarios, test_tabs {
+  play(() => {
+    crew = planning_crew()
+    tab = crew.ann.open_tab("/teams/{crew.id}")
+    tab.resize(360, 800)
+    buttons = tab.bounding_boxes(css(".buttons"))
+    for badge in tab.bounding_boxes(css(".verdict > *")) {
+      expect not buttons.any(it => it.overlaps(badge))
+    }
+  })
+}
+
 // ## Ranking
 
 test "the product owner reorders the list, and the cutoff follows" with scenarios, test_tabs {
