@@ -1,6 +1,7 @@
 import calls { Seen }
 import test_tabs { css }
 import server/scenarios { becomes_true, kill, start, wait }
+import ../share/specialty { SpecialtyName }
 import ./crew { new_crew, planning_crew, ranking_in, verdicts_in }
 import ./main { play }
 
@@ -112,6 +113,36 @@ test "on a phone, no shortfall runs under a button" with scenarios, test_tabs {
     buttons = tab.bounding_boxes(css(".buttons"))
     for badge in tab.bounding_boxes(css(".verdict > *")) {
       expect not buttons.any(it => it.overlaps(badge))
+    }
+  })
+}
+
+const drawn_parts = ".rank, .line h3, .needs > *, .verdict > *, .buttons > button, .cutoff > *"
+
+test "every part of the list has its own space, whatever the names and the width"
+    with scenarios, test_tabs {
+  set_time_limit(3m)
+  play(() => {
+    crew = new_crew()
+    crew.give(crew.bo, "QA", each(0, 1))  // The cutoff is above the first row, or below it.
+    crew.propose("Refunds", [("QA", 1)])
+    stem = if each(false, true) { "W".repeat(23) } else { "Technical documentation" }
+    for number in 1..=3 {
+      name: SpecialtyName = "{stem}{number}"
+      crew.bo.send(Server.specialties.add(crew.id, name))
+      crew.propose("Item {number}", [(name, 998.5)])
+    }
+
+    for person in [copy crew.ann, copy crew.cy] {
+      tab = person.open_tab("/teams/{crew.id}")
+      for width in [320, 390, 640, 960, 1280] {
+        tab.resize(width, 800)
+        (list, parts) = (tab.bounding_box(css(".plan-list")), tab.bounding_boxes(css(drawn_parts)))
+        for i, part in parts {
+          expect list.x <= part.x and part.x + part.width <= list.x + list.width
+          expect not parts[..i].any(it => it.overlaps(part))
+        }
+      }
     }
   })
 }
