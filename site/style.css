@@ -26,21 +26,31 @@ fieldset[name=code] { display: contents }
 
 /* A plan has its ranked list, and beside that the days behind it. */
 .plan { display: grid; grid-template-columns: minmax(0, 1fr) 19rem; align-items: start; gap: 2rem }
-.plan-list { --cutoff-height: 3.5rem; display: grid; gap: 0.375rem; margin: 0; padding: 0; list-style: none }
+.plan-list { display: grid; gap: 0.375rem; margin: 0; padding: 0; list-style: none }
 
+/* A row's card is its ::before, so that the cutoff can be above or below that, at any height. */
 .plan-list > li {
-  position: relative;
-  display: flex;
+  display: grid;
+  grid-template-columns: 0.5rem auto minmax(0, 1fr) 0.5rem;
+  grid-template-rows: [above] auto [card] auto [below] auto;
+  gap: 0;
   min-width: 0;
-  padding: 0.625rem 0.5rem;
+  padding: 0;
+  border: 0;
+  background: var(--background);
+}
+
+.plan-list > li::before {
+  content: "";
+  grid-area: card / 1 / auto / -1;
+  align-self: stretch;
   border: 1px dashed var(--border);
   border-radius: var(--radius);
   background: var(--muted);
 }
 
-.plan-list > li:has(.taken) { border-style: solid; background: var(--card); box-shadow: inset 3px 0 var(--success-mark) }
-.plan-list > li:has(.cutoff.above) { margin-top: var(--cutoff-height) }
-.plan-list > li:has(.cutoff.below) { margin-bottom: calc(var(--cutoff-height) - 0.375rem) }
+.plan-list > li:has(.taken)::before { border-style: solid; background: var(--card); box-shadow: inset 3px 0 var(--success-mark) }
+.plan-list .sortable-handle { grid-area: card / 2; margin-inline-end: 0.5rem }
 
 /* The cutoff would travel with its row, so it's hidden until the drop. */
 .plan-list.moving .cutoff { visibility: hidden }

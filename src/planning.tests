@@ -178,6 +178,16 @@ test "an item can be dragged to a new rank" with scenarios, test_tabs {
   })
 }
 
+test "dragging the cutoff doesn't move the item that it's next to" with scenarios, test_tabs {
+  play(() => {
+    crew = planning_crew()
+    (before, tab) = (crew.titles(), crew.ann.open_tab("/teams/{crew.id}"))
+    tab.drag(css(".cutoff strong"), css(".line h3", text: "Refunds"))
+    wait(2s)
+    expect crew.titles() == before
+  })
+}
+
 test "a move shows at once, and goes back if it can't be saved" with scenarios, test_tabs {
   play(() => {
     crew = planning_crew()

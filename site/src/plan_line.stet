@@ -77,7 +77,8 @@ view VerdictBadges(verdict: Verdict, specialties: List<Specialty>) {
 }
 
 view Cutoff(reason: Str, ...p) {
-  <p class="cutoff" ...>
+  // A press here mustn't pick up the row.
+  <p class="cutoff" on.pointerdown={event.stop_propagation()} ...>
     <Icon name={icons.scissors}/>
     <strong>"The sprint ends here"</strong>
     <span>{reason}</span>
