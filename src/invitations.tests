@@ -78,6 +78,7 @@ test "only the product owner sees, makes or ends the link" with scenarios, test_
     expect crew.bo.send(Server.invitations.current_code(crew.id)) fails e and e.kind is :forbidden
     expect crew.bo.send(Server.invitations.make_link(crew.id)) fails e and e.kind is :forbidden
     expect crew.bo.send(Server.invitations.end_link(crew.id)) fails e and e.kind is :forbidden
+    expect crew.bo.send(Server.invitations.disabled_names(crew.id)) fails e and e.kind is :forbidden
   })
 }
 
