@@ -1,10 +1,16 @@
 # Notes
 
 ## Open questions
-The brief leaves these open. Each says what the app does today.
+The brief leaves these open. Each says what the app does today. The first four can do harm, so settle them before a release.
 
+- **How much may one account store?** There's no limit on commits, and each keeps a copy of the whole list. So anyone with an account can fill the server's memory, and staff can't delete their team. The alternatives are a quota, or accounts by invitation only (share/joining.stet).
+- **May staff who are in a team take it over?** Yes. They can disable its product owner, take over, and then rank, commit or delete it. Barring them would strand a team whose other members are all staff.
+- **Do a disabled member's days count?** Yes, until they're removed or everyone's days are cleared, and the plan doesn't mark them. That suits a brief lockout, but not someone who has left. The alternative is to clear their days when they're disabled.
+- **Should an invitation link expire?** It doesn't, and leaving doesn't end it. So someone who left by themselves can come back, even from a new account once theirs is disabled. The alternatives are a time limit, or approving each newcomer.
+- **Does a reworded item keep its rank and estimate?** Yes, so its author can put different work in a high place. The alternative is to clear its estimate.
+- **May a sprint overlap a committed one?** Yes, as when that was cut short. Someone can then give the same days to both.
 - **Where is the cutoff, when a small item fits below a skipped one?** After the last item that's taken, so nothing below the line is in the sprint. A skipped item above it is marked where it stands.
-- **Does an item with no estimate fit?** No. It would look free, so it's passed over until it needs some days of some specialty.
+- **Does an item with no estimate fit?** No. It would look free, so it's passed over until it needs some days of some specialty. An estimate of all zeros counts as none.
 - **Can a person split their days between specialties?** No. They give one specialty in each sprint.
 - **Do people's days survive a change of dates?** Only if the sprint keeps every date that it had. If it starts later or ends sooner, even by a day, everyone is asked again. Keeping them would save typing, but could promise days that nobody has.
 - **Can a commit be undone?** No. Work that wasn't finished can be proposed again.
@@ -49,7 +55,7 @@ The brief leaves these open. Each says what the app does today.
 - A plan in which nothing fits can't be committed. One that's still waiting for someone's days can.
 - A commit clears everyone's days but not their specialties. The next sprint is as long, and starts on the same weekday, as soon as this one has ended.
 - A sprint lasts from one day to six weeks, and weekends count toward the most that someone can give. A team's first is two working weeks from next Monday.
-- A sprint that has ended in every time zone can't be set or committed, and none can be set to start over a year ahead. It may overlap a committed one, as when that was cut short.
+- A sprint that has ended in every time zone can't be set or committed, and none can be set to start over a year ahead.
 - A team starts with Design, Frontend, Backend and QA. A specialty can't be removed while an estimate needs it or someone gives days of it.
-- Someone who leaves or is removed takes their days, and their items stay. A removal also turns off the invitation link, even if they had just left. A disabled account's days count until they're removed or the plan is committed.
+- Someone who leaves or is removed takes their days, and their items stay. A removal also turns off the invitation link, even if they had just left.
 - A team has up to 200 listed items, 50 members and 12 specialties. A person can be in 50 teams.
