@@ -1,20 +1,11 @@
 # Notes
 
 ## Open questions
-The brief leaves these open. Each says what the app does today. The first four can do harm, so settle them before a release.
+The brief leaves these open. Each says what the app does today.
 
 - **How much may one account store?** There's no limit on commits, and each keeps a copy of the whole list. So anyone with an account can fill the server's memory, and staff can't delete their team. The alternatives are a quota, or accounts by invitation only (share/joining.stet).
-- **May staff who are in a team take it over?** Yes. They can disable its product owner, take over, and then rank, commit or delete it. Barring them would strand a team whose other members are all staff.
 - **Do a disabled member's days count?** Yes, until they're removed or everyone's days are cleared, and the plan doesn't mark them. That suits a brief lockout, but not someone who has left. The alternative is to clear their days when they're disabled.
 - **Should an invitation link expire?** It doesn't, and leaving doesn't end it. So someone who left by themselves can come back, even from a new account once theirs is disabled. The alternatives are a time limit, or approving each newcomer.
-- **Does a reworded item keep its rank and estimate?** Yes, so its author can put different work in a high place. The alternative is to clear its estimate.
-- **May a sprint overlap a committed one?** Yes, as when that was cut short. Someone can then give the same days to both.
-- **Where is the cutoff, when a small item fits below a skipped one?** After the last item that's taken, so nothing below the line is in the sprint. A skipped item above it is marked where it stands.
-- **Does an item with no estimate fit?** No. It would look free, so it's passed over until it needs some days of some specialty. An estimate of all zeros counts as none.
-- **Can a person split their days between specialties?** No. They give one specialty in each sprint.
-- **Do people's days survive a change of dates?** Only if the sprint keeps every date that it had. If it starts later or ends sooner, even by a day, everyone is asked again. Keeping them would save typing, but could promise days that nobody has.
-- **Can a commit be undone?** No. Work that wasn't finished can be proposed again.
-- **Who is the product owner?** Each team has one: whoever started it, until they hand it over.
 
 ## Rules that must always hold
 ### Who may see and do what
@@ -23,7 +14,7 @@ The brief leaves these open. Each says what the app does today. The first four c
 - A **member** sees their team's plan, people and committed sprints. They enter their own specialty and days, add a specialty, propose items, estimate any item, and reword or withdraw the items that they proposed. They can leave.
 - The **product owner** is a member who also ranks the items, commits the plan, sets the sprint's dates, rewords or withdraws any item, and manages the team: its name, specialties, link and members. They can delete it.
 - If the product owner's account is disabled, any **member** can take over from them. That changes nothing else about the team.
-- **Staff and admins** of the site manage accounts. That shows them nothing of any team.
+- **Staff and admins** of the site manage accounts. That shows them nothing of any team. Staff who are in a team may disable its product owner and take over, and are trusted with that.
 
 ### The plan
 - The app walks down the ranking, and takes each item that still fits.
@@ -44,18 +35,24 @@ The brief leaves these open. Each says what the app does today. The first four c
 - Nobody enters someone else's days, and only members give any.
 - Nobody gives more days than the sprint has.
 - Days only count while the sprint has every date that they were given for.
-- A team always has one product owner, who is one of its members. They can't hand over to someone who is disabled.
+- A team always has one product owner, who is one of its members: whoever started it, until they hand it over or a member takes over. They can't hand over to someone who is disabled.
 
 ## Other rules that a user would notice
 - Days are entered to a tenth. A blank in an estimate means that the item needs none of that specialty.
+- A person gives one specialty in each sprint, and can't split their days.
+- An item with no estimate would look free, so it's passed over. An estimate of all zeros counts as none.
+- The cutoff falls after the last item that's taken, so nothing below it is in the sprint. A skipped item above it is marked where it stands.
 - A shortfall is what the item needs, less what the items taken above it have left.
 - A specialty "ran out" if it fell short for any item, even if it has a few days left. The cutoff names up to three, in the order in which they did, and in the team's order if that's a tie. With more, it names the first and counts the rest.
-- A new item goes to the end of the ranking. One that's proposed again has no estimate.
+- A new item goes to the end of the ranking. One that's proposed again has no estimate, and one that's reworded keeps its rank and its estimate.
 - A commit is of the plan as its dialog shows it. Any later change to an item or to someone's days stops it, even one that's undone. So does a different ranking, goal, date or list of specialties.
 - A plan in which nothing fits can't be committed. One that's still waiting for someone's days can.
+- A commit can't be undone. Work that wasn't finished can be proposed again.
 - A commit clears everyone's days but not their specialties. The next sprint is as long, and starts on the same weekday, as soon as this one has ended.
 - A sprint lasts from one day to six weeks, and weekends count toward the most that someone can give. A team's first is two working weeks from next Monday.
 - A sprint that has ended in every time zone can't be set or committed, and none can be set to start over a year ahead.
+- If a sprint is changed to start later or end sooner, even by a day, everyone is asked for their days again.
+- A sprint may overlap a committed one, so someone can give the same days to both.
 - A team starts with Design, Frontend, Backend and QA. A specialty can't be removed while an estimate needs it or someone gives days of it.
 - Someone who leaves or is removed takes their days, and their items stay. A removal also turns off the invitation link, even if they had just left.
 - A team has up to 200 listed items, 50 members and 12 specialties. A person can be in 50 teams.

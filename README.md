@@ -61,6 +61,8 @@ The page uses Stet's look, sortable, data_table, dialog, menus, toasts, tooltips
 ## Putting it online
 Stet's pages are experimental. Anyone can create an account, with a code that's mailed to them, unless share/joining.stet says otherwise. The built server starts with no settings, but nobody can join until it can send mail, and SMTP=log prints that instead. Staff can invite and disable people, and admins give roles and can demote or disable each other. Run `stet accept` after changing a saved type.
 
+**Staff are trusted.** Staff who are in a team can disable its product owner, take over, and then rank, commit or delete it. So only give that role, or an admin's, to people whom you trust with this.
+
 For a hosting service, run `stet release --verify --target x86_64-linux-gnu` and then `stet deploy docker`, which adds a Dockerfile and out/backup. Ship everything in out/, and give it these settings. `stet doc DEPLOY BACKUPS` has the rest.
 - HOST=0.0.0.0 serves other machines, and PORT is 8080 by default. HOSTS lists the names that people call it by, separated by commas, such as notes.example.com or a router's nas.lan or nas.fritz.box. The server refuses any other, apart from an address or a local name such as localhost.
 - STET_BEHIND_PROXY=https says that a proxy in front of it handles TLS. With no proxy, as on a local network, set it to `none`. Passwords and cookies then travel unencrypted.
