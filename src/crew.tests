@@ -23,10 +23,21 @@ pub fn new_crew() -> Crew {
   ann = joined("Ann")
   id = ann.send(Server.teams.start("Checkout"))
   crew = Crew { id, ann, bo: joined("Bo"), cy: joined("Cy") }
-  crew.ann.send(Server.invitations.make_link(id))
-  crew.bo.send(Server.invitations.accept(id, crew.code()))
-  crew.cy.send(Server.invitations.accept(id, crew.code()))
+  crew.invite_both()
   crew
+}
+
+// The same three people, in another team of Ann's.
+pub fn Crew.with_new_team(self, name: teams.TeamName) -> Crew {
+  other = Crew { ..self, id: @ann.send(Server.teams.start(name)) }
+  other.invite_both()
+  other
+}
+
+fn Crew.invite_both(self) {
+  @ann.send(Server.invitations.make_link(@id))
+  @bo.send(Server.invitations.accept(@id, @code()))
+  @cy.send(Server.invitations.accept(@id, @code()))
 }
 
 pub fn Crew.code(self) -> Text {
