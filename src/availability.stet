@@ -102,7 +102,7 @@ pub fn clear_days(edit offers: store.Table<(Text, Text), Offer>, team_id: Str) {
   }
 }
 
-spec fn cleared(row: Offer?) -> Offer? {
+pub spec fn cleared(row: Offer?) -> Offer? {
   offer = try row
   Offer { ..offer, days: none }
 }
