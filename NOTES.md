@@ -4,7 +4,6 @@
 The brief leaves these open. Each says what the app does today.
 
 - **How much may one account store?** There's no limit on commits, and each keeps a copy of the whole list. So anyone with an account can fill the server's memory, and staff can't delete their team. The alternatives are a quota, or accounts by invitation only (share/joining.stet).
-- **Do a disabled member's days count?** Yes, until they're removed or everyone's days are cleared, and the plan doesn't mark them. That suits a brief lockout, but not someone who has left. The alternative is to clear their days when they're disabled.
 - **Should an invitation link expire?** It doesn't, and leaving doesn't end it. So someone who left by themselves can come back, even from a new account once theirs is disabled. The alternatives are a time limit, or approving each newcomer.
 
 ## Rules that must always hold
@@ -25,6 +24,7 @@ The brief leaves these open. Each says what the app does today.
 - Only the product owner can commit the plan.
 - Committing fails if an estimate or anyone's availability has changed since the plan was shown.
 - What's committed is exactly what the product owner was shown, and what the team had saved.
+- Once someone is disabled, no plan that's committed afterward counts the days that they had given. An account that an earlier release disabled may keep its days until they're next cleared.
 - A commit takes exactly the chosen items off the list, and leaves the others as they were.
 - Every estimate and everyone's days name a specialty that the team has.
 - A committed plan never changes, and only goes if its team is deleted.
@@ -54,5 +54,6 @@ The brief leaves these open. Each says what the app does today.
 - If a sprint is changed to start later or end sooner, even by a day, everyone is asked for their days again.
 - A sprint may overlap a committed one, so someone can give the same days to both.
 - A team starts with Design, Frontend, Backend and QA. A specialty can't be removed while an estimate needs it or someone gives days of it.
+- Disabling an account clears its days in every team, which stops a commit of a plan that showed them. The person stays in their teams, with their specialties, and enabling them doesn't bring the days back.
 - Someone who leaves or is removed takes their days, and their items stay. A removal also turns off the invitation link, even if they had just left.
 - A team has up to 200 listed items, 50 members and 12 specialties. A person can be in 50 teams.

@@ -25,12 +25,15 @@ Each proof is about calls that return, and takes Stet's store and sign-in on tru
 - A commit only succeeds if the plan that was shown matches the saved rows and their revision. It saves that plan, with the answer above. Its check accepts a matching plan, unless the dates have passed or nothing fits.
 - No mutation lowers a revision. That every change to an item or to someone's days raises it, which is how a change that was undone stops a commit, is only tested.
 
+**Disabled accounts**
+- Disabling an account clears its days in every team, and changes nothing else that a team has saved. Enabling it changes none of that. No other code can disable one. That days which were already on their way are refused is only tested.
+
 **Every mutation**
 
 These are also checked whenever a change is saved.
 - Only the product owner changes the ranking, commits, or changes the sprint's dates. A committed plan never changes, and only goes with its team.
 - A new commit has the team's saved sprint, specialties, days, estimates and order. Just the taken items leave the list, everyone's days are cleared, and the sprint's number goes up by one. Nothing else changes that number.
-- Nobody enters another's days, though the product owner's changes may clear them. No outsider changes a team's items, and a team's product owner is a member.
+- Nobody enters another's days, though the product owner's changes may clear them, and staff can clear those of someone who is disabled. No outsider changes a team's items, and a team's product owner is a member.
 - Only the product owner renames, hands over or deletes a team. If their account is disabled, a member can make themselves product owner, and change nothing else in the team's row.
 - Nobody joins a team while one of its members is disabled, or hands one over to someone who is.
 - Removing someone ends the team's invitation link.
@@ -49,7 +52,7 @@ These are also checked whenever a change is saved.
 ## What's only tested
 - All that the page shows, including that it draws the cutoff, the shortfalls and the names that were worked out, and that they have room on a phone.
 - That days, estimates and proposals are saved as they were entered, and that valid requests are accepted. src/model.tests compares the server with a plain model, on generated actions.
-- That a person's own teams show nothing of any other, and that only the product owner sees the link. Items, committed plans and links are private rows, and the compiler checks which functions can open them.
+- That a person's own teams show nothing of any other, that disabling someone shows staff nothing of their teams, and that only the product owner sees the link. Items, committed plans and links are private rows, and the compiler checks which functions can open them.
 - A sprint's dates, that a deleted team leaves no rows, and the limits on items, members, specialties and teams.
 - Screens that are out of date, people who act at once, lost replies, crashes and the longest allowed list.
 

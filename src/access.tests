@@ -4,7 +4,8 @@ import server/scenarios { TestClient, anonymous }
 import server/two_worlds
 import ../share/sprint { Sprint }
 import ./account { joined, signed_in }
-import ./crew { Crew, planning_crew }
+import ./availability
+import ./crew { Crew, new_crew, planning_crew }
 import ./main { play }
 import ./people { invited }
 import ./teams
@@ -75,6 +76,19 @@ test "no outsider, even an admin, can tell what a team has proposed or committed
       crew.propose("Buy a rival", [("Design", 1)])
       crew.ann.post_call(crew.committing())
     })
+  })
+}
+
+test "staff who disable someone can't tell whether they gave any days" with scenarios {
+  set_time_limit(5m)
+  two_worlds.run(play, worlds => {
+    (crew, admin) = (new_crew(), signed_in("admin"))
+    _ = worlds.secretly(owner: crew.ann, outsiders: [copy admin], () => {
+      crew.give(crew.bo, "Backend", 8)
+      crew.bo.post_call(Server.availability.mine(crew.id))
+    })
+
+    admin.send(Server.people.set_disabled(crew.id_of("Bo"), true))
   })
 }
 

@@ -86,7 +86,30 @@ pub fn clear_days(edit offers: store.Table<(Text, Text), Offer>, team_id: Str) {
       == if key.0 == team_id { cleared((old offers).row(key)) } else { (old offers).row(key) }
   }
 
-  keys = offers.keys_in(:under(team_id))
+  clear_rows(edit offers, offers.keys_in(:under(team_id)))
+}
+
+// Clears one person's days in every team that they're in.
+pub fn clear_days_of(edit db: State, person_id: Str) {
+  claim identical(db, State { ..old db, offers: db.offers })
+  claim every key: (Text, Text) {
+    db.offers.row(key)
+      == if key.1 == person_id and db.memberships.row(key) is not none {
+        cleared((old db).offers.row(key))
+      } else {
+        (old db).offers.row(key)
+      }
+  }
+
+  clear_rows(edit db.offers, db.memberships.all_with_key(it => it.user, person_id).keys())
+}
+
+fn clear_rows(edit offers: store.Table<(Text, Text), Offer>, keys: [(Text, Text)]) {
+  claim every key: (Text, Text) {
+    offers.row(key)
+      == if keys.has(key) { cleared((old offers).row(key)) } else { (old offers).row(key) }
+  }
+
   for done, key in keys {
     invariant every other: (Text, Text) {
       offers.row(other)

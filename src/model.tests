@@ -5,11 +5,13 @@ import server/scenarios { kill, start }
 import ../share/days { Days, EnteredDays }
 import ../share/item { Title }
 import ../share/outcome { Outcome, outcome_of }
+import ./account { signed_in }
 import ./crew { Crew, new_crew }
 import ./history
 import ./invitations
 import ./items
 import ./main { play }
+import ./people
 import ./planning
 import ./roster
 
@@ -31,6 +33,7 @@ type Action =
   | withdraw(Position)
   | move(Position, Position)
   | leave_and_rejoin
+  | disable_and_enable
   | review
   | commit_reviewed
   | review_and_commit
@@ -102,13 +105,13 @@ fn in_days(amount: HalfDays) -> EnteredDays { Days.units(amount * 5) }
 
 fn check_against_model(actions: [Action]) {
   play(() => {
-    crew = new_crew()
-    people = [copy crew.ann, copy crew.bo, copy crew.cy]
+    var crew = new_crew()
     var model = Model {}, committing = crew.committing()
     for step, action in actions {
       match action {
         :give(person, craft, amount) => {
-          crew.give(people[Int(person)], craft.title, in_days(amount))
+          everyone = [copy crew.ann, copy crew.bo, copy crew.cy]
+          crew.give(everyone[Int(person)], craft.title, in_days(amount))
           if model.given.get(person) != (craft, amount) { model.is_edited_since_review = true }
           model.given[person] = (craft, amount)
         }
@@ -142,6 +145,15 @@ fn check_against_model(actions: [Action]) {
           crew.cy.send(Server.roster.leave(crew.id))
           crew.cy.send(Server.invitations.accept(crew.id, crew.code()))
           if model.given.swap_remove(:cy) is not none { model.is_edited_since_review = true }
+        }
+        :disable_and_enable => {
+          admin = signed_in("admin")
+          for is_disabled in [true, false] {
+            admin.send(Server.people.set_disabled(crew.id_of("Bo"), is_disabled))
+          }
+
+          crew.bo = signed_in("Bo")
+          if model.given.swap_remove(:bo) is not none { model.is_edited_since_review = true }
         }
         :review | :commit_reviewed | :review_and_commit => {
           if action is not :commit_reviewed {
@@ -194,6 +206,7 @@ test "a change that's undone stops a commit, unless it was only a move" with sce
   undone: List<Action> = each(
     [:propose(1, 1), :withdraw(3)],
     [:leave_and_rejoin, :give(:cy, :qa, 4)],
+    [:disable_and_enable, :give(:bo, :design, 5)],
     [:give(:bo, :qa, 5), :crash, :give(:bo, :design, 5)],
     [:move(0, 2), :move(2, 0)],
   )

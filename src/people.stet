@@ -81,7 +81,7 @@ export mutation set_role(staff: Staff, edit _db: State, edit tx: Tx, id: Text, r
   members.set_role(edit tx, id, role.rank(), members.as_staff(staff), database)
 }
 
-// For someone who has left. They're signed out and can't sign in, and their rows stay.
+// For someone who has left. They're signed out and can't sign in, and they stay in their teams.
 export mutation set_disabled(
   staff: Staff,
   edit db: State,
@@ -104,6 +104,10 @@ export mutation set_disabled(
 
   if is_disabled {
     members.disable(edit tx, id, members.as_staff(staff), database)
+
+    // The rules ask for this, and the library doesn't claim it.
+    if tx.members.get(id)?.disabled != true { panic("the account has just been disabled") }
+    availability.clear_days_of(edit db, id)
   } else {
     members.enable(edit tx, id, members.as_staff(staff), database)
   }

@@ -1,3 +1,5 @@
+import calls { Edit, Seen }
+import tasks
 import test_tabs { css, open_tab }
 import server/scenarios { TestClient, anonymous, becomes_true, checkpoint, wait }
 import ./account { mailed_code, signed_in }
@@ -62,6 +64,19 @@ test "an admin can disable another, even the first, but not themselves" with sce
   })
 }
 
+test "staff can disable someone twice, or before they've accepted, but not a made-up account"
+    with scenarios {
+  play(() => {
+    admin = signed_in("admin")
+    admin.send(Server.people.invite("ann", "ann@example.com", :member))
+    for _ in 0..2 {
+      admin.send(Server.people.set_disabled(id_of(admin, "ann"), true))
+    }
+
+    expect admin.send(Server.people.set_disabled("nobody", true)) fails e and e.kind is :not_found
+  })
+}
+
 // ## A disabled person's days
 
 test "a disabled person's days stop counting, even in a plan that's being reviewed"
@@ -120,5 +135,27 @@ test "disabling clears someone's days in every team, and enabling doesn't bring 
 
     expect crew.ann.send(Server.history.one(crew.id, 1)) == committed
     expect committed.outcome.contributions.map(it => it.days) == [6]
+  })
+}
+
+test "days that are entered as someone is disabled don't count either" with scenarios {
+  play(() => {
+    (crew, admin) = (new_crew(), signed_in("admin"))
+    change = Edit.of(
+      Entry { specialty_id: "", days: none },
+      Entry { specialty_id: crew.specialty("QA").id, days: 3 },
+    )
+    entering = Server.availability.enter(crew.id, Seen.of(crew.plan().sprint.dates), change)
+    disabling = Server.people.set_disabled(crew.id_of("Bo"), true)
+    bo = if each(false, true) { crew.bo.with_slow_body(1s) } else { crew.bo }
+    simulate(only: [], () => {
+      replies = tasks.map_index(2, i => if i == 0 {
+        bo.post_call(entering)
+      } else {
+        admin.post_call(disabling)
+      })
+
+      expect replies[1].status() == 200 and crew.plan().contributions.is_empty()
+    })
   })
 }

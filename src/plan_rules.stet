@@ -1,16 +1,23 @@
 // The rules about planning a sprint. `State.rules` names them, and runs them after every change.
 import server/private_rows { Private }
+import server/saved_state { Tx }
 import server/store
 import ../share/days { Days }
 import ./commit_rules
+import ./roles { Role }
 import ./state { NextSprint, Offer, SavedItem, State }
 
-// The product owner can only clear someone's days, as a commit does, or remove their row.
-pub fn only_own_days(before: State, after: State, user_id: Str) -> Bool {
+// The product owner can only clear someone's days, as a commit does, or remove their row. Staff can
+// only clear those of someone who is disabled.
+pub fn only_own_days(before: State, after: State, tx: Tx) -> Bool {
   after.offers.all_changes(before.offers, ((team_id, member_id), old_offer, new_offer) => {
-    if member_id == user_id { return before.is_member(team_id, user_id) }
-    before.is_owner(team_id, user_id)
-      and (new_offer is none or new_offer == old_offer.map(offer => Offer { ..offer, days: none }))
+    if member_id == tx.user_id { return before.is_member(team_id, member_id) }
+    is_cleared = new_offer == old_offer.map(offer => Offer { ..offer, days: none })
+    if is_cleared and tx.role >= Role.staff.rank() and tx.members.get(member_id)?.disabled == true {
+      return true
+    }
+
+    before.is_owner(team_id, tx.user_id) and (is_cleared or new_offer is none)
   })
 }
 

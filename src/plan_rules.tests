@@ -1,8 +1,10 @@
+import server/members
+import server/saved_state
 import ../share/days { EnteredDays }
 import ../share/sprint { dates }
 import ./state {
-  NextSprint, Ranking, force_commit, put_item, refusal_for, refusal_in, sample_item, sample_state,
-  set_days, who_may,
+  NextSprint, Ranking, add_member, database, first_broken_rule, force_commit, put_item, refusal_for,
+  refusal_in, sample_item, sample_state, set_days, who_may,
 }
 
 fn who_may_offer(member_id: Str, specialty_id: Str, given: EnteredDays?) -> List<Text> {
@@ -15,6 +17,32 @@ test "nobody enters someone else's days" {
   expect who_may_offer("mal", "design", 9).is_empty()
   expect who_may_offer("bo", "design", none) == ["ann", "bo"]
   expect who_may_offer("bo", "backend", none) == ["bo"]
+}
+
+// Returns whether Mal, who isn't in the team, may replace the 3 days of Di, who has an account.
+fn may_replace_days_of_di(role: Role, is_disabled: Bool, offer: Offer?) -> Bool {
+  var before = sample_state(), tx = saved_state.fake_tx("mal", Moment.epoch(), role.rank())
+  di = members.add_account(edit tx, "di", members.no_password(), database)
+  if is_disabled {
+    members.disable(edit tx, di.id, members.allowed_by_app(), database)
+  }
+
+  add_member(edit before, "t", di.id)
+  set_days(edit before, di.id, 3)
+  first_broken_rule(before, edit tx, db => match offer {
+    some(row) => db.offers.put(("t", di.id), row)
+    none => db.offers.remove(("t", di.id))
+  }) is none
+}
+
+test "staff can clear the days of someone who is disabled, and do no more" {
+  cleared = Offer { specialty_id: "design", days: none }
+  expect may_replace_days_of_di(:staff, true, cleared)
+  expect not may_replace_days_of_di(:admin, false, cleared)
+  expect not may_replace_days_of_di(:member, true, cleared)
+  expect not may_replace_days_of_di(:staff, true, Offer { ..cleared, days: 2 })
+  expect not may_replace_days_of_di(:staff, true, Offer { ..cleared, specialty_id: "backend" })
+  expect not may_replace_days_of_di(:staff, true, none)
 }
 
 test "nobody gives more days than the sprint has" {

@@ -169,7 +169,7 @@ pub State is saved_state.Stored {
 
     kept_offers = tx.keeps_rule(
       "nobody enters someone else's days",
-      plan_rules.only_own_days(before, after, tx.user_id),
+      plan_rules.only_own_days(before, after, tx),
     )
     proved require kept_offers
 
