@@ -40,6 +40,29 @@ test "someone who leaves just before they're removed can't come back either"
   })
 }
 
+const link_ended = "That invitation no longer works. Ask the product owner for a new link."
+
+test "leaving ends the link, though a leave that's refused doesn't" with scenarios {
+  play(() => {
+    (crew, again) = (planning_crew(), joined("Cyril"))
+    code = crew.code()
+    expect crew.ann.send(Server.roster.leave(crew.id)) fails e and e.kind is :invalid
+    expect again.send(Server.roster.leave(crew.id)) fails e and e.kind is :not_found
+    expect again.send(Server.invitations.team_name(crew.id, code)) == "Checkout"
+
+    crew.cy.send(Server.roster.leave(crew.id))
+    joining = Server.invitations.accept(crew.id, code)
+    for person in [copy crew.cy, copy again] {
+      expect person.send(joining) fails e and e.message == link_ended
+    }
+
+    crew.ann.send(Server.invitations.make_link(crew.id))
+    expect again.send(joining) fails e and e.message == link_ended
+    crew.cy.send(Server.invitations.accept(crew.id, crew.code()))
+    expect crew.names() == ["Ann", "Bo", "Cy"]
+  })
+}
+
 test "after a handover, only the new product owner can commit" with scenarios, test_tabs {
   play(() => {
     crew = planning_crew()
