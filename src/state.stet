@@ -140,8 +140,8 @@ pub State is saved_state.Stored {
     proved require kept_memberships
 
     kept_out = tx.keeps_rule(
-      "removing someone ends the invitation link",
-      team_rules.removal_ends_link(before, after, tx.user_id),
+      "the invitation link ends when anyone leaves or is removed",
+      team_rules.going_ends_link(before, after),
     )
     proved require kept_out
 

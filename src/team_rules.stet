@@ -44,9 +44,10 @@ pub fn only_self_joins(before: State, after: State, user_id: Str) -> Bool {
   })
 }
 
-pub fn removal_ends_link(before: State, after: State, user_id: Str) -> Bool {
-  after.memberships.all_changes(before.memberships, ((team_id, member_id), _, member) => {
-    member is not none or member_id == user_id or not after.invitation_codes.has(team_id)
+// Whoever has gone may still have the link, and could use it from any account.
+pub fn going_ends_link(before: State, after: State) -> Bool {
+  after.memberships.all_changes(before.memberships, ((team_id, _), _, member) => {
+    member is not none or not after.invitation_codes.has(team_id)
   })
 }
 

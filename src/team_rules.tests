@@ -74,9 +74,9 @@ fn shut_out(edit db: State, member_id: Str) {
   db.invitation_codes.remove("t")
 }
 
-test "removing someone ends the invitation link" {
-  expect refusal_for("ann", db => db.memberships.remove(("t", "cy")))
-    == "removing someone ends the invitation link"
+test "the invitation link ends when anyone leaves or is removed" {
+  expect refusal_for(each("ann", "cy"), db => db.memberships.remove(("t", "cy")))
+    == "the invitation link ends when anyone leaves or is removed"
 }
 
 // Returns the rule that stops this edit once Di, who has an account, is a member. It's given her
