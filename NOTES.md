@@ -4,7 +4,6 @@
 The brief leaves these open. Each says what the app does today.
 
 - **How much may one account store?** There's no limit on commits, and each keeps a copy of the whole list. So anyone with an account can fill the server's memory, and staff can't delete their team. The alternatives are a quota, or accounts by invitation only (share/joining.stet).
-- **Should an invitation link expire?** It doesn't, and leaving doesn't end it. So someone who left by themselves can come back, even from a new account once theirs is disabled. The alternatives are a time limit, or approving each newcomer.
 
 ## Rules that must always hold
 ### Who may see and do what
@@ -31,6 +30,7 @@ The brief leaves these open. Each says what the app does today.
 
 ### The team
 - Nobody outside a team can change anything in it.
+- No link that worked while someone was in a team works after they've left it or been removed.
 - Nobody joins a team while one of its members is disabled, since that person may still have the link.
 - Nobody enters someone else's days, and only members give any.
 - Nobody gives more days than the sprint has.
@@ -55,5 +55,6 @@ The brief leaves these open. Each says what the app does today.
 - A sprint may overlap a committed one, so someone can give the same days to both.
 - A team starts with Design, Frontend, Backend and QA. A specialty can't be removed while an estimate needs it or someone gives days of it.
 - Disabling an account clears its days in every team, which stops a commit of a plan that showed them. The person stays in their teams, with their specialties, and enabling them doesn't bring the days back.
-- Someone who leaves or is removed takes their days, and their items stay. A removal also turns off the invitation link, even if they had just left.
+- Someone who leaves or is removed takes their days, and their items stay. Either turns off the invitation link, and a removal does so even if they had just left. The question before leaving says so, and a leave that's refused ends nothing.
+- An invitation link has no time limit.
 - A team has up to 200 listed items, 50 members and 12 specialties. A person can be in 50 teams.

@@ -108,7 +108,8 @@ test "a team has up to 50 members, even if two race for the last place" with sce
     // A member can still follow the link, and one who leaves makes room.
     crew.bo.send(joining)
     crew.bo.send(Server.roster.leave(crew.id))
-    rivals[loser].send(joining)
+    crew.ann.send(Server.invitations.make_link(crew.id))
+    rivals[loser].send(Server.invitations.accept(crew.id, crew.code()))
     expect crew.names().size == 50
   })
 }

@@ -143,6 +143,7 @@ fn check_against_model(actions: [Action]) {
         }
         :leave_and_rejoin => {
           crew.cy.send(Server.roster.leave(crew.id))
+          crew.ann.send(Server.invitations.make_link(crew.id))
           crew.cy.send(Server.invitations.accept(crew.id, crew.code()))
           if model.given.swap_remove(:cy) is not none { model.is_edited_since_review = true }
         }

@@ -1,4 +1,4 @@
-import ./state { Offer, put_item, refusal_for, sample_item }
+import ./state { Offer, put_item, refusal_for, sample_item, shut_out }
 
 const unlisted_need = "an estimate only names specialties that the team has"
 const unlisted_offer = "everyone's days are of a specialty that the team has"
@@ -47,14 +47,14 @@ test "a specialty stays while an estimate or someone's days name it" {
 
 test "someone who leaves takes their days" {
   from_nobody = "only a team's members give it days"
-  expect refusal_for("bo", db => db.memberships.remove(("t", "bo"))) == from_nobody
+  expect refusal_for("bo", db => shut_out(edit db, "bo")) == from_nobody
   expect refusal_for("cy", db => {
     db.offers.put(("t", "cy"), Offer { specialty_id: "design", days: 2 })
-    db.memberships.remove(("t", "cy"))
+    shut_out(edit db, "cy")
   }) == from_nobody
 
   expect refusal_for("bo", db => {
-    db.memberships.remove(("t", "bo"))
+    shut_out(edit db, "bo")
     db.offers.remove(("t", "bo"))
   }) is none
 }

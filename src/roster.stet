@@ -40,10 +40,11 @@ fn teammate(db: State, viewer: Viewer, id: Str) -> Teammate {
 }
 
 export mutation leave(user: User, edit db: State, team_id: Text) {
+  claim if fails { identical(db, old db) } else { not db.is_member(team_id, user.id) }
+
   drop_member(edit db, access.permit(db, user, team_id, :take_part), user.id)
 }
 
-// This ends the invitation link too, or they could come straight back in by it.
 export mutation remove(user: User, edit db: State, team_id: Text, id: Text) {
   // Nothing that the other person does first can stop it.
   claim succeeds
@@ -55,7 +56,6 @@ export mutation remove(user: User, edit db: State, team_id: Text, id: Text) {
   }
 
   drop_member(edit db, access.permit(db, user, team_id, :manage), id)
-  db.invitation_codes.remove(team_id)
 }
 
 export mutation hand_over(user: User, edit db: State, edit tx: Tx, team_id: Text, id: Text) {
@@ -81,7 +81,8 @@ export mutation take_over(user: User, edit db: State, edit tx: Tx, team_id: Text
   db.teams.put(team_id, Team { ..team, owner_id: user.id })
 }
 
-// Their days go with them, and the items that they proposed stay.
+// Their days go with them, and the items that they proposed stay. This ends the invitation link
+// too, or they could come straight back in by it.
 fn drop_member(edit db: State, viewer: Viewer, id: Str) {
   if id == viewer.team.owner_id {
     fail calls.invalid("A team needs a product owner. Hand that over before you leave.")
@@ -89,4 +90,5 @@ fn drop_member(edit db: State, viewer: Viewer, id: Str) {
 
   db.memberships.remove((viewer.team_id, id))
   db.offers.remove((viewer.team_id, id))
+  db.invitation_codes.remove(viewer.team_id)
 }

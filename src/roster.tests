@@ -1,4 +1,4 @@
-import test_tabs
+import test_tabs { css }
 import server/scenarios { becomes_true, wait }
 import ./account { joined, signed_in }
 import ./crew { planning_crew }
@@ -34,9 +34,13 @@ test "someone who leaves just before they're removed can't come back either"
     tab.click("More for Bo")
     tab.click("Remove from the team")
     crew.bo.send(Server.roster.leave(crew.id))
+    crew.ann.send(Server.invitations.make_link(crew.id))
+    codes = [code, crew.code()]
     wait(2s)
     tab.click("Remove")
-    expect crew.bo.send(Server.invitations.accept(crew.id, code)) fails e and e.kind is :not_found
+    for one in codes {
+      expect crew.bo.send(Server.invitations.accept(crew.id, one)) fails e and e.kind is :not_found
+    }
   })
 }
 
@@ -92,6 +96,7 @@ test "a member leaves, but the team is never left without a product owner"
     crew = planning_crew()
     (cy_id, tab) = (crew.id_of("Cy"), crew.cy.open_tab("/teams/{crew.id}/team"))
     tab.click("Leave team")
+    expect tab.has_text(css("dialog"), "the team's invitation link will be turned off")
     tab.click("Leave")
     expect tab.is_visible("You aren't in a team yet")
     expect crew.plan().contributions.map(it => it.name) == ["Ann", "Bo"]

@@ -75,6 +75,11 @@ pub fn add_member(edit db: State, team_id: Str, user_id: Str) {
   db.memberships.put((team_id, user_id), Member { joined_at: Moment.epoch() })
 }
 
+pub fn shut_out(edit db: State, member_id: Str) {
+  db.memberships.remove(("t", member_id))
+  db.invitation_codes.remove("t")
+}
+
 // Returns whether the rules let `user_id` make this edit to the sample.
 pub fn is_allowed(user_id: Str, role: Int = 0, make_edit: fn(edit State)) -> Bool {
   var tx = saved_state.fake_tx(user_id, Moment.epoch(), role)

@@ -12,7 +12,8 @@ pub fn acts_as_owner(before: State, after: State, team_id: Str, user_id: Str) ->
   }
 }
 
-// If that person's account is disabled, a member can take over, and change nothing else.
+// If that person's account is disabled, a member can take over, and change nothing else. A member
+// can only end the link, by leaving.
 pub fn only_owner_changes_team(before: State, after: State, tx: Tx) -> Bool {
   user_id = tx.user_id
   after.teams.all_changes(before.teams, (id, old_team, new_team) => {
@@ -26,10 +27,10 @@ pub fn only_owner_changes_team(before: State, after: State, tx: Tx) -> Bool {
       before.next_sprints,
       (id, _, _) => acts_as_owner(before, after, id, user_id),
     )
-    and after.invitation_codes.all_changes(
-      before.invitation_codes,
-      (id, _, _) => before.is_owner(id, user_id),
-    )
+    and after.invitation_codes.all_changes(before.invitation_codes, (id, _, code) => {
+      is_leaving = before.is_member(id, user_id) and not after.is_member(id, user_id)
+      before.is_owner(id, user_id) or (is_leaving and code is none)
+    })
 }
 
 // A rule can't see a call's arguments, so `access.invited_to` is what compares the link's code.

@@ -1,7 +1,9 @@
 import server/members
 import server/private_rows { Private }
 import server/saved_state
-import ./state { add_member, database, first_broken_rule, refusal_for, sample_state, who_may }
+import ./state {
+  add_member, database, first_broken_rule, refusal_for, sample_state, shut_out, who_may,
+}
 
 test "only its product owner can change a team" {
   expect who_may(db => db.teams.put("t", Team { name: "Search", owner_id: "ann" })) == ["ann"]
@@ -9,6 +11,16 @@ test "only its product owner can change a team" {
   expect who_may(db => db.teams.remove("t")) == ["ann"]
   expect who_may(db => _ = db.next_sprints.update("t", next => { next.goal = "Ship" })) == ["ann"]
   expect who_may(db => db.invitation_codes.put("t", Private("t", Text("mine")))) == ["ann"]
+  expect who_may(db => db.invitation_codes.remove("t")) == ["ann"]
+}
+
+test "someone who leaves can't put in a link of their own" {
+  refusal = refusal_for("cy", db => {
+    shut_out(edit db, "cy")
+    db.invitation_codes.put("t", Private("t", Text("mine")))
+  })
+
+  expect refusal == "only its product owner can change a team"
 }
 
 // Returns who may make this edit once the team's product owner is Di, who has an account.
@@ -61,17 +73,11 @@ test "nobody starts a team in someone else's name" {
 test "people join by invitation, and only the product owner can remove someone else" {
   expect who_may(db => add_member(edit db, "t", "mal")) == ["mal"]
   expect who_may(db => add_member(edit db, "closed", "mal")).is_empty()
-  expect who_may(db => shut_out(edit db, "cy")) == ["ann"]
-  expect who_may(db => db.memberships.remove(("t", "cy"))) == ["cy"]
+  expect who_may(db => shut_out(edit db, "cy")) == ["ann", "cy"]
 
   // Other rules refuse that too, so this names the one that's meant to.
   expect refusal_for("bo", db => db.memberships.remove(("t", "cy")))
     == "people join by invitation, and only the product owner can remove someone else"
-}
-
-fn shut_out(edit db: State, member_id: Str) {
-  db.memberships.remove(("t", member_id))
-  db.invitation_codes.remove("t")
 }
 
 test "the invitation link ends when anyone leaves or is removed" {
@@ -96,7 +102,7 @@ test "nobody joins a team that has a disabled member" {
   expect refusal_beside_di("mal", false, (db, _) => add_member(edit db, "t", "mal")) is none
   expect refusal_beside_di("mal", true, (db, _) => add_member(edit db, "t", "mal"))
     == "nobody joins a team that has a disabled member"
-  expect refusal_beside_di("cy", true, (db, _) => db.memberships.remove(("t", "cy"))) is none
+  expect refusal_beside_di("cy", true, (db, _) => shut_out(edit db, "cy")) is none
 }
 
 test "nobody passes a team to someone who is disabled" {
@@ -106,7 +112,7 @@ test "nobody passes a team to someone who is disabled" {
 }
 
 test "a team's product owner is a member" {
-  expect who_may(db => db.memberships.remove(("t", "ann"))).is_empty()
+  expect who_may(db => shut_out(edit db, "ann")).is_empty()
   expect who_may(db => db.teams.put("t", Team { name: "Checkout", owner_id: "mal" })).is_empty()
 }
 

@@ -53,7 +53,8 @@ view TeamScreen(team_id: Text) at "/teams/{team_id}/team" in TeamLayout {
 action leave(team_id: Text) {
   skip if running
 
-  detail = "Your days will no longer count, and you'll need an invitation link to come back."
+  detail = "Your days will no longer count, and the team's invitation link will be turned off. "
+    + "You'll need a new one to come back."
   if await dialog.confirm(
     "Leave this team?",
     detail: detail,
