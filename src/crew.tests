@@ -89,6 +89,13 @@ pub fn Crew.estimating(self, title: Str, amounts: [(Str, EnteredDays)]) -> Expor
 // The call that commits the plan as it is now.
 pub fn Crew.committing(self) -> ExportCall<()> { Server.commitments.commit(@id, Seen.of(@plan())) }
 
+// Makes the smallest plan that can be committed, and returns the call that commits it.
+pub fn Crew.committing_a_fix(self) -> ExportCall<()> {
+  @give(@bo, "QA", 1)
+  @propose("Fix", [("QA", 1)])
+  @committing()
+}
+
 // A plan that has one of each kind of line. Design has 4 days, and Backend has 10 from two people.
 //
 //     Refunds     taken, which leaves Design 3 and Backend 4

@@ -1,0 +1,1 @@
+// How many plans one account may commit.
