@@ -2,7 +2,7 @@ import ../share/days { Days }
 import ../share/sprint { dates }
 import ./state {
   Ranking, put_commitment, put_item, refusal_in, sample_item, sample_line, sample_outcome,
-  sample_state, set_days, set_sprint_number,
+  sample_state, set_commit_times, set_days, set_sprint_number,
 }
 
 // Design has Bo's 8 days and Cy's 1. The poster and the logo are ranked, and the others are new.
@@ -41,6 +41,7 @@ fn commit_by_hand(edit db: State, agreed: Outcome) {
   for id in ["poster", "logo"] { db.items.remove(("t", id)) }
   for id in ["bo", "cy"] { set_days(edit db, id, none) }
   set_sprint_number(edit db, 3)
+  set_commit_times(edit db, "ann", [Moment.epoch()])
 }
 
 // Returns the rule that stops Ann from saving the true outcome with this slip in it.

@@ -10,6 +10,7 @@ import ../share/outcome { Outcome }
 import ../share/specialty { SpecialtyName }
 import ../share/sprint { Dates, Goal }
 import ./commit_rules
+import ./limit_rules
 import ./plan_rules
 import ./references
 import ./roles { Role }
@@ -52,9 +53,15 @@ pub type ItemRows = store.Table<(Text, Text), Private<SavedItem>>
 // A committed plan keeps its own copy of every name and figure, so later edits can't change it.
 pub data Commitment { outcome: Outcome, committed_by: Text, committed_at: Moment }
 
+// When an account made its latest commit, and any others in the 24 hours before that.
+pub data RecentCommits { times: List<Moment> }
+
 pub type State {
   // By user id. Show these to others, and not email addresses.
   pub names: store.Table<Text, UserName> = store.Table(),
+
+  // By user id. These belong to the account, so they stay when a team goes.
+  pub recent_commits: store.Table<Text, RecentCommits> = store.Table(),
 
   // By team id.
   pub teams: store.Table<Text, Team> = store.Table(),
@@ -109,6 +116,7 @@ pub State is saved_state.Stored {
     // A new table won't compile until it's listed here. Each has a rule.
     State {
       names,
+      recent_commits: _,
       teams: _,
       invitation_codes: _,
       next_sprints: _,
@@ -223,6 +231,18 @@ pub State is saved_state.Stored {
       commit_rules.moves_on_one_sprint(before, after),
     )
     proved require kept_numbers
+
+    kept_limit = tx.keeps_rule(
+      "no account commits more than 20 plans in 24 hours",
+      limit_rules.commits_are_within_limit(before, after, tx),
+    )
+    proved require kept_limit
+
+    kept_counts = tx.keeps_rule(
+      "only an account's own commit changes its count",
+      limit_rules.only_commits_are_counted(before, after, tx.user_id),
+    )
+    proved require kept_counts
 
     kept_revisions = tx.keeps_rule(
       "a plan's revision never goes back",

@@ -39,6 +39,11 @@ pub fn force_commit(edit db: State, number: Int, design_days: EnteredDays) {
   db.items.remove(("t", "logo"))
   set_days(edit db, "bo", none)
   set_sprint_number(edit db, number + 1)
+  set_commit_times(edit db, "ann", [Moment.epoch()])
+}
+
+pub fn set_commit_times(edit db: State, user_id: Str, times: List<Moment>) {
+  db.recent_commits.put(user_id, RecentCommits { times })
 }
 
 pub fn set_days(edit db: State, member_id: Str, given: EnteredDays?) {
