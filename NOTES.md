@@ -1,9 +1,7 @@
 # Notes
 
 ## Open questions
-The brief leaves these open. Each says what the app does today.
-
-- **How much may one account store?** There's no limit on commits, and each keeps a copy of the whole list. So anyone with an account can fill the server's memory, and staff can't delete their team. The alternatives are a quota, or accounts by invitation only (share/joining.stet).
+None.
 
 ## Rules that must always hold
 ### Who may see and do what
@@ -26,6 +24,7 @@ The brief leaves these open. Each says what the app does today.
 - Once someone is disabled, no plan that's committed afterward counts the days that they had given. An account that an earlier release disabled may keep its days until they're next cleared.
 - A commit takes exactly the chosen items off the list, and leaves the others as they were.
 - Every estimate and everyone's days name a specialty that the team has.
+- No account commits more than 20 plans in any 24 hours, across all teams.
 - A committed plan never changes, and only goes if its team is deleted.
 
 ### The team
@@ -47,6 +46,8 @@ The brief leaves these open. Each says what the app does today.
 - A new item goes to the end of the ranking. One that's proposed again has no estimate, and one that's reworded keeps its rank and its estimate.
 - A commit is of the plan as its dialog shows it. Any later change to an item or to someone's days stops it, even one that's undone. So does a different ranking, goal, date or list of specialties.
 - A plan in which nothing fits can't be committed. One that's still waiting for someone's days can.
+- A commit over the limit is refused with "You've committed 20 plans in the last 24 hours. Try again later." and changes nothing. Every other refusal comes first.
+- Only a successful commit counts toward the limit, until exactly 24 hours later, and not one that an earlier release saved. A restart, or deleting, leaving or handing over a team, gives none back.
 - A commit can't be undone. Work that wasn't finished can be proposed again.
 - A commit clears everyone's days but not their specialties. The next sprint is as long, and starts on the same weekday, as soon as this one has ended.
 - A sprint lasts from one day to six weeks, and weekends count toward the most that someone can give. A team's first is two working weeks from next Monday.

@@ -22,7 +22,7 @@ Each proof is about calls that return, and takes Stet's store and sign-in on tru
 **The plan and its commit**
 - The plan has exactly the team's saved sprint, specialties, days and items. Ranked items are in the product owner's order, and new ones follow in the order of their ids. People's names, and that ids go from oldest to newest, are only tested.
 - A move puts the item where it was asked to, loses none, and leaves the others in order. The product owner's move is only refused if either item has gone, or they're the same one.
-- A commit only succeeds if the plan that was shown matches the saved rows and their revision. It saves that plan, with the answer above. Its check accepts a matching plan, unless the dates have passed or nothing fits.
+- A commit only succeeds if the plan that was shown matches the saved rows and their revision. It saves that plan, with the answer above. Its check accepts a matching plan, unless the dates have passed or nothing fits. The limit on commits refuses one just when the account has 20 that are under 24 hours old. That every other refusal comes first is only tested.
 - No mutation lowers a revision. That every change to an item or to someone's days raises it, which is how a change that was undone stops a commit, is only tested.
 
 **Disabled accounts**
@@ -33,6 +33,7 @@ Each proof is about calls that return, and takes Stet's store and sign-in on tru
 These are also checked whenever a change is saved.
 - Only the product owner changes the ranking, commits, or changes the sprint's dates. A committed plan never changes, and only goes with its team.
 - A new commit has the team's saved sprint, specialties, days, estimates and order. Just the taken items leave the list, everyone's days are cleared, and the sprint's number goes up by one. Nothing else changes that number.
+- No account commits more than 20 plans in any 24 hours, unless the server's clock is set back. Nothing but its own commit changes its count.
 - Nobody enters another's days, though the product owner's changes may clear them, and staff can clear those of someone who is disabled. No outsider changes a team's items, and a team's product owner is a member.
 - Only the product owner renames, hands over or deletes a team. If their account is disabled, a member can make themselves product owner, and change nothing else in the team's row.
 - Nobody joins a team while one of its members is disabled, or hands one over to someone who is.
@@ -63,6 +64,8 @@ The page uses Stet's look, sortable, data_table, dialog, menus, toasts, tooltips
 
 ## Putting it online
 Stet's pages are experimental. Anyone can create an account, with a code that's mailed to them, unless share/joining.stet says otherwise. The built server starts with no settings, but nobody can join until it can send mail, and SMTP=log prints that instead. Staff can invite and disable people, and admins give roles and can demote or disable each other. Run `stet accept` after changing a saved type.
+
+**An account may commit 20 plans at most in any 24 hours,** across all teams, since each keeps a copy of the whole list in memory. Each new account has its own 20, so on a public server, allow accounts by invitation only: set `anyone_may_join` to false in share/joining.stet.
 
 **Staff are trusted.** Staff who are in a team can disable its product owner, take over, and then rank, commit or delete it. So only give that role, or an admin's, to people whom you trust with this.
 

@@ -9,6 +9,7 @@ import ./access
 import ./access { Viewer }
 import ./account
 import ./availability
+import ./commit_limit
 import ./commit_rules
 import ./plan_rules
 import ./planning
@@ -35,6 +36,9 @@ export mutation commit(user: User, edit db: State, edit tx: Tx, team_id: Text, s
 
   viewer = access.permit(db, user, team_id, :commit)
   agreed = agreed_outcome(db, viewer, seen, tx.now)
+
+  // Every other refusal comes first, since waiting wouldn't mend any of those.
+  commit_limit.count_commit(edit db.recent_commits, user.id, tx.now)
   saved = Commitment {
     outcome: agreed,
     committed_by: account.name_of(db, user.id),
