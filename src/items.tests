@@ -128,3 +128,24 @@ test "an item is proposed once, whatever the network does" with scenarios, test_
     expect crew.titles() == ["Refunds"] and verdicts_in(tab) == ["Not estimated"]
   })
 }
+
+test "a field whose specialty is removed keeps a label, and all that was typed"
+    with scenarios, test_tabs {
+  play(() => {
+    crew = new_crew()
+    crew.propose("Logo", [])
+    tab = crew.bo.open_tab("/teams/{crew.id}")
+    tab.click("Estimate Logo")
+    tab.type("Design", "2")
+    tab.type("QA", "1")
+    crew.ann.send(Server.specialties.remove(crew.id, Seen.of(crew.specialty("Design"))))
+    wait(2s)
+    expect tab.texts(css("dialog label")) == ["Removed specialty", "Frontend", "Backend", "QA"]
+    expect tab.value("Removed specialty") == "2" and tab.value("QA") == "1"
+
+    tab.type("Removed specialty", "")
+    tab.click("Save estimate")
+    saved = crew.item("Logo").estimate
+    expect saved.size == 1 and saved.get(crew.specialty("QA").id) == 1
+  })
+}
