@@ -149,3 +149,45 @@ test "a field whose specialty is removed keeps a label, and all that was typed"
     expect saved.size == 1 and saved.get(crew.specialty("QA").id) == 1
   })
 }
+
+type Fate = kept | renamed | removed
+data FieldStory { is_typed_in: Bool, fate: Fate }
+
+test "every field has a label and keeps its typing, whatever happens to the specialties" (
+  stories: [FieldStory; 3],
+) with scenarios, test_tabs {
+  set_time_limit(5m)
+  play(() => {
+    crew = new_crew()
+    crew.propose("Logo", [])
+    (tab, first) = (crew.bo.open_tab("/teams/{crew.id}"), crew.plan().specialties)
+    tab.click("Estimate Logo")
+    var expected = List<(Text, Text)>()
+    for i, story in stories[..] + [FieldStory { is_typed_in: true, fate: :kept }] {
+      (one, typed) = (first[i], if story.is_typed_in { "{i + 1}" } else { "" })
+      if story.is_typed_in { tab.type(one.name, typed) }
+      match story.fate {
+        :kept => expected.push((one.name, typed))
+        :renamed => {
+          renaming = Server.specialties.rename(crew.id, one.id, Edit.of(one.name, "Craft {i}"))
+          expected.push((crew.ann.send(renaming), typed))
+        }
+        :removed => {
+          crew.ann.send(Server.specialties.remove(crew.id, Seen.of(one)))
+          if story.is_typed_in { expected.push(("Removed specialty", typed)) }
+        }
+      }
+
+      wait(2s)
+    }
+
+    shown = List.filled_by(
+      tab.count(css("dialog input")),
+      i => (
+        tab.texts(css("dialog label"))[i],
+        tab.value(css("dialog .field-grid > :nth-child({i + 1}) input")),
+      ),
+    )
+    expect shown == expected
+  })
+}
