@@ -55,6 +55,7 @@ None.
 - If a sprint is changed to start later or end sooner, even by a day, everyone is asked for their days again.
 - A sprint may overlap a committed one, so someone can give the same days to both.
 - A team starts with Design, Frontend, Backend and QA. A specialty can't be removed while an estimate needs it or someone gives days of it.
+- If a specialty is removed after someone has typed in its field of an item's estimate, the field stays, as "Removed specialty", with all that they typed. They can save once it has no days.
 - Disabling an account clears its days in every team, which stops a commit of a plan that showed them. The person stays in their teams, with their specialties, and enabling them doesn't bring the days back.
 - Someone who leaves or is removed takes their days, and their items stay. Either turns off the invitation link, and a removal does so even if they had just left. The question before leaving says so, and a leave that's refused ends nothing.
 - An invitation link has no time limit.

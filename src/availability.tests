@@ -16,8 +16,10 @@ test "a member enters their specialty and days, and the team sees them" with sce
     tab.type("Days", "7.5")
     tab.click("Save my days")
     crew.give(crew.cy, "QA", 0)
-    expect crew.ann.open_tab("/teams/{crew.id}/team").texts(css("td .specialty, td .given"))
+    roster = crew.ann.open_tab("/teams/{crew.id}/team")
+    expect roster.texts(css("td .specialty, td .given"))
       == ["Not entered", "Backend", "7.5 days", "QA", "0 days"]
+    expect not roster.is_visible("Removed specialty")
   })
 }
 

@@ -150,6 +150,33 @@ test "a field whose specialty is removed keeps a label, and all that was typed"
   })
 }
 
+test "a form with a removed specialty saves no days of it, and loses nobody's estimate"
+    with scenarios, test_tabs {
+  play(() => {
+    crew = new_crew()
+    crew.propose("Logo", [])
+    tab = crew.bo.open_tab("/teams/{crew.id}")
+    tab.click("Estimate Logo")
+    tab.type("Design", "2")
+    tab.type("QA", "1")
+    crew.ann.send(Server.specialties.remove(crew.id, Seen.of(crew.specialty("Design"))))
+    wait(2s)
+    tab.click("Save estimate")
+    expect tab.is_visible("That specialty has been removed.")
+    expect crew.item("Logo").estimate.is_empty() and tab.value("Removed specialty") == "2"
+
+    // Cy's estimate overtakes his on the way to the server.
+    tab.type("Removed specialty", "")
+    tab.set_network(:late_request(1s))
+    tab.click("Save estimate")
+    _ = crew.cy.send(crew.estimating("Logo", [("Backend", 7)]))
+    tab.set_network(:ok)
+    wait(5s)
+    expect tab.has_text(css("dialog"), "changed") and tab.value("QA") == "1"
+    expect crew.item("Logo").estimate.values() == [7]
+  })
+}
+
 type Fate = kept | renamed | removed
 data FieldStory { is_typed_in: Bool, fate: Fate }
 

@@ -1,8 +1,10 @@
 // The forms that propose, estimate and reword an item.
+import calls { Edit }
 import editing { Draft }
+import form_state
 import widgets/dialog
 import widgets/toasts
-import ../../share/item { Item, needs_of }
+import ../../share/item { Estimate, Item, Need, needs_of }
 import ../../share/specialty { Specialty }
 import ../../src/items
 import ./layout { DialogButtons, Field }
@@ -43,7 +45,17 @@ pub view ProposeDialog(team_id: Text, specialties: List<Specialty>, on.close) {
 
 // Each need has a key, so two people who estimate different specialties at once both keep theirs.
 pub view EstimateDialog(team_id: Text, shown: Item, specialties: List<Specialty>, on.close) {
-  var draft = Draft.of(needs_of(shown.estimate, specialties))
+  // A field that's been typed in stays if its specialty is removed. Otherwise the form would take
+  // that for a clash, and refuse to save even once the field was empty.
+  var typed_ids = Set<Text>()
+  var draft = Draft.of(fields_for(shown.estimate, specialties, @typed_ids))
+
+  // The server no longer has such a field, so the edit then has to start from the rest.
+  fn save(change: Edit<List<Need>>) {
+    (saved, typed) = (needs_of(shown.estimate, specialties), form_state.typed(change))
+    sent = if typed.size > saved.size { Edit.of(saved, typed) } else { change }
+    await Server.items.set_estimate(team_id, shown.id, sent)
+  }
 
   <dialog.Dialog aria-label="Estimate an item" on.close={on.close()}>
     <hgroup>
@@ -55,7 +67,7 @@ pub view EstimateDialog(team_id: Text, shown: Item, specialties: List<Specialty>
       edits={edit @draft}
       key={shown.id}
       on.submit={
-        await Server.items.set_estimate(team_id, shown.id, form)
+        await save(form)
         on.close()
       }
     >
@@ -66,7 +78,12 @@ pub view EstimateDialog(team_id: Text, shown: Item, specialties: List<Specialty>
             <div>
               <label>
                 <SpecialtyLabel specialties={specialties} id={need.specialty_id.text()}/>
-                <input value={edit @draft[i].days} inputmode="decimal" autocomplete="off"/>
+                <input
+                  value={edit @draft[i].days}
+                  on.input={@typed_ids.add(need.specialty_id.text())}
+                  inputmode="decimal"
+                  autocomplete="off"
+                />
               </label>
             </div>
           }
@@ -76,6 +93,16 @@ pub view EstimateDialog(team_id: Text, shown: Item, specialties: List<Specialty>
       <DialogButtons accept="Save estimate" on.cancel={on.close()}/>
     </form>
   </dialog.Dialog>
+}
+
+// Specialties are in the order of their ids, so one that's removed keeps its place.
+fn fields_for(estimate: Estimate, specialties: [Specialty], typed_ids: Set<Text>) -> List<Need> {
+  var fields = needs_of(estimate, specialties)
+  for id in typed_ids {
+    if not specialties.any(it => it.id == id) { fields.push(Need { specialty_id: id, days: none }) }
+  }
+
+  fields.sorted_by(it => it.specialty_id)
 }
 
 pub view RewordDialog(team_id: Text, shown: Item, on.close) {

@@ -38,10 +38,9 @@ pub view RosterTable(
     view cell(row, field) {
       match field {
         "person.name" => <Person person={row.person}/>
-        "specialty_name" => <SpecialtyLabel
-          specialties={specialties}
-          id={row.person.specialty_id else ""}
-        />
+        "specialty_name" => if row.person.specialty_id is some(id) {
+          <SpecialtyLabel specialties={specialties} id={id}/>
+        }
         "person.days" => <GivenDays person={row.person}/>
         else => if is_owner and not row.person.is_me {
           <PersonMenu team_id={team_id} person={row.person}/>
