@@ -29,6 +29,7 @@ None.
 
 ### The team
 - Nobody outside a team can change anything in it.
+- Only a team's current link lets someone in.
 - No link that worked while someone was in a team works after they've left it or been removed.
 - Nobody joins a team while one of its members is disabled, since that person may still have the link.
 - Nobody enters someone else's days, and only members give any.

@@ -36,6 +36,7 @@ These are also checked whenever a change is saved.
 - No account commits more than 20 plans in any 24 hours, unless the server's clock is set back. Nothing but its own commit changes its count.
 - Nobody enters another's days, though the product owner's changes may clear them, and staff can clear those of someone who is disabled. No outsider changes a team's items, and a team's product owner is a member.
 - Only the product owner renames, hands over or deletes a team. If their account is disabled, a member can make themselves product owner, and change nothing else in the team's row.
+- Apart from whoever starts a team, nobody joins it without the code in its current link. The compiler keeps other modules from adding a member in any other way.
 - Nobody joins a team while one of its members is disabled, or hands one over to someone who is.
 - When anyone leaves or is removed, the team's invitation link ends. That the next link is a different one is only tested.
 - Every estimate and everyone's days name a specialty that the team has, and only members give days. A new release also checks this of all the saved rows, and won't start if it's false.

@@ -4,6 +4,7 @@ import calls
 import sha256
 import server/backend { Tx, User }
 import server/private_rows { Private, Reader }
+import ./plan_rules { inside }
 import ./state { SavedItem, State, Team }
 
 pub type Action = take_part | rank | commit | manage
@@ -63,13 +64,19 @@ pub fn team_ids(db: State, user: User) -> List<Text> {
   db.memberships.all_with_key(it => it.user, user.id).keys().map(key => key.0)
 }
 
-// Returns the team if `code` is the one in its current invitation link.
-pub fn invited_to(db: State, team_id: Str, code: Str) -> Team {
+// Someone has shown the code in this team's current link. Only `invited_to` can make one.
+pub check Invited { pub readonly team_id: Text, pub readonly team: Team }
+
+pub fn invited_to(db: State, team_id: Str, code: Str) -> Invited {
+  claim if succeeds {
+    result.team_id == team_id and inside(db.invitation_codes.row(team_id)) == code
+  }
+
   if db.teams.get(team_id) is some(team)
       and db.invitation_codes.get(team_id) is some(stored)
       and stored.read(private_rows.read_as(team_id)) is some(current)
       and sha256.constant_time_eq(current, code) {
-    return team
+    return Invited { team_id, team }
   }
 
   fail calls.not_found("That invitation no longer works. Ask the product owner for a new link.")

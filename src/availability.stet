@@ -91,7 +91,7 @@ pub fn clear_days(edit offers: store.Table<(Text, Text), Offer>, team_id: Str) {
 
 // Clears one person's days in every team that they're in.
 pub fn clear_days_of(edit db: State, person_id: Str) {
-  claim identical(db, State { ..old db, offers: db.offers })
+  claim db.differs_only_in_offers(old db)
   claim every key: (Text, Text) {
     db.offers.row(key)
       == if key.1 == person_id and db.memberships.row(key) is not none {
@@ -132,7 +132,7 @@ pub spec fn cleared(row: Offer?) -> Offer? {
 
 // Someone who isn't giving any days of it just has to choose another specialty.
 pub fn forget_specialty(edit db: State, team_id: Str, specialty_id: Str) {
-  claim identical(db, State { ..old db, offers: db.offers })
+  claim db.differs_only_in_offers(old db)
   claim every key: (Text, Text) {
     db.offers.row(key) is none or db.offers.row(key) == (old db).offers.row(key)
   }

@@ -45,10 +45,10 @@ export query disabled_names(user: User, team_id: Text) -> List<Text> {
 }
 
 export query team_name(_user: User, db: State, team_id: Text, code: Text) -> Text {
-  access.invited_to(db, team_id, code).name
+  access.invited_to(db, team_id, code).team.name
 }
 
 export mutation accept(user: User, edit db: State, edit tx: Tx, team_id: Text, code: Text) {
-  _ = access.invited_to(db, team_id, code)
-  if not db.is_member(team_id, user.id) { teams.add_member(edit db, user, tx, team_id) }
+  invited = access.invited_to(db, team_id, code)
+  if not db.is_member(team_id, user.id) { teams.add_member(edit db, user, tx, invited) }
 }

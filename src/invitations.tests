@@ -1,11 +1,12 @@
 import tasks
 import test_tabs { css, open_tab }
-import server/scenarios { becomes_true }
+import server/scenarios { becomes_true, served_routes }
 import ./account { join_by_form, joined, signed_in }
 import ./crew { new_crew }
 import ./main { play }
-import ./people
+import ./people { invited }
 import ./roster
+import ./teams
 
 test "a newcomer follows the link, creates an account and joins" with scenarios, test_tabs {
   play(() => {
@@ -36,6 +37,34 @@ test "a link that's been turned off, or guessed, lets nobody in" with scenarios,
     expect mal.send(Server.invitations.accept(crew.id, old_code)) fails e and e.kind is :not_found
     expect mal.send(Server.invitations.accept(crew.id, "")) fails e and e.kind is :not_found
     expect mal.open_tab("/join/{crew.id}#{old_code}").has_text(css("main"), "no longer works")
+  })
+}
+
+test "no call lets in someone who has the team's id, but not its link's code" with scenarios {
+  play(() => {
+    crew = new_crew()
+    (zed, zed_id) = invited("zed")
+    own_id = zed.send(Server.teams.start("Search"))
+    zed.send(Server.invitations.make_link(own_id))
+    own_code = zed.send(Server.invitations.current_code(own_id)) else panic("it was just made")
+
+    var arguments: List<Text> = ["", `,"id":"` + zed_id + `"`]
+    for code in ["", own_code, Text(crew.code().first_bytes(31)), crew.code() + "0"] {
+      arguments.push(`,"code":"` + code + `"`)
+    }
+
+    // This finds an export that's added later, too.
+    var refusals = 0
+    for (method, path) in served_routes() {
+      if not path.starts_with("/_calls/") or path == "/_calls/sign_out" { continue }
+      for more in arguments {
+        reply = zed.call(method, path, `{"team_id":"` + crew.id + `"` + more + "}")
+        if reply.contains("That invitation no longer works") { refusals += 1 }
+      }
+    }
+
+    expect refusals == 8  // Each wrong code reached `team_name` and `accept`.
+    expect crew.names() == ["Ann", "Bo", "Cy"]
   })
 }
 

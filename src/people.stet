@@ -90,7 +90,7 @@ export mutation set_disabled(
   is_disabled: Bool,
 ) {
   // Disabling clears all of their days, and nothing else that a team has saved.
-  claim identical(db, State { ..old db, offers: db.offers })
+  claim db.differs_only_in_offers(old db)
   claim if succeeds and references.are_sound(old db) {
     every key: (Text, Text) {
       db.offers.row(key)

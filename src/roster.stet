@@ -88,7 +88,7 @@ fn drop_member(edit db: State, viewer: Viewer, id: Str) {
     fail calls.invalid("A team needs a product owner. Hand that over before you leave.")
   }
 
-  db.memberships.remove((viewer.team_id, id))
+  db.remove_membership(viewer.team_id, id)
   db.offers.remove((viewer.team_id, id))
   db.invitation_codes.remove(viewer.team_id)
 }

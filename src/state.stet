@@ -9,6 +9,7 @@ import ../share/item { Estimate, Wording }
 import ../share/outcome { Outcome }
 import ../share/specialty { SpecialtyName }
 import ../share/sprint { Dates, Goal }
+import ./access { Invited }
 import ./commit_rules
 import ./limit_rules
 import ./plan_rules
@@ -70,8 +71,9 @@ pub type State {
   pub rankings: store.Table<Text, Ranking> = store.Table(),
   pub revisions: store.Table<Text, Int> = store.Table(),
 
-  // By team id and user id.
-  pub memberships: store.Table<(Text, Text), Member, store.InMemory, MemberIndexes> = store.Table(),
+  // By team id and user id. Only this module can edit `memberships`, so the only ways into a team
+  // are `add_team` and `add_membership`.
+  pub readonly memberships: store.Table<(Text, Text), Member, store.InMemory, MemberIndexes> = store.Table(),
   pub offers: store.Table<(Text, Text), Offer> = store.Table(),
 
   // By team id and the row's own id.
@@ -316,6 +318,26 @@ pub fn State.has_disabled_member(self, tx: saved_state.Tx, team_id: Str) -> Bool
   }
 
   @memberships.keys_in(:under(team_id)).any(key => tx.members.get(key.1)?.disabled == true)
+}
+
+pub spec fn State.differs_only_in_offers(self, other: State) -> Bool {
+  identical(self, State { ..other, offers: @offers })
+}
+
+// Its product owner is its first member. This panics if the team exists, so it's no way into one.
+pub fn State.add_team(edit self, team_id: Str, team: Team, now: Moment) {
+  claim not (old @teams).has(team_id)
+
+  @teams.insert(team_id, team)
+  @memberships.insert((team_id, team.owner_id), Member { joined_at: now })
+}
+
+pub fn State.add_membership(edit self, invited: Invited, user_id: Str, now: Moment) {
+  @memberships.insert((invited.team_id, user_id), Member { joined_at: now })
+}
+
+pub fn State.remove_membership(edit self, team_id: Str, user_id: Str) {
+  @memberships.remove((team_id, user_id))
 }
 
 pub fn State.remove_team(edit self, team_id: Str) {

@@ -33,7 +33,7 @@ pub fn only_owner_changes_team(before: State, after: State, tx: Tx) -> Bool {
     })
 }
 
-// A rule can't see a call's arguments, so `access.invited_to` is what compares the link's code.
+// A rule can't see a call's arguments, so it's `State.add_membership` that needs the link's code.
 pub fn only_self_joins(before: State, after: State, user_id: Str) -> Bool {
   after.memberships.all_changes(before.memberships, ((team_id, member_id), _, member) => {
     if member is none {

@@ -76,12 +76,12 @@ test "people join by invitation, and only the product owner can remove someone e
   expect who_may(db => shut_out(edit db, "cy")) == ["ann", "cy"]
 
   // Other rules refuse that too, so this names the one that's meant to.
-  expect refusal_for("bo", db => db.memberships.remove(("t", "cy")))
+  expect refusal_for("bo", db => db.remove_membership("t", "cy"))
     == "people join by invitation, and only the product owner can remove someone else"
 }
 
 test "the invitation link ends when anyone leaves or is removed" {
-  expect refusal_for(each("ann", "cy"), db => db.memberships.remove(("t", "cy")))
+  expect refusal_for(each("ann", "cy"), db => db.remove_membership("t", "cy"))
     == "the invitation link ends when anyone leaves or is removed"
 }
 

@@ -5,8 +5,9 @@ import server/backend { Tx, User }
 import ../share/specialty { SpecialtyName }
 import ../share/sprint
 import ./access
+import ./access { Invited }
 import ./account
-import ./state { Member, NextSprint, State, Team }
+import ./state { NextSprint, State, Team }
 
 pub type TeamName = state.TeamName
 
@@ -40,8 +41,8 @@ export query summary(user: User, db: State, team_id: Text) -> TeamSummary {
 // Whoever starts a team is its product owner.
 export mutation start(user: User, edit db: State, edit tx: Tx, name: TeamName) -> Text {
   team_id = tx.new_id()
-  db.teams.insert(team_id, Team { name, owner_id: user.id })
-  add_member(edit db, user, tx, team_id)
+  check_may_add(db, user, tx, team_id)
+  db.add_team(team_id, Team { name, owner_id: user.id }, tx.now)
   db.next_sprints.insert(team_id, NextSprint {
     number: 1,
     dates: sprint.first_dates(time.date(tx.now)),
@@ -54,7 +55,12 @@ export mutation start(user: User, edit db: State, edit tx: Tx, name: TeamName) -
   team_id
 }
 
-pub fn add_member(edit db: State, user: User, tx: Tx, team_id: Str) {
+pub fn add_member(edit db: State, user: User, tx: Tx, invited: Invited) {
+  check_may_add(db, user, tx, invited.team_id)
+  db.add_membership(invited, user.id, tx.now)
+}
+
+fn check_may_add(db: State, user: User, tx: Tx, team_id: Str) {
   access.check_may_join(db, tx, team_id)
   if access.team_ids(db, user).size >= max_teams_each {
     fail calls.invalid("You're in {max_teams_each} teams already. Leave or delete one first.")
@@ -63,8 +69,6 @@ pub fn add_member(edit db: State, user: User, tx: Tx, team_id: Str) {
   if db.memberships.count_under(team_id) >= max_members {
     fail calls.invalid("That team is full, with {max_members} members.")
   }
-
-  db.memberships.insert((team_id, user.id), Member { joined_at: tx.now })
 }
 
 export mutation rename(
