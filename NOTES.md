@@ -33,6 +33,7 @@ None.
 - No link that worked while someone was in a team works after they've left it or been removed.
 - Nobody joins a team while one of its members is disabled, since that person may still have the link.
 - Nobody enters someone else's days, and only members give any.
+- Another person's days only go by a commit, a dropped date, their removal, their being disabled or the team's deletion. Removing a specialty may still drop an entry of 0 days.
 - Nobody gives more days than the sprint has.
 - Days only count while the sprint has every date that they were given for.
 - A team always has one product owner, who is one of its members: whoever started it, until they hand it over or a member takes over. They can't hand over to someone who is disabled.

@@ -34,7 +34,8 @@ These are also checked whenever a change is saved.
 - Only the product owner changes the ranking, commits, or changes the sprint's dates. A committed plan never changes, and only goes with its team.
 - A new commit has the team's saved sprint, specialties, days, estimates and order. Just the taken items leave the list, everyone's days are cleared, and the sprint's number goes up by one. Nothing else changes that number.
 - No account commits more than 20 plans in any 24 hours, unless the server's clock is set back. Nothing but its own commit changes its count.
-- Nobody enters another's days, though the product owner's changes may clear them, and staff can clear those of someone who is disabled. No outsider changes a team's items, and a team's product owner is a member.
+- Nobody enters another's days. Those only go by a commit, a dropped date, that person's removal, their being disabled or the team's deletion, though removing a specialty may drop an entry of 0 days.
+- No outsider changes a team's items, and a team's product owner is a member.
 - Only the product owner renames, hands over or deletes a team. If their account is disabled, a member can make themselves product owner, and change nothing else in the team's row.
 - Apart from whoever starts a team, nobody joins it without the code in its current link. The compiler keeps other modules from adding a member in any other way.
 - Nobody joins a team while one of its members is disabled, or hands one over to someone who is.

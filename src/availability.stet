@@ -134,7 +134,11 @@ pub spec fn cleared(row: Offer?) -> Offer? {
 pub fn forget_specialty(edit db: State, team_id: Str, specialty_id: Str) {
   claim db.differs_only_in_offers(old db)
   claim every key: (Text, Text) {
-    db.offers.row(key) is none or db.offers.row(key) == (old db).offers.row(key)
+    db.offers.row(key) == (old db).offers.row(key)
+      or (db.offers.row(key) is none
+        and (old db).offers.row(key) is some(was)
+        and was.specialty_id == specialty_id
+        and (was.days else 0) == 0)
   }
 
   claim every key: (Text, Text) {

@@ -1,8 +1,11 @@
 import test_tabs { css }
 import server/scenarios
+import ../share/sprint { Sprint }
 import ./crew { new_crew, planning_crew }
 import ./main { play }
+import ./planning
 import ./sprints { rescheduling }
+import ./teams
 
 test "a member enters their specialty and days, and the team sees them" with scenarios, test_tabs {
   play(() => {
@@ -34,6 +37,24 @@ test "everyone's days stay if the sprint only gains dates, and go if it loses an
     expect crew.plan().contributions.is_empty()
     expect crew.bo.send(Server.availability.mine(crew.id))
       == Entry { specialty_id: crew.specialty("Backend").id, days: none }
+  })
+}
+
+test "a new name, order or goal, or a longer sprint, leaves someone's days" with scenarios {
+  play(() => {
+    crew = new_crew()
+    crew.give(crew.bo, "Backend", 8)
+    for title in ["Refunds", "Receipts"] { crew.propose(title, [("Backend", 5)]) }
+    _ = crew.ann.send(Server.teams.rename(crew.id, Edit.of("Checkout", "Payments")))
+    crew.ann.send(Server.planning.move(crew.id, crew.item("Refunds").id, none))
+    next = crew.plan().sprint
+    _ = crew.ann.send(Server.sprints.reschedule(crew.id, Edit.of(next, Sprint {
+      ..next,
+      goal: "Ship",
+    })))
+
+    _ = crew.ann.send(rescheduling(crew, "2027-03-08", "2027-03-26"))
+    expect crew.plan().contributions.map(it => (it.name, it.days)) == [("Bo", 8)]
   })
 }
 

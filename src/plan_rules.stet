@@ -21,6 +21,30 @@ pub fn only_own_days(before: State, after: State, tx: Tx) -> Bool {
   })
 }
 
+// Otherwise the product owner could wipe anyone's days at will.
+pub fn days_only_go_with_cause(before: State, after: State, tx: Tx) -> Bool {
+  after.offers.all_changes(before.offers, ((team_id, member_id), old_offer, new_offer) => {
+    if member_id == tx.user_id { return true }
+    was = old_offer else return true
+    if new_offer is none {
+      // Deleting a team removes all of its members.
+      not after.is_member(team_id, member_id)
+        or ((was.days else 0) == 0 and not after.specialties.has((team_id, was.specialty_id)))
+    } else {
+      tx.members.get(member_id)?.disabled == true or asks_for_days_again(before, after, team_id)
+    }
+  })
+}
+
+// Whether this change commits the team's next sprint, or drops one of its dates.
+fn asks_for_days_again(before: State, after: State, team_id: Str) -> Bool {
+  (some(was), some(now)) =
+    (before.next_sprints.get(team_id), after.next_sprints.get(team_id)) else return false
+  commit_key = (Text(team_id), was.number)
+  (after.commitments.has(commit_key) and not before.commitments.has(commit_key))
+    or not now.dates.include(was.dates)
+}
+
 pub fn only_owner_ranks(before: State, after: State, user_id: Str) -> Bool {
   after.rankings.all_changes(before.rankings, (team_id, _, _) => before.is_owner(team_id, user_id))
 }

@@ -4,7 +4,7 @@ import ../share/days { EnteredDays }
 import ../share/sprint { dates }
 import ./state {
   NextSprint, Ranking, add_member, database, first_broken_rule, force_commit, put_item, refusal_for,
-  refusal_in, sample_item, sample_state, set_days, who_may,
+  refusal_in, sample_item, sample_state, set_days, shut_out, who_may,
 }
 
 fn who_may_offer(member_id: Str, specialty_id: Str, given: EnteredDays?) -> List<Text> {
@@ -15,7 +15,7 @@ test "nobody enters someone else's days" {
   expect who_may_offer("bo", "design", 9) == ["bo"]
   expect who_may_offer("cy", "design", 9) == ["cy"]
   expect who_may_offer("mal", "design", 9).is_empty()
-  expect who_may_offer("bo", "design", none) == ["ann", "bo"]
+  expect who_may_offer("bo", "design", none) == ["bo"]
   expect who_may_offer("bo", "backend", none) == ["bo"]
 }
 
@@ -72,6 +72,49 @@ test "days only count while the sprint has every date that they were given for" 
   })
 
   expect after_clearing is none
+}
+
+const no_cause = "someone else's days only go with a cause"
+
+test "the product owner can't wipe someone's days, alone or beside another change" {
+  (is_row_removed, beside) = (each(false, true), each(0..5))
+  refusal = refusal_for("ann", db => {
+    if is_row_removed { db.offers.remove(("t", "bo")) } else { set_days(edit db, "bo", none) }
+    match beside {
+      0 => {}
+      1 => set_dates(edit db, "2027-03-07", "2027-03-20")
+      2 => shut_out(edit db, "cy")
+      3 => db.specialties.remove(("t", "backend"))
+      else => db.rankings.put("t", Ranking { item_ids: ["logo"] })
+    }
+  })
+
+  expect refusal == no_cause
+}
+
+test "someone's days go when they're removed" {
+  refusal = refusal_for("ann", db => {
+    shut_out(edit db, "bo")
+    db.offers.remove(("t", "bo"))
+  })
+
+  expect refusal is none
+}
+
+// Returns the rule that stops Ann from dropping Cy's entry for Backend.
+fn dropping_entry(given: EnteredDays?, is_specialty_removed: Bool) -> Text? {
+  var before = sample_state()
+  before.offers.put(("t", "cy"), Offer { specialty_id: "backend", days: given })
+  refusal_in(before, "ann", db => {
+    db.offers.remove(("t", "cy"))
+    if is_specialty_removed { db.specialties.remove(("t", "backend")) }
+  })
+}
+
+test "removing a specialty only drops an entry that has no days" {
+  expect dropping_entry(0, true) is none and dropping_entry(none, true) is none
+  expect dropping_entry(0.1, true) == no_cause
+  expect dropping_entry(0, false) == no_cause
 }
 
 test "members propose and estimate, and only an item's author or the product owner does more" {

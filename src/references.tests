@@ -1,4 +1,6 @@
-import ./state { Offer, put_item, refusal_for, sample_item, shut_out }
+import ./state {
+  Offer, put_item, refusal_for, refusal_in, sample_item, sample_state, set_days, shut_out,
+}
 
 const unlisted_need = "an estimate only names specialties that the team has"
 const unlisted_offer = "everyone's days are of a specialty that the team has"
@@ -32,7 +34,9 @@ test "new or changed days are of a specialty that the team has" {
 }
 
 fn removing_design(is_needed: Bool, is_offered: Bool) -> Text? {
-  refusal_for("ann", db => {
+  var before = sample_state()
+  set_days(edit before, "bo", 0)
+  refusal_in(before, "ann", db => {
     if not is_needed { db.items.remove(("t", "logo")) }
     if not is_offered { db.offers.remove(("t", "bo")) }
     db.specialties.remove(("t", "design"))

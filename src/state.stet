@@ -73,7 +73,8 @@ pub type State {
 
   // By team id and user id. Only this module can edit `memberships`, so the only ways into a team
   // are `add_team` and `add_membership`.
-  pub readonly memberships: store.Table<(Text, Text), Member, store.InMemory, MemberIndexes> = store.Table(),
+  pub readonly memberships: store.Table<(Text, Text), Member, store.InMemory, MemberIndexes> =
+    store.Table(),
   pub offers: store.Table<(Text, Text), Offer> = store.Table(),
 
   // By team id and the row's own id.
@@ -269,6 +270,12 @@ pub State is saved_state.Stored {
       plan_rules.days_keep_their_dates(before, after),
     )
     proved require kept_dates
+
+    kept_days = tx.keeps_rule(
+      "someone else's days only go with a cause",
+      plan_rules.days_only_go_with_cause(before, after, tx),
+    )
+    proved require kept_days
   }
 
   // These are true of all the rows, whichever release saved them, or the server doesn't start.
