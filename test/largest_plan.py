@@ -1,5 +1,8 @@
 #!/usr/bin/env python3
-"""Commits the longest list that's allowed on the built server, and reads it back after a kill."""
+"""Commits the longest list that's allowed on the built server, and reads it back after a kill.
+
+It then commits as many more as one account may in a day.
+"""
 import contextlib
 import http.cookiejar
 import json
@@ -14,6 +17,7 @@ import uuid
 URL = os.environ["URL"]
 EMAIL, PASSWORD = "admin@example.com", "a-long-test-password"
 WIDEST = "\x01"  # This takes six bytes in JSON, and a commit sends the whole plan.
+WORDING = {"title": "x" + WIDEST * 119, "notes": WIDEST * 1000}
 
 browser = urllib.request.build_opener(
     urllib.request.ProxyHandler({}), urllib.request.HTTPCookieProcessor(http.cookiejar.CookieJar())
@@ -43,24 +47,39 @@ def server(folder):
         process.wait()
 
 
-def fill(team_id):
-    for number in range(8):
-        call("specialties/add", team_id=team_id, name=f"Craft {number}")
+def expect_refusal(message, export, **arguments):
+    try:
+        call(export, **arguments)
+    except urllib.error.HTTPError as refusal:
+        assert message in refusal.read()
+    else:
+        raise AssertionError(f"{export} was accepted")
+
+
+def give_days(team_id):
+    """Gives 2.5 days of the first specialty, and returns an estimate of that much of each."""
     plan = call("planning/current", team_id=team_id)
     needs = [{"specialty_id": one["id"], "days": 2.5} for one in plan["specialties"]]
     change = {"was": call("availability/mine", team_id=team_id), "now": needs[0]}
     call("availability/enter", team_id=team_id, seen=plan["sprint"]["dates"], change=change)
+    return needs
+
+
+def refill(team_id):
+    """Replaces the item that was committed, and returns the plan."""
+    call("items/propose", team_id=team_id, wording=WORDING, needs=give_days(team_id)[:1])
+    return call("planning/current", team_id=team_id)
+
+
+def fill(team_id):
+    for number in range(8):
+        call("specialties/add", team_id=team_id, name=f"Craft {number}")
+    needs = give_days(team_id)
 
     # Only the last item fits.
-    wording = {"title": "x" + WIDEST * 119, "notes": WIDEST * 1000}
     for item_needs in [needs] * 199 + [needs[:1]]:
-        call("items/propose", team_id=team_id, wording=wording, needs=item_needs)
-    try:
-        call("items/propose", team_id=team_id, wording=wording, needs=[])
-    except urllib.error.HTTPError as refusal:
-        assert b"The list is full" in refusal.read()
-    else:
-        raise AssertionError("a 201st item was accepted")
+        call("items/propose", team_id=team_id, wording=WORDING, needs=item_needs)
+    expect_refusal(b"The list is full", "items/propose", team_id=team_id, wording=WORDING, needs=[])
 
 
 with tempfile.TemporaryDirectory() as data_folder:
@@ -75,3 +94,6 @@ with tempfile.TemporaryDirectory() as data_folder:
         assert (sprint["taken_count"], sprint["planned"], len(sprint["ran_out"])) == (1, 2.5, 11)
         assert len(call("history/one", team_id=team, number=1)["outcome"]["lines"]) == 200
         assert len(call("planning/current", team_id=team)["items"]) == 199
+        for _ in range(19):
+            call("commitments/commit", team_id=team, seen=refill(team))
+        expect_refusal(b"committed 20 plans", "commitments/commit", team_id=team, seen=refill(team))
