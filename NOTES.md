@@ -1,7 +1,7 @@
 # Notes
 
 ## Open questions
-None.
+- **Should an upgrade end the links that an earlier release made?** It doesn't, so someone who left under that release can still use theirs, until it's turned off or anyone else goes. Nothing recorded who left, so the alternative is to end every team's link once, which would also stop invitations that are still wanted.
 
 ## Rules that must always hold
 ### Who may see and do what
@@ -58,7 +58,7 @@ None.
 - A sprint may overlap a committed one, so someone can give the same days to both.
 - A team starts with Design, Frontend, Backend and QA. A specialty can't be removed while an estimate needs it or someone gives days of it.
 - If a specialty is removed after someone has typed in its field of an item's estimate, the field stays, as "Removed specialty", with all that they typed. They can save once it has no days.
-- Disabling an account clears its days in every team, which stops a commit of a plan that showed them. The person stays in their teams, with their specialties, and enabling them doesn't bring the days back.
+- Disabling an account clears its days in every team, which stops a commit of a plan that showed them. The person stays in their teams, with their specialties, and the plan waits for their days as it does anyone's. Enabling them doesn't bring the days back.
 - Someone who leaves or is removed takes their days, and their items stay. Either turns off the invitation link, and a removal does so even if they had just left. The question before leaving says so, and a leave that's refused ends nothing.
 - An invitation link has no time limit.
 - A team has up to 200 listed items, 50 members and 12 specialties. A person can be in 50 teams.

@@ -37,7 +37,6 @@ These are also checked whenever a change is saved.
 - Nobody enters another's days. Those only go by a commit, a dropped date, that person's removal, their being disabled or the team's deletion, though removing a specialty may drop an entry of 0 days.
 - No outsider changes a team's items, and a team's product owner is a member.
 - Only the product owner renames, hands over or deletes a team. If their account is disabled, a member can make themselves product owner, and change nothing else in the team's row.
-- Apart from whoever starts a team, nobody joins it without the code in its current link. The compiler keeps other modules from adding a member in any other way.
 - Nobody joins a team while one of its members is disabled, or hands one over to someone who is.
 - When anyone leaves or is removed, the team's invitation link ends. That the next link is a different one is only tested.
 - Every estimate and everyone's days name a specialty that the team has, and only members give days. A new release also checks this of all the saved rows, and won't start if it's false.
@@ -46,6 +45,7 @@ These are also checked whenever a change is saved.
 
 **Outsiders**
 - Someone who isn't in a team, even an admin, gets one fixed refusal from each export that src/privacy.stet lists, whatever is saved and whether or not the team exists. So does anyone with a wrong invitation link. That's every export that takes a team's id, apart from `make_link`, `disabled_names` and `may_take_over`, which are only tested. It says nothing of timing.
+- Apart from whoever starts a team, nobody joins it without the code in its current link. The compiler keeps every file but src/state.stet from adding a member in any other way.
 - The product owner's request to remove someone else is never refused, and leaves that person out of the team, with no link to come back by.
 
 ## What's only checked as it runs
@@ -68,6 +68,8 @@ The page uses Stet's look, sortable, data_table, dialog, menus, toasts, tooltips
 Stet's pages are experimental. Anyone can create an account, with a code that's mailed to them, unless share/joining.stet says otherwise. The built server starts with no settings, but nobody can join until it can send mail, and SMTP=log prints that instead. Staff can invite and disable people, and admins give roles and can demote or disable each other. Run `stet accept` after changing a saved type.
 
 **An account may commit 20 plans at most in any 24 hours,** across all teams, since each keeps a copy of the whole list in memory. Each new account has its own 20, so on a public server, allow accounts by invitation only: set `anyone_may_join` to false in share/joining.stet.
+
+**If you upgrade from a release in which leaving didn't end the link,** ask product owners whose teams someone has left to turn off their link and make a new one. That release kept no record of who left. Accounts that it disabled keep their days until those are next cleared, which enabling and disabling them again does at once.
 
 **Staff are trusted.** Staff who are in a team can disable its product owner, take over, and then rank, commit or delete it. So only give that role, or an admin's, to people whom you trust with this.
 
