@@ -3,7 +3,7 @@
 import ./days { Days }
 import ./item { Estimate, Item }
 
-pub type Verdict = taken | skipped(shortfalls: Map<Text, Days>) | unestimated
+pub type Verdict = taken | skipped(shortfalls: Map<Text, Days>) | unestimated | on_hold
 
 // What became of one item.
 pub data Line { item: Item, verdict: Verdict }
@@ -33,6 +33,9 @@ pub fn walk(available: Map<Text, Days>, ranked: [Item]) -> List<Line> {
     used(result, specialty) <= days_of(available, specialty).units
   }
 
+  // Nothing is taken while it's on hold.
+  claim every line in result { line.verdict is not :taken or line.item.hold is none }
+
   var left = copy available, lines = List<Line>()
   for at, next in ranked {
     invariant lines.size == at
@@ -42,7 +45,7 @@ pub fn walk(available: Map<Text, Days>, ranked: [Item]) -> List<Line> {
       0 <= days_of(left, specialty).units == room(available, lines, specialty)
     }
 
-    verdict = judge(left, next.estimate)
+    verdict = judge(left, next)
     if verdict is :taken { use_up(edit left, next.estimate) }
     lines.push(Line { item: next, verdict })
   }
@@ -50,9 +53,10 @@ pub fn walk(available: Map<Text, Days>, ranked: [Item]) -> List<Line> {
   lines
 }
 
-fn judge(left: Map<Text, Days>, estimate: Estimate) -> Verdict {
-  if estimate.all((_, days) => days == 0) { return :unestimated }
-  missing = shortfalls(left, estimate)
+fn judge(left: Map<Text, Days>, next: Item) -> Verdict {
+  if next.hold is not none { return :on_hold }
+  if next.estimate.all((_, days) => days == 0) { return :unestimated }
+  missing = shortfalls(left, next.estimate)
   if missing.is_empty() { :taken } else { :skipped(missing) }
 }
 
@@ -98,11 +102,14 @@ spec fn room(available: Map<Text, Days>, lines: [Line], specialty: Str) -> Int {
   days_of(available, specialty).units - used(lines, specialty)
 }
 
-// An item is taken just when it has an estimate that fits in what those above it have left.
-// Otherwise its verdict has each specialty that's short, with the exact amount, and no other.
+// An item that isn't on hold is taken just when it has an estimate that fits in what those above it
+// have left. Otherwise its verdict has each specialty that's short, with the exact amount, and no
+// other.
 pub spec fn is_right(available: Map<Text, Days>, above: [Line], line: Line) -> Bool {
+  if line.item.hold is not none { return line.verdict is :on_hold }
   is_estimated = any _, days in line.item.estimate { days > 0 }
   match line.verdict {
+    :on_hold => false
     :unestimated => not is_estimated
     :taken => is_estimated
       and every specialty: Text { excess(available, above, line, specialty) <= 0 }

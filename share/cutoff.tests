@@ -45,4 +45,10 @@ test "an item that needs no days hasn't been estimated, and isn't taken for free
   expect verdicts(5, 5, [Map(), needing(0, 0)]) == [:unestimated, :unestimated]
 }
 
+test "an item that's on hold uses up nothing, whether it fits, is short or has no estimate" {
+  held = Item { ..item_with(each(needing(2, 0), needing(9, 0), Map())), hold: "No budget" }
+  expect walk(totals([("design", 3)]), [held, item_with(needing(3, 0))]).map(it => it.verdict)
+    == [:on_hold, :taken]
+}
+
 expect verdicts(5, 5, []).is_empty()

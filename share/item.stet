@@ -12,7 +12,17 @@ pub data Wording { title: Title, notes: Notes = "" }
 // The days that an item needs, by specialty id.
 pub type Estimate = Map<Text, EnteredDays>
 
-pub data Item { key id: Text, wording: Wording, author: Text, estimate: Estimate }
+// Why the product owner is keeping an item out of the sprint.
+pub type HoldReason = Text
+  where not it.is_blank() and it.char_count() <= 120, "Enter a reason of up to 120 characters."
+
+pub data Item {
+  key id: Text,
+  wording: Wording,
+  author: Text,
+  estimate: Estimate,
+  hold: HoldReason? = none,
+}
 
 // One field of an estimate's form. It's blank if the item needs none of that specialty.
 pub data Need { key specialty_id: Text, days: EnteredDays? }

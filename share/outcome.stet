@@ -85,6 +85,8 @@ pub fn Outcome.taken_count(self) -> Int {
   @lines.count(line => line.verdict is :taken)
 }
 
+pub fn Outcome.has_blocked_work(self) -> Bool { @lines.any(line => line.verdict is :on_hold) }
+
 // How many lines are above the cutoff, which is drawn after the last item that's taken.
 pub fn Outcome.lines_above_cutoff(self) -> Int {
   claim 0 <= result <= @lines.size
@@ -138,7 +140,7 @@ fn is_short_of(line: Line, specialty_id: Str) -> Bool {
 spec fn lacks(line: Line, specialty_id: Str) -> Bool {
   match line.verdict {
     :skipped(shortfalls) => shortfalls.get(specialty_id) is not none
-    :taken | :unestimated => false
+    :taken | :unestimated | :on_hold => false
   }
 }
 
@@ -147,8 +149,8 @@ spec fn first_to_lack(lines: [Line], specialty_id: Str) -> Int {
 }
 
 // A team may find more people for a specialty that's blamed, so it has to be one that some item
-// really needed more of than was left. And no such specialty goes unnamed. `outcome_of` claims
-// what this requires.
+// really needed more of than was left, and not one that's on hold. And no such specialty goes
+// unnamed. `outcome_of` claims what this requires.
 pub proof fn only_real_shortages_are_named(
   shown: Outcome,
   totals: Map<Text, Days>,
@@ -160,15 +162,17 @@ pub proof fn only_real_shortages_are_named(
   require used(shown.lines, one.id) <= total
 
   claim shown.short_specialties().has(one)
-    == (shown.specialties.has(one)
-      and any i in 0..shown.lines.size { needed_through(shown.lines, i, one.id) > total })
+    == (shown.specialties.has(one) and any i, line in shown.lines {
+      line.item.hold is none and needed_through(shown.lines, i, one.id) > total
+    })
 
   prove every i in 0..shown.lines.size {
     used(shown.lines[..i], one.id) <= used(shown.lines, one.id)
   }
 
   prove every i, line in shown.lines {
-    lacks(line, one.id) == (needed_through(shown.lines, i, one.id) > total)
+    lacks(line, one.id)
+      == (line.item.hold is none and needed_through(shown.lines, i, one.id) > total)
   }
 
   prove shown.short_specialties().has(one)

@@ -7,12 +7,13 @@ import server/private_rows { Private, Reader }
 import ./plan_rules { inside }
 import ./state { SavedItem, State, Team }
 
-pub type Action = take_part | rank | commit | manage
+pub type Action = take_part | rank | hold | commit | manage
 
 table refusal(action: Action, is_owner: Bool) -> Str? {
   _          | true  => none
   :take_part | false => none
   :rank      | false => "Only the product owner can reorder the plan."
+  :hold      | false => "Only the product owner can put an item on hold or release it."
   :commit    | false => "Only the product owner can commit the plan."
   :manage    | false => "Only the product owner can do that."
 }

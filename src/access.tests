@@ -127,7 +127,8 @@ const only_for_admins = """
   """
 
 const only_for_product_owners = """
-  /_calls/commitments/* /_calls/sprints/* /_calls/planning/* except /_calls/planning/current
+  /_calls/commitments/* /_calls/sprints/* /_calls/holds/*
+  /_calls/planning/* except /_calls/planning/current
   """
 
 // This is called for each of two users, on one server. If the test can't make an export work, it
@@ -183,6 +184,8 @@ fn busy_crew(owner: TestClient, name: Str) -> Crew {
   crew.ann.send(Server.items.withdraw(crew.id, Seen.of(crew.item("{name} four"))))
   _ = crew.ann.send(crew.estimating("{name} two", [("QA", 2)]))
   _ = crew.ann.send(Server.items.reword(crew.id, two.id, Edit.of(two.wording, two.wording)))
+  crew.ann.send(crew.holding("{name} three", "{name} reason"))
+  crew.ann.send(crew.releasing("{name} three"))
   _ = crew.ann.send(Server.specialties.rename(crew.id, design.id, Edit.of("Design", "Design")))
   crew
 }

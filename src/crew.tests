@@ -3,12 +3,13 @@ import calls { Edit, ExportCall, Seen }
 import test_tabs { BrowserTab, css }
 import server/scenarios { TestClient }
 import ../share/days { EnteredDays }
-import ../share/item { Item, Need, Title, Wording, needs_of }
+import ../share/item { HoldReason, Item, Need, Title, Wording, needs_of }
 import ../share/plan { Plan }
 import ../share/specialty { Specialty }
 import ./account { joined }
 import ./availability { Entry }
 import ./commitments
+import ./holds
 import ./invitations
 import ./items
 import ./planning
@@ -84,6 +85,24 @@ pub fn Crew.estimating(self, title: Str, amounts: [(Str, EnteredDays)]) -> Expor
   found = @item(title)
   was = needs_of(found.estimate, @plan().specialties)
   Server.items.set_estimate(@id, found.id, Edit.of(was, @needs(amounts)))
+}
+
+pub fn Crew.holding(self, title: Str, reason: HoldReason) -> ExportCall<()> {
+  Server.holds.hold(@id, @item(title).id, reason)
+}
+
+pub fn Crew.releasing(self, title: Str) -> ExportCall<()> {
+  found = @item(title)
+  Server.holds.release(@id, found.id, Seen.of(found.hold))
+}
+
+pub fn Crew.rewording(self, title: Str, new_title: Title) -> ExportCall<Wording> {
+  found = @item(title)
+  Server.items.reword(@id, found.id, Edit.of(found.wording, Wording { title: new_title }))
+}
+
+pub fn Crew.withdrawing(self, title: Str) -> ExportCall<()> {
+  Server.items.withdraw(@id, Seen.of(@item(title)))
 }
 
 // The call that commits the plan as it is now.

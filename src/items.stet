@@ -20,8 +20,8 @@ pub fn shown(db: State, viewer: Viewer, id: Str) -> Item {
     result.id == id and commit_rules.is_saved_item(db, viewer.team_id, result)
   }
 
-  SavedItem { wording, author_id, estimate } = access.item(db, viewer, id)
-  Item { id, wording, author: account.name_of(db, author_id), estimate }
+  SavedItem { wording, author_id, estimate, hold } = access.item(db, viewer, id)
+  Item { id, wording, author: account.name_of(db, author_id), estimate, hold }
 }
 
 // They're in the order in which they were proposed.
@@ -88,7 +88,9 @@ export mutation reword(
 export mutation withdraw(user: User, edit db: State, team_id: Text, seen: Seen<Item>) {
   (viewer, id) = (access.permit(db, user, team_id, :take_part), seen.value.id)
   _ = access.item_to_change(db, viewer, id)
-  seen.check_unchanged(shown(db, viewer, id))
+
+  // A hold stops no other change, even one that's newer than their screen.
+  seen.check_unchanged(Item { ..shown(db, viewer, id), hold: seen.value.hold })
   db.items.remove((team_id, id))
 }
 

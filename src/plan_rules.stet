@@ -127,6 +127,14 @@ fn may_change_item(
     and (is_owner or was.author_id == user_id or now.wording == was.wording)
 }
 
+// A hold goes with its item, so it doesn't stop the author from withdrawing that.
+pub fn only_owner_holds(before: State, after: State, user_id: Str) -> Bool {
+  after.items.all_changes(before.items, ((team_id, _), old_row, new_row) => {
+    now = inside(new_row) else return true
+    now.hold == inside(old_row)?.hold or before.is_owner(team_id, user_id)
+  })
+}
+
 // main.stet lets only the rules call this.
 pub fn inside<T: Copy + Owned>(row: Private<T>?) -> T? {
   stored = try row

@@ -129,6 +129,19 @@ test "members propose and estimate, and only an item's author or the product own
   expect who_may(db => put_item(edit db, "logo", reworded)) == ["ann", "bo"]
 }
 
+test "only the product owner puts an item on hold or releases it" {
+  held = SavedItem { ..sample_item("bo"), hold: "No budget" }
+  expect who_may(db => put_item(edit db, "logo", held)) == ["ann"]
+  expect who_may(db => put_item(edit db, "icon", held)).is_empty()
+
+  var before = sample_state()
+  put_item(edit before, "logo", held)
+  changed = SavedItem { ..held, hold: each(none, "Another reason") }
+  expect refusal_in(before, "ann", db => put_item(edit db, "logo", changed)) is none
+  expect refusal_in(before, "bo", db => put_item(edit db, "logo", changed))
+    == "only the product owner puts an item on hold or releases it"
+}
+
 test "an item is private to the team that it's filed under" {
   expect who_may(db => db.items.put(("t", "logo"), Private("u", sample_item("bo")))).is_empty()
 }

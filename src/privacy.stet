@@ -5,13 +5,14 @@
 import calls { CallError, Edit, Seen }
 import error
 import server/backend { Tx, User }
-import ../share/item { Item, Need, Wording }
+import ../share/item { HoldReason, Item, Need, Wording }
 import ../share/plan { Plan }
 import ../share/specialty { Specialty, SpecialtyName }
 import ../share/sprint { Dates, Sprint }
 import ./availability
 import ./commitments
 import ./history
+import ./holds
 import ./invitations
 import ./items
 import ./plan_rules { inside }
@@ -32,8 +33,10 @@ pub data Asked {
   before: Text?,
   wording: Wording,
   needs: List<Need>,
+  reason: HoldReason,
   specialty_name: SpecialtyName,
   seen_dates: Seen<Dates>,
+  seen_hold: Seen<HoldReason?>,
   seen_item: Seen<Item>,
   seen_plan: Seen<Plan>,
   seen_specialty: Seen<Specialty>,
@@ -76,6 +79,8 @@ pub fn outsiders_change_nothing(
     () => _ = availability.enter(user, edit db, team_id, asked.seen_dates, asked.new_entry)
   )
     and is_refused(() => commitments.commit(user, edit db, edit tx, team_id, asked.seen_plan))
+    and is_refused(() => holds.hold(user, edit db, team_id, id, asked.reason))
+    and is_refused(() => holds.release(user, edit db, team_id, id, asked.seen_hold))
     and is_refused(() => invitations.end_link(user, edit db, team_id))
     and is_refused(() => items.propose(user, edit db, edit tx, team_id, asked.wording, asked.needs))
     and is_refused(() => _ = items.reword(user, edit db, team_id, id, asked.new_wording))

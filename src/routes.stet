@@ -6,6 +6,7 @@ import ./account_mail
 import ./availability
 import ./commitments
 import ./history
+import ./holds
 import ./invitations
 import ./items
 import ./people
@@ -30,6 +31,7 @@ pub fn add(edit router: backend.Router) {
   availability.add_routes(edit router)
   commitments.add_routes(edit router)
   history.add_routes(edit router)
+  holds.add_routes(edit router)
   invitations.add_routes(edit router)
   items.add_routes(edit router)
   people.add_routes(edit router)

@@ -5,7 +5,7 @@ import server/private_rows { Private }
 import server/saved_state
 import server/store
 import ../share/days { EnteredDays }
-import ../share/item { Estimate, Wording }
+import ../share/item { Estimate, HoldReason, Wording }
 import ../share/outcome { Outcome }
 import ../share/specialty { SpecialtyName }
 import ../share/sprint { Dates, Goal }
@@ -48,7 +48,13 @@ pub MemberIndexes is store.Indexes<(Text, Text), Member> {
 // What a member gives to the next sprint. Their specialty stays when their days are cleared.
 pub data Offer { specialty_id: Text, days: EnteredDays? }
 
-pub data SavedItem { wording: Wording, author_id: Text, estimate: Estimate }
+pub data SavedItem {
+  wording: Wording,
+  author_id: Text,
+  estimate: Estimate,
+  hold: HoldReason? = none,
+}
+
 pub type ItemRows = store.Table<(Text, Text), Private<SavedItem>>
 
 // A committed plan keeps its own copy of every name and figure, so later edits can't change it.
@@ -189,6 +195,12 @@ pub State is saved_state.Stored {
       plan_rules.only_members_change_items(before, after, tx.user_id),
     )
     proved require kept_items
+
+    kept_holds = tx.keeps_rule(
+      "only the product owner puts an item on hold or releases it",
+      plan_rules.only_owner_holds(before, after, tx.user_id),
+    )
+    proved require kept_holds
 
     kept_rankings = tx.keeps_rule(
       "only the product owner can reorder the plan",

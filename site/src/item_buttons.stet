@@ -19,7 +19,7 @@ pub view ItemButtons(
   children: view(),
 ) {
   live title = shown.wording.title
-  live decision = calls.deciding_on(shown)
+  live decision = calls.deciding_on(Item { ..shown, hold: none })  // A hold stops no withdrawal.
   var open: OpenDialog? = none
 
   action withdraw() {

@@ -15,13 +15,14 @@
 .buttons { grid-area: buttons; display: flex; align-items: center }
 
 h3, p { max-width: none; margin: 0 }
-h3, .needs, .verdict, .cutoff { overflow-wrap: anywhere }
+h3, .needs, .hold, .verdict, .cutoff { overflow-wrap: anywhere }
 h3 { font-size: 1em; font-weight: 500 }
 .taken h3 { font-weight: 600 }
 .notes, .needs { color: var(--muted-foreground); font-size: 0.8125rem }
 .notes { overflow: hidden; text-overflow: ellipsis; white-space: nowrap }
 .needs { display: flex; flex-wrap: wrap; gap: 0 0.875rem }
 .needs:empty { display: none }
+.hold { font-size: 0.8125rem }
 .needs b { color: var(--foreground); font-weight: 600 }
 
 .cutoff {

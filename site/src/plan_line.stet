@@ -26,6 +26,7 @@ pub fn cutoff_reason(shown: Outcome) -> Text {
   names = shown.ran_out()
   if names.size > 3 { return "{names[0]} and {names.size - 1} others ran out" }
   if not names.is_empty() { return "{locale.list(names)} ran out" }
+  if shown.has_blocked_work() { return "Some work is waiting or on hold" }
   if shown.taken_count() == 0 {
     "Nothing is estimated yet"
   } else {
@@ -45,6 +46,7 @@ pub view PlanLine(row: PlanRow, specialties: List<Specialty>, children: view()) 
       <h3>{@wording.title}</h3>
       if not @wording.notes.is_blank() { <p class="notes">{@wording.notes}</p> }
       <Needs estimate={row.line.item.estimate} specialties={specialties}/>
+      if row.line.item.hold is some(reason) { <p class="hold">"On hold: {reason}"</p> }
     </div>
     <VerdictBadges verdict={@verdict} specialties={specialties}/>
     <div class="buttons">children()</div>
@@ -67,6 +69,7 @@ view VerdictBadges(verdict: Verdict, specialties: List<Specialty>) {
   <div class="verdict">
     match verdict {
       :taken => <span class="badge success"><Icon name={icons.check}/>"Taken"</span>
+      :on_hold => <span class="badge"><Icon name={icons.pause}/>"On hold"</span>
       :unestimated => <span class="badge warning">"Not estimated"</span>
       :skipped(shortfalls) => for one in specialties {
         short = shortfalls.get(one.id) else continue
