@@ -1,5 +1,5 @@
 import test_tabs { css }
-import server/scenarios { kill, start }
+import server/scenarios { kill, start, wait }
 import ./crew { new_crew, planning_crew, verdicts_in }
 import ./main { play }
 import ./roster
@@ -69,5 +69,58 @@ test "a row shows its hold, and the cutoff says so even if nothing is estimated"
     tab = crew.cy.open_tab("/teams/{crew.id}")
     expect verdicts_in(tab) == ["On hold"] and tab.texts(css(".hold")) == ["On hold: No budget"]
     expect tab.texts(css(".cutoff span")) == ["Some work is waiting or on hold"]
+  })
+}
+
+test "the product owner puts an item on hold and releases it, and its author can't"
+    with scenarios, test_tabs {
+  play(() => {
+    crew = planning_crew()
+    (ann, bo) = (crew.ann.open_tab("/teams/{crew.id}"), crew.bo.open_tab("/teams/{crew.id}"))
+    ann.click("More for Refunds")
+    ann.click("Put on hold")
+    ann.type("Reason", each(" ", "x".repeat(121)))
+    ann.click("Hold it")
+    expect ann.is_visible("Enter a reason of up to 120 characters.")
+    ann.type("Reason", "No budget")
+    ann.click("Hold it")
+    wait(2s)
+    expect verdicts_in(bo)[..2] == ["On hold", "Taken"]
+    for title in ["Refunds", "Wallet"] {
+      bo.click("More for {title}")
+      expect not bo.is_visible("Release the hold") and not bo.is_visible("Put on hold")
+      bo.press("escape")
+    }
+
+    ann.click("More for Refunds")
+    ann.click("Release the hold")
+    expect verdicts_in(ann)[0] == "Taken" and ann.count(css(".hold")) == 0
+  })
+}
+
+test "a hold that arrives while its author is withdrawing an item doesn't stop them"
+    with scenarios, test_tabs {
+  play(() => {
+    crew = planning_crew()
+    tab = crew.bo.open_tab("/teams/{crew.id}")
+    tab.click("More for Wallet")
+    tab.click("Withdraw")
+    crew.ann.send(crew.holding("Wallet", "No budget"))
+    wait(2s)
+    tab.click("Withdraw it")
+    expect not crew.titles().has("Wallet")
+  })
+}
+
+test "a hold that was made in another tab is released at the first press"
+    with scenarios, test_tabs {
+  play(() => {
+    crew = planning_crew()
+    tab = crew.ann.open_tab("/teams/{crew.id}")
+    crew.ann.send(crew.holding("Wallet", "No budget"))
+    wait(2s)
+    tab.click("More for Wallet")
+    tab.click("Release the hold")
+    expect crew.item("Wallet").hold is none
   })
 }

@@ -1,14 +1,15 @@
 // What a member can do to one item of the list.
-import calls
+import calls { Seen }
 import icons { Icon }
 import widgets/dialog
 import widgets/menus
 import ../../share/item { Item }
 import ../../share/specialty { Specialty }
+import ../../src/holds
 import ../../src/items
-import ./item_dialogs { EstimateDialog, RewordDialog }
+import ./item_dialogs { EstimateDialog, HoldDialog, RewordDialog }
 
-type OpenDialog = estimate | reword
+type OpenDialog = estimate | reword | hold
 
 // `children` has more choices for the menu.
 pub view ItemButtons(
@@ -16,6 +17,7 @@ pub view ItemButtons(
   shown: Item,
   specialties: List<Specialty>,
   may_change: Bool,
+  may_hold: Bool,
   children: view(),
 ) {
   live title = shown.wording.title
@@ -46,6 +48,13 @@ pub view ItemButtons(
   <menus.Menu class="ghost icon small" aria-label="More for {@title}" disabled={not may_change}>
     view label() { <Icon name={icons.ellipsis}/> }
     children()
+    if may_hold and shown.hold is none {
+      <menus.MenuItem on.click={@open = :hold}>"Put on hold"</menus.MenuItem>
+    } else if may_hold {
+      <menus.MenuItem on.click={Server.holds.release(team_id, shown.id, Seen.of(shown.hold))}>
+        "Release the hold"
+      </menus.MenuItem>
+    }
     <menus.MenuItem on.click={@open = :reword}>"Reword"</menus.MenuItem>
     <menus.MenuItem on.click={withdraw()}>"Withdraw"</menus.MenuItem>
   </menus.Menu>
@@ -57,6 +66,7 @@ pub view ItemButtons(
       on.close={@open = none}
     />
     some(:reword) => <RewordDialog team_id={team_id} shown={shown} on.close={@open = none}/>
+    some(:hold) => <HoldDialog team_id={team_id} shown={shown} on.close={@open = none}/>
     none => {}
   }
 }

@@ -1,4 +1,4 @@
-// The forms that propose, estimate and reword an item.
+// The forms that propose, estimate, reword and hold an item.
 import calls { Edit }
 import editing { Draft }
 import form_state
@@ -6,6 +6,7 @@ import widgets/dialog
 import widgets/toasts
 import ../../share/item { Estimate, Item, Need, needs_of }
 import ../../share/specialty { Specialty }
+import ../../src/holds
 import ../../src/items
 import ./layout { DialogButtons, Field }
 import ./specialty_label { SpecialtyLabel }
@@ -121,6 +122,25 @@ pub view RewordDialog(team_id: Text, shown: Item, on.close) {
       <Field label="Title" value={edit @draft.title} required autofocus/>
       <label>"Notes" <textarea value={edit @draft.notes}></textarea></label>
       <DialogButtons accept="Save" on.cancel={on.close()}/>
+    </form>
+  </dialog.Dialog>
+}
+
+pub view HoldDialog(team_id: Text, shown: Item, on.close) {
+  <dialog.Dialog aria-label="Put an item on hold" on.close={on.close()}>
+    <hgroup>
+      <h2>"Put “{shown.wording.title}” on hold"</h2>
+      <p>"It keeps its rank and its estimate, but isn't taken until you release it."</p>
+    </hgroup>
+    <form
+      key={shown.id}
+      on.submit={
+        await Server.holds.hold(team_id, shown.id, form)
+        on.close()
+      }
+    >
+      <Field label="Reason" name="reason" required autocomplete="off" autofocus/>
+      <DialogButtons accept="Hold it" on.cancel={on.close()}/>
     </form>
   </dialog.Dialog>
 }

@@ -59,6 +59,7 @@ pub view RankedList(team_id: Text, shown: Outcome, changeable_ids: List<Text>, m
             row={row}
             specialties={shown.specialties}
             may_change={changeable_ids.has(row.id)}
+            is_owner={true}
           >
             <MoveChoices
               team_id={team_id}
@@ -78,6 +79,7 @@ pub view RankedList(team_id: Text, shown: Outcome, changeable_ids: List<Text>, m
               row={row}
               specialties={shown.specialties}
               may_change={changeable_ids.has(row.id)}
+              is_owner={false}
             />
           </li>
         }
@@ -92,6 +94,7 @@ view ItemRow(
   row: PlanRow,
   specialties: List<Specialty>,
   may_change: Bool,
+  is_owner: Bool,
   children: view(),
 ) {
   <PlanLine row={row} specialties={specialties}>
@@ -100,6 +103,7 @@ view ItemRow(
       shown={row.line.item}
       specialties={specialties}
       may_change={may_change}
+      may_hold={is_owner}
     >
       children()
     </ItemButtons>
