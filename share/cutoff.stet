@@ -3,7 +3,12 @@
 import ./days { Days }
 import ./item { Estimate, Item }
 
-pub type Verdict = taken | skipped(shortfalls: Map<Text, Days>) | unestimated | on_hold
+pub type Verdict =
+  | taken
+  | skipped(shortfalls: Map<Text, Days>)
+  | unestimated
+  | on_hold
+  | waiting(shortfalls: Map<Text, Days>)  // There are none if it would have fitted.
 
 // What became of one item.
 pub data Line { item: Item, verdict: Verdict }
@@ -33,30 +38,35 @@ pub fn walk(available: Map<Text, Days>, ranked: [Item]) -> List<Line> {
     used(result, specialty) <= days_of(available, specialty).units
   }
 
-  // Nothing is taken while it's on hold.
-  claim every line in result { line.verdict is not :taken or line.item.hold is none }
+  claim takes_nothing_blocked(result)
 
-  var left = copy available, lines = List<Line>()
+  var left = copy available, lines = List<Line>(), taken_ids = Set<Text>()
   for at, next in ranked {
     invariant lines.size == at
     invariant every i in 0..at { identical(lines[i].item, ranked[i]) }
     invariant every i in 0..at { is_right(available, lines[..i], lines[i]) }
+    invariant every id: Text { taken_ids.has(id) == is_taken_in(lines, id) }
     invariant every specialty: Text {
       0 <= days_of(left, specialty).units == room(available, lines, specialty)
     }
 
-    verdict = judge(left, next)
-    if verdict is :taken { use_up(edit left, next.estimate) }
+    verdict = judge(left, taken_ids, next)
+    if verdict is :taken {
+      use_up(edit left, next.estimate)
+      taken_ids.add(next.id)
+    }
+
     lines.push(Line { item: next, verdict })
   }
 
   lines
 }
 
-fn judge(left: Map<Text, Days>, next: Item) -> Verdict {
+fn judge(left: Map<Text, Days>, taken_ids: Set<Text>, next: Item) -> Verdict {
   if next.hold is not none { return :on_hold }
   if next.estimate.all((_, days) => days == 0) { return :unestimated }
   missing = shortfalls(left, next.estimate)
+  if not next.prerequisites.all(id => taken_ids.has(id)) { return :waiting(missing) }
   if missing.is_empty() { :taken } else { :skipped(missing) }
 }
 
@@ -102,23 +112,46 @@ spec fn room(available: Map<Text, Days>, lines: [Line], specialty: Str) -> Int {
   days_of(available, specialty).units - used(lines, specialty)
 }
 
-// An item that isn't on hold is taken just when it has an estimate that fits in what those above it
-// have left. Otherwise its verdict has each specialty that's short, with the exact amount, and no
-// other.
+pub spec fn is_taken_in(lines: [Line], id: Str) -> Bool {
+  any line in lines { line.verdict is :taken and line.item.id == id }
+}
+
+// No item is taken while it's on hold, or unless each of its prerequisites is taken above it.
+pub spec fn takes_nothing_blocked(lines: [Line]) -> Bool {
+  every i, line in lines {
+    if line.verdict is :taken {
+      line.item.hold is none and every id in line.item.prerequisites { is_taken_in(lines[..i], id) }
+    }
+  }
+}
+
+// An item has the first verdict that applies, of on hold, not estimated and waiting. Any other is
+// taken just when it fits in what those above it have left.
 pub spec fn is_right(available: Map<Text, Days>, above: [Line], line: Line) -> Bool {
   if line.item.hold is not none { return line.verdict is :on_hold }
-  is_estimated = any _, days in line.item.estimate { days > 0 }
+  if every _, days in line.item.estimate { days == 0 } { return line.verdict is :unestimated }
+  is_ready = every id in line.item.prerequisites { is_taken_in(above, id) }
   match line.verdict {
-    :on_hold => false
-    :unestimated => not is_estimated
-    :taken => is_estimated
-      and every specialty: Text { excess(available, above, line, specialty) <= 0 }
-    :skipped(short) => not short.is_empty() and every specialty: Text {
-      if short.get(specialty) is some(days) {
-        0 < days.units == excess(available, above, line, specialty)
-      } else {
-        excess(available, above, line, specialty) <= 0
-      }
+    :on_hold | :unestimated => false
+    :waiting(short) => not is_ready and are_shortfalls(available, above, line, short)
+    :taken => is_ready and every specialty: Text { excess(available, above, line, specialty) <= 0 }
+    :skipped(short) =>
+      is_ready and not short.is_empty() and are_shortfalls(available, above, line, short)
+  }
+}
+
+// These have each specialty that's short, with the exact amount, and no other.
+spec fn are_shortfalls(
+  available: Map<Text, Days>,
+  above: [Line],
+  line: Line,
+  short: Map<Text, Days>,
+) -> Bool {
+  every specialty: Text {
+    if short.get(specialty) is some(days) {
+      0 < days.units == excess(available, above, line, specialty)
+    } else {
+      excess(available, above, line, specialty) <= 0
     }
   }
 }

@@ -1,5 +1,5 @@
 import ./days { EnteredDays }
-import ./item { Wording }
+import ./item { Prerequisites, Wording }
 
 fn item_with(estimate: Estimate) -> Item {
   Item { id: "", wording: Wording { title: "Refunds" }, author: "Bo", estimate }
@@ -49,6 +49,42 @@ test "an item that's on hold uses up nothing, whether it fits, is short or has n
   held = Item { ..item_with(each(needing(2, 0), needing(9, 0), Map())), hold: "No budget" }
   expect walk(totals([("design", 3)]), [held, item_with(needing(3, 0))]).map(it => it.verdict)
     == [:on_hold, :taken]
+}
+
+fn after(id: Str, design: EnteredDays, prerequisites: Prerequisites) -> Item {
+  Item { ..item_with(needing(design, 0)), id, prerequisites }
+}
+
+fn with_five_days(ranked: [Item]) -> List<Verdict> {
+  walk(totals([("design", 5)]), ranked).map(line => line.verdict)
+}
+
+test "an item waits unless every prerequisite is taken above it, and then uses up nothing" {
+  expect with_five_days([after("a", 1, []), after("b", 1, ["a"]), after("c", 1, ["b", "a"])])
+    == [:taken, :taken, :taken]
+  expect with_five_days([after("a", 1, []), after("b", 4, ["a", "c"]), after("c", 4, [])])
+    == [:taken, :waiting(Map()), :taken]
+}
+
+test "an item waits for one that's skipped, not estimated, on hold or waiting" {
+  first = each(
+    after("a", 9, []),
+    after("a", 0, []),
+    Item { ..after("a", 1, []), hold: "No budget" },
+    after("a", 1, ["b"]),
+  )
+  expect with_five_days([first, after("b", 1, ["a"])])[1] == :waiting(Map())
+}
+
+test "a waiting item is short of what was left where it stands" {
+  expect with_five_days([after("a", 2, []), after("b", 4, ["c"]), after("c", 3, [])])
+    == [:taken, :waiting(totals([("design", 1)])), :taken]
+}
+
+test "being on hold or having no estimate comes before waiting" {
+  held = Item { ..after("a", 9, ["c"]), hold: "No budget" }
+  expect with_five_days([held, after("b", 0, ["c"]), after("c", 1, [])])
+    == [:on_hold, :unestimated, :taken]
 }
 
 expect verdicts(5, 5, []).is_empty()

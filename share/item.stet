@@ -12,6 +12,11 @@ pub data Wording { title: Title, notes: Notes = "" }
 // The days that an item needs, by specialty id.
 pub type Estimate = Map<Text, EnteredDays>
 
+pub const max_prerequisites = 10
+
+// The ids of the items that one comes after.
+pub type Prerequisites = List<Text> where it.size <= max_prerequisites
+
 // Why the product owner is keeping an item out of the sprint.
 pub type HoldReason = Text
   where not it.is_blank() and it.char_count() <= 120, "Enter a reason of up to 120 characters."
@@ -21,6 +26,7 @@ pub data Item {
   wording: Wording,
   author: Text,
   estimate: Estimate,
+  prerequisites: Prerequisites = [],
   hold: HoldReason? = none,
 }
 

@@ -25,6 +25,8 @@ pub fn outcome_of(proposed: Plan) -> Outcome {
     prove identical(result.lines.map(line => line.item), proposed.items)
   }
 
+  claim cutoff.takes_nothing_blocked(result.lines)
+
   // The chosen items never need more days of a specialty than its people have given.
   claim every id: Text { used(result.lines, id) <= given(result.contributions, id) }
 
@@ -85,7 +87,9 @@ pub fn Outcome.taken_count(self) -> Int {
   @lines.count(line => line.verdict is :taken)
 }
 
-pub fn Outcome.has_blocked_work(self) -> Bool { @lines.any(line => line.verdict is :on_hold) }
+pub fn Outcome.has_blocked_work(self) -> Bool {
+  @lines.any(line => line.verdict is :on_hold | :waiting(_))
+}
 
 // How many lines are above the cutoff, which is drawn after the last item that's taken.
 pub fn Outcome.lines_above_cutoff(self) -> Int {
@@ -98,7 +102,7 @@ pub fn Outcome.lines_above_cutoff(self) -> Int {
   (@lines.find_last_where(line => line.verdict is :taken) else return 0) + 1
 }
 
-// How many skipped items this specialty fell short for.
+// How many skipped or waiting items this specialty fell short for.
 pub fn Outcome.held_back_by(self, specialty_id: Str) -> Int {
   claim result == @lines.count(line => lacks(line, specialty_id))
 
@@ -131,7 +135,7 @@ fn Outcome.first_short_of(self, specialty_id: Str) -> Int {
 }
 
 fn is_short_of(line: Line, specialty_id: Str) -> Bool {
-  line.verdict is :skipped(shortfalls) and shortfalls.has(specialty_id)
+  line.verdict is :skipped(shortfalls) | :waiting(shortfalls) and shortfalls.has(specialty_id)
 }
 
 // ## What the cutoff is proved to say
@@ -139,7 +143,7 @@ fn is_short_of(line: Line, specialty_id: Str) -> Bool {
 // The claims keep their own version of `is_short_of`, so that a slip in that can't change them too.
 spec fn lacks(line: Line, specialty_id: Str) -> Bool {
   match line.verdict {
-    :skipped(shortfalls) => shortfalls.get(specialty_id) is not none
+    :skipped(shortfalls) | :waiting(shortfalls) => shortfalls.get(specialty_id) is not none
     :taken | :unestimated | :on_hold => false
   }
 }

@@ -2,7 +2,7 @@
 import icons { Icon }
 import locale
 import ../../share/cutoff { Line, Verdict }
-import ../../share/days { figure, in_words }
+import ../../share/days { Days, figure, in_words }
 import ../../share/item { Estimate }
 import ../../share/outcome { Outcome }
 import ../../share/specialty { Specialty }
@@ -71,12 +71,20 @@ view VerdictBadges(verdict: Verdict, specialties: List<Specialty>) {
       :taken => <span class="badge success"><Icon name={icons.check}/>"Taken"</span>
       :on_hold => <span class="badge"><Icon name={icons.pause}/>"On hold"</span>
       :unestimated => <span class="badge warning">"Not estimated"</span>
-      :skipped(shortfalls) => for one in specialties {
-        short = shortfalls.get(one.id) else continue
-        <span class="badge danger">"{one.name} short by {in_words(short)}"</span>
+      :skipped(shortfalls) => <Shortfalls shortfalls={shortfalls} specialties={specialties}/>
+      :waiting(shortfalls) => {
+        <span class="badge warning"><Icon name={icons.hourglass}/>"Waiting"</span>
+        <Shortfalls shortfalls={shortfalls} specialties={specialties}/>
       }
     }
   </div>
+}
+
+view Shortfalls(shortfalls: Map<Text, Days>, specialties: List<Specialty>) {
+  for one in specialties {
+    short = shortfalls.get(one.id) else continue
+    <span class="badge danger">"{one.name} short by {in_words(short)}"</span>
+  }
 }
 
 view Cutoff(reason: Str, ...p) {
