@@ -184,6 +184,8 @@ fn busy_crew(owner: TestClient, name: Str) -> Crew {
   crew.ann.send(Server.items.withdraw(crew.id, Seen.of(crew.item("{name} four"))))
   _ = crew.ann.send(crew.estimating("{name} two", [("QA", 2)]))
   _ = crew.ann.send(Server.items.reword(crew.id, two.id, Edit.of(two.wording, two.wording)))
+  crew.ann.send(crew.linking("{name} three", "{name} two"))
+  crew.ann.send(crew.unlinking("{name} three", "{name} two"))
   crew.ann.send(crew.holding("{name} three", "{name} reason"))
   crew.ann.send(crew.releasing("{name} three"))
   _ = crew.ann.send(Server.specialties.rename(crew.id, design.id, Edit.of("Design", "Design")))

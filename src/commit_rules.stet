@@ -139,7 +139,10 @@ pub fn are_saved_items(db: State, team_id: Str, listed: [Item]) -> Bool {
 
 pub fn is_saved_item(db: State, team_id: Str, one: Item) -> Bool {
   saved = inside(db.items.get((team_id, one.id))) else return false
-  one.wording == saved.wording and one.estimate == saved.estimate and one.hold == saved.hold
+  one.wording == saved.wording
+    and one.estimate == saved.estimate
+    and one.prerequisites == saved.prerequisites
+    and one.hold == saved.hold
 }
 
 pub fn is_saved_order(db: State, team_id: Str, ids: [Text]) -> Bool {

@@ -91,6 +91,7 @@ test "a commit has every item once, with its saved estimate and rank" {
   expect saving(it => { it.lines[0].item.estimate["design"] = 1 }) == not_a_copy
   expect saving(it => { it.lines[0].item.wording.notes = "In blue" }) == not_a_copy
   expect saving(it => { it.lines[3].item.hold = "No budget" }) == not_a_copy
+  expect saving(it => { it.lines[3].item.prerequisites = ["logo"] }) == not_a_copy
   expect saving(it => _ = it.lines.pop()) == not_a_copy
   expect saving(it => it.lines.push(copy it.lines[3])) == not_a_copy
   expect saving(it => { it.lines[3].item.id = "unknown" }) == not_a_copy

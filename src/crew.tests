@@ -13,6 +13,7 @@ import ./holds
 import ./invitations
 import ./items
 import ./planning
+import ./prerequisites
 import ./roster
 import ./specialties
 import ./teams
@@ -87,6 +88,23 @@ pub fn Crew.estimating(self, title: Str, amounts: [(Str, EnteredDays)]) -> Expor
   Server.items.set_estimate(@id, found.id, Edit.of(was, @needs(amounts)))
 }
 
+// The call that makes the first item come after the second.
+pub fn Crew.linking(self, title: Str, earlier: Str) -> ExportCall<()> {
+  Server.prerequisites.add(@id, @item(title).id, @item(earlier).id)
+}
+
+pub fn Crew.unlinking(self, title: Str, earlier: Str) -> ExportCall<()> {
+  Server.prerequisites.remove(@id, @item(title).id, @item(earlier).id)
+}
+
+// The titles of an item's prerequisites, in rank order.
+pub fn Crew.prerequisites_of(self, title: Str) -> List<Text> {
+  ids = @item(title).prerequisites
+  found = @plan().items.filter(it => ids.has(it.id)).map(it => Text(it.wording.title))
+  expect found.size == ids.size
+  found
+}
+
 pub fn Crew.holding(self, title: Str, reason: HoldReason) -> ExportCall<()> {
   Server.holds.hold(@id, @item(title).id, reason)
 }
@@ -132,6 +150,27 @@ pub fn planning_crew() -> Crew {
   crew.propose("Receipts", [("Design", 2), ("Backend", 4)])
   crew.propose("Wallet", [("Design", 2), ("Backend", 2)])
   crew.propose("Dark mode", [])
+  crew
+}
+
+// A plan in which work has to wait. Backend has 8 days, and Frontend 6.
+//
+//     Refund API   taken, which leaves Backend 3
+//     Ledger       skipped, since Backend is 1 short
+//     Gift screen  waiting for Ledger
+//     Dark mode    taken, which leaves Frontend 3
+//     Gift email   waiting for Gift screen
+pub fn gift_crew() -> Crew {
+  crew = new_crew()
+  crew.give(crew.bo, "Backend", 8)
+  crew.give(crew.cy, "Frontend", 6)
+  crew.propose("Refund API", [("Backend", 5)])
+  crew.propose("Ledger", [("Backend", 4)])
+  crew.propose("Gift screen", [("Frontend", 4)])
+  crew.propose("Dark mode", [("Frontend", 3)])
+  crew.propose("Gift email", [("Frontend", 1)])
+  crew.bo.send(crew.linking("Gift screen", "Ledger"))
+  crew.bo.send(crew.linking("Gift email", "Gift screen"))
   crew
 }
 

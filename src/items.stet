@@ -20,8 +20,8 @@ pub fn shown(db: State, viewer: Viewer, id: Str) -> Item {
     result.id == id and commit_rules.is_saved_item(db, viewer.team_id, result)
   }
 
-  SavedItem { wording, author_id, estimate, hold } = access.item(db, viewer, id)
-  Item { id, wording, author: account.name_of(db, author_id), estimate, hold }
+  SavedItem { wording, author_id, estimate, prerequisites, hold } = access.item(db, viewer, id)
+  Item { id, wording, author: account.name_of(db, author_id), estimate, prerequisites, hold }
 }
 
 // They're in the order in which they were proposed.

@@ -17,6 +17,7 @@ import ./invitations
 import ./items
 import ./plan_rules { inside }
 import ./planning
+import ./prerequisites
 import ./roster
 import ./specialties
 import ./sprints
@@ -29,6 +30,7 @@ const no_such_link = "That invitation no longer works. Ask the product owner for
 // The arguments that a caller chooses, apart from the team's id.
 pub data Asked {
   text: Text,
+  other_id: Text,
   number: Int,
   before: Text?,
   wording: Wording,
@@ -87,6 +89,8 @@ pub fn outsiders_change_nothing(
     and is_refused(() => _ = items.set_estimate(user, edit db, team_id, id, asked.new_needs))
     and is_refused(() => items.withdraw(user, edit db, team_id, asked.seen_item))
     and is_refused(() => planning.move(user, edit db, team_id, id, asked.before))
+    and is_refused(() => prerequisites.add(user, edit db, team_id, id, asked.other_id))
+    and is_refused(() => prerequisites.remove(user, edit db, team_id, id, asked.other_id))
     and is_refused(() => roster.hand_over(user, edit db, edit tx, team_id, id))
     and is_refused(() => roster.leave(user, edit db, team_id))
     and is_refused(() => roster.remove(user, edit db, team_id, id))

@@ -11,6 +11,7 @@ import ./invitations
 import ./items
 import ./people
 import ./planning
+import ./prerequisites
 import ./reset
 import ./roster
 import ./specialties
@@ -36,6 +37,7 @@ pub fn add(edit router: backend.Router) {
   items.add_routes(edit router)
   people.add_routes(edit router)
   planning.add_routes(edit router)
+  prerequisites.add_routes(edit router)
   reset.add_routes(edit router)
   roster.add_routes(edit router)
   specialties.add_routes(edit router)

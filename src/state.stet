@@ -5,7 +5,7 @@ import server/private_rows { Private }
 import server/saved_state
 import server/store
 import ../share/days { EnteredDays }
-import ../share/item { Estimate, HoldReason, Wording }
+import ../share/item { Estimate, HoldReason, Prerequisites, Wording }
 import ../share/outcome { Outcome }
 import ../share/specialty { SpecialtyName }
 import ../share/sprint { Dates, Goal }
@@ -13,6 +13,7 @@ import ./access { Invited }
 import ./commit_rules
 import ./limit_rules
 import ./plan_rules
+import ./prerequisite_rules
 import ./references
 import ./roles { Role }
 import ./team_rules
@@ -52,6 +53,7 @@ pub data SavedItem {
   wording: Wording,
   author_id: Text,
   estimate: Estimate,
+  prerequisites: Prerequisites = [],
   hold: HoldReason? = none,
 }
 
@@ -309,6 +311,11 @@ pub State is saved_state.Stored {
       references.offers_keep_their_members(before, after),
     )
     proved require kept_givers
+
+    checks.guard_rule(
+      "prerequisites never form a loop",
+      prerequisite_rules.add_no_loop(before, after),
+    )
   }
 }
 

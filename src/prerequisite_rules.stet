@@ -1,0 +1,34 @@
+// The rules about which items come after which. `State.invariants` runs them after every change,
+// and on all the rows when a new release starts.
+import server/private_rows { Private }
+import ../share/item { Prerequisites }
+import ./plan_rules { inside }
+import ./state { ItemRows, SavedItem, State }
+
+pub fn prerequisites_in(row: Private<SavedItem>?) -> Prerequisites {
+  inside(row)?.prerequisites else []
+}
+
+// Only a new prerequisite can make a loop.
+pub fn add_no_loop(before: State, after: State) -> Bool {
+  var team_ids = Set<Text>()
+  _ = after.items.all_changes(before.items, ((team_id, _), old_row, new_row) => {
+    had = prerequisites_in(old_row)
+    if not prerequisites_in(new_row).all(id => had.has(id)) { team_ids.add(team_id) }
+    true
+  })
+
+  team_ids.all(team_id => can_all_be_done(after.items, team_id))
+}
+
+// Crosses off each item that has nothing left to wait for, which never happens to one in a loop.
+fn can_all_be_done(rows: ItemRows, team_id: Str) -> Bool {
+  var left = Map.of(rows.keys_in(:under(team_id)), key => (key.1, prerequisites_in(rows.get(key))))
+  while not left.is_empty() {
+    ready = left.keys().filter(id => not left[id].any(earlier => left.has(earlier)))
+    if ready.is_empty() { return false }
+    for id in ready { _ = left.swap_remove(id) }
+  }
+
+  true
+}

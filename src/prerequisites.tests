@@ -1,0 +1,97 @@
+import tasks
+import server/scenarios
+import ../share/item { Title }
+import ./crew { gift_crew, new_crew }
+import ./main { play }
+
+test "any member adds and removes a prerequisite, and rewording keeps it" with scenarios {
+  play(() => {
+    crew = gift_crew()
+    crew.cy.send(crew.linking("Gift screen", "Dark mode"))
+    _ = crew.bo.send(crew.rewording("Gift screen", "Gift page"))
+    _ = crew.cy.send(crew.estimating("Gift page", [("Frontend", 2)]))
+    expect crew.prerequisites_of("Gift page") == ["Ledger", "Dark mode"]
+    expect crew.prerequisites_of("Gift email") == ["Gift page"]
+    crew.cy.send(crew.unlinking("Gift page", "Ledger"))
+    expect crew.prerequisites_of("Gift page") == ["Dark mode"]
+  })
+}
+
+test "adding one that's there, or removing one that isn't, changes nothing" with scenarios {
+  play(() => {
+    crew = gift_crew()
+    before = crew.plan()
+    crew.cy.send(crew.linking("Gift screen", "Ledger"))
+    crew.cy.send(crew.unlinking("Gift email", "Ledger"))
+    expect crew.plan() == before
+  })
+}
+
+test "a loop, the item itself, a withdrawn item and another team's are all refused" with scenarios {
+  play(() => {
+    crew = gift_crew()
+    other = crew.with_new_team("Search")
+    other.propose("Filters", [])
+    (late, ledger) = (crew.linking("Ledger", "Dark mode"), crew.item("Ledger"))
+    crew.bo.send(crew.withdrawing("Dark mode"))
+    before = crew.plan()
+
+    expect crew.bo.send(crew.linking("Ledger", "Gift email")) fails e
+      and e.message == "“Gift email” already comes after “Ledger”, so that would make a loop."
+    expect crew.bo.send(crew.linking("Ledger", "Gift screen")) fails e
+      and e.message == "“Gift screen” already comes after “Ledger”, so that would make a loop."
+    expect crew.bo.send(crew.linking("Ledger", "Ledger")) fails e
+      and e.message == "An item can't come after itself."
+    for call in [late, Server.prerequisites.add(crew.id, ledger.id, other.item("Filters").id)] {
+      expect crew.bo.send(call) fails e
+        and e.message == "That item has been withdrawn, or committed to a sprint."
+    }
+
+    expect crew.plan() == before
+  })
+}
+
+test "an eleventh is refused, and one that would also make a loop says that" with scenarios {
+  play(() => {
+    crew = new_crew()
+    titles = List.filled_by(13, i => Title("Item {i}"))
+    for title in titles { crew.propose(title, []) }
+    for title in titles[1..11] { crew.cy.send(crew.linking("Item 0", title)) }
+    crew.cy.send(crew.linking("Item 12", "Item 0"))
+    before = crew.plan()
+    crew.cy.send(crew.linking("Item 0", "Item 10"))
+    expect crew.cy.send(crew.linking("Item 0", "Item 11")) fails e
+      and e.message == "An item can come after 10 others at most."
+    expect crew.cy.send(crew.linking("Item 0", "Item 12")) fails e and e.message.ends_with("loop.")
+    expect crew.plan() == before and crew.prerequisites_of("Item 0").size == 10
+  })
+}
+
+test "of two people who link a pair in opposite ways at once, exactly one succeeds" with scenarios {
+  play(() => {
+    crew = gift_crew()
+    (bos, cys) = (crew.linking("Dark mode", "Refund API"), crew.linking("Refund API", "Dark mode"))
+    simulate(only: [], () => {
+      replies = tasks.map_index(2, i => if i == 0 {
+        crew.bo.post_call(bos)
+      } else {
+        crew.cy.post_call(cys)
+      })
+
+      saved = ["Dark mode", "Refund API"].map(title => crew.prerequisites_of(title).size == 1)
+      expect saved[0] != saved[1] and replies.map(reply => reply.status() == 200) == saved
+      expect replies.any(reply => reply.contains("would make a loop"))
+    })
+  })
+}
+
+test "two people who add different prerequisites at once both keep theirs" with scenarios {
+  play(() => {
+    crew = gift_crew()
+    (bos, cys) = (crew.linking("Gift email", "Ledger"), crew.linking("Gift email", "Dark mode"))
+    simulate(only: [], () => {
+      _ = tasks.map_index(2, i => if i == 0 { crew.bo.send(bos) } else { crew.cy.send(cys) })
+      expect crew.prerequisites_of("Gift email") == ["Ledger", "Gift screen", "Dark mode"]
+    })
+  })
+}
