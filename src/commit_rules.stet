@@ -1,5 +1,6 @@
 // The rules that tie a commit to the team's saved rows. `State.rules` names them, and runs them
 // after every change. They don't call the code that gathers a plan, which is proved against them.
+import server/private_rows { Private }
 import ../share/cutoff { Line }
 import ../share/item { Item }
 import ../share/outcome { Outcome }
@@ -7,7 +8,7 @@ import ../share/plan { Contribution, Plan }
 import ../share/specialty { Specialty }
 import ../share/sprint { Sprint }
 import ./plan_rules { inside }
-import ./state { ItemRows, NextSprint, Offer, State }
+import ./state { ItemRows, NextSprint, Offer, SavedItem, State }
 
 pub fn copies_the_rows(before: State, after: State) -> Bool {
   after.commitments.all_changes(before.commitments, ((team_id, number), _, new_row) => {
@@ -37,7 +38,11 @@ fn has_lost_just_the_taken(before: State, after: State, team_id: Str, lines: [Li
   claim if is_without_taken(after.items, before.items, team_id, lines) { result }
 
   before.items.keys_in(:under(team_id)).all(key => {
-    after.items.get(key) == if takes(lines, key.1) { none } else { before.items.get(key) }
+    if takes(lines, key.1) {
+      after.items.get(key) is none
+    } else {
+      is_left_over(after.items.get(key), before.items.get(key), lines)
+    }
   }) and after.items.keys_in(:under(team_id)).all(key => before.items.has(key))
 }
 
@@ -49,12 +54,23 @@ pub spec fn is_without_taken(
 ) -> Bool {
   opaque
   every key: (Text, Text) {
-    if key.0 == team_id and takes(lines, key.1) {
+    if key.0 != team_id {
+      identical(rows.row(key), old_rows.row(key))
+    } else if takes(lines, key.1) or old_rows.row(key) is none {
       rows.row(key) is none
     } else {
-      identical(rows.row(key), old_rows.row(key))
+      is_left_over(rows.row(key), old_rows.row(key), lines)
     }
   }
+}
+
+// An item that stays loses the prerequisites that were taken, and nothing else.
+fn is_left_over(row: Private<SavedItem>?, old_row: Private<SavedItem>?, lines: [Line]) -> Bool {
+  (some(now), some(was)) = (inside(row), inside(old_row)) else return false
+  row?.owner == old_row?.owner
+    and now == SavedItem { ..was, prerequisites: now.prerequisites }
+    and now.prerequisites.all(id => was.prerequisites.has(id) and not takes(lines, id))
+    and was.prerequisites.all(id => now.prerequisites.has(id) or takes(lines, id))
 }
 
 fn takes(lines: [Line], item_id: Str) -> Bool {

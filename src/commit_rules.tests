@@ -1,4 +1,5 @@
 import ../share/days { Days }
+import ../share/item { HoldReason, Prerequisites }
 import ../share/sprint { dates }
 import ./state {
   Ranking, put_commitment, put_item, refusal_in, sample_item, sample_line, sample_outcome,
@@ -107,14 +108,43 @@ test "a commit takes each item that still fits, and has the others' shortfalls" 
   expect saving(it => { it.lines[3].verdict = :taken }) == not_the_walk
 }
 
+const wrong_list = "a commit removes just the taken items, from the list and from its prerequisites"
+
 test "a commit removes just the taken items, and leaves the others as they were" {
-  wrong_list = "a commit removes just the taken items, and leaves the others as they were"
   expect leaving(db => put_item(edit db, "logo", sample_item("bo"))) == wrong_list
   expect leaving(db => db.items.remove(("t", "banner"))) == wrong_list
   expect leaving(db => db.items.remove(("t", "icon"))) == wrong_list
   expect leaving(db => put_item(edit db, "banner", sample_item("bo", 0))) == wrong_list
   expect leaving(db => put_item(edit db, "flyer", sample_item("ann"))) == wrong_list
   expect leaving(db => db.rankings.remove("t")) == wrong_list
+}
+
+// Before the commit, the icon is on hold, and comes after the poster and the banner.
+fn leaving_icon_with(prerequisites: Prerequisites, hold: HoldReason?) -> Text? {
+  var before = planned_state(), agreed = true_outcome()
+  icon = SavedItem {
+    ..sample_item("bo", 0),
+    prerequisites: ["poster", "banner"],
+    hold: "No budget",
+  }
+
+  put_item(edit before, "icon", icon)
+  agreed.lines[3] = Line {
+    item: Item { ..agreed.lines[3].item, prerequisites: icon.prerequisites, hold: icon.hold },
+    verdict: :on_hold,
+  }
+
+  refusal_in(before, "ann", db => {
+    commit_by_hand(edit db, agreed)
+    put_item(edit db, "icon", SavedItem { ..icon, prerequisites, hold })
+  })
+}
+
+test "an item that stays keeps its hold, and just the prerequisites that weren't taken" {
+  expect leaving_icon_with(["banner"], "No budget") is none
+  expect leaving_icon_with(["banner"], none) == wrong_list
+  expect leaving_icon_with([], "No budget") == wrong_list
+  expect leaving_icon_with(["poster", "banner"], "No budget") == wrong_list
 }
 
 test "a commit clears everyone's days" {

@@ -13,7 +13,7 @@ import ./commit_limit
 import ./commit_rules
 import ./plan_rules
 import ./planning
-import ./state { Commitment, ItemRows, NextSprint, State }
+import ./state { Commitment, ItemRows, NextSprint, SavedItem, State }
 
 // `seen` comes from the browser, so it's only compared. What's saved is worked out from the rows.
 export mutation commit(user: User, edit db: State, edit tx: Tx, team_id: Text, seen: Seen<Plan>) {
@@ -46,7 +46,7 @@ export mutation commit(user: User, edit db: State, edit tx: Tx, team_id: Text, s
   }
 
   db.commitments.insert((team_id, agreed.sprint.number), Private(team_id, saved))
-  open_following_sprint(edit db, team_id, agreed)
+  open_following_sprint(edit db, viewer, agreed)
   prove seen.value.sprint.number == agreed.sprint.number
   prove plan_rules.inside(db.commitments.row((team_id, agreed.sprint.number))) is some(kept)
     and identical(kept.outcome.lines, agreed.lines)
@@ -99,26 +99,32 @@ fn outcome_to_commit(seen: Seen<Plan>, current: Plan, now: Moment) -> Outcome {
   agreed
 }
 
-// What was skipped stays in the list, in its order, and everyone is asked for their days again.
-fn open_following_sprint(edit db: State, team_id: Str, agreed: Outcome) {
-  claim commit_rules.is_without_taken(db.items, (old db).items, team_id, agreed.lines)
+// What wasn't taken stays in the list, in its order, and everyone is asked for their days again.
+fn open_following_sprint(edit db: State, viewer: Viewer, agreed: Outcome) {
+  claim commit_rules.is_without_taken(db.items, (old db).items, viewer.team_id, agreed.lines)
 
-  remove_taken(edit db.items, team_id, agreed.lines)
-  availability.clear_days(edit db.offers, team_id)
+  remove_taken(edit db.items, viewer, agreed.lines)
+  availability.clear_days(edit db.offers, viewer.team_id)
   following = NextSprint {
     number: agreed.sprint.number + 1,
     dates: agreed.sprint.dates.following(),
   }
 
-  db.next_sprints.put(team_id, following)
+  db.next_sprints.put(viewer.team_id, following)
 }
 
-fn remove_taken(edit rows: ItemRows, team_id: Str, lines: [Line]) {
-  claim commit_rules.is_without_taken(rows, old rows, team_id, lines)
+// What was taken counts as done, so nothing has to wait for it any longer.
+fn remove_taken(edit rows: ItemRows, viewer: Viewer, lines: [Line]) {
+  claim commit_rules.is_without_taken(rows, old rows, viewer.team_id, lines)
 
-  for done, line in lines {
-    invariant commit_rules.is_without_taken(rows, old rows, team_id, lines[..done])
-
-    if line.verdict is :taken { rows.remove((team_id, line.item.id)) }
+  taken_ids = lines.filter(line => line.verdict is :taken).map(line => line.item.id)
+  for key in rows.keys_in(:under(viewer.team_id)) {
+    saved = viewer.open(rows.get(key) else panic("the key was just listed"))
+    if taken_ids.has(key.1) {
+      rows.remove(key)
+    } else if saved.prerequisites.any(id => taken_ids.has(id)) {
+      prerequisites = saved.prerequisites.filter(id => not taken_ids.has(id))
+      rows.put(key, Private(viewer.team_id, SavedItem { ..saved, prerequisites }))
+    }
   }
 }

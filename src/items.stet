@@ -8,6 +8,7 @@ import ./access
 import ./access { Viewer }
 import ./account
 import ./commit_rules
+import ./planning
 import ./references
 import ./specialties
 import ./state { SavedItem, State }
@@ -91,7 +92,17 @@ export mutation withdraw(user: User, edit db: State, team_id: Text, seen: Seen<I
 
   // A hold stops no other change, even one that's newer than their screen.
   seen.check_unchanged(Item { ..shown(db, viewer, id), hold: seen.value.hold })
+  check_none_comes_after(db, viewer, id)
   db.items.remove((team_id, id))
+}
+
+fn check_none_comes_after(db: State, viewer: Viewer, id: Text) {
+  for other_id in planning.ranked_ids(db, viewer.team_id) {
+    other = access.item(db, viewer, other_id)
+    if other.prerequisites.has(id) {
+      fail calls.invalid("“{other.wording.title}” comes after this, so it has to stay.")
+    }
+  }
 }
 
 // A saved estimate has only the specialties that the item needs some of.

@@ -46,7 +46,7 @@ export mutation move(user: User, edit db: State, team_id: Text, id: Text, before
   db.rankings.put(team_id, Ranking { item_ids })
 }
 
-fn ranked_ids(db: State, team_id: Str) -> List<Text> {
+pub fn ranked_ids(db: State, team_id: Str) -> List<Text> {
   claim every id in result { db.items.row((team_id, id)) is not none }
   claim commit_rules.is_saved_order(db, team_id, result)
 

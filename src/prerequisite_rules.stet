@@ -9,6 +9,22 @@ pub fn prerequisites_in(row: Private<SavedItem>?) -> Prerequisites {
   inside(row)?.prerequisites else []
 }
 
+pub fn stay_listed(before: State, after: State) -> Bool {
+  after.items.all_changes(before.items, ((team_id, id), old_row, new_row) => {
+    if new_row is none { return none_comes_after(after.items, team_id, id) }
+    had = prerequisites_in(old_row)
+    prerequisites_in(new_row).all(it => had.has(it) or after.items.has((team_id, it)))
+  })
+}
+
+fn none_comes_after(rows: ItemRows, team_id: Str, id: Text) -> Bool {
+  claim result == every key: (Text, Text) {
+    key.0 != team_id or not prerequisites_in(rows.row(key)).has(id)
+  }
+
+  rows.keys_in(:under(team_id)).all(key => not prerequisites_in(rows.get(key)).has(id))
+}
+
 // Only a new prerequisite can make a loop.
 pub fn add_no_loop(before: State, after: State) -> Bool {
   var team_ids = Set<Text>()

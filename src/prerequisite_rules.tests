@@ -30,3 +30,15 @@ test "prerequisites never form a loop" {
 
   expect refusal_of(db => put_after(edit db, "icon", ["logo", "banner", "poster"])) is none
 }
+
+test "prerequisites are items in the same team's list" {
+  unlisted = "prerequisites are items in the same team's list"
+  expect refusal_of(db => put_after(edit db, "icon", ["logo", "gone"])) == unlisted
+  expect refusal_of(db => db.items.remove(("t", "banner"))) == unlisted
+  expect refusal_of(db => db.items.remove(("t", "poster"))) is none
+  expect refusal_of(db => db.remove_team("t")) is none
+
+  var before = chained_state()
+  before.items.put(("closed", "flyer"), Private("closed", sample_item("di")))
+  expect refusal_in(before, "ann", db => put_after(edit db, "icon", ["flyer"])) == unlisted
+}

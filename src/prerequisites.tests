@@ -3,6 +3,7 @@ import server/scenarios
 import ../share/item { Title }
 import ./crew { gift_crew, new_crew }
 import ./main { play }
+import ./planning
 
 test "any member adds and removes a prerequisite, and rewording keeps it" with scenarios {
   play(() => {
@@ -93,5 +94,62 @@ test "two people who add different prerequisites at once both keep theirs" with 
       _ = tasks.map_index(2, i => if i == 0 { crew.bo.send(bos) } else { crew.cy.send(cys) })
       expect crew.prerequisites_of("Gift email") == ["Ledger", "Gift screen", "Dark mode"]
     })
+  })
+}
+
+// ## Leaving the list
+
+fn staying_for(title: Str) -> Text { "“{title}” comes after this, so it has to stay." }
+
+test "an item can't be withdrawn while others come after it" with scenarios {
+  play(() => {
+    crew = gift_crew()
+    crew.bo.send(crew.linking("Dark mode", "Ledger"))
+    before = crew.plan()
+    expect crew.bo.send(crew.withdrawing("Ledger")) fails e
+      and e.message == staying_for("Gift screen")
+    expect crew.plan() == before
+
+    crew.bo.send(crew.withdrawing("Gift email"))
+    crew.bo.send(crew.withdrawing("Gift screen"))
+    expect crew.bo.send(crew.withdrawing("Ledger")) fails e
+      and e.message == staying_for("Dark mode")
+    crew.cy.send(crew.unlinking("Dark mode", "Ledger"))
+    crew.bo.send(crew.withdrawing("Ledger"))
+    expect crew.titles() == ["Refund API", "Dark mode"]
+  })
+}
+
+test "that refusal names the highest ranked, and not the oldest" with scenarios {
+  play(() => {
+    crew = gift_crew()
+    crew.bo.send(crew.linking("Dark mode", "Ledger"))
+    crew.ann.send(Server.planning.move(crew.id, crew.item("Dark mode").id, crew.item("Ledger").id))
+    expect crew.ann.send(crew.withdrawing("Ledger")) fails e
+      and e.message == staying_for("Dark mode")
+  })
+}
+
+test "of a withdrawal and a new prerequisite that race, exactly one is saved" with scenarios {
+  play(() => {
+    crew = gift_crew()
+    racing = [crew.withdrawing("Dark mode"), crew.linking("Ledger", "Dark mode")]
+    simulate(only: [], () => {
+      replies = tasks.map_index(2, i => crew.bo.post_call(racing[i]))
+      expect replies.count(reply => reply.status() == 200) == 1
+      expect replies.all(reply => reply.status() < 500)
+      expect crew.titles().has("Dark mode") == (crew.prerequisites_of("Ledger") == ["Dark mode"])
+    })
+  })
+}
+
+test "what a commit takes stops being a prerequisite, and the rest stay" with scenarios {
+  play(() => {
+    crew = gift_crew()
+    crew.bo.send(crew.linking("Gift screen", "Dark mode"))
+    crew.bo.send(crew.linking("Ledger", "Refund API"))
+    crew.ann.send(crew.committing())
+    expect crew.titles().map(title => crew.prerequisites_of(title))
+      == [[], ["Ledger"], ["Gift screen"]]
   })
 }

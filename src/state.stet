@@ -234,7 +234,7 @@ pub State is saved_state.Stored {
     )
 
     kept_list = tx.keeps_rule(
-      "a commit removes just the taken items, and leaves the others as they were",
+      "a commit removes just the taken items, from the list and from its prerequisites",
       commit_rules.removes_just_what_is_taken(before, after),
     )
     proved require kept_list
@@ -311,6 +311,12 @@ pub State is saved_state.Stored {
       references.offers_keep_their_members(before, after),
     )
     proved require kept_givers
+
+    kept_prerequisites = checks.keeps_rule(
+      "prerequisites are items in the same team's list",
+      prerequisite_rules.stay_listed(before, after),
+    )
+    proved require kept_prerequisites
 
     checks.guard_rule(
       "prerequisites never form a loop",
