@@ -91,6 +91,27 @@ pub fn Outcome.has_blocked_work(self) -> Bool {
   @lines.any(line => line.verdict is :on_hold | :waiting(_))
 }
 
+// The positions of a line's prerequisites, in rank order.
+pub fn Outcome.prerequisites_of(self, at: Int) -> List<Int> {
+  require 0 <= at < @lines.size
+
+  ids = @lines[at].item.prerequisites
+  var found = List<Int>()
+  for i, line in @lines {
+    if ids.has(line.item.id) { found.push(i) }
+  }
+
+  found
+}
+
+// The positions of those that it's waiting for.
+pub fn Outcome.awaited_by(self, at: Int) -> List<Int> {
+  require 0 <= at < @lines.size
+
+  if @lines[at].verdict is not :waiting(_) { return [] }
+  @prerequisites_of(at).filter(i => i >= at or @lines[i].verdict is not :taken)
+}
+
 // How many lines are above the cutoff, which is drawn after the last item that's taken.
 pub fn Outcome.lines_above_cutoff(self) -> Int {
   claim 0 <= result <= @lines.size

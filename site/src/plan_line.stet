@@ -6,10 +6,18 @@ import ../../share/days { Days, figure, in_words }
 import ../../share/item { Estimate }
 import ../../share/outcome { Outcome }
 import ../../share/specialty { Specialty }
+import ./prerequisite_names { Prerequisite, PrerequisiteNames, prerequisites_at }
 import ./specialty_label { SpecialtyLabel }
 
 // All that a row draws. The cutoff is part of a row, since a sortable list has nothing but rows.
-pub data PlanRow { key id: Text, rank: Int, line: Line, cutoff_above: Text?, cutoff_below: Text? }
+pub data PlanRow {
+  key id: Text,
+  rank: Int,
+  line: Line,
+  prerequisites: List<Prerequisite>,
+  cutoff_above: Text?,
+  cutoff_below: Text?,
+}
 
 pub fn rows_of(shown: Outcome) -> List<PlanRow> {
   (above, reason) = (shown.lines_above_cutoff(), cutoff_reason(shown))
@@ -17,6 +25,7 @@ pub fn rows_of(shown: Outcome) -> List<PlanRow> {
     id: shown.lines[i].item.id,
     rank: i + 1,
     line: shown.lines[i],
+    prerequisites: prerequisites_at(shown, i),
     cutoff_above: if above == 0 and i == 0 { reason } else { none },
     cutoff_below: if above == i + 1 { reason } else { none },
   })
@@ -35,7 +44,13 @@ pub fn cutoff_reason(shown: Outcome) -> Text {
 }
 
 // `children` has the row's buttons.
-pub view PlanLine(row: PlanRow, specialties: List<Specialty>, children: view()) {
+pub view PlanLine(
+  row: PlanRow,
+  specialties: List<Specialty>,
+  may_rank: Bool = false,
+  on.move_above: Text,
+  children: view(),
+) {
   live wording = row.line.item.wording
   live verdict = row.line.verdict
 
@@ -46,6 +61,11 @@ pub view PlanLine(row: PlanRow, specialties: List<Specialty>, children: view()) 
       <h3>{@wording.title}</h3>
       if not @wording.notes.is_blank() { <p class="notes">{@wording.notes}</p> }
       <Needs estimate={row.line.item.estimate} specialties={specialties}/>
+      <PrerequisiteNames
+        listed={row.prerequisites}
+        may_rank={may_rank}
+        on.move_above={on.move_above(value)}
+      />
       if row.line.item.hold is some(reason) { <p class="hold">"On hold: {reason}"</p> }
     </div>
     <VerdictBadges verdict={@verdict} specialties={specialties}/>

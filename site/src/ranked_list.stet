@@ -24,7 +24,7 @@ pub view RankedList(team_id: Text, shown: Outcome, changeable_ids: List<Text>, m
       <hgroup>
         <h2>"Ranked work"</h2>
         <p>
-          "Each item in turn is taken if all of it still fits."
+          "Each item in turn is taken if all of it still fits, unless it's waiting or on hold."
           if may_rank { " Drag to reorder." }
         </p>
       </hgroup>
@@ -97,7 +97,12 @@ view ItemRow(
   is_owner: Bool,
   children: view(),
 ) {
-  <PlanLine row={row} specialties={specialties}>
+  <PlanLine
+    row={row}
+    specialties={specialties}
+    may_rank={is_owner}
+    on.move_above={Server.planning.move(team_id, value, row.id)}
+  >
     <ItemButtons
       team_id={team_id}
       shown={row.line.item}
