@@ -24,6 +24,9 @@ fieldset[name=code] { display: contents }
 
 .field-grid { display: grid; grid-template-columns: repeat(auto-fit, minmax(5.25rem, 1fr)); overflow-wrap: anywhere; gap: 0.75rem }
 
+/* An item's title can be longer than a phone is wide. */
+dialog :is(h2, .alert, .multi-select), .floating-panel [role=option] { white-space: normal; overflow-wrap: anywhere }
+
 /* A plan has its ranked list, and beside that the days behind it. */
 .plan { display: grid; grid-template-columns: minmax(0, 1fr) 19rem; align-items: start; gap: 2rem }
 .plan-list { display: grid; gap: 0.375rem; margin: 0; padding: 0; list-style: none }

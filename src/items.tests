@@ -76,7 +76,9 @@ test "a member proposes, estimates, rewords and withdraws an item" with scenario
     tab.type("Backend", "6.5")
     tab.click("Propose")
     expect verdicts_in(tab) == ["Backend short by 1.5 days"]
-    expect not crew.cy.open_tab("/teams/{crew.id}").is_visible("More for Refunds")
+    not_author = crew.cy.open_tab("/teams/{crew.id}")
+    not_author.click("More for Refunds")
+    expect not_author.texts(css("[role=menuitem]")) == ["Prerequisites"]
 
     tab.click("Estimate Refunds")
     tab.type("Backend", "5")

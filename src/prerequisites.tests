@@ -1,7 +1,8 @@
 import tasks
-import server/scenarios
+import test_tabs { BrowserTab, css }
+import server/scenarios { TestClient, wait }
 import ../share/item { Title }
-import ./crew { gift_crew, new_crew }
+import ./crew { Crew, gift_crew, new_crew }
 import ./main { play }
 import ./planning
 
@@ -151,5 +152,88 @@ test "what a commit takes stops being a prerequisite, and the rest stay" with sc
     crew.ann.send(crew.committing())
     expect crew.titles().map(title => crew.prerequisites_of(title))
       == [[], ["Ledger"], ["Gift screen"]]
+  })
+}
+
+// ## Through the page
+
+fn choosing_for(crew: Crew, member: TestClient, title: Str) -> BrowserTab {
+  tab = member.open_tab("/teams/{crew.id}")
+  tab.click("More for {title}")
+  tab.click("Prerequisites")
+  tab
+}
+
+fn pick(tab: BrowserTab, typed: Str) {
+  tab.type("Find an item", typed)
+  tab.click(css("[role=option]"))
+}
+
+test "any member finds a prerequisite by typing, and removes one" with scenarios, test_tabs {
+  play(() => {
+    crew = gift_crew()
+    tab = choosing_for(crew, crew.cy, "Gift screen")
+    tab.type("Find an item", "GIFT")
+    expect tab.texts(css("[role=option]")) == ["5. Gift email"]
+    pick(tab, "dark")
+    expect crew.prerequisites_of("Gift screen") == ["Ledger", "Dark mode"]
+    tab.click("Remove: 2. Ledger")
+    tab.click("Done")
+    expect tab.texts(css(".prerequisite"))[0] == "Waiting for “Dark mode”, which is ranked below it"
+    expect crew.prerequisites_of("Gift screen") == ["Dark mode"]
+  })
+}
+
+test "the dialog says why a prerequisite is refused, until the next is chosen"
+    with scenarios, test_tabs {
+  play(() => {
+    crew = gift_crew()
+    tab = choosing_for(crew, crew.bo, "Ledger")
+    pick(tab, "email")
+    expect tab.texts(css("dialog .alert"))
+      == ["“Gift email” already comes after “Ledger”, so that would make a loop."]
+    expect tab.count(css(".chip")) == 0
+    pick(tab, "refund")
+    expect tab.count(css("dialog .alert")) == 0 and tab.count(css(".chip")) == 1
+  })
+}
+
+test "a choice that's slow to arrive undoes nobody else's, and none of their own"
+    with scenarios, test_tabs {
+  play(() => {
+    crew = gift_crew()
+    tab = choosing_for(crew, crew.bo, "Gift email")
+    tab.set_network(:late_request(2s))
+    pick(tab, "ledger")
+    pick(tab, "refund")
+    crew.cy.send(crew.linking("Gift email", "Dark mode"))
+    crew.cy.send(crew.unlinking("Gift email", "Gift screen"))
+    if each(false, true) { tab.click("Done") }
+    wait(30s)
+    expect crew.prerequisites_of("Gift email") == ["Refund API", "Ledger", "Dark mode"]
+  })
+}
+
+test "a refusal that comes after the dialog has closed is still shown" with scenarios, test_tabs {
+  play(() => {
+    crew = gift_crew()
+    tab = choosing_for(crew, crew.bo, "Ledger")
+    tab.set_network(:late_request(2s))
+    pick(tab, "email")
+    tab.click("Done")
+    expect tab.count(css("dialog")) == 0
+    wait(5s)
+    expect tab.screen().contains("so that would make a loop.")
+  })
+}
+
+test "the page says why an item can't be withdrawn" with scenarios, test_tabs {
+  play(() => {
+    crew = gift_crew()
+    tab = crew.bo.open_tab("/teams/{crew.id}")
+    tab.click("More for Ledger")
+    tab.click("Withdraw")
+    tab.click("Withdraw it")
+    expect tab.is_visible(staying_for("Gift screen"))
   })
 }

@@ -1,6 +1,7 @@
 // What the plan shows when work has to wait. Each scene starts from `gift_crew`.
 import test_tabs { BrowserTab, css }
 import server/scenarios { becomes_true, wait }
+import ../share/item { HoldReason, Title }
 import ./crew { Crew, gift_crew, ranking_in, verdicts_in }
 import ./main { play }
 import ./planning
@@ -173,5 +174,55 @@ test "a change to a prerequisite or a hold stops a commit even if it's undone, b
     wait(2s)
     tab.click("Commit")
     expect crew.titles() == ["Ledger", "Gift screen", "Gift email"]
+  })
+}
+
+const drawn_parts = ".rank, .line h3, .prerequisite, .hold, .verdict > *, .line button, .cutoff > *"
+
+test "on a phone, the longest titles and reasons have room in the rows and the dialogs"
+    with scenarios, test_tabs {
+  set_time_limit(3m)
+  play(() => {
+    crew = gift_crew()
+    stem = if each(false, true) {
+      "W".repeat(119)
+    } else {
+      "Gift cards ".repeat(11).first_bytes(119)
+    }
+
+    (first, last) = (Title("{stem}1"), Title("{stem}2"))
+    crew.propose(first, [("QA", 1)])
+    crew.propose(last, [])
+    crew.ann.send(crew.holding("Refund API", HoldReason("{stem}3")))
+    for title in ["Refund API", "Ledger", last[..]] { crew.bo.send(crew.linking(first, title)) }
+    crew.bo.send(crew.linking("Gift email", first))
+
+    tab = crew.ann.open_tab("/teams/{crew.id}")
+    for width in [1280, 640, 390, 320] {
+      tab.resize(width, 800)
+      (list, parts) = (tab.bounding_box(css(".plan-list")), tab.bounding_boxes(css(drawn_parts)))
+      for i, part in parts {
+        expect list.x <= part.x and part.x + part.width <= list.x + list.width
+        expect not parts[..i].any(it => it.overlaps(part))
+      }
+
+      expect not tab.overflows_horizontally(css(".plan-list"))
+    }
+
+    tab.click("More for {last}")
+    tab.click("Put on hold")
+    expect not tab.overflows_horizontally(css("dialog"))
+    tab.click("Cancel")
+    tab.click("More for {last}")
+    tab.click("Prerequisites")
+    tab.type("Find an item", "{stem}1")
+    expect not tab.overflows_horizontally(css("[role=option]"))
+    tab.click(css("[role=option]"))
+    expect tab.has_text(css("dialog .alert"), "loop")
+      and not tab.overflows_horizontally(css("dialog"))
+    tab.click("Done")
+    tab.click("More for Gift email")
+    tab.click("Prerequisites")
+    expect tab.count(css(".chip")) == 2 and not tab.overflows_horizontally(css("dialog"))
   })
 }

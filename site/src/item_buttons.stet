@@ -45,18 +45,21 @@ pub view ItemButtons(
   >
     "Estimate"
   </button>
-  <menus.Menu class="ghost icon small" aria-label="More for {@title}" disabled={not may_change}>
+  <menus.Menu class="ghost icon small" aria-label="More for {@title}">
     view label() { <Icon name={icons.ellipsis}/> }
     children()
     if may_hold and shown.hold is none {
       <menus.MenuItem on.click={@open = :hold}>"Put on hold"</menus.MenuItem>
     } else if may_hold {
+      // allow(unchecked-edit): `deciding_on` would stop the first release of a hold from another tab.
       <menus.MenuItem on.click={Server.holds.release(team_id, shown.id, Seen.of(shown.hold))}>
         "Release the hold"
       </menus.MenuItem>
     }
-    <menus.MenuItem on.click={@open = :reword}>"Reword"</menus.MenuItem>
-    <menus.MenuItem on.click={withdraw()}>"Withdraw"</menus.MenuItem>
+    if may_change {
+      <menus.MenuItem on.click={@open = :reword}>"Reword"</menus.MenuItem>
+      <menus.MenuItem on.click={withdraw()}>"Withdraw"</menus.MenuItem>
+    }
   </menus.Menu>
   match @open {
     some(:estimate) => <EstimateDialog

@@ -56,5 +56,5 @@ h3 { font-size: 1em; font-weight: 500 }
   .cutoff { flex-wrap: wrap }
 }
 
-/* A menu that someone can't use keeps its space, so that the rows line up. */
+/* A button that someone can't use keeps its space, so that the rows line up. */
 .buttons > :global(button:disabled) { visibility: hidden }

@@ -8,6 +8,7 @@ import ../../src/planning
 import ./item_buttons { ItemButtons }
 import ./item_dialogs { ProposeDialog }
 import ./plan_line { PlanLine, PlanRow, rows_of }
+import ./prerequisites_dialog { PrerequisitesDialog }
 
 pub view RankedList(team_id: Text, shown: Outcome, changeable_ids: List<Text>, may_rank: Bool) {
   live rows = rows_of(shown)
@@ -18,6 +19,7 @@ pub view RankedList(team_id: Text, shown: Outcome, changeable_ids: List<Text>, m
     on.move: Server.planning.move(team_id, value.id, value.before),
   )
   var is_proposing = false
+  var linking_id: Text? = none  // The item whose prerequisites are being chosen.
 
   <div class="stack">
     <div class="row">
@@ -37,6 +39,14 @@ pub view RankedList(team_id: Text, shown: Outcome, changeable_ids: List<Text>, m
         team_id={team_id}
         specialties={shown.specialties}
         on.close={@is_proposing = false}
+      />
+    }
+    if @linking_id is some(id) and @rows.first_where(it => it.id == id) is some(row) {
+      <PrerequisitesDialog
+        team_id={team_id}
+        shown={row.line.item}
+        ranked={shown.lines.map(line => line.item)}
+        on.close={@linking_id = none}
       />
     }
     if @rows.is_empty() {
@@ -60,6 +70,7 @@ pub view RankedList(team_id: Text, shown: Outcome, changeable_ids: List<Text>, m
             specialties={shown.specialties}
             may_change={changeable_ids.has(row.id)}
             is_owner={true}
+            on.link={@linking_id = row.id}
           >
             <MoveChoices
               team_id={team_id}
@@ -80,6 +91,7 @@ pub view RankedList(team_id: Text, shown: Outcome, changeable_ids: List<Text>, m
               specialties={shown.specialties}
               may_change={changeable_ids.has(row.id)}
               is_owner={false}
+              on.link={@linking_id = row.id}
             />
           </li>
         }
@@ -95,6 +107,7 @@ view ItemRow(
   specialties: List<Specialty>,
   may_change: Bool,
   is_owner: Bool,
+  on.link,
   children: view(),
 ) {
   <PlanLine
@@ -111,6 +124,7 @@ view ItemRow(
       may_hold={is_owner}
     >
       children()
+      <menus.MenuItem on.click={on.link()}>"Prerequisites"</menus.MenuItem>
     </ItemButtons>
   </PlanLine>
 }
