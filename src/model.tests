@@ -1,6 +1,5 @@
 // Plays generated actions on the real server and on a plain model of NOTES.md, which shares no code
 // with it. This covers what the proofs leave out, such as that a mutation saves what was asked for.
-import calls { Seen }
 import server/scenarios { kill, start }
 import ../share/days { Days, EnteredDays }
 import ../share/item { Title }
@@ -9,7 +8,6 @@ import ./account { signed_in }
 import ./crew { Crew, new_crew }
 import ./history
 import ./invitations
-import ./items
 import ./main { play }
 import ./people
 import ./planning
@@ -32,6 +30,9 @@ type Action =
   | estimate(Position, HalfDays, HalfDays)
   | withdraw(Position)
   | move(Position, Position)
+  | link(Position, Position)
+  | unlink(Position, Position)
+  | hold_or_release(Position)
   | leave_and_rejoin
   | disable_and_enable
   | review
@@ -41,8 +42,9 @@ type Action =
 
 type Actions = List<Action> where it.size <= 20
 
-data Work { title: Title, needs: [HalfDays; 2] }
-data Row { title: Text, is_taken: Bool, short: List<Int> }
+data Work { title: Title, needs: [HalfDays; 2], after: List<Text> = [], is_held: Bool = false }
+type Fate = on_hold | unestimated | waiting | taken | skipped
+data Row { title: Text, fate: Fate, short: List<Int>, after: List<Text>, awaited: List<Text> }
 data Answer { rows: List<Row> = [], cutoff: Int = 0, ran_out: List<Text> = [] }
 
 data Model {
@@ -53,19 +55,57 @@ data Model {
   is_edited_since_review: Bool = false,
 }
 
+table fate_of(is_held: Bool, is_estimated: Bool, is_ready: Bool, fits: Bool) -> Fate {
+  true | _     | _     | _     => :on_hold
+  _    | false | _     | _     => :unestimated
+  _    | _     | false | _     => :waiting
+  _    | _     | _     | true  => :taken
+  _    | _     | _     | false => :skipped
+}
+
+fn Answer.takes(self, title: Str) -> Bool {
+  @rows.any(row => row.fate is :taken and row.title == title)
+}
+
+fn Model.comes_after(self, title: Str, earlier: Str) -> Bool {
+  @ranked.any(
+    work => work.title == title and work.after.any(it => it == earlier or @comes_after(it, earlier))
+  )
+}
+
+// Returns the refusal, if there is one.
+fn Model.link(edit self, at: Int, earlier: Text) -> Text? {
+  title = copy @ranked[at].title
+  if title == earlier { return "An item can't come after itself." }
+  if @comes_after(earlier, title) {
+    return "“{earlier}” already comes after “{title}”, so that would make a loop."
+  }
+
+  if not @ranked[at].after.has(earlier) {
+    @ranked[at].after.push(earlier)
+    @is_edited_since_review = true
+  }
+
+  none
+}
+
 fn Model.answer(self) -> Answer {
   var left = [0, 0], found = Answer {}
   for _, (craft, amount) in @given { left[Int(craft)] += amount }
   for at, work in @ranked {
-    short = List.filled_by(2, i => max(0, work.needs[i] - left[i]))
-    is_taken = work.needs != [0, 0] and short == [0, 0]
+    short = List.filled_by(2, i => if work.is_held { 0 } else { max(0, work.needs[i] - left[i]) })
+    after = @ranked.map(it => Text(it.title)).filter(title => work.after.has(title))
+    missing = after.filter(title => not found.takes(title))
+    fate = fate_of(work.is_held, work.needs != [0, 0], missing.is_empty(), short == [0, 0])
+    is_taken = fate is :taken
     for i, craft in Craft.all {
       if is_taken { left[i] -= work.needs[i] }
       if short[i] > 0 and not found.ran_out.has(craft.title) { found.ran_out.push(craft.title) }
     }
 
     if is_taken { found.cutoff = at + 1 }
-    found.rows.push(Row { title: work.title, is_taken, short })
+    awaited = if fate is :waiting { missing } else { [] }
+    found.rows.push(Row { title: work.title, fate, short, after, awaited })
   }
 
   found
@@ -76,7 +116,8 @@ fn Model.commit(edit self) -> Bool {
   agreed = @answer()
   is_stale = @is_edited_since_review or @reviewed_titles != @ranked.map(it => it.title)
   if is_stale or agreed.cutoff == 0 { return false }
-  @ranked.retain(work => not agreed.rows.any(row => row.is_taken and row.title == work.title))
+  @ranked.retain(work => not agreed.takes(work.title))
+  for edit work in @ranked { work.after.retain(title => not agreed.takes(title)) }
   @given.clear()
   @committed.push(agreed)
   @is_edited_since_review = true
@@ -88,14 +129,23 @@ fn answer_in(shown: Outcome) -> Answer {
     craft => shown.specialties.first_where(it => it.name == craft.title)?.id
       else panic("a team starts with it")
   )
-  rows = shown.lines.map(line => Row {
-    title: line.item.wording.title,
-    is_taken: line.verdict is :taken,
-    short: ids.map(id => if line.verdict is :skipped(short) {
-      (short.get(id) else 0).units / 5
-    } else {
-      0
-    }),
+  titles = shown.lines.map(line => Text(line.item.wording.title))
+  rows = List.filled_by(titles.size, at => {
+    (fate, short) = match shown.lines[at].verdict {
+      :on_hold => (Fate.on_hold, Map<Text, Days>())
+      :unestimated => (:unestimated, Map())
+      :waiting(shortfalls) => (Fate.waiting, shortfalls)
+      :taken => (:taken, Map())
+      :skipped(shortfalls) => (Fate.skipped, shortfalls)
+    }
+
+    Row {
+      title: titles[at],
+      fate,
+      short: ids.map(id => (short.get(id) else 0).units / 5),
+      after: shown.prerequisites_of(at).map(i => titles[i]),
+      awaited: shown.awaited_by(at).map(i => titles[i]),
+    }
   })
 
   Answer { rows, cutoff: shown.lines_above_cutoff(), ran_out: shown.ran_out() }
@@ -129,10 +179,41 @@ fn check_against_model(actions: [Action]) {
           if work.needs != [design, qa] { model.is_edited_since_review = true }
           model.ranked[at].needs = [design, qa]
         }
-        :withdraw(at) => if at < model.ranked.size {
-          crew.bo.send(
-            Server.items.withdraw(crew.id, Seen.of(crew.item(model.ranked.remove(at).title)))
+        :withdraw(at) => if model.ranked.get(at) is some(work) {
+          withdrawing = crew.withdrawing(work.title)
+          if model.ranked.first_where(it => it.after.has(work.title)) is some(later) {
+            expect crew.bo.send(withdrawing) fails e
+              and e.message == "“{later.title}” comes after this, so it has to stay."
+          } else {
+            crew.bo.send(withdrawing)
+            model.ranked.remove(at)
+            model.is_edited_since_review = true
+          }
+        }
+        :link(at, other) => if max(at, other) < model.ranked.size {
+          earlier = copy model.ranked[other].title
+          linking = crew.linking(model.ranked[at].title, earlier)
+          if model.link(at, earlier) is some(refusal) {
+            expect crew.cy.send(linking) fails e and e.message == refusal
+          } else {
+            crew.cy.send(linking)
+          }
+        }
+        :unlink(at, other) => if max(at, other) < model.ranked.size {
+          earlier = copy model.ranked[other].title
+          crew.cy.send(crew.unlinking(model.ranked[at].title, earlier))
+          if model.ranked[at].after.has(earlier) { model.is_edited_since_review = true }
+          model.ranked[at].after.retain(title => title != earlier)
+        }
+        :hold_or_release(at) => if model.ranked.get(at) is some(work) {
+          crew.ann.send(
+            if work.is_held {
+              crew.releasing(work.title)
+            } else {
+              crew.holding(work.title, "No budget")
+            }
           )
+          model.ranked[at].is_held = not work.is_held
           model.is_edited_since_review = true
         }
         :move(from, to) => if from < model.ranked.size {
@@ -203,12 +284,24 @@ test "the server agrees with a plain model" (actions: Actions) with scenarios {
   check_against_model(opening + actions)
 }
 
+// This adds two items. The fourth waits for the second, and the fifth for the first and the fourth.
+const with_links: List<Action> = [
+  :propose(1, 0), :propose(1, 1), :link(3, 1), :link(4, 3), :link(4, 0), :review,
+]
+
+test "it also agrees on a list that has prerequisites" (actions: Actions) with scenarios {
+  set_time_limit(5m)
+  check_against_model(opening + with_links + actions)
+}
+
 test "a change that's undone stops a commit, unless it was only a move" with scenarios {
   undone: List<Action> = each(
     [:propose(1, 1), :withdraw(3)],
     [:leave_and_rejoin, :give(:cy, :qa, 4)],
     [:disable_and_enable, :give(:bo, :design, 5)],
     [:give(:bo, :qa, 5), :crash, :give(:bo, :design, 5)],
+    [:link(2, 0), :unlink(2, 0)],
+    [:hold_or_release(1), :crash, :hold_or_release(1)],
     [:move(0, 2), :move(2, 0)],
   )
   check_against_model(opening + undone + [:commit_reviewed, :review_and_commit])
