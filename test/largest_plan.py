@@ -1,7 +1,8 @@
 #!/usr/bin/env python3
 """Commits the longest list that's allowed on the built server, and reads it back after a kill.
 
-It then commits as many more as one account may in a day.
+It then commits as many more as one account may in a day, and times a list in which each item comes
+after the ten above it.
 """
 import contextlib
 import http.cookiejar
@@ -56,10 +57,10 @@ def expect_refusal(message, export, **arguments):
         raise AssertionError(f"{export} was accepted")
 
 
-def give_days(team_id):
-    """Gives 2.5 days of the first specialty, and returns an estimate of that much of each."""
+def give_days(team_id, days=2.5):
+    """Gives days of the first specialty, and returns an estimate of that much of each."""
     plan = call("planning/current", team_id=team_id)
-    needs = [{"specialty_id": one["id"], "days": 2.5} for one in plan["specialties"]]
+    needs = [{"specialty_id": one["id"], "days": days} for one in plan["specialties"]]
     change = {"was": call("availability/mine", team_id=team_id), "now": needs[0]}
     call("availability/enter", team_id=team_id, seen=plan["sprint"]["dates"], change=change)
     return needs
@@ -81,6 +82,46 @@ def fill(team_id):
         call("items/propose", team_id=team_id, wording=WORDING, needs=item_needs)
     expect_refusal(b"The list is full", "items/propose", team_id=team_id, wording=WORDING, needs=[])
 
+    # The others come after the ten above them, and all but the first ten are on hold.
+    for item_id in chain(team_id, 199)[10:199]:
+        call("holds/hold", team_id=team_id, id=item_id, reason=WORDING["title"])
+
+
+def chain(team_id, count):
+    """Makes each of the first items come after the ten just above it, and returns all the ids."""
+    ids = [item["id"] for item in call("planning/current", team_id=team_id)["items"]]
+    for at in range(count):
+        for earlier_id in ids[max(0, at - 10) : at]:
+            call("prerequisites/add", team_id=team_id, id=ids[at], earlier_id=earlier_id)
+    return ids
+
+
+@contextlib.contextmanager
+def within_a_second(what):
+    started = time.monotonic()
+    yield
+    seconds = time.monotonic() - started
+    print(f"{what} took {seconds:.3f} s.")
+    assert seconds < 1
+
+
+def commit_a_chain(team_id):
+    """Commits 200 chained items that each need a tenth of a day, with 8 days to give."""
+    [need, *_] = give_days(team_id, 8)
+    for number in range(200):
+        wording = {"title": f"Item {number + 1}", "notes": ""}
+        call("items/propose", team_id=team_id, wording=wording, needs=[need | {"days": 0.1}])
+    ids = chain(team_id, 200)
+    plan = call("planning/current", team_id=team_id)
+    with within_a_second("Refusing an eleventh"):
+        expect_refusal(b"10 others at most", "prerequisites/add", team_id=team_id, id=ids[199], earlier_id=ids[188])
+    with within_a_second("Refusing the longest loop"):
+        loop = "“Item 200” already comes after “Item 1”, so that would make a loop.".encode()
+        expect_refusal(loop, "prerequisites/add", team_id=team_id, id=ids[0], earlier_id=ids[199])
+    with within_a_second("Committing the chain"):
+        call("commitments/commit", team_id=team_id, seen=plan)
+    return ids, need["specialty_id"]
+
 
 with tempfile.TemporaryDirectory() as data_folder:
     with server(data_folder):
@@ -97,3 +138,16 @@ with tempfile.TemporaryDirectory() as data_folder:
         for _ in range(19):
             call("commitments/commit", team_id=team, seen=refill(team))
         expect_refusal(b"committed 20 plans", "commitments/commit", team_id=team, seen=refill(team))
+
+with tempfile.TemporaryDirectory() as data_folder:
+    with server(data_folder):
+        team = call("teams/start", name="Chained")
+        item_ids, specialty_id = commit_a_chain(team)
+    with server(data_folder):
+        verdicts = [line["verdict"] for line in call("history/one", team_id=team, number=1)["outcome"]["lines"]]
+        short = {specialty_id: 0.1}
+        assert verdicts == ["taken"] * 80 + [{"skipped": short}] + [{"waiting": short}] * 119
+        left = call("planning/current", team_id=team)["items"]
+        assert [item["id"] for item in left] == item_ids[80:]
+        for at, item in enumerate(left, 80):
+            assert item["prerequisites"] == item_ids[max(80, at - 10) : at]
