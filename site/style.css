@@ -26,6 +26,7 @@ fieldset[name=code] { display: contents }
 
 /* An item's title can be longer than a phone is wide. */
 dialog :is(h2, .alert, .multi-select), .floating-panel [role=option] { white-space: normal; overflow-wrap: anywhere }
+.multi-select input { min-width: 8rem }
 
 /* A plan has its ranked list, and beside that the days behind it. */
 .plan { display: grid; grid-template-columns: minmax(0, 1fr) 19rem; align-items: start; gap: 2rem }

@@ -1,6 +1,6 @@
 import tasks
 import test_tabs { BrowserTab, css }
-import server/scenarios { TestClient, wait }
+import server/scenarios { TestClient, becomes_true, wait }
 import ../share/item { Title }
 import ./crew { Crew, gift_crew, new_crew }
 import ./main { play }
@@ -167,6 +167,7 @@ fn choosing_for(crew: Crew, member: TestClient, title: Str) -> BrowserTab {
 fn pick(tab: BrowserTab, typed: Str) {
   tab.type("Find an item", typed)
   tab.click(css("[role=option]"))
+  wait(10ms)
 }
 
 test "any member finds a prerequisite by typing, and removes one" with scenarios, test_tabs {
@@ -179,6 +180,7 @@ test "any member finds a prerequisite by typing, and removes one" with scenarios
     expect crew.prerequisites_of("Gift screen") == ["Ledger", "Dark mode"]
     tab.click("Remove: 2. Ledger")
     tab.click("Done")
+    wait(10ms)
     expect tab.texts(css(".prerequisite"))[0] == "Waiting for “Dark mode”, which is ranked below it"
     expect crew.prerequisites_of("Gift screen") == ["Dark mode"]
   })
@@ -194,7 +196,8 @@ test "the dialog says why a prerequisite is refused, until the next is chosen"
       == ["“Gift email” already comes after “Ledger”, so that would make a loop."]
     expect tab.count(css(".chip")) == 0
     pick(tab, "refund")
-    expect tab.count(css("dialog .alert")) == 0 and tab.count(css(".chip")) == 1
+    expect tab.count(css("dialog .alert")) == 0
+    expect becomes_true(1s, () => tab.count(css(".chip")) == 1)
   })
 }
 
@@ -235,5 +238,18 @@ test "the page says why an item can't be withdrawn" with scenarios, test_tabs {
     tab.click("Withdraw")
     tab.click("Withdraw it")
     expect tab.is_visible(staying_for("Gift screen"))
+  })
+}
+
+test "a search isn't taken for typing that has been lost" with scenarios, test_tabs {
+  play(() => {
+    crew = gift_crew()
+    tab = choosing_for(crew, crew.bo, "Ledger")
+    tab.type("Find an item", each("refund", "email"))
+    if each(false, true) { tab.press("enter") }
+    wait(2s)
+    tab.click("Done")
+    wait(2s)
+    expect not tab.screen().contains("You had typed")
   })
 }

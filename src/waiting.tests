@@ -218,6 +218,7 @@ test "on a phone, the longest titles and reasons have room in the rows and the d
     tab.type("Find an item", "{stem}1")
     expect not tab.overflows_horizontally(css("[role=option]"))
     tab.click(css("[role=option]"))
+    wait(10ms)
     expect tab.has_text(css("dialog .alert"), "loop")
       and not tab.overflows_horizontally(css("dialog"))
     tab.click("Done")

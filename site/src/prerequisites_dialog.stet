@@ -17,6 +17,9 @@ pub view PrerequisitesDialog(team_id: Text, shown: Item, ranked: List<Item>, on.
   action save(had: List<Option>, wanted: List<Option>) {
     queue if running
 
+    // Otherwise a refusal after Enter would have the page warn that the search text may be lost.
+    await sleep(1ms)
+
     {
       for one in had.filter(it => not wanted.has(it)) {
         await Server.prerequisites.remove(team_id, shown.id, one.value)
