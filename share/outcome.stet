@@ -94,6 +94,13 @@ pub fn Outcome.has_blocked_work(self) -> Bool {
 // The positions of a line's prerequisites, in rank order.
 pub fn Outcome.prerequisites_of(self, at: Int) -> List<Int> {
   require 0 <= at < @lines.size
+  claim every i: Int {
+    result.has(i) == (0 <= i < @lines.size and @lines[at].item.prerequisites.has(@lines[i].item.id))
+  }
+
+  claim every later in 0..result.size {
+    every i in 0..later { result[i] < result[later] }
+  }
 
   ids = @lines[at].item.prerequisites
   var found = List<Int>()
@@ -107,6 +114,12 @@ pub fn Outcome.prerequisites_of(self, at: Int) -> List<Int> {
 // The positions of those that it's waiting for.
 pub fn Outcome.awaited_by(self, at: Int) -> List<Int> {
   require 0 <= at < @lines.size
+  claim every i: Int {
+    result.has(i)
+      == (@lines[at].verdict is :waiting(_)
+        and @prerequisites_of(at).has(i)
+        and not (i < at and @lines[i].verdict is :taken))
+  }
 
   if @lines[at].verdict is not :waiting(_) { return [] }
   @prerequisites_of(at).filter(i => i >= at or @lines[i].verdict is not :taken)

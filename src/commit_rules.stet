@@ -54,26 +54,33 @@ pub spec fn is_without_taken(
 ) -> Bool {
   opaque
   every key: (Text, Text) {
-    if key.0 != team_id {
-      identical(rows.row(key), old_rows.row(key))
-    } else if takes(lines, key.1) or old_rows.row(key) is none {
-      rows.row(key) is none
+    if key.0 == team_id {
+      is_settled(rows.row(key), old_rows.row(key), key.1, lines)
     } else {
-      is_left_over(rows.row(key), old_rows.row(key), lines)
+      identical(rows.row(key), old_rows.row(key))
     }
   }
+}
+
+pub spec fn is_settled(
+  row: Private<SavedItem>?,
+  old_row: Private<SavedItem>?,
+  id: Str,
+  lines: [Line],
+) -> Bool {
+  opaque
+  if takes(lines, id) or old_row is none { row is none } else { is_left_over(row, old_row, lines) }
 }
 
 // An item that stays loses the prerequisites that were taken, and nothing else.
 fn is_left_over(row: Private<SavedItem>?, old_row: Private<SavedItem>?, lines: [Line]) -> Bool {
   (some(now), some(was)) = (inside(row), inside(old_row)) else return false
-  row?.owner == old_row?.owner
-    and now == SavedItem { ..was, prerequisites: now.prerequisites }
+  now == SavedItem { ..was, prerequisites: now.prerequisites }
     and now.prerequisites.all(id => was.prerequisites.has(id) and not takes(lines, id))
     and was.prerequisites.all(id => now.prerequisites.has(id) or takes(lines, id))
 }
 
-fn takes(lines: [Line], item_id: Str) -> Bool {
+pub fn takes(lines: [Line], item_id: Str) -> Bool {
   lines.any(line => line.verdict is :taken and line.item.id == item_id)
 }
 

@@ -13,6 +13,8 @@ import ./commit_limit
 import ./commit_rules
 import ./plan_rules
 import ./planning
+import ./prerequisite_rules { are_listed, form_no_loop, prerequisites_in }
+import ./references
 import ./state { Commitment, ItemRows, NextSprint, SavedItem, State }
 
 // `seen` comes from the browser, so it's only compared. What's saved is worked out from the rows.
@@ -23,6 +25,7 @@ export mutation commit(user: User, edit db: State, edit tx: Tx, team_id: Text, s
       and is_as_shown(kept.outcome, seen.value)
       and kept.outcome.follows_the_walk()
       and kept.outcome.overdraws_nothing()
+      and cutoff.takes_nothing_blocked(kept.outcome.lines)
   }
 
   claim if succeeds
@@ -48,6 +51,7 @@ export mutation commit(user: User, edit db: State, edit tx: Tx, team_id: Text, s
   db.commitments.insert((team_id, agreed.sprint.number), Private(team_id, saved))
   open_following_sprint(edit db, viewer, agreed)
   prove seen.value.sprint.number == agreed.sprint.number
+  prove (old db).commitments.row((team_id, agreed.sprint.number)) is none
   prove plan_rules.inside(db.commitments.row((team_id, agreed.sprint.number))) is some(kept)
     and identical(kept.outcome.lines, agreed.lines)
   prove commit_rules.is_without_taken(db.items, (old db).items, team_id, agreed.lines)
@@ -61,6 +65,7 @@ fn agreed_outcome(db: State, viewer: Viewer, seen: Seen<Plan>, now: Moment) -> O
   }
 
   claim if succeeds { result.follows_the_walk() and result.overdraws_nothing() }
+  claim if succeeds { cutoff.takes_nothing_blocked(result.lines) }
 
   current = planning.plan_for(db, viewer)
   agreed = outcome_to_commit(seen, current, now)
@@ -102,6 +107,15 @@ fn outcome_to_commit(seen: Seen<Plan>, current: Plan, now: Moment) -> Outcome {
 // What wasn't taken stays in the list, in its order, and everyone is asked for their days again.
 fn open_following_sprint(edit db: State, viewer: Viewer, agreed: Outcome) {
   claim commit_rules.is_without_taken(db.items, (old db).items, viewer.team_id, agreed.lines)
+  claim only_drops(db.items, (old db).items, viewer.team_id)
+  claim orphans_nothing(db.items, (old db).items)
+  claim if are_listed((old db).items) { are_listed(db.items) }
+  claim if form_no_loop((old db).items) { form_no_loop(db.items) }
+  claim every key: (Text, Text) {
+    every id: Text {
+      if references.needs(db.items.row(key), id) { references.needs((old db).items.row(key), id) }
+    }
+  }
 
   remove_taken(edit db.items, viewer, agreed.lines)
   availability.clear_days(edit db.offers, viewer.team_id)
@@ -113,18 +127,75 @@ fn open_following_sprint(edit db: State, viewer: Viewer, agreed: Outcome) {
   db.next_sprints.put(viewer.team_id, following)
 }
 
-// What was taken counts as done, so nothing has to wait for it any longer.
 fn remove_taken(edit rows: ItemRows, viewer: Viewer, lines: [Line]) {
   claim commit_rules.is_without_taken(rows, old rows, viewer.team_id, lines)
+  claim only_drops(rows, old rows, viewer.team_id)
+  claim orphans_nothing(rows, old rows)
 
-  taken_ids = lines.filter(line => line.verdict is :taken).map(line => line.item.id)
-  for key in rows.keys_in(:under(viewer.team_id)) {
-    saved = viewer.open(rows.get(key) else panic("the key was just listed"))
-    if taken_ids.has(key.1) {
-      rows.remove(key)
-    } else if saved.prerequisites.any(id => taken_ids.has(id)) {
-      prerequisites = saved.prerequisites.filter(id => not taken_ids.has(id))
-      rows.put(key, Private(viewer.team_id, SavedItem { ..saved, prerequisites }))
+  keys = rows.keys_in(:under(viewer.team_id))
+  for done, key in keys {
+    invariant every other: (Text, Text) {
+      if keys[..done].has(other) {
+        commit_rules.is_settled(rows.row(other), (old rows).row(other), other.1, lines)
+          and is_trimmed(rows.row(other), (old rows).row(other), viewer.team_id)
+      } else {
+        identical(rows.row(other), (old rows).row(other))
+      }
+    }
+
+    settle(edit rows, viewer, key.1, lines)
+  }
+}
+
+// What was taken counts as done, so nothing has to wait for it any longer.
+fn settle(edit rows: ItemRows, viewer: Viewer, id: Text, lines: [Line]) {
+  spec at = (viewer.team_id, id)
+  claim rows.differs_only_at(old rows, at)
+  claim commit_rules.is_settled(rows.row(at), (old rows).row(at), id, lines)
+  claim is_trimmed(rows.row(at), (old rows).row(at), viewer.team_id)
+
+  key = (copy viewer.team_id, copy id)
+  saved = viewer.open(rows.get(key) else return)
+  if was_taken(lines, id) {
+    rows.remove(key)
+  } else if saved.prerequisites.any(it => was_taken(lines, it)) {
+    prerequisites = saved.prerequisites.filter(it => not was_taken(lines, it))
+    rows.put(key, Private(viewer.team_id, SavedItem { ..saved, prerequisites }))
+  }
+}
+
+fn was_taken(lines: [Line], id: Str) -> Bool {
+  claim result == commit_rules.takes(lines, id)
+
+  lines.first_where(line => line.verdict is :taken and line.item.id == id) is not none
+}
+
+// ## What the rules need to know about the items that a commit leaves
+
+spec fn only_drops(rows: ItemRows, old_rows: ItemRows, team_id: Str) -> Bool {
+  every key: (Text, Text) {
+    if key.0 == team_id {
+      is_trimmed(rows.row(key), old_rows.row(key), team_id)
+    } else {
+      identical(rows.row(key), old_rows.row(key))
+    }
+  }
+}
+
+// The row has gone, or at most it has lost some prerequisites.
+spec fn is_trimmed(row: Private<SavedItem>?, old_row: Private<SavedItem>?, team_id: Str) -> Bool {
+  if row is none or identical(row, old_row) { return true }
+  (some(now), some(was)) = (plan_rules.inside(row), plan_rules.inside(old_row)) else return false
+  row?.owner == team_id
+    and identical(now, SavedItem { ..was, prerequisites: now.prerequisites })
+    and every id in now.prerequisites { was.prerequisites.has(id) }
+}
+
+// No item still comes after one that has gone.
+spec fn orphans_nothing(rows: ItemRows, old_rows: ItemRows) -> Bool {
+  every key: (Text, Text) {
+    every id in prerequisites_in(rows.row(key)) {
+      rows.row((key.0, id)) is not none or old_rows.row((key.0, id)) is none
     }
   }
 }

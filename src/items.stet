@@ -9,6 +9,7 @@ import ./access { Viewer }
 import ./account
 import ./commit_rules
 import ./planning
+import ./prerequisite_rules { prerequisites_in }
 import ./references
 import ./specialties
 import ./state { SavedItem, State }
@@ -97,7 +98,18 @@ export mutation withdraw(user: User, edit db: State, team_id: Text, seen: Seen<I
 }
 
 fn check_none_comes_after(db: State, viewer: Viewer, id: Text) {
-  for other_id in planning.ranked_ids(db, viewer.team_id) {
+  claim if succeeds {
+    every key: (Text, Text) {
+      key.0 != viewer.team_id or not prerequisites_in(db.items.row(key)).has(id)
+    }
+  }
+
+  ranked = planning.ranked_ids(db, viewer.team_id)
+  for done, other_id in ranked {
+    invariant every i in 0..done {
+      not prerequisites_in(db.items.row((viewer.team_id, ranked[i]))).has(id)
+    }
+
     other = access.item(db, viewer, other_id)
     if other.prerequisites.has(id) {
       fail calls.invalid("“{other.wording.title}” comes after this, so it has to stay.")

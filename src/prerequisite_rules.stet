@@ -9,6 +9,29 @@ pub fn prerequisites_in(row: Private<SavedItem>?) -> Prerequisites {
   inside(row)?.prerequisites else []
 }
 
+pub spec fn comes_after(rows: ItemRows, team_id: Str, id: Str, earlier_id: Text) -> Bool {
+  prerequisites_in(rows.row((team_id, id))).has(earlier_id)
+}
+
+pub spec fn are_listed(rows: ItemRows) -> Bool {
+  every key: (Text, Text) {
+    every id in prerequisites_in(rows.row(key)) { rows.row((key.0, id)) is not none }
+  }
+}
+
+// Each of these items comes after one of them, as those in a loop of any length would.
+pub spec fn is_loop(rows: ItemRows, team_id: Str, ids: List<Text>) -> Bool {
+  not ids.is_empty() and every id in ids {
+    any earlier_id in ids { comes_after(rows, team_id, id, earlier_id) }
+  }
+}
+
+pub spec fn form_no_loop(rows: ItemRows) -> Bool {
+  every team_id: Text {
+    every ids: List<Text> { not is_loop(rows, team_id, ids) }
+  }
+}
+
 pub fn stay_listed(before: State, after: State) -> Bool {
   after.items.all_changes(before.items, ((team_id, id), old_row, new_row) => {
     if new_row is none { return none_comes_after(after.items, team_id, id) }

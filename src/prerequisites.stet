@@ -6,15 +6,20 @@ import server/private_rows { Private }
 import ../share/item { Prerequisites, max_prerequisites }
 import ./access
 import ./access { Viewer }
-import ./state { SavedItem, State }
+import ./prerequisite_rules { comes_after, form_no_loop, is_loop }
+import ./references { needs }
+import ./state { ItemRows, SavedItem, State }
 
 export mutation add(user: User, edit db: State, team_id: Text, id: Text, earlier_id: Text) {
+  claim if succeeds and form_no_loop((old db).items) { form_no_loop(db.items) }
+
   viewer = access.permit(db, user, team_id, :take_part)
   saved = access.item(db, viewer, id)
   earlier = access.item(db, viewer, earlier_id)
   if earlier_id == id { fail calls.invalid("An item can't come after itself.") }
   if saved.prerequisites.has(earlier_id) { return }
-  if with_all_before(db, viewer, earlier_id).has(id) {
+  upstream = with_all_before(db, viewer, earlier_id)
+  if upstream.has(id) {
     fail calls.invalid(
       "“{earlier.wording.title}” already comes after “{saved.wording.title}”, so that would make a loop."
     )
@@ -23,6 +28,11 @@ export mutation add(user: User, edit db: State, team_id: Text, id: Text, earlier
   prerequisites = Prerequisites.of(saved.prerequisites + [earlier_id])
     else fail calls.invalid("An item can come after {max_prerequisites} others at most.")
   db.items.put((team_id, id), Private(team_id, SavedItem { ..saved, prerequisites }))
+  proof makes_no_loop((old db).items, db.items, team_id, id, earlier_id, upstream)
+  prove every specialty_id: Text {
+    needs(db.items.row((team_id, id)), specialty_id)
+      == needs((old db).items.row((team_id, id)), specialty_id)
+  }
 }
 
 export mutation remove(user: User, edit db: State, team_id: Text, id: Text, earlier_id: Text) {
@@ -33,8 +43,19 @@ export mutation remove(user: User, edit db: State, team_id: Text, id: Text, earl
 
 // The item, its prerequisites, theirs, and so on. Each is read once, however many ways lead to it.
 fn with_all_before(db: State, viewer: Viewer, id: Text) -> List<Text> {
+  claim if succeeds {
+    result.has(id) and is_closed(db.items, viewer.team_id, result)
+  }
+
   var found: List<Text> = [id], done = 0
   while done < found.size {
+    invariant found.has(id) and 0 <= done <= found.size
+    invariant every i in 0..done {
+      every it: Text {
+        if comes_after(db.items, viewer.team_id, found[i], it) { found.has(it) }
+      }
+    }
+
     for earlier_id in access.item(db, viewer, found[done]).prerequisites {
       if not found.has(earlier_id) { found.push(earlier_id) }
     }
@@ -43,4 +64,45 @@ fn with_all_before(db: State, viewer: Viewer, id: Text) -> List<Text> {
   }
 
   found
+}
+
+// ## Why that check is enough
+
+// Whatever one of these items comes after is among them.
+spec fn is_closed(rows: ItemRows, team_id: Str, ids: List<Text>) -> Bool {
+  every id in ids {
+    every earlier_id: Text {
+      if comes_after(rows, team_id, id, earlier_id) { ids.has(earlier_id) }
+    }
+  }
+}
+
+proof fn makes_no_loop(
+  before: ItemRows,
+  after: ItemRows,
+  team_id: Text,
+  id: Text,
+  earlier_id: Text,
+  upstream: List<Text>,
+) {
+  require is_closed(before, team_id, upstream) and upstream.has(earlier_id) and not upstream.has(id)
+  require every key: (Text, Text) {
+    every it: Text {
+      if comes_after(after, key.0, key.1, it) {
+        comes_after(before, key.0, key.1, it) or (key == (team_id, id) and it == earlier_id)
+      }
+    }
+  }
+
+  claim if form_no_loop(before) { form_no_loop(after) }
+
+  // A loop that enters `upstream` never leaves, so that part of it doesn't use the new
+  // prerequisite. Nor does a loop that stays outside.
+  prove every team: Text {
+    every ids: List<Text> {
+      if is_loop(after, team, ids) {
+        is_loop(before, team, ids) or is_loop(before, team, ids.filter(it => upstream.has(it)))
+      }
+    }
+  }
 }

@@ -277,6 +277,13 @@ pub State is saved_state.Stored {
       }
 
       proved require if references.are_sound(before) { references.are_sound(after) }
+      proved require if prerequisite_rules.are_listed(before.items) {
+        prerequisite_rules.are_listed(after.items)
+      }
+
+      proved require if prerequisite_rules.form_no_loop(before.items) {
+        prerequisite_rules.form_no_loop(after.items)
+      }
     }
 
     kept_dates = tx.keeps_rule(
@@ -327,6 +334,8 @@ pub State is saved_state.Stored {
 
 pub proof fn a_new_server_is_valid() {
   claim plan_rules.every_offer_fits(State {}) and references.are_sound(State {})
+  claim prerequisite_rules.are_listed(State {}.items)
+    and prerequisite_rules.form_no_loop(State {}.items)
 }
 
 // The rules and the mutations both rely on these, so only their claims would notice a mistake.
