@@ -56,7 +56,7 @@ None.
 - An item comes after up to 10 others. An eleventh is refused, and so are the item itself and one that isn't in the list. A loop of any length is refused with "“B” already comes after “A”, so that would make a loop.", where A is the item being changed, even if B would also be an eleventh.
 - Prerequisites are added and removed one at a time, so two people who add different ones at once both keep theirs. Adding one that's already there, or removing one that isn't, changes nothing.
 - Withdrawing an item that others come after is refused with "“B” comes after this, so it has to stay.", which names the highest ranked of those that have it as their own prerequisite.
-- A hold has a reason of up to 120 characters that isn't blank. The item keeps its rank and estimate, and stays on hold through commits and handovers. A release is refused if the reason isn't the one that was shown.
+- A hold has a reason of up to 120 characters that isn't blank. The item keeps its rank and estimate, and stays on hold through commits and handovers. Holding it again replaces the reason, and a release is refused if the reason isn't the one that was shown.
 - A hold stops no other change, so the item's author can still withdraw it, even from a screen that doesn't show the hold yet.
 - A new item goes to the end of the ranking. One that's proposed again has no estimate, prerequisites or hold. One that's reworded keeps those and its rank, and others still come after it.
 - A commit is of the plan as its dialog shows it. Any later change to an item, including its prerequisites and its hold, or to someone's days stops it, even one that's undone. So does a different ranking, goal, date or list of specialties.

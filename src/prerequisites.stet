@@ -29,6 +29,8 @@ export mutation add(user: User, edit db: State, team_id: Text, id: Text, earlier
     else fail calls.invalid("An item can come after {max_prerequisites} others at most.")
   db.items.put((team_id, id), Private(team_id, SavedItem { ..saved, prerequisites }))
   proof makes_no_loop((old db).items, db.items, team_id, id, earlier_id, upstream)
+
+  // The rule about specialties needs to know that the estimate is as it was.
   prove every specialty_id: Text {
     needs(db.items.row((team_id, id)), specialty_id)
       == needs((old db).items.row((team_id, id)), specialty_id)
