@@ -1,13 +1,13 @@
 # Notes
 
 ## Open questions
-None.
+- **What should "Propose again" do with days of a specialty that has since been removed?** It should bring back the old estimate, but no estimate may name a specialty that the team doesn't have. For now the item comes back without those days, and the message names the specialty, even if a new one has its name. A refusal could never be mended, and would leave the work that came after the item free to be taken.
 
 ## Rules that must always hold
 ### Who may see and do what
 - A **visitor** can only create an account, sign in or reset a password.
 - **Anyone with an account** can start a team, or join one by its invitation link. They see nothing of a team that they aren't in, except its name if they hold its link.
-- A **member** sees their team's plan, people and committed sprints. They enter their own specialty and days, add a specialty, propose items, estimate any item, add or remove any item's prerequisites, and reword or withdraw the items that they proposed. They can leave.
+- A **member** sees their team's plan, people and committed sprints. They enter their own specialty and days, add a specialty, propose items, propose again any that a sprint took, estimate any item, add or remove any item's prerequisites, and reword or withdraw the items that they proposed. They can leave.
 - The **product owner** is a member who also ranks the items, puts them on hold and releases them, commits the plan, sets the sprint's dates, rewords or withdraws any item, and manages the team: its name, specialties, link and members. They can delete it.
 - If the product owner's account is disabled, any **member** can take over from them. That changes nothing else about the team.
 - **Staff and admins** of the site manage accounts. That shows them nothing of any team. Staff who are in a team may disable its product owner and take over, and are trusted with that.
@@ -29,6 +29,8 @@ None.
 - Every estimate and everyone's days name a specialty that the team has.
 - No account commits more than 20 plans in any 24 hours, across all teams.
 - A committed plan never changes, and only goes if its team is deleted.
+- Proposing an item again changes no other item, except to make it come after that one.
+- Proposing an item again is one change, so nobody sees it back without the rest, and a refusal changes nothing.
 
 ### The team
 - Nobody outside a team can change anything in it.
@@ -58,13 +60,15 @@ None.
 - Withdrawing an item that others come after is refused with "“B” comes after this, so it has to stay.", which names the highest ranked of those that have it as their own prerequisite.
 - A hold has a reason of up to 120 characters that isn't blank. The item keeps its rank and estimate, and stays on hold through commits and handovers. Holding it again replaces the reason, and a release is refused if the reason isn't the one that was shown.
 - A hold stops no other change, so the item's author can still withdraw it, even from a screen that doesn't show the hold yet.
-- A new item goes to the end of the ranking. One that's proposed again has no estimate, prerequisites or hold. One that's reworded keeps those and its rank, and others still come after it.
+- A new item goes to the end of the ranking. One that's reworded keeps its estimate, prerequisites, hold and rank, and others still come after it.
 - A commit is of the plan as its dialog shows it. Any later change to an item, including its prerequisites and its hold, or to someone's days stops it, even one that's undone. So does a different ranking, goal, date or list of specialties.
 - A plan in which nothing fits can't be committed. One that's still waiting for someone's days can.
 - A commit over the limit is refused with "You've committed 20 plans in the last 24 hours. Try again later." and changes nothing. Every other refusal comes first.
 - Only a successful commit counts toward the limit, until exactly 24 hours later, and not one that an earlier release saved. A restart, or deleting, leaving or handing over a team, gives none back.
 - A committed sprint keeps its prerequisites, holds and verdicts as they were shown.
-- A commit can't be undone. Work that wasn't finished can be proposed again.
+- A commit can't be undone. An item that it took can be proposed again, as a new item with the title, notes and estimate that the sprint shows, and no prerequisites or hold. Whoever proposed it again is its author.
+- Each item that had it as its own prerequisite in that sprint, and is still in the list, comes after it again, even if it has been reworded or put on hold. One that has left the list doesn't, even if another has its title or it has been proposed again itself.
+- Proposing again is refused with "“A” is already in the list." while a listed item has exactly its title, even if the list is also full. It's refused too if the list is full, or if an item that would come after it already comes after 10 others. That refusal names the one that the sprint ranked highest.
 - A commit clears everyone's days but not their specialties. The next sprint is as long, and starts on the same weekday, as soon as this one has ended.
 - A sprint lasts from one day to six weeks, and weekends count toward the most that someone can give. A team's first is two working weeks from next Monday.
 - A sprint that has ended in every time zone can't be set or committed, and none can be set to start over a year ahead.
