@@ -5,7 +5,7 @@ import sha256
 import server/backend { Tx, User }
 import server/private_rows { Private, Reader }
 import ./plan_rules { inside }
-import ./state { SavedItem, State, Team }
+import ./state { Commitment, SavedItem, State, Team }
 
 pub type Action = take_part | rank | hold | commit | manage
 
@@ -108,4 +108,10 @@ pub fn item_to_change(db: State, viewer: Viewer, id: Str) -> SavedItem {
   }
 
   saved
+}
+
+pub fn commitment(db: State, viewer: Viewer, number: Int) -> Commitment {
+  stored = db.commitments.get((viewer.team_id, number))
+    else fail calls.not_found("That sprint hasn't been committed.")
+  viewer.open(stored)
 }

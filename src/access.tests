@@ -177,6 +177,7 @@ fn busy_crew(owner: TestClient, name: Str) -> Crew {
   _ = crew.ann.send(Server.sprints.reschedule(id, Edit.of(first, Sprint { ..first, goal: name })))
   crew.give(crew.ann, "QA", 3)
   crew.ann.send(crew.committing())
+  _ = crew.ann.send(crew.proposing_again(1, "{name} one"))
   crew.give(crew.ann, "QA", 3)
 
   (two, design) = (crew.item("{name} two"), crew.specialty("Design"))

@@ -4,11 +4,13 @@ import test_tabs { BrowserTab, css }
 import server/scenarios { TestClient }
 import ../share/days { EnteredDays }
 import ../share/item { HoldReason, Item, Need, Title, Wording, needs_of }
+import ../share/outcome { Outcome }
 import ../share/plan { Plan }
-import ../share/specialty { Specialty }
+import ../share/specialty { Specialty, SpecialtyName }
 import ./account { joined }
 import ./availability { Entry }
 import ./commitments
+import ./history
 import ./holds
 import ./invitations
 import ./items
@@ -17,6 +19,7 @@ import ./prerequisites
 import ./roster
 import ./specialties
 import ./teams
+import ./unfinished
 
 // Ann is the product owner.
 pub data Crew { id: Text, ann: TestClient, bo: TestClient, cy: TestClient }
@@ -125,6 +128,17 @@ pub fn Crew.withdrawing(self, title: Str) -> ExportCall<()> {
 
 // The call that commits the plan as it is now.
 pub fn Crew.committing(self) -> ExportCall<()> { Server.commitments.commit(@id, Seen.of(@plan())) }
+
+pub fn Crew.committed(self, number: Int) -> Outcome {
+  @ann.send(Server.history.one(@id, number)).outcome
+}
+
+// The title is the one that the item had in that sprint.
+pub fn Crew.proposing_again(self, number: Int, title: Str) -> ExportCall<List<SpecialtyName>> {
+  id = @committed(number).lines.first_where(it => it.item.wording.title == title)?.item.id
+    else panic("the sprint had no such item")
+  Server.unfinished.propose_again(@id, number, id)
+}
 
 // Makes the smallest plan that can be committed, and returns the call that commits it.
 pub fn Crew.committing_a_fix(self) -> ExportCall<()> {

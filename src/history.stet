@@ -1,5 +1,4 @@
 // The sprints that a team has committed.
-import calls
 import server/backend { User }
 import ../share/days { Days }
 import ../share/outcome { Outcome }
@@ -37,10 +36,7 @@ fn summary(agreed: Outcome) -> PastSprint {
 }
 
 export query one(user: User, db: State, team_id: Text, number: Int) -> CommittedPlan {
-  viewer = access.permit(db, user, team_id, :take_part)
-  stored = db.commitments.get((team_id, number))
-    else fail calls.not_found("That sprint hasn't been committed.")
-  saved = viewer.open(stored)
+  saved = access.commitment(db, access.permit(db, user, team_id, :take_part), number)
   CommittedPlan {
     outcome: saved.outcome,
     committed_by: saved.committed_by,

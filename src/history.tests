@@ -39,14 +39,15 @@ test "a committed plan stays as it was shown, whatever is edited later" with sce
   })
 }
 
-test "unfinished work is proposed again, and needs a new estimate" with scenarios, test_tabs {
+test "unfinished work is proposed again, with its old estimate" with scenarios, test_tabs {
   play(() => {
     crew = planning_crew()
+    estimate = crew.item("Receipts").estimate
     crew.ann.send(crew.committing())
     tab = crew.cy.open_tab("/teams/{crew.id}/sprints/1")
     tab.click("Propose again: Receipts")
     expect crew.titles() == ["Gift cards", "Wallet", "Dark mode", "Receipts"]
-    expect crew.item("Receipts").estimate.is_empty()
+    expect crew.item("Receipts").estimate == estimate
     expect not tab.is_visible("Propose again: Receipts")
   })
 }

@@ -52,12 +52,15 @@ export mutation propose(
   needs: List<Need>,
 ) {
   _ = access.permit(db, user, team_id, :take_part)
+  check_has_room(db, team_id)
+  saved = SavedItem { wording, author_id: user.id, estimate: estimate_of(db, team_id, needs) }
+  db.items.insert((team_id, tx.new_id()), Private(team_id, saved))
+}
+
+pub fn check_has_room(db: State, team_id: Str) {
   if db.items.count_under(team_id) >= max_items {
     fail calls.invalid("The list is full, with {max_items} items. Withdraw one first.")
   }
-
-  saved = SavedItem { wording, author_id: user.id, estimate: estimate_of(db, team_id, needs) }
-  db.items.insert((team_id, tx.new_id()), Private(team_id, saved))
 }
 
 export mutation set_estimate(

@@ -23,6 +23,7 @@ import ./specialties
 import ./sprints
 import ./state { State, TeamName }
 import ./teams
+import ./unfinished
 
 const not_in_team = "You aren't in that team, or it no longer exists."
 const no_such_link = "That invitation no longer works. Ask the product owner for a new link."
@@ -103,6 +104,7 @@ pub fn outsiders_change_nothing(
     and is_refused(() => _ = sprints.reschedule(user, edit db, edit tx, team_id, asked.new_sprint))
     and is_refused(() => teams.delete(user, edit db, team_id, asked.text))
     and is_refused(() => _ = teams.rename(user, edit db, team_id, asked.new_team_name))
+    and is_refused(() => _ = unfinished.propose_again(user, edit db, edit tx, team_id, asked.number, id))
 }
 
 pub fn wrong_links_are_refused(

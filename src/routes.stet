@@ -18,6 +18,7 @@ import ./specialties
 import ./sprints
 import ./state { database }
 import ./teams
+import ./unfinished
 
 // To keep one user from filling the server, add `calls_per_tenant` (`stet doc OVERLOAD`).
 pub fn config() -> http.Config {
@@ -43,6 +44,7 @@ pub fn add(edit router: backend.Router) {
   specialties.add_routes(edit router)
   sprints.add_routes(edit router)
   teams.add_routes(edit router)
+  unfinished.add_routes(edit router)
   backend.add_sign_out(edit router, database)
   router.background(() => account_mail.send_codes(database))
   router.background(() => account_mail.send_links(database))

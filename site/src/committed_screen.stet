@@ -2,10 +2,10 @@
 import icons { Icon }
 import locale
 import widgets/toasts
-import ../../share/item { Wording }
+import ../../share/item { Item }
 import ../../src/history
-import ../../src/items
 import ../../src/planning
+import ../../src/unfinished
 import ./capacity { Capacity }
 import ./plan_line { PlanLine, rows_of }
 import ./sprint_heading { SprintHeading }
@@ -36,7 +36,8 @@ view CommittedScreen(
           <PlanLine row={row} specialties={@agreed.specialties}>
             <ProposeAgain
               team_id={team_id}
-              wording={wording}
+              number={number}
+              item={row.line.item}
               is_offered={row.line.verdict is :taken and not @listed_titles.has(wording.title)}
             />
           </PlanLine>
@@ -47,18 +48,33 @@ view CommittedScreen(
   </div>
 }
 
-// The old estimate isn't copied, since some of the work has probably been done.
-view ProposeAgain(team_id: Text, wording: Wording, is_offered: Bool) {
+view ProposeAgain(team_id: Text, number: Int, item: Item, is_offered: Bool) {
   <button
     class="ghost icon small"
-    aria-label="Propose again: {wording.title}"
+    aria-label="Propose again: {item.wording.title}"
     data-tip="Not finished? Propose it again"
     disabled={not is_offered}
     on.click={
-      await Server.items.propose(team_id, wording, [])
-      toasts.show("It's back in the plan, and needs a new estimate.", kind: :success)
+      removed = await Server.unfinished.propose_again(team_id, number, item.id)
+      say_it_is_back(removed)
     }
   >
     <Icon name={icons.redo_2}/>
   </button>
+}
+
+// An estimate that has lost days makes the item look cheap, so that warning stays until it's closed.
+fn say_it_is_back(removed_specialties: List<Text>) {
+  if removed_specialties.is_empty() {
+    toasts.show(
+      "It's back in the plan with its old estimate. Lower that if some of the work is done.",
+      kind: :success,
+    )
+  } else {
+    toasts.show(
+      "It's back in the plan without its days of {locale.list(removed_specialties)}, which the team has since removed. Check its estimate.",
+      kind: :warning,
+      duration: 0s,
+    )
+  }
 }

@@ -1,0 +1,176 @@
+import calls { Edit, Seen }
+import tasks
+import test_tabs { BrowserTab, css }
+import server/scenarios { becomes_true, wait }
+import ../share/item { Wording }
+import ./account { joined }
+import ./crew { Crew, new_crew }
+import ./history
+import ./main { play }
+import ./specialties
+import ./planning
+
+// Sprint 1 took Ledger and Dark mode. In it, Gift screen and Gift report came after Ledger, and
+// Gift email after Gift screen. Sprint 2 has the days for those three.
+fn second_sprint_crew() -> Crew {
+  crew = new_crew()
+  crew.give(crew.bo, "Backend", 8)
+  crew.give(crew.cy, "Frontend", 3)
+  ledger = Wording { title: "Ledger", notes: "Double entry" }
+  crew.bo.send(Server.items.propose(crew.id, ledger, crew.needs([
+    ("Backend", 4.5), ("Frontend", 1),
+  ])))
+  crew.propose("Dark mode", [("Frontend", 2)])
+  crew.propose("Gift screen", [("Frontend", 4)])
+  crew.propose("Gift email", [("Frontend", 1)])
+  crew.propose("Gift report", [("Backend", 4)])
+  crew.bo.send(crew.linking("Gift screen", "Ledger"))
+  crew.bo.send(crew.linking("Gift report", "Ledger"))
+  crew.bo.send(crew.linking("Gift email", "Gift screen"))
+  crew.ann.send(crew.committing())
+  crew.give(crew.bo, "Backend", 8)
+  crew.give(crew.cy, "Frontend", 6)
+  crew
+}
+
+const gifts: List<Text> = ["Gift screen", "Gift email", "Gift report"]
+
+const is_back =
+  "It's back in the plan with its old estimate. Lower that if some of the work is done."
+
+const is_listed = "“Ledger” is already in the list."
+
+fn needs_in(tab: BrowserTab) -> List<Text> { tab.texts(css(".needs")) }
+
+test "any member brings an item back, last, with its notes and estimate, and is its author"
+    with scenarios, test_tabs {
+  play(() => {
+    crew = second_sprint_crew()
+
+    tab = crew.cy.open_tab("/teams/{crew.id}/sprints/1")
+    tab.set_network(each(:ok, :lost_reply(1)))
+    tab.click("Propose again: Ledger")
+    expect becomes_true(20s, () => tab.is_visible(is_back))
+    expect not tab.is_visible("Propose again: Ledger")
+
+    tab.visit("/teams/{crew.id}")
+    expect tab.texts(css(".line h3, .line .notes")) == gifts + ["Ledger", "Double entry"]
+    expect needs_in(tab)[3] == "Frontend 1 Backend 4.5"
+    expect crew.bo.send(crew.rewording("Ledger", "Books")) fails e and e.kind is :forbidden
+    _ = crew.cy.send(crew.rewording("Ledger", "Books"))
+  })
+}
+
+test "an item comes back without its old rank or its own prerequisites" with scenarios {
+  play(() => {
+    crew = new_crew()
+    crew.give(crew.bo, "QA", 2)
+    for title in ["Later", "Base", "Top"] { crew.propose(title, [("QA", 1)]) }
+    crew.bo.send(crew.linking("Top", "Base"))
+    crew.ann.send(Server.planning.move(crew.id, crew.item("Later").id, none))
+    crew.ann.send(crew.committing())
+    for title in ["Top", "Base"] { _ = crew.cy.send(crew.proposing_again(1, title)) }
+    expect crew.titles() == ["Later", "Top", "Base"]
+    expect crew.plan().items.all(it => it.prerequisites.is_empty() and it.hold is none)
+  })
+}
+
+test "the days of a removed specialty stay out, and the message names it"
+    with scenarios, test_tabs {
+  play(() => {
+    crew = second_sprint_crew()
+    for title in ["Gift screen", "Gift email"] { _ = crew.cy.send(crew.estimating(title, [])) }
+    crew.give(crew.cy, "Backend", 1)
+    for name in ["Frontend", "QA"] {
+      crew.ann.send(Server.specialties.remove(crew.id, Seen.of(crew.specialty(name))))
+    }
+
+    backend_id = crew.specialty("Backend").id
+    _ = crew.ann.send(Server.specialties.rename(crew.id, backend_id, Edit.of("Backend", "Server")))
+    if each(false, true) { crew.ann.send(Server.specialties.add(crew.id, "Frontend")) }
+
+    tab = crew.cy.open_tab("/teams/{crew.id}/sprints/1")
+    tab.click("Propose again: Ledger")
+    wait(1m)
+    expect tab.is_visible(
+      "It's back in the plan without its days of Frontend, which the team has since removed. Check its estimate."
+    )
+    expect crew.cy.send(crew.proposing_again(1, "Dark mode")) == ["Frontend"]
+    tab.visit("/teams/{crew.id}")
+    expect needs_in(tab).last() == "Server 4.5"
+    expect crew.item("Ledger").estimate.size == 1 and crew.item("Dark mode").estimate.is_empty()
+  })
+}
+
+// ## Refusals
+
+test "of two people who propose an item again at once, the second is refused" with scenarios {
+  play(() => {
+    crew = second_sprint_crew()
+    (rivals, call) = ([copy crew.bo, copy crew.cy], crew.proposing_again(1, "Ledger"))
+    simulate(only: [], () => {
+      replies = tasks.map_index(2, i => rivals[i].post_call(call))
+      expect replies.count(reply => reply.status() == 200) == 1
+      expect replies.count(reply => reply.contains(is_listed)) == 1
+      expect crew.titles() == gifts + ["Ledger"]
+    })
+  })
+}
+
+test "the page says why, though the button has gone by then" with scenarios, test_tabs {
+  play(() => {
+    crew = second_sprint_crew()
+    tab = crew.cy.open_tab("/teams/{crew.id}/sprints/1")
+    tab.set_network(:late_request(1s))
+    tab.click("Propose again: Ledger")
+    _ = crew.bo.send(crew.proposing_again(1, "Ledger"))
+    wait(4s)
+    expect tab.is_visible(is_listed) and not tab.is_visible(is_back)
+    expect not tab.is_visible("Propose again: Ledger")
+  })
+}
+
+test "a full list refuses it, and a plan that was shown can still be committed" with scenarios {
+  set_time_limit(2m)
+  play(() => {
+    crew = second_sprint_crew()
+    for i in 3..200 {
+      crew.bo.send(Server.items.propose(crew.id, Wording { title: "Item {i}" }, []))
+    }
+
+    (before, committing) = (crew.plan(), crew.committing())
+    expect crew.cy.send(crew.proposing_again(1, "Ledger")) fails e
+      and e.message == "The list is full, with 200 items. Withdraw one first."
+    expect crew.plan() == before and crew.prerequisites_of("Gift screen").is_empty()
+    crew.ann.send(committing)
+
+    // Someone who loses the last place to the same item is told that it's there.
+    for title in ["Item 1", "Item 2"] { crew.propose(title, []) }
+    _ = crew.bo.send(crew.proposing_again(1, "Ledger"))
+    expect crew.titles().size == 200
+    expect crew.cy.send(crew.proposing_again(1, "Ledger")) fails e and e.message == is_listed
+  })
+}
+
+test "only an item that the sprint took comes back, and only for a member" with scenarios {
+  play(() => {
+    (crew, mal) = (second_sprint_crew(), joined("Mal"))
+    if each(false, true) { crew.bo.send(crew.withdrawing("Gift report")) }
+    (before, ledger_id) = (crew.plan(), crew.committed(1).lines[0].item.id)
+    expect crew.bo.send(crew.proposing_again(1, "Gift report")) fails e
+      and e.message == "Sprint 1 didn't take that item, so it can't be proposed again."
+    for team_id in [copy crew.id, "none"] {
+      expect mal.send(Server.unfinished.propose_again(team_id, 1, ledger_id)) fails e
+        and e.kind is :not_found
+        and e.message == "You aren't in that team, or it no longer exists."
+    }
+
+    other = crew.with_new_team("Search")
+    for (team_id, number) in [(copy crew.id, 2), (other.id, 1)] {
+      expect crew.bo.send(Server.unfinished.propose_again(team_id, number, ledger_id)) fails e
+        and e.message == "That sprint hasn't been committed."
+    }
+
+    expect crew.plan() == before
+  })
+}
