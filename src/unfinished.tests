@@ -1,10 +1,10 @@
 import calls { Edit, Seen }
 import tasks
 import test_tabs { BrowserTab, css }
-import server/scenarios { becomes_true, wait }
-import ../share/item { Wording }
+import server/scenarios { becomes_true, kill, start, wait }
+import ../share/item { Title, Wording }
 import ./account { joined }
-import ./crew { Crew, new_crew }
+import ./crew { Crew, new_crew, verdicts_in }
 import ./history
 import ./main { play }
 import ./specialties
@@ -102,7 +102,128 @@ test "the days of a removed specialty stay out, and the message names it"
   })
 }
 
+// ## What came after it
+
+test "what came after an item waits for it again, until it's moved above"
+    with scenarios, test_tabs {
+  play(() => {
+    crew = second_sprint_crew()
+    (first_sprint, tab) = (crew.committed(1), crew.ann.open_tab("/teams/{crew.id}"))
+    expect verdicts_in(tab) == ["Taken", "Taken", "Taken"]
+    _ = crew.cy.send(crew.proposing_again(1, "Ledger"))
+    short: Text = "Backend short by 0.5 days"
+    expect becomes_true(5s, () => verdicts_in(tab) == ["Waiting", "Waiting", "Waiting", "Taken"])
+    expect tab.is_visible("5.5 of 14 days planned")
+    below: Text = "Waiting for “Ledger”, which is ranked below it"
+    expect tab.texts(css(".prerequisite")) == [below, "Waiting for “Gift screen”", below]
+
+    tab.click(css("li:first-child .below button"))
+    expect crew.titles() == ["Ledger", "Gift screen", "Gift email", "Gift report"]
+    expect verdicts_in(tab) == ["Taken", "Taken", "Taken", short]
+    _ = crew.bo.send(crew.estimating("Ledger", [("Backend", 2), ("Frontend", 1)]))
+    expect becomes_true(5s, () => verdicts_in(tab) == ["Taken", "Taken", "Taken", "Taken"])
+    expect tab.is_visible("12 of 14 days planned")
+
+    tab.visit("/teams/{crew.id}/sprints/1")
+    expect needs_in(tab)[0] == "Frontend 1 Backend 4.5" and crew.committed(1) == first_sprint
+  })
+}
+
+test "that includes one that's reworded or on hold, but not a new one with an old title"
+    with scenarios {
+  play(() => {
+    crew = second_sprint_crew()
+    _ = crew.ann.send(crew.rewording("Gift screen", "Gift page"))
+    crew.ann.send(crew.holding("Gift page", "No design yet"))
+    crew.ann.send(crew.withdrawing("Gift report"))
+    crew.ann.send(Server.items.propose(crew.id, Wording { title: "Gift report" }, []))
+    var expected = crew.plan().items
+    _ = crew.cy.send(crew.proposing_again(1, "Ledger"))
+    expected[0].prerequisites = [crew.item("Ledger").id]
+    expect crew.plan().items[..3] == expected and crew.item("Gift page").hold == "No design yet"
+    expect crew.prerequisites_of("Gift report").is_empty()
+    expect crew.cy.send(crew.withdrawing("Ledger")) fails e
+      and e.message == "“Gift page” comes after this, so it has to stay."
+  })
+}
+
+test "they keep their newer prerequisites, and an item that none came after changes none"
+    with scenarios {
+  play(() => {
+    crew = second_sprint_crew()
+    crew.bo.send(crew.linking("Gift report", "Gift email"))
+    _ = crew.bo.send(crew.proposing_again(1, "Ledger"))
+    expect crew.prerequisites_of("Gift report") == ["Gift email", "Ledger"]
+
+    before = crew.plan().items
+    _ = crew.bo.send(crew.proposing_again(1, "Dark mode"))
+    dark_mode = crew.item("Dark mode")
+    expect crew.plan().items == before + [copy dark_mode]
+    expect dark_mode.estimate.size == 1
+      and dark_mode.estimate.get(crew.specialty("Frontend").id) == 2
+  })
+}
+
+test "it stops a commit of the plan that was shown, and can come back a second time"
+    with scenarios, test_tabs {
+  play(() => {
+    crew = second_sprint_crew()
+    (tab, late) = (crew.ann.open_tab("/teams/{crew.id}"), crew.committing())
+    tab.click("Commit plan")
+    _ = crew.bo.send(crew.proposing_again(1, "Ledger"))
+    expect crew.ann.send(late) fails e and e.code == "changed_elsewhere"
+    expect becomes_true(5s, () => tab.is_disabled("Commit"))
+    wait(1s)
+    tab.click("Show the current plan")
+    expect tab.texts(css(".chosen li")) == ["Ledger"]
+    tab.click("Commit")
+    expect crew.titles() == gifts and crew.prerequisites_of("Gift screen").is_empty()
+
+    crew.bo.open_tab("/teams/{crew.id}/sprints/2").click("Propose again: Ledger")
+    expect gifts.map(title => crew.prerequisites_of(title))
+      == [["Ledger"], ["Gift screen"], ["Ledger"]]
+  })
+}
+
+test "it's saved whole or not at all, even if the server crashes or its disk fails" with scenarios {
+  play(() => {
+    crew = second_sprint_crew()
+    call = crew.proposing_again(1, "Ledger")
+    reply = simulate(() => crew.cy.post_call(call))
+    kill()
+    start([])
+    is_saved = crew.titles().has("Ledger")
+    expect is_saved or reply.end is not :status(200)
+    for title in ["Gift screen", "Gift report"] {
+      expect (crew.prerequisites_of(title) == ["Ledger"]) == is_saved
+    }
+  })
+}
+
 // ## Refusals
+
+test "nothing comes back if that would give another item an eleventh prerequisite"
+    with scenarios, test_tabs {
+  play(() => {
+    crew = second_sprint_crew()
+    for title in List.filled_by(10, i => Title("Item {i}")) {
+      crew.propose(title, [])
+      crew.bo.send(crew.linking("Gift report", title))
+    }
+
+    _ = crew.bo.send(crew.rewording("Gift report", "Gift totals"))
+    (before, tab) = (crew.plan(), crew.cy.open_tab("/teams/{crew.id}/sprints/1"))
+    tab.click("Propose again: Ledger")
+    expect tab.is_visible(
+      "“Gift totals” has to come after this, but already comes after 10 others. Remove one of those first."
+    )
+    expect crew.plan() == before
+
+    crew.bo.send(crew.unlinking("Gift totals", "Item 0"))
+    tab.click("Propose again: Ledger")
+    expect crew.prerequisites_of("Gift totals")[9] == "Ledger"
+  })
+}
 
 test "of two people who propose an item again at once, the second is refused" with scenarios {
   play(() => {
@@ -113,6 +234,7 @@ test "of two people who propose an item again at once, the second is refused" wi
       expect replies.count(reply => reply.status() == 200) == 1
       expect replies.count(reply => reply.contains(is_listed)) == 1
       expect crew.titles() == gifts + ["Ledger"]
+      expect crew.prerequisites_of("Gift screen") == ["Ledger"]
     })
   })
 }
