@@ -23,6 +23,7 @@ table Craft | title: Str {
 
 type HalfDays = Int where 0 <= it <= 6
 type Position = Int where 0 <= it <= 4
+type SprintsBack = Int where 0 <= it <= 1
 
 type Action =
   | give(Person, Craft, HalfDays)
@@ -33,6 +34,7 @@ type Action =
   | link(Position, Position)
   | unlink(Position, Position)
   | hold_or_release(Position)
+  | propose_again(SprintsBack, Position)
   | leave_and_rejoin
   | disable_and_enable
   | review
@@ -42,7 +44,15 @@ type Action =
 
 type Actions = List<Action> where it.size <= 20
 
-data Work { title: Title, needs: [HalfDays; 2], after: List<Text> = [], is_held: Bool = false }
+// An item that's proposed again has its old title, so `step` tells the two apart.
+data Work {
+  step: Int,
+  title: Title,
+  needs: [HalfDays; 2],
+  after: List<Text> = [],
+  is_held: Bool = false,
+}
+
 type Fate = on_hold | unestimated | waiting | taken | skipped
 data Row { title: Text, fate: Fate, short: List<Int>, after: List<Text>, awaited: List<Text> }
 data Answer { rows: List<Row> = [], cutoff: Int = 0, ran_out: List<Text> = [] }
@@ -51,6 +61,7 @@ data Model {
   given: Map<Person, (Craft, HalfDays)> = Map(),
   ranked: List<Work> = [],
   committed: List<Answer> = [],
+  committed_lists: List<List<Work>> = [],
   reviewed_titles: List<Title> = [],
   is_edited_since_review: Bool = false,
 }
@@ -116,12 +127,30 @@ fn Model.commit(edit self) -> Bool {
   agreed = @answer()
   is_stale = @is_edited_since_review or @reviewed_titles != @ranked.map(it => it.title)
   if is_stale or agreed.cutoff == 0 { return false }
+  @committed_lists.push(@ranked)
   @ranked.retain(work => not agreed.takes(work.title))
   for edit work in @ranked { work.after.retain(title => not agreed.takes(title)) }
   @given.clear()
   @committed.push(agreed)
   @is_edited_since_review = true
   true
+}
+
+// Returns the refusal, if there is one.
+fn Model.propose_again(edit self, number: Int, was: Work, step: Int) -> Text? {
+  if not @committed[number - 1].takes(was.title) {
+    return "Sprint {number} didn't take that item, so it can't be proposed again."
+  }
+
+  if @ranked.any(it => it.title == was.title) { return "“{was.title}” is already in the list." }
+  followers = @committed_lists[number - 1].filter(it => it.after.has(was.title)).map(it => it.step)
+  for edit work in @ranked {
+    if followers.has(work.step) { work.after.push(was.title) }
+  }
+
+  @ranked.push(Work { step, title: was.title, needs: was.needs })
+  @is_edited_since_review = true
+  none
 }
 
 fn answer_in(shown: Outcome) -> Answer {
@@ -168,7 +197,7 @@ fn check_against_model(actions: [Action]) {
         :propose(design, qa) => {
           title: Title = "Item {step}"
           crew.propose(title, [("Design", in_days(design)), ("QA", in_days(qa))])
-          model.ranked.push(Work { title, needs: [design, qa] })
+          model.ranked.push(Work { step, title, needs: [design, qa] })
           model.is_edited_since_review = true
         }
         :estimate(at, design, qa) => if model.ranked.get(at) is some(work) {
@@ -215,6 +244,17 @@ fn check_against_model(actions: [Action]) {
           )
           model.ranked[at].is_held = not work.is_held
           model.is_edited_since_review = true
+        }
+        :propose_again(back, at) => {
+          number = model.committed.size - back
+          if model.committed_lists.get(number - 1)?.get(at) is some(was) {
+            proposing = crew.proposing_again(number, was.title)
+            if model.propose_again(number, was, step) is some(refusal) {
+              expect crew.bo.send(proposing) fails e and e.message == refusal
+            } else {
+              expect crew.bo.send(proposing).is_empty()
+            }
+          }
         }
         :move(from, to) => if from < model.ranked.size {
           work = model.ranked.remove(from)
@@ -292,6 +332,22 @@ const with_links: List<Action> = [
 test "it also agrees on a list that has prerequisites" (actions: Actions) with scenarios {
   set_time_limit(5m)
   check_against_model(opening + with_links + actions)
+}
+
+// The commit takes the first and third items, and one that's left came after each.
+const with_a_commit: List<Action> = [
+  :link(1, 2), :link(2, 0), :review_and_commit, :give(:bo, :design, 6), :give(:cy, :qa, 6), :review,
+]
+
+test "it also agrees once there's work to propose again" (actions: Actions) with scenarios {
+  set_time_limit(5m)
+  check_against_model(opening + with_links + with_a_commit + actions)
+}
+
+test "items come back in any order, from either of two sprints" with scenarios {
+  first: List<Action> = [:propose_again(0, each(0, 2)), :propose_again(0, each(0, 1, 2))]
+  second: List<Action> = [:propose_again(each(0, 1), each(0, 3)), :propose_again(1, 2)]
+  check_against_model(opening + with_links + with_a_commit + first + [:review_and_commit] + second)
 }
 
 test "a change that's undone stops a commit, unless it was only a move" with scenarios {
