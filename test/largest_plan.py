@@ -2,7 +2,7 @@
 """Commits the longest list that's allowed on the built server, and reads it back after a kill.
 
 It then commits as many more as one account may in a day, and times a list in which each item comes
-after the ten above it.
+after the ten above it. Last, it times proposing again an item that all the others came after.
 """
 import contextlib
 import http.cookiejar
@@ -123,6 +123,27 @@ def commit_a_chain(team_id):
     return ids, need["specialty_id"]
 
 
+def propose_the_first_again(team_id):
+    """Commits an item that 199 others come after, as well as the nine above them, and brings it back."""
+    for number in range(8):
+        call("specialties/add", team_id=team_id, name=f"Craft {number}")
+    needs = give_days(team_id)
+    call("items/propose", team_id=team_id, wording=WORDING | {"title": "y" + WIDEST * 119}, needs=needs[:1])
+    for _ in range(199):
+        call("items/propose", team_id=team_id, wording=WORDING, needs=needs)
+    [first_id, *ids] = [item["id"] for item in call("planning/current", team_id=team_id)["items"]]
+    for at, item_id in enumerate(ids):
+        for earlier_id in [first_id] + ids[max(0, at - 9) : at]:
+            call("prerequisites/add", team_id=team_id, id=item_id, earlier_id=earlier_id)
+    call("commitments/commit", team_id=team_id, seen=call("planning/current", team_id=team_id))
+    before = call("planning/current", team_id=team_id)["items"]
+    with within_a_second("Proposing it again"):
+        call("unfinished/propose_again", team_id=team_id, number=1, id=first_id)
+    with within_a_second("Refusing it a second time"):
+        expect_refusal(b"is already in the list", "unfinished/propose_again", team_id=team_id, number=1, id=first_id)
+    return before
+
+
 with tempfile.TemporaryDirectory() as data_folder:
     with server(data_folder):
         team = call("teams/start", name="Largest")
@@ -151,3 +172,12 @@ with tempfile.TemporaryDirectory() as data_folder:
         assert [item["id"] for item in left] == item_ids[80:]
         for at, item in enumerate(left, 80):
             assert item["prerequisites"] == item_ids[max(80, at - 10) : at]
+
+with tempfile.TemporaryDirectory() as data_folder:
+    with server(data_folder):
+        team = call("teams/start", name="Unfinished")
+        left = propose_the_first_again(team)
+    with server(data_folder):
+        [*others, back] = call("planning/current", team_id=team)["items"]
+        assert len(others) == 199
+        assert others == [item | {"prerequisites": item["prerequisites"] + [back["id"]]} for item in left]
