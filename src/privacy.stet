@@ -104,7 +104,9 @@ pub fn outsiders_change_nothing(
     and is_refused(() => _ = sprints.reschedule(user, edit db, edit tx, team_id, asked.new_sprint))
     and is_refused(() => teams.delete(user, edit db, team_id, asked.text))
     and is_refused(() => _ = teams.rename(user, edit db, team_id, asked.new_team_name))
-    and is_refused(() => _ = unfinished.propose_again(user, edit db, edit tx, team_id, asked.number, id))
+    and is_refused(
+      () => _ = unfinished.propose_again(user, edit db, edit tx, team_id, asked.number, id)
+    )
 }
 
 pub fn wrong_links_are_refused(

@@ -5,7 +5,6 @@ import server/scenarios { becomes_true, kill, start, wait }
 import ../share/item { Title, Wording }
 import ./account { joined }
 import ./crew { Crew, new_crew, verdicts_in }
-import ./history
 import ./main { play }
 import ./specialties
 import ./planning

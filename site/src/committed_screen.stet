@@ -63,7 +63,8 @@ view ProposeAgain(team_id: Text, number: Int, item: Item, is_offered: Bool) {
   </button>
 }
 
-// An estimate that has lost days makes the item look cheap, so that warning stays until it's closed.
+// An estimate that has lost days makes the item look cheap, so that warning stays until it's
+// closed.
 fn say_it_is_back(removed_specialties: List<Text>) {
   if removed_specialties.is_empty() {
     toasts.show(
