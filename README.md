@@ -2,7 +2,7 @@
 
 A planning list that draws a cutoff through ranked work, and names the specialty that ran out. It's a web page and its server, written in Stet.
 
-Members enter their specialty and the days that they can give, and estimate each item by specialty. The product owner drags the items into order. The app takes each one that still fits, and shows what every skipped one is short of, on everyone's screen as they work. An item waits if something that it comes after isn't taken above it, and the product owner can put one on hold. Anyone can ask what more or fewer days would change. When the product owner commits the plan, it's kept as it was, and the next sprint opens.
+Members enter their specialty and the days that they can give, and estimate each item by specialty. The product owner drags the items into order. The app takes each one that still fits, and shows what every skipped one is short of, on everyone's screen as they work. An item waits if something that it comes after isn't taken above it, and the product owner can put one on hold. Anyone can ask what more or fewer days would change. When the product owner commits the plan, it's kept as it was, and the next sprint opens. Work that wasn't finished can be proposed again, with its old estimate, and what came after it waits for it again.
 
     stet run --watch    # serves it at http://127.0.0.1:8081, and prints any mail
     stet test           # with --scripts, also runs the built server
@@ -26,6 +26,12 @@ Each proof is about calls that return, and takes Stet's store and sign-in on tru
 - A move puts the item where it was asked to, loses none, and leaves the others in order. The product owner's move is only refused if either item has gone, or they're the same one.
 - A commit only succeeds if the plan that was shown matches the saved rows and their revision. It saves that plan, with the answer above. Its check accepts a matching plan, unless the dates have passed or nothing fits. The limit on commits refuses one just when the account has 20 that are under 24 hours old. That every other refusal comes first is only tested.
 - No mutation lowers a revision. That every change to an item, its prerequisites, its hold or someone's days raises it, which is how a change that was undone stops a commit, is only tested.
+
+**Proposing an item again**
+- It only succeeds for an item that the sprint took, and while no listed item has its title.
+- The item comes back with the sprint's title, notes and estimate, less the days of any specialty that has been removed. It has no prerequisites or hold, and whoever proposed it again is its author.
+- Each item that had it as its own prerequisite in that sprint, and is still in the list, gains it as a prerequisite and is otherwise as it was. No other item changes, and nor does the saved ranking or any committed sprint.
+- That a valid request is accepted, that the item goes last, that a refusal changes nothing, and what the messages say are only tested.
 
 **Disabled accounts**
 - Disabling an account clears its days in every team, and changes nothing else that a team has saved. Enabling it changes none of that. No other code can disable one. That days which were already on their way are refused is only tested.
