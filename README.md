@@ -11,61 +11,66 @@ Members enter their specialty and the days that they can give, and estimate each
 Create an account with the code that's printed, start a team, and send the others its link from the Team screen. It needs Node 22.15 or later, and the tests need Chromium and Python 3.
 
 ## What's proved
-Each proof is about calls that return, and takes Stet's store and sign-in on trust.
+The proofs take Stet's store and sign-in on trust, and don't rule out a crash. They cover the server and the working out of a plan, but not the page: what it draws and what it sends are only tested. Most say what can't happen, so unless a rule below promises it, that a valid request is accepted is only tested too.
 
-**The answer**
-- An item is on hold if it has a hold, or else not estimated if it needs no days, or else waiting if any of its prerequisites wasn't taken above it. Any other is taken exactly when all of it fits in what the items taken above it have left. A skipped or waiting item has each specialty that's short, with the exact days.
-- No item is taken while it's on hold, or unless each of its prerequisites is taken above it.
-- The prerequisites that are worked out for a row are exactly its own, in rank order, and a waiting row waits for just those that weren't taken above it. Marking those that are ranked below it is only tested.
+**What's taken**
+- Each item gets the first verdict that applies. It's on hold if it has a hold, not estimated if it needs no days, and waiting if one of its prerequisites wasn't taken above it. Otherwise it's taken if all of it fits in the days that are left, and skipped if not.
 - The chosen items never need more days of a specialty than its people have given.
+- No item is taken while it's on hold, or unless each of its prerequisites is taken above it.
+- A skipped or waiting item lists each specialty that's short, and by exactly how much.
+- An item lists exactly its own prerequisites, in rank order. If it's waiting, it's for just those that weren't taken above it.
 - The cutoff falls just after the last taken item, or at the top if there's none.
-- The specialties that "ran out" are exactly those of the team that some item needed more of than was left, leaving out items that are on hold, in the order in which that happened. Each has the right count of items that it holds back. The order of two that ran out on the same item is only tested.
+- A specialty "ran out" exactly when an item that isn't on hold needed more of it than was left. They're listed in the order in which they ran out, each with the number of items that it holds back. The order of a tie is only tested.
 
-**The plan and its commit**
-- The plan has exactly the team's saved sprint, specialties, days and items, with their prerequisites and holds. Ranked items are in the product owner's order, and new ones follow in the order of their ids. People's names, and that ids go from oldest to newest, are only tested.
-- A move puts the item where it was asked to, loses none, and leaves the others in order. The product owner's move is only refused if either item has gone, or they're the same one.
-- A commit only succeeds if the plan that was shown matches the saved rows and their revision. It saves that plan, with the answer above. Its check accepts a matching plan, unless the dates have passed or nothing fits. The limit on commits refuses one just when the account has 20 that are under 24 hours old. That every other refusal comes first is only tested.
-- No mutation lowers a revision. That every change to an item, its prerequisites, its hold or someone's days raises it, which is how a change that was undone stops a commit, is only tested.
+**Ranking and holds**
+- The plan has exactly the team's saved sprint, specialties, days and items, with their estimates, prerequisites and holds.
+- Items are in the product owner's order, and any that they haven't ranked yet come after those. That a new or returned item goes last is only tested.
+- Only the product owner changes that order. A move puts the item where they asked, loses none, and leaves the others in order. It's only refused if the item, or the one that it's put above, has gone, or if they're the same one.
+- Only the product owner puts an item on hold or releases it. Its author can still withdraw it, and propose it afresh with no hold.
+- Prerequisites are always items in the same team's list, and never form a loop.
+
+**Committing**
+- Only the product owner commits a plan.
+- A commit fails unless the plan that the page sends matches what the team has saved. Two parts of this are only tested: that the page sends the plan that it showed, and that a change stops a commit even if it has been undone.
+- The committed sprint has just that plan, with the verdicts above. It never changes, and only goes if its team is deleted.
+- A commit takes just the chosen items off the list, and out of the others' prerequisites. It clears everyone's days, and raises the sprint's number by one, which nothing else changes.
+- No account commits more than 20 plans in any 24 hours, unless the server's clock is set back. Only its own commits count, and the limit refuses none before the 21st.
 
 **Proposing an item again**
-- It only succeeds for an item that the sprint took, and while no listed item has its title.
-- The item comes back with the sprint's title, notes and estimate, less the days of any specialty that has been removed. It has no prerequisites or hold, and whoever proposed it again is its author.
-- Each item that had it as its own prerequisite in that sprint, and is still in the list, gains it as a prerequisite and is otherwise as it was. No other item changes, and nor does the saved ranking or any committed sprint.
-- That a valid request is accepted, that the item goes last, that a refusal changes nothing, and what the messages say are only tested.
+- Only an item that the sprint took can come back, and only while no item in the list has exactly its title.
+- It has the title, notes and estimate that the sprint shows, less the days of any specialty that has been removed. It has no prerequisites or hold, and whoever proposed it again is its author.
+- Each item that came directly after it in that sprint, and has stayed in the list, comes after it again. One that was also taken doesn't, even if it has been proposed again too.
+- Nothing else changes in any other item, the product owner's order or a committed sprint.
 
-**Disabled accounts**
-- Disabling an account clears its days in every team, and changes nothing else that a team has saved. Enabling it changes none of that. No other code can disable one. That days which were already on their way are refused is only tested.
+**People's days**
+- Only members give days, and nobody enters someone else's.
+- Nobody else can clear your days, except by committing the plan, dropping one of the sprint's dates, removing you, disabling your account or deleting the team. Removing a specialty may also drop an entry of 0 days.
+- Only the product owner changes the sprint's dates, and dropping any date clears everyone's days.
+- Nobody gives more days than the sprint has, if that was true of the data that the server started with.
+- Every estimate and everyone's days are of a specialty that the team has.
+- Disabling an account always clears its days in every team, and changes nothing else there. Enabling it doesn't bring them back. That days which arrive just afterward are refused is only tested.
 
-**Every mutation**
-
-These are also checked whenever a change is saved.
-- Only the product owner changes the ranking, puts an item on hold or releases it, commits, or changes the sprint's dates. A committed plan never changes, and only goes with its team.
-- A new commit has the team's saved sprint, specialties, days, estimates, prerequisites, holds and order. Just the taken items leave the list and the others' prerequisites, everyone's days are cleared, and the sprint's number goes up by one. Nothing else changes that number.
-- No account commits more than 20 plans in any 24 hours, unless the server's clock is set back. Nothing but its own commit changes its count.
-- Nobody enters another's days. Those only go by a commit, a dropped date, that person's removal, their being disabled or the team's deletion, though removing a specialty may drop an entry of 0 days.
-- No outsider changes a team's items, and a team's product owner is a member.
-- Only the product owner renames, hands over or deletes a team. If their account is disabled, a member can make themselves product owner, and change nothing else in the team's row.
+**Who is in a team**
+- Apart from whoever starts a team, nobody joins it without its current invitation link. A wrong link always gets the same refusal.
+- The link ends when anyone leaves or is removed. That the next one is different is only tested.
+- The product owner can always remove any other member, who is then out of the team.
+- A team's product owner is always a member, and only they rename, hand over or delete it. If their account is disabled, a member can take over.
 - Nobody joins a team while one of its members is disabled, or hands one over to someone who is.
-- When anyone leaves or is removed, the team's invitation link ends. That the next link is a different one is only tested.
-- Every estimate and everyone's days name a specialty that the team has, and only members give days. A new release also checks this of all the saved rows, and won't start if it's false.
-- Prerequisites are always items in the same team's list, and never form a loop of any length. A new release also checks both of all the saved rows.
-- Nobody gives more days than the sprint has, given rows that began that way. Counting a sprint's days is only tested.
-- A change that drops any of a sprint's dates clears everyone's days. Comparing the dates is only tested.
+- Nobody outside a team can change its items.
+- Whatever an outsider asks about a team, even if they're an admin, they get the same refusal as for a team that doesn't exist, though its timing may differ. That's proved for the requests in src/privacy.stet, and only tested for the other three: making a link, listing the disabled members, and asking whether one may take over.
 
-**Outsiders**
-- Someone who isn't in a team, even an admin, gets one fixed refusal from each export that src/privacy.stet lists, whatever is saved and whether or not the team exists. So does anyone with a wrong invitation link. That's every export that takes a team's id, apart from `make_link`, `disabled_names` and `may_take_over`, which are only tested. It says nothing of timing.
-- Apart from whoever starts a team, nobody joins it without the code in its current link. The compiler keeps every file but src/state.stet from adding a member in any other way.
-- The product owner's request to remove someone else is never refused, and leaves that person out of the team, with no link to come back by.
-
-## What's only checked as it runs
-- That a commit which is saved by any code but `commit` has the right verdicts, and fits the days.
+## What's checked as it runs
+Before any change is saved, the server checks it against the rules in src/state.stet, which include most of those above on who may do what. A new release won't start if the saved data breaks the rules on prerequisites, on specialties, or that only members give days. Two rules are checked on every change, but not proved:
+- That any other way of committing, if one is added, gives the right verdicts and fits the days.
 - That only staff set someone else's name.
 
 ## What's only tested
-- All that the page shows, including that it draws the cutoff, the shortfalls and the names that were worked out, and that they have room on a phone.
-- That days, estimates, proposals, prerequisites and holds are saved as they were entered, that valid requests are accepted, and which item a refusal names. src/model.tests compares the server with a plain model, on generated actions.
-- That a person's own teams show nothing of any other, that disabling someone shows staff nothing of their teams, and that only the product owner sees the link. Items, committed plans and links are private rows, and the compiler checks which functions can open them.
-- A sprint's dates, that a deleted team leaves no rows, and the limits on items, prerequisites, members, specialties and teams.
+- All that the page draws and sends, including the cutoff, the shortfalls, "What if?", the marks on prerequisites that are ranked below, and that they have room on a phone.
+- That days, estimates, proposals, prerequisites and holds are saved as they were entered, and that a committed sprint is read back as it was saved. src/model.tests compares the server with a plain model, on generated actions.
+- That a refusal changes nothing, which refusal comes first, what the messages say, and people's names.
+- That a person's own teams show nothing of any other, that disabling someone shows staff nothing of their teams, and that only the product owner sees the link. The compiler also limits which code can read items, committed plans and links.
+- All the sums on dates: how many days a sprint has, whether a change drops one, whether it's over, and when the next starts.
+- That a deleted team leaves nothing behind, and the limits on items, prerequisites, members, specialties and teams.
 - Screens that are out of date, people who act at once, lost replies, crashes and the longest allowed list.
 
 ## Finding your way
