@@ -1,7 +1,7 @@
 # Notes
 
 ## Open questions
-- **What should "Propose again" do with days of a specialty that has since been removed?** It should bring back the old estimate, but no estimate may name a specialty that the team doesn't have. For now the item comes back without those days, and the message names the specialty, even if a new one has its name. A refusal could never be mended, and would leave the work that came after the item free to be taken.
+None.
 
 ## Rules that must always hold
 ### Who may see and do what
@@ -67,6 +67,7 @@
 - Only a successful commit counts toward the limit, until exactly 24 hours later, and not one that an earlier release saved. A restart, or deleting, leaving or handing over a team, gives none back.
 - A committed sprint keeps its prerequisites, holds and verdicts as they were shown.
 - A commit can't be undone. An item that it took can be proposed again, as a new item with the title, notes and estimate that the sprint shows, less the days of any specialty that has been removed. It has no prerequisites or hold. Whoever proposed it again is its author.
+- If it has come back without a removed specialty's days, a warning names that specialty, even if a new one has its name.
 - Each item that had it as its own prerequisite in that sprint, and is still in the list, comes after it again, even if it has been reworded or put on hold. One that has left the list doesn't, even if another has its title or it has been proposed again itself.
 - Proposing again is refused with "“A” is already in the list." while a listed item has exactly its title, even if the list is also full. It's refused too if the list is full, or if an item that would come after it already comes after 10 others. That refusal names the one that the sprint ranked highest.
 - A commit clears everyone's days but not their specialties. The next sprint is as long, and starts on the same weekday, as soon as this one has ended.
