@@ -199,6 +199,98 @@ test "it's saved whole or not at all, even if the server crashes or its disk fai
   })
 }
 
+// ## Items that come back from the same sprint
+
+// Sprint 1 took Schema, then Ledger, which came after it, and Gift screen, which came after Ledger.
+// Sprint 2 has too few Backend days for Ledger.
+fn chain_crew() -> Crew {
+  crew = new_crew()
+  crew.give(crew.bo, "Backend", 7)
+  crew.give(crew.cy, "Frontend", 4)
+  crew.propose("Schema", [("Backend", 1)])
+  crew.propose("Ledger", [("Backend", 6)])
+  crew.propose("Gift screen", [("Frontend", 4)])
+  crew.bo.send(crew.linking("Ledger", "Schema"))
+  crew.bo.send(crew.linking("Gift screen", "Ledger"))
+  crew.ann.send(crew.committing())
+  crew.give(crew.bo, "Backend", 2)
+  crew.give(crew.cy, "Frontend", 6)
+  crew
+}
+
+fn bring(crew: Crew, titles: [Str]) {
+  for title in titles { _ = crew.cy.send(crew.proposing_again(1, title)) }
+}
+
+// Each link in the list, as an item's title and its prerequisite's, in alphabetical order.
+fn links_in(crew: Crew) -> List<Text> {
+  crew.titles()
+    .flat_map(title => crew.prerequisites_of(title).map(it => "{title} after {it}"))
+    .sorted()
+}
+
+test "an item waits for its prerequisite again, whichever came back first"
+    with scenarios, test_tabs {
+  play(() => {
+    (crew, is_gift_first) = (chain_crew(), each(true, false))
+    bring(crew, if is_gift_first { ["Gift screen", "Ledger"] } else { ["Ledger", "Gift screen"] })
+    expect links_in(crew) == ["Gift screen after Ledger"]
+    tab = crew.ann.open_tab("/teams/{crew.id}")
+    short: Text = "Backend short by 4 days"
+    expect verdicts_in(tab) == if is_gift_first { ["Waiting", short] } else { [short, "Waiting"] }
+
+    bring(crew, ["Schema"])
+    expect links_in(crew) == ["Gift screen after Ledger", "Ledger after Schema"]
+    expect becomes_true(5s, () => tab.is_visible("1 of 8 days planned"))
+    expect tab.texts(css(".plan-list > li:has(.taken) h3")) == ["Schema"]
+  })
+}
+
+test "it does so after being reworded, held and passed over, and after a restart" with scenarios {
+  play(() => {
+    crew = chain_crew()
+    bring(crew, ["Gift screen"])
+    _ = crew.cy.send(crew.rewording("Gift screen", "Gift page"))
+    crew.ann.send(crew.holding("Gift page", "No design yet"))
+    bring(crew, ["Schema"])
+    crew.ann.send(crew.committing())
+    kill()
+    start([])
+    _ = crew.bo.send(crew.proposing_again(1, "Ledger"))
+    expect crew.titles() == ["Gift page", "Ledger"] and links_in(crew) == ["Gift page after Ledger"]
+    expect crew.item("Gift page").hold == "No design yet"
+  })
+}
+
+test "an item that only has the same title isn't linked" with scenarios {
+  play(() => {
+    crew = chain_crew()
+    crew.propose("Ledger", [])
+    bring(crew, ["Gift screen", "Schema"])
+    expect crew.titles().size == 3 and links_in(crew).is_empty()
+  })
+}
+
+test "links that would make a loop are refused, and nothing changes" with scenarios {
+  play(() => {
+    crew = chain_crew()
+    bring(crew, ["Schema", "Gift screen"])
+    crew.bo.send(crew.linking("Schema", "Gift screen"))
+    (before, committing) = (crew.plan(), crew.committing())
+    expect crew.cy.send(crew.proposing_again(1, "Ledger")) fails e
+      and e.message == "“Schema” already comes after “Gift screen”, so that would make a loop."
+    expect crew.plan() == before
+
+    if each(false, true) {
+      crew.ann.send(committing)
+    } else {
+      crew.bo.send(crew.unlinking("Schema", "Gift screen"))
+      bring(crew, ["Ledger"])
+      expect links_in(crew) == ["Gift screen after Ledger", "Ledger after Schema"]
+    }
+  })
+}
+
 // ## Refusals
 
 test "nothing comes back if that would give another item an eleventh prerequisite"
