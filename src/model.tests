@@ -29,6 +29,7 @@ type Action =
   | give(Person, Craft, HalfDays)
   | propose(HalfDays, HalfDays)
   | estimate(Position, HalfDays, HalfDays)
+  | reword(Position)
   | withdraw(Position)
   | move(Position, Position)
   | link(Position, Position)
@@ -51,6 +52,7 @@ data Work {
   needs: [HalfDays; 2],
   after: List<Text> = [],
   is_held: Bool = false,
+  back_from: (Int, Int)? = none,  // The sprint's number, and the `step` of the item that it took.
 }
 
 type Fate = on_hold | unestimated | waiting | taken | skipped
@@ -143,12 +145,26 @@ fn Model.propose_again(edit self, number: Int, was: Work, step: Int) -> Text? {
   }
 
   if @ranked.any(it => it.title == was.title) { return "“{was.title}” is already in the list." }
-  followers = @committed_lists[number - 1].filter(it => it.after.has(was.title)).map(it => it.step)
-  for edit work in @ranked {
-    if followers.has(work.step) { work.after.push(was.title) }
+  var earlier = List<Text>(), later = List<Text>()
+  for other in @committed_lists[number - 1] {
+    listed = @ranked.filter(it => it.step == other.step or it.back_from == (number, other.step))
+    titles = listed.sorted_by(it => it.step).map(it => Text(it.title))
+    if was.after.has(other.title) { earlier += titles }
+    if other.after.has(was.title) { later += titles }
   }
 
-  @ranked.push(Work { step, title: was.title, needs: was.needs })
+  for title in earlier {
+    if later.first_where(it => @comes_after(title, it)) is some(follower) {
+      return "“{title}” already comes after “{follower}”, so that would make a loop."
+    }
+  }
+
+  for edit work in @ranked {
+    if later.has(work.title) { work.after.push(was.title) }
+  }
+
+  back_from = (number, was.step)
+  @ranked.push(Work { step, title: was.title, needs: was.needs, after: earlier, back_from })
   @is_edited_since_review = true
   none
 }
@@ -207,6 +223,16 @@ fn check_against_model(actions: [Action]) {
           ]))
           if work.needs != [design, qa] { model.is_edited_since_review = true }
           model.ranked[at].needs = [design, qa]
+        }
+        :reword(at) => if model.ranked.get(at) is some(work) {
+          (was, title) = (copy work.title, Title("Item {step}"))
+          _ = crew.ann.send(crew.rewording(was, title))
+          model.ranked[at].title = title
+          for edit other in model.ranked {
+            other.after = other.after.map(it => if it == was { Text(title) } else { it })
+          }
+
+          model.is_edited_since_review = true
         }
         :withdraw(at) => if model.ranked.get(at) is some(work) {
           withdrawing = crew.withdrawing(work.title)
@@ -348,6 +374,42 @@ test "items come back in any order, from either of two sprints" with scenarios {
   first: List<Action> = [:propose_again(0, each(0, 2)), :propose_again(0, each(0, 1, 2))]
   second: List<Action> = [:propose_again(each(0, 1), each(0, 3)), :propose_again(1, 2)]
   check_against_model(opening + with_links + with_a_commit + first + [:review_and_commit] + second)
+}
+
+// The commit takes the first four items. The second and the third came after the first, and the
+// fourth after both of those. The fifth is left, and came after the second.
+const with_a_linked_commit: List<Action> = [
+  :give(:bo, :design, 4),
+  :propose(1, 0), :propose(1, 0), :propose(1, 0), :propose(1, 0), :propose(1, 0),
+  :link(1, 0), :link(2, 0), :link(3, 1), :link(3, 2), :link(4, 1),
+  :review_and_commit,
+  :give(:bo, :design, 2),
+]
+
+type Returns = List<(Position, Action)> where it.size <= 10
+
+test "it also agrees as linked items come back, whatever happens in between" (returns: Returns)
+    with scenarios {
+  set_time_limit(5m)
+  actions = returns.flat_map(((at, action)) => [Action.propose_again(0, at), action])
+  check_against_model(with_a_linked_commit + actions)
+}
+
+test "linked items come back in any order, and again once they've been reworded" with scenarios {
+  var left: List<Position> = [0, 1, 2, 3], actions = List<Action>()
+  while not left.is_empty() {
+    actions.push(:propose_again(0, left.remove(each(0..left.size))))
+  }
+
+  again: List<Action> = [:reword(1), :reword(2), :reword(3), :reword(4)]
+  check_against_model(with_a_linked_commit + actions + again + actions)
+}
+
+test "a link between two items that are back may stop a third from coming back" with scenarios {
+  actions: List<Action> = [
+    :propose_again(0, 0), :propose_again(0, 3), :link(1, each(0, 2)), :propose_again(0, each(1, 2)),
+  ]
+  check_against_model(with_a_linked_commit + actions)
 }
 
 test "a change that's undone stops a commit, unless it was only a move" with scenarios {
