@@ -29,6 +29,7 @@ None.
 - Every estimate and everyone's days name a specialty that the team has.
 - No account commits more than 20 plans in any 24 hours, across all teams.
 - A committed plan never changes, and only goes if its team is deleted.
+- When an item and its own prerequisite are both back from one sprint, the link comes back with the second of them, unless an earlier release brought the first back.
 - Proposing an item again changes no other item, except to make it come after that one.
 - Proposing an item again is one change, so nobody sees it back without the rest, and a refusal changes nothing.
 
@@ -66,10 +67,17 @@ None.
 - A commit over the limit is refused with "You've committed 20 plans in the last 24 hours. Try again later." and changes nothing. Every other refusal comes first.
 - Only a successful commit counts toward the limit, until exactly 24 hours later, and not one that an earlier release saved. A restart, or deleting, leaving or handing over a team, gives none back.
 - A committed sprint keeps its prerequisites, holds and verdicts as they were shown.
-- A commit can't be undone. An item that it took can be proposed again, as a new item with the title, notes and estimate that the sprint shows, less the days of any specialty that has been removed. It has no prerequisites or hold. Whoever proposed it again is its author.
+- A commit can't be undone. An item that it took can be proposed again, as a new item with the title, notes and estimate that the sprint shows, less the days of any specialty that has been removed. It has no hold. Whoever proposed it again is its author.
 - If it has come back without a removed specialty's days, a warning names that specialty, even if a new one has its name.
-- Each item that had it as its own prerequisite in that sprint, and is still in the list, comes after it again, even if it has been reworded or put on hold. One that has left the list doesn't, even if another has its title or it has been proposed again itself.
-- Proposing again is refused with "“A” is already in the list." while a listed item has exactly its title, even if the list is also full. It's refused too if the list is full, or if an item that would come after it already comes after 10 others. That refusal names the one that the sprint ranked highest.
+- It comes after each listed item that was its own prerequisite in that sprint, and has been proposed again from it. Each item that had it as its own prerequisite there comes after it again, if it has stayed in the list or been proposed again from that sprint.
+- Those links come back whichever item was first, and even if the other has since been reworded, put on hold or passed over by a commit. If one has come back twice, each copy counts. One that only has the same title doesn't, and nor does one that came back from another sprint.
+- Proposing again is refused with the first of these that applies:
+  1. "“A” is already in the list.", while a listed item has exactly its title.
+  2. The list is full.
+  3. "“A” already comes after “B”, so that would make a loop.", where it would come after A, and B after it.
+  4. It would come after more than 10 others, which takes several copies of one.
+  5. An item that would come after it already comes after 10 others.
+- Where such a refusal could name several items, it names the one that the sprint ranked highest, and the oldest of its copies.
 - A commit clears everyone's days but not their specialties. The next sprint is as long, and starts on the same weekday, as soon as this one has ended.
 - A sprint lasts from one day to six weeks, and weekends count toward the most that someone can give. A team's first is two working weeks from next Monday.
 - A sprint that has ended in every time zone can't be set or committed, and none can be set to start over a year ahead.

@@ -2,7 +2,7 @@
 
 A planning list that draws a cutoff through ranked work, and names the specialty that ran out. It's a web page and its server, written in Stet.
 
-Members enter their specialty and the days that they can give, and estimate each item by specialty. The product owner drags the items into order. The app takes each one that still fits, and shows what every skipped one is short of, on everyone's screen as they work. An item waits if something that it comes after isn't taken above it, and the product owner can put one on hold. Anyone can ask what more or fewer days would change. When the product owner commits the plan, it's kept as it was, and the next sprint opens. Work that wasn't finished can be proposed again, with its old estimate, and what came after it waits for it again.
+Members enter their specialty and the days that they can give, and estimate each item by specialty. The product owner drags the items into order. The app takes each one that still fits, and shows what every skipped one is short of, on everyone's screen as they work. An item waits if something that it comes after isn't taken above it, and the product owner can put one on hold. Anyone can ask what more or fewer days would change. When the product owner commits the plan, it's kept as it was, and the next sprint opens. Work that wasn't finished can be proposed again, with its old estimate, and what came after it waits for it again. Items that come back from the same sprint get back the links between them.
 
     stet run --watch    # serves it at http://127.0.0.1:8081, and prints any mail
     stet test           # with --scripts, also runs the built server
@@ -86,6 +86,8 @@ Stet's pages are experimental. Anyone can create an account, with a code that's 
 **If you upgrade from a release in which leaving didn't end the link,** ask product owners whose teams someone has left to turn off their link and make a new one. That release kept no record of who left. Accounts that it disabled keep their days until those are next cleared, which enabling and disabling them again does at once.
 
 **If you upgrade from a release that had no prerequisites or holds,** items start with none, and committed sprints read as before. That release won't start on the data once either has been used, so take a backup first.
+
+**If you upgrade from a release that didn't link the items that come back from one sprint,** those that it brought back aren't linked to any that come back later, since it kept no record of where they came from. Add those prerequisites by hand, or withdraw such an item and propose it again. That release won't start on the data once this one has brought an item back, so take a backup first.
 
 **Staff are trusted.** Staff who are in a team can disable its product owner, take over, and then rank, commit or delete it. So only give that role, or an admin's, to people whom you trust with this.
 

@@ -19,12 +19,7 @@ export mutation add(user: User, edit db: State, team_id: Text, id: Text, earlier
   if earlier_id == id { fail calls.invalid("An item can't come after itself.") }
   if saved.prerequisites.has(earlier_id) { return }
   upstream = with_all_before(db, viewer, earlier_id)
-  if upstream.has(id) {
-    fail calls.invalid(
-      "“{earlier.wording.title}” already comes after “{saved.wording.title}”, so that would make a loop."
-    )
-  }
-
+  if upstream.has(id) { fail loop_refusal(earlier, saved) }
   prerequisites = Prerequisites.of(saved.prerequisites + [earlier_id])
     else fail calls.invalid("An item can come after {max_prerequisites} others at most.")
   db.items.put((team_id, id), Private(team_id, SavedItem { ..saved, prerequisites }))
@@ -43,8 +38,14 @@ export mutation remove(user: User, edit db: State, team_id: Text, id: Text, earl
   db.items.put((team_id, id), Private(team_id, SavedItem { ..saved, prerequisites }))
 }
 
+pub fn loop_refusal(follower: SavedItem, leader: SavedItem) -> calls.CallError {
+  calls.invalid(
+    "“{follower.wording.title}” already comes after “{leader.wording.title}”, so that would make a loop."
+  )
+}
+
 // The item, its prerequisites, theirs, and so on. Each is read once, however many ways lead to it.
-fn with_all_before(db: State, viewer: Viewer, id: Text) -> List<Text> {
+pub fn with_all_before(db: State, viewer: Viewer, id: Text) -> List<Text> {
   claim if succeeds {
     result.has(id) and is_closed(db.items, viewer.team_id, result)
   }
@@ -71,7 +72,7 @@ fn with_all_before(db: State, viewer: Viewer, id: Text) -> List<Text> {
 // ## Why that check is enough
 
 // Whatever one of these items comes after is among them.
-spec fn is_closed(rows: ItemRows, team_id: Str, ids: List<Text>) -> Bool {
+pub spec fn is_closed(rows: ItemRows, team_id: Str, ids: List<Text>) -> Bool {
   every id in ids {
     every earlier_id: Text {
       if comes_after(rows, team_id, id, earlier_id) { ids.has(earlier_id) }

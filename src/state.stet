@@ -49,12 +49,16 @@ pub MemberIndexes is store.Indexes<(Text, Text), Member> {
 // What a member gives to the next sprint. Their specialty stays when their days are cleared.
 pub data Offer { specialty_id: Text, days: EnteredDays? }
 
+// A committed sprint, and the id that an item had in it.
+pub data Origin { number: Int, item_id: Text }
+
 pub data SavedItem {
   wording: Wording,
   author_id: Text,
   estimate: Estimate,
   prerequisites: Prerequisites = [],
   hold: HoldReason? = none,
+  origin: Origin? = none,  // Where it was proposed again from. Earlier releases didn't record that.
 }
 
 pub type ItemRows = store.Table<(Text, Text), Private<SavedItem>>

@@ -9,8 +9,9 @@ import ./access
 import ./access { Viewer }
 import ./items
 import ./plan_rules { inside }
-import ./prerequisite_rules { form_no_loop, is_loop }
-import ./state { ItemRows, SavedItem, State }
+import ./prerequisite_rules { comes_after, form_no_loop, is_loop }
+import ./prerequisites { is_closed, loop_refusal, with_all_before }
+import ./state { ItemRows, Origin, SavedItem, State }
 
 // `id` is the item's id in that sprint. It comes back with a new one, since the saved ranking may
 // still have the old. Returns the specialties whose days it has lost, since they've been removed.
@@ -26,7 +27,7 @@ export mutation propose_again(
     inside((old db).commitments.row((team_id, number))) is some(kept)
       and taken_in(kept.outcome.lines, id) is some(was)
       and any new_id: Text {
-        is_back(db, old db, team_id, user.id, kept.outcome.lines, was, new_id)
+        is_back(db, old db, team_id, user.id, number, kept.outcome.lines, was, new_id)
       }
   }
 
@@ -42,11 +43,25 @@ export mutation propose_again(
   // This comes first, since making room wouldn't mend it.
   check_title_is_free(db, viewer, taken.wording.title)
   items.check_has_room(db, team_id)
+  earlier_ids = listed_for(db, viewer, number, agreed.lines, it => taken.prerequisites.has(it.id))
+  later_ids = listed_for(db, viewer, number, agreed.lines, it => it.prerequisites.has(id))
+  check_makes_no_loop(db, viewer, earlier_ids, later_ids)
+  prerequisites = Prerequisites.of(earlier_ids) else fail calls.invalid(
+    "“{taken.wording.title}” would come after more than {max_prerequisites} others. Withdraw one that has come back twice first."
+  )
+
   estimate = without_removed_specialties(db, team_id, taken.estimate)
-  saved = SavedItem { wording: copy taken.wording, author_id: user.id, estimate }
+  saved = SavedItem {
+    wording: copy taken.wording,
+    author_id: user.id,
+    estimate,
+    prerequisites,
+    origin: Origin { number, item_id: id },
+  }
+
   new_id = tx.new_id()
-  bring_back(edit db.items, viewer, agreed.lines, id, new_id, saved)
-  prove is_back(db, old db, team_id, user.id, agreed.lines, taken, new_id)
+  bring_back(edit db.items, viewer, new_id, saved, later_ids)
+  prove is_back(db, old db, team_id, user.id, number, agreed.lines, taken, new_id)
   agreed.specialties
     .filter(it => taken.estimate.has(it.id) and not estimate.has(it.id))
     .map(it => it.name)
@@ -80,13 +95,43 @@ fn without_removed_specialties(db: State, team_id: Str, estimate: Estimate) -> E
   estimate.filter((id, _) => db.specialties.has((team_id, id)))
 }
 
+// The listed items that stand for those of a sprint's that are wanted, in that sprint's order.
+fn listed_for(
+  db: State,
+  viewer: Viewer,
+  number: Int,
+  lines: [Line],
+  is_wanted: fn(Item) -> Bool,
+) -> List<Text> {
+  listed = items.ids(db, viewer.team_id).map(id => (id, access.item(db, viewer, id).origin))
+  var found = List<Text>()
+  for line in lines {
+    if not is_wanted(line.item) { continue }
+    wanted = Origin { number, item_id: line.item.id }
+    for (id, origin) in listed {
+      if id == wanted.item_id or origin == wanted { found.push(id) }
+    }
+  }
+
+  found
+}
+
+// The item goes between these, so none that's before it may already come after one that follows it.
+fn check_makes_no_loop(db: State, viewer: Viewer, earlier_ids: [Text], later_ids: [Text]) {
+  for earlier_id in earlier_ids {
+    upstream = with_all_before(db, viewer, earlier_id)
+    if later_ids.first_where(it => upstream.has(it)) is some(later_id) {
+      fail loop_refusal(access.item(db, viewer, earlier_id), access.item(db, viewer, later_id))
+    }
+  }
+}
+
 fn bring_back(
   edit rows: ItemRows,
   viewer: Viewer,
-  lines: [Line],
-  id: Text,
   new_id: Text,
   saved: SavedItem,
+  later_ids: [Text],
 ) {
   spec at = (viewer.team_id, new_id)
   claim if succeeds {
@@ -95,35 +140,10 @@ fn bring_back(
       and rows.row(at)?.owner == viewer.team_id
   }
 
-  claim if succeeds {
-    has_followers(rows, old rows, viewer.team_id, lines, id, new_id)
-  }
-
-  claim if succeeds and saved.prerequisites.is_empty() and form_no_loop(old rows) {
-    form_no_loop(rows)
-  }
-
-  for done, line in lines {
-    invariant every key: (Text, Text) {
-      is_restored(rows, old rows, key, viewer.team_id, lines[..done], id, new_id)
-    }
-
-    if line.item.prerequisites.has(id) { put_after(edit rows, viewer, line.item.id, new_id) }
-  }
-
+  for id in later_ids { put_after(edit rows, viewer, id, new_id) }
   rows.insert((copy viewer.team_id, copy new_id), Private(viewer.team_id, saved))
-
-  // An item that comes after nothing is in no loop, and every new prerequisite is that item.
-  prove every team_id: Text {
-    every ids: List<Text> {
-      if saved.prerequisites.is_empty() and is_loop(rows, team_id, ids) {
-        is_loop(old rows, team_id, ids)
-      }
-    }
-  }
 }
 
-// An item that has left the list stays out.
 fn put_after(edit rows: ItemRows, viewer: Viewer, id: Text, new_id: Text) {
   spec at = (viewer.team_id, id)
   claim rows.differs_only_at(old rows, at)
@@ -132,7 +152,7 @@ fn put_after(edit rows: ItemRows, viewer: Viewer, id: Text, new_id: Text) {
   }
 
   key = (copy viewer.team_id, copy id)
-  saved = viewer.open(rows.get(key) else return)
+  saved = viewer.open(rows.get(key) else panic("it was just listed"))
   prerequisites = Prerequisites.of(saved.prerequisites + [new_id]) else fail calls.invalid(
     "“{saved.wording.title}” has to come after this, but already comes after {max_prerequisites} others. Remove one of those first."
   )
@@ -147,18 +167,22 @@ spec fn is_back(
   before: State,
   team_id: Str,
   user_id: Str,
+  number: Int,
   lines: [Line],
   was: Item,
   new_id: Text,
 ) -> Bool {
-  before.items.row((team_id, new_id)) is none
+  at = (team_id, new_id)
+  before.items.row(at) is none
     and has_no_title(before.items, team_id, was.wording.title)
-    and is_as_it_was(db.items.row((team_id, new_id)), was, before, team_id, user_id)
-    and has_followers(db.items, before.items, team_id, lines, was.id, new_id)
+    and is_as_it_was(db.items.row(at), number, was, before, team_id, user_id)
+    and has_prerequisites(db.items, before.items, team_id, number, lines, was, new_id)
+    and has_followers(db.items, before.items, team_id, number, lines, was, new_id)
 }
 
 spec fn is_as_it_was(
   row: Private<SavedItem>?,
+  number: Int,
   was: Item,
   db: State,
   team_id: Str,
@@ -167,7 +191,7 @@ spec fn is_as_it_was(
   now = inside(row) else return false
   now.wording == was.wording
     and now.author_id == user_id
-    and now.prerequisites.is_empty()
+    and now.origin == Origin { number, item_id: was.id }
     and now.hold is none
     and every id: Text {
       if db.specialties.row((team_id, id)) is none {
@@ -184,34 +208,50 @@ spec fn has_no_title(rows: ItemRows, team_id: Str, title: Str) -> Bool {
   }
 }
 
+// This listed item was `was` in that sprint and has stayed, or is a copy that has come back from
+// it.
+spec fn stands_for(rows: ItemRows, key: (Text, Text), number: Int, was: Item) -> Bool {
+  now = inside(rows.row(key)) else return false
+  key.1 == was.id or now.origin == Origin { number, item_id: was.id }
+}
+
+// It comes after just the items that stand for its own prerequisites in that sprint.
+spec fn has_prerequisites(
+  rows: ItemRows,
+  old_rows: ItemRows,
+  team_id: Str,
+  number: Int,
+  lines: [Line],
+  was: Item,
+  new_id: Text,
+) -> Bool {
+  every id: Text {
+    comes_after(rows, team_id, new_id, id) == any line in lines {
+      was.prerequisites.has(line.item.id) and stands_for(old_rows, (team_id, id), number, line.item)
+    }
+  }
+}
+
+// An item that stands for one that came after it does so again, and any other is untouched.
 spec fn has_followers(
   rows: ItemRows,
   old_rows: ItemRows,
   team_id: Str,
+  number: Int,
   lines: [Line],
-  id: Text,
+  was: Item,
   new_id: Text,
 ) -> Bool {
   every key: (Text, Text) {
-    key == (team_id, new_id) or is_restored(rows, old_rows, key, team_id, lines, id, new_id)
-  }
-}
+    came_after = any line in lines {
+      line.item.prerequisites.has(was.id) and stands_for(old_rows, key, number, line.item)
+    }
 
-// A row that came after `id` in these lines now comes after `new_id`, and any other is untouched.
-spec fn is_restored(
-  rows: ItemRows,
-  old_rows: ItemRows,
-  key: (Text, Text),
-  team_id: Str,
-  lines: [Line],
-  id: Text,
-  new_id: Text,
-) -> Bool {
-  came_after = any line in lines { line.item.id == key.1 and line.item.prerequisites.has(id) }
-  if key.0 == team_id and came_after {
-    only_gains(rows.row(key), old_rows.row(key), team_id, new_id)
-  } else {
-    identical(rows.row(key), old_rows.row(key))
+    if key.0 == team_id and came_after {
+      only_gains(rows.row(key), old_rows.row(key), team_id, new_id)
+    } else {
+      key == (team_id, new_id) or identical(rows.row(key), old_rows.row(key))
+    }
   }
 }
 

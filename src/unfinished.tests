@@ -60,7 +60,7 @@ test "any member brings an item back, last, with its notes and estimate, and is 
   })
 }
 
-test "an item comes back without its old rank or its own prerequisites" with scenarios {
+test "an item comes back without its old rank, or a prerequisite that was finished" with scenarios {
   play(() => {
     crew = new_crew()
     crew.give(crew.bo, "QA", 2)
@@ -68,9 +68,10 @@ test "an item comes back without its old rank or its own prerequisites" with sce
     crew.bo.send(crew.linking("Top", "Base"))
     crew.ann.send(Server.planning.move(crew.id, crew.item("Later").id, none))
     crew.ann.send(crew.committing())
-    for title in ["Top", "Base"] { _ = crew.cy.send(crew.proposing_again(1, title)) }
-    expect crew.titles() == ["Later", "Top", "Base"]
+    _ = crew.cy.send(crew.proposing_again(1, "Top"))
     expect crew.plan().items.all(it => it.prerequisites.is_empty() and it.hold is none)
+    _ = crew.cy.send(crew.proposing_again(1, "Base"))
+    expect crew.titles() == ["Later", "Top", "Base"]
   })
 }
 
@@ -268,6 +269,69 @@ test "an item that only has the same title isn't linked" with scenarios {
     crew.propose("Ledger", [])
     bring(crew, ["Gift screen", "Schema"])
     expect crew.titles().size == 3 and links_in(crew).is_empty()
+  })
+}
+
+test "each copy of an item counts, but not one that came back from another sprint" with scenarios {
+  play(() => {
+    crew = chain_crew()
+    bring(crew, ["Schema"])
+    crew.ann.send(crew.committing())
+    _ = crew.cy.send(crew.proposing_again(2, "Schema"))
+    bring(crew, ["Ledger"])
+    _ = crew.cy.send(crew.rewording("Ledger", "Books"))
+    bring(crew, each(["Ledger", "Gift screen"], ["Gift screen", "Ledger"]))
+    expect links_in(crew) == ["Gift screen after Books", "Gift screen after Ledger"]
+  })
+}
+
+test "two people who bring back a linked pair at once get the link" with scenarios {
+  play(() => {
+    crew = chain_crew()
+    rivals = [copy crew.bo, copy crew.cy]
+    racing = [crew.proposing_again(1, "Ledger"), crew.proposing_again(1, "Gift screen")]
+    simulate(only: [], () => {
+      _ = tasks.map_index(2, i => rivals[i].send(racing[i]))
+      expect links_in(crew) == ["Gift screen after Ledger"]
+    })
+  })
+}
+
+test "copies can't give an item an eleventh prerequisite, whichever comes back last"
+    with scenarios {
+  play(() => {
+    crew = chain_crew()
+    for i in 0..11 {
+      bring(crew, ["Schema"])
+      _ = crew.cy.send(crew.rewording("Schema", "Schema {i}"))
+    }
+
+    before = crew.plan()
+    expect crew.cy.send(crew.proposing_again(1, "Ledger")) fails e
+      and e.message
+        == "“Ledger” would come after more than 10 others. Withdraw one that has come back twice first."
+    expect crew.plan() == before
+
+    crew.cy.send(crew.withdrawing("Schema 0"))
+    bring(crew, ["Ledger"])
+    full = crew.plan()
+    expect crew.prerequisites_of("Ledger").size == 10
+    expect crew.cy.send(crew.proposing_again(1, "Schema")) fails e
+      and e.message.starts_with("“Ledger” has to come after this, but already comes after 10")
+    expect crew.plan() == full
+  })
+}
+
+test "a loop through other items is refused, by the titles that they have now" with scenarios {
+  play(() => {
+    crew = chain_crew()
+    bring(crew, ["Schema", "Gift screen"])
+    crew.propose("Audit", [])
+    crew.bo.send(crew.linking("Schema", "Audit"))
+    crew.bo.send(crew.linking("Audit", "Gift screen"))
+    _ = crew.cy.send(crew.rewording("Gift screen", "Gift page"))
+    expect crew.cy.send(crew.proposing_again(1, "Ledger")) fails e
+      and e.message == "“Schema” already comes after “Gift page”, so that would make a loop."
   })
 }
 
