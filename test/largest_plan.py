@@ -2,7 +2,8 @@
 """Commits the longest list that's allowed on the built server, and reads it back after a kill.
 
 It then commits as many more as one account may in a day, and times a list in which each item comes
-after the ten above it. Last, it times proposing again an item that all the others came after.
+after the ten above it. Last, it times proposing again an item that all the others came after, and one
+that all the others would come before.
 """
 import contextlib
 import http.cookiejar
@@ -144,6 +145,30 @@ def propose_the_first_again(team_id):
     return before
 
 
+def propose_after_many_copies(team_id):
+    """Brings back the middle one of three, after the last and 198 chained copies of the first."""
+    [need, *_] = give_days(team_id)
+    for title in ["First", "Middle", "Last"]:
+        call("items/propose", team_id=team_id, wording=WORDING | {"title": title}, needs=[need | {"days": 0.1}])
+    first_id, middle_id, last_id = chain(team_id, 3)
+    call("prerequisites/remove", team_id=team_id, id=last_id, earlier_id=first_id)
+    call("commitments/commit", team_id=team_id, seen=call("planning/current", team_id=team_id))
+    for number in range(198):
+        call("unfinished/propose_again", team_id=team_id, number=1, id=first_id)
+        back = call("planning/current", team_id=team_id)["items"][-1]
+        change = {"was": back["wording"], "now": WORDING | {"title": f"Copy {number + 1}"}}
+        call("items/reword", team_id=team_id, id=back["id"], change=change)
+    call("unfinished/propose_again", team_id=team_id, number=1, id=last_id)
+    ids = chain(team_id, 198)
+    middle = {"team_id": team_id, "number": 1, "id": middle_id}
+    with within_a_second("Refusing it 198 prerequisites"):
+        expect_refusal(b"more than 10 others", "unfinished/propose_again", **middle)
+    call("prerequisites/remove", team_id=team_id, id=ids[197], earlier_id=ids[196])
+    call("prerequisites/add", team_id=team_id, id=ids[197], earlier_id=ids[198])
+    with within_a_second("Refusing a loop through the last copy"):
+        expect_refusal("“Copy 198” already comes after “Last”".encode(), "unfinished/propose_again", **middle)
+
+
 with tempfile.TemporaryDirectory() as data_folder:
     with server(data_folder):
         team = call("teams/start", name="Largest")
@@ -181,3 +206,4 @@ with tempfile.TemporaryDirectory() as data_folder:
         [*others, back] = call("planning/current", team_id=team)["items"]
         assert len(others) == 199
         assert others == [item | {"prerequisites": item["prerequisites"] + [back["id"]]} for item in left]
+        propose_after_many_copies(call("teams/start", name="Copies"))
