@@ -38,8 +38,11 @@ The proofs take Stet's store and sign-in on trust, and don't rule out a crash. T
 
 **Proposing an item again**
 - Only an item that the sprint took can come back, and only while no item in the list has exactly its title.
-- It has the title, notes and estimate that the sprint shows, less the days of any specialty that has been removed. It has no prerequisites or hold, and whoever proposed it again is its author.
-- Each item that came directly after it in that sprint, and has stayed in the list, comes after it again. One that was also taken doesn't, even if it has been proposed again too.
+- It has the title, notes and estimate that the sprint shows, less the days of any specialty that has been removed. It has no hold, and whoever proposed it again is its author.
+- It records the sprint and the item that it came back from, and nothing changes that while it's listed. That an item which is typed in has no such record, whatever its title, is only tested.
+- It comes after just those listed items that were its own prerequisites in that sprint, and have come back from it.
+- Each item that came directly after it in that sprint comes after it again, if it has stayed in the list or come back from that sprint.
+- Both of those go by that record, so each copy counts, and an item that an earlier release brought back doesn't. That it's only refused for a loop when there would be one is only tested.
 - Nothing else changes in any other item, the product owner's order or a committed sprint.
 
 **People's days**

@@ -22,7 +22,8 @@ pub fn shown(db: State, viewer: Viewer, id: Str) -> Item {
     result.id == id and commit_rules.is_saved_item(db, viewer.team_id, result)
   }
 
-  SavedItem { wording, author_id, estimate, prerequisites, hold, origin: _ } = access.item(db, viewer, id)
+  SavedItem { wording, author_id, estimate, prerequisites, hold, origin: _ } =
+    access.item(db, viewer, id)
   Item { id, wording, author: account.name_of(db, author_id), estimate, prerequisites, hold }
 }
 

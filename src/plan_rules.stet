@@ -135,6 +135,14 @@ pub fn only_owner_holds(before: State, after: State, user_id: Str) -> Bool {
   })
 }
 
+// An item that forgot where it came back from would miss its links with those that come back later.
+pub fn items_keep_their_origins(before: State, after: State) -> Bool {
+  after.items.all_changes(before.items, (_, old_row, new_row) => {
+    (some(was), some(now)) = (inside(old_row), inside(new_row)) else return true
+    now.origin == was.origin
+  })
+}
+
 // main.stet lets only the rules call this.
 pub fn inside<T: Copy + Owned>(row: Private<T>?) -> T? {
   stored = try row

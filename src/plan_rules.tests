@@ -3,8 +3,8 @@ import server/saved_state
 import ../share/days { EnteredDays }
 import ../share/sprint { dates }
 import ./state {
-  NextSprint, Ranking, add_member, database, first_broken_rule, force_commit, put_item, refusal_for,
-  refusal_in, sample_item, sample_state, set_days, shut_out, who_may,
+  Origin, NextSprint, Ranking, add_member, database, first_broken_rule, force_commit, put_item,
+  refusal_for, refusal_in, sample_item, sample_state, set_days, shut_out, who_may,
 }
 
 fn who_may_offer(member_id: Str, specialty_id: Str, given: EnteredDays?) -> List<Text> {
@@ -140,6 +140,17 @@ test "only the product owner puts an item on hold or releases it" {
   expect refusal_in(before, "ann", db => put_item(edit db, "logo", changed)) is none
   expect refusal_in(before, "bo", db => put_item(edit db, "logo", changed))
     == "only the product owner puts an item on hold or releases it"
+}
+
+test "nobody changes where a listed item came back from" {
+  back = SavedItem { ..sample_item("bo"), origin: Origin { number: 1, item_id: "old" } }
+  expect who_may(db => put_item(edit db, "icon", back)) == ["bo"]
+  expect who_may(db => put_item(edit db, "logo", back)).is_empty()
+
+  var before = sample_state()
+  put_item(edit before, "logo", back)
+  expect refusal_in(before, "ann", db => put_item(edit db, "logo", sample_item("bo")))
+    == "nothing changes where a listed item came back from"
 }
 
 test "an item is private to the team that it's filed under" {

@@ -53,6 +53,7 @@ pub fn with_all_before(db: State, viewer: Viewer, id: Text) -> List<Text> {
   var found: List<Text> = [id], done = 0
   while done < found.size {
     invariant found.has(id) and 0 <= done <= found.size
+    invariant every i in 0..done { db.items.row((viewer.team_id, found[i])) is not none }
     invariant every i in 0..done {
       every it: Text {
         if comes_after(db.items, viewer.team_id, found[i], it) { found.has(it) }
@@ -71,10 +72,10 @@ pub fn with_all_before(db: State, viewer: Viewer, id: Text) -> List<Text> {
 
 // ## Why that check is enough
 
-// Whatever one of these items comes after is among them.
+// These items are listed, and whatever one of them comes after is among them.
 pub spec fn is_closed(rows: ItemRows, team_id: Str, ids: List<Text>) -> Bool {
   every id in ids {
-    every earlier_id: Text {
+    rows.row((team_id, id)) is not none and every earlier_id: Text {
       if comes_after(rows, team_id, id, earlier_id) { ids.has(earlier_id) }
     }
   }

@@ -208,6 +208,12 @@ pub State is saved_state.Stored {
     )
     proved require kept_holds
 
+    kept_origins = tx.keeps_rule(
+      "nothing changes where a listed item came back from",
+      plan_rules.items_keep_their_origins(before, after),
+    )
+    proved require kept_origins
+
     kept_rankings = tx.keeps_rule(
       "only the product owner can reorder the plan",
       plan_rules.only_owner_ranks(before, after, tx.user_id),

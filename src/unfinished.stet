@@ -33,6 +33,7 @@ export mutation propose_again(
 
   claim identical(db.commitments, (old db).commitments)
   claim identical(db.rankings, (old db).rankings)
+  claim if succeeds { links_only_listed(db.items, (old db).items) }
   claim if succeeds and form_no_loop((old db).items) { form_no_loop(db.items) }
 
   viewer = access.permit(db, user, team_id, :take_part)
@@ -61,6 +62,7 @@ export mutation propose_again(
 
   new_id = tx.new_id()
   bring_back(edit db.items, viewer, new_id, saved, later_ids)
+  proof makes_no_loop((old db).items, db.items, team_id, new_id, saved.prerequisites, later_ids)
   prove is_back(db, old db, team_id, user.id, number, agreed.lines, taken, new_id)
   agreed.specialties
     .filter(it => taken.estimate.has(it.id) and not estimate.has(it.id))
@@ -103,22 +105,60 @@ fn listed_for(
   lines: [Line],
   is_wanted: fn(Item) -> Bool,
 ) -> List<Text> {
-  listed = items.ids(db, viewer.team_id).map(id => (id, access.item(db, viewer, id).origin))
+  claim if succeeds {
+    every id: Text {
+      result.has(id) == any line in lines {
+        is_wanted(line.item) and stands_for(db.items, (viewer.team_id, id), number, line.item)
+      }
+    }
+  }
+
+  listed = origins_of(db, viewer)
   var found = List<Text>()
-  for line in lines {
+  for done, line in lines {
+    invariant every id: Text {
+      found.has(id) == any one in lines[..done] {
+        is_wanted(one.item) and stands_for(db.items, (viewer.team_id, id), number, one.item)
+      }
+    }
+
     if not is_wanted(line.item) { continue }
     wanted = Origin { number, item_id: line.item.id }
-    for (id, origin) in listed {
-      if id == wanted.item_id or origin == wanted { found.push(id) }
-    }
+    found += listed.filter((id, origin) => id == wanted.item_id or origin == wanted).keys()
   }
 
   found
 }
 
+// By id, oldest first.
+fn origins_of(db: State, viewer: Viewer) -> Map<Text, Origin?> {
+  claim if succeeds {
+    every id: Text {
+      result.get(id) == inside(db.items.row((viewer.team_id, id))).map(it => it.origin)
+    }
+  }
+
+  listed = items.ids(db, viewer.team_id)
+  var origins = Map<Text, Origin?>()
+  for done, id in listed {
+    invariant every it: Text { origins.has(it) == listed[..done].has(it) }
+    invariant every it, origin in origins {
+      origin == inside(db.items.row((viewer.team_id, it)))?.origin
+    }
+
+    origins[id] = access.item(db, viewer, id).origin
+  }
+
+  origins
+}
+
 // The item goes between these, so none that's before it may already come after one that follows it.
 fn check_makes_no_loop(db: State, viewer: Viewer, earlier_ids: [Text], later_ids: [Text]) {
-  for earlier_id in earlier_ids {
+  claim if succeeds { are_apart(db.items, viewer.team_id, earlier_ids, later_ids) }
+
+  for done, earlier_id in earlier_ids {
+    invariant are_apart(db.items, viewer.team_id, earlier_ids[..done], later_ids)
+
     upstream = with_all_before(db, viewer, earlier_id)
     if later_ids.first_where(it => upstream.has(it)) is some(later_id) {
       fail loop_refusal(access.item(db, viewer, earlier_id), access.item(db, viewer, later_id))
@@ -140,7 +180,20 @@ fn bring_back(
       and rows.row(at)?.owner == viewer.team_id
   }
 
-  for id in later_ids { put_after(edit rows, viewer, id, new_id) }
+  claim if succeeds {
+    every key: (Text, Text) {
+      key == at or is_restored(rows, old rows, key, viewer.team_id, later_ids, new_id)
+    }
+  }
+
+  for done, id in later_ids {
+    invariant every key: (Text, Text) {
+      is_restored(rows, old rows, key, viewer.team_id, later_ids[..done], new_id)
+    }
+
+    put_after(edit rows, viewer, id, new_id)
+  }
+
   rows.insert((copy viewer.team_id, copy new_id), Private(viewer.team_id, saved))
 }
 
@@ -255,6 +308,21 @@ spec fn has_followers(
   }
 }
 
+spec fn is_restored(
+  rows: ItemRows,
+  old_rows: ItemRows,
+  key: (Text, Text),
+  team_id: Str,
+  later_ids: [Text],
+  new_id: Text,
+) -> Bool {
+  if key.0 == team_id and later_ids.has(key.1) {
+    only_gains(rows.row(key), old_rows.row(key), team_id, new_id)
+  } else {
+    identical(rows.row(key), old_rows.row(key))
+  }
+}
+
 // The row has gained that prerequisite and is otherwise as it was, unless it had gone.
 spec fn only_gains(
   row: Private<SavedItem>?,
@@ -269,4 +337,76 @@ spec fn only_gains(
     and every id: Text {
       now.prerequisites.has(id) == (was.prerequisites.has(id) or id == new_id)
     }
+}
+
+// No item has gone, and each new prerequisite is in the list.
+spec fn links_only_listed(rows: ItemRows, old_rows: ItemRows) -> Bool {
+  every key: (Text, Text) {
+    (old_rows.row(key) is none or rows.row(key) is not none) and every id: Text {
+      if comes_after(rows, key.0, key.1, id) {
+        comes_after(old_rows, key.0, key.1, id) or rows.row((key.0, id)) is not none
+      }
+    }
+  }
+}
+
+// ## Why that makes no loop
+
+// No earlier item comes after a later one, however indirectly.
+spec fn are_apart(rows: ItemRows, team_id: Str, earlier_ids: [Text], later_ids: [Text]) -> Bool {
+  every id in earlier_ids {
+    any upstream: List<Text> {
+      upstream.has(id) and leaves_out(rows, team_id, upstream, later_ids)
+    }
+  }
+}
+
+spec fn leaves_out(rows: ItemRows, team_id: Str, upstream: List<Text>, ids: [Text]) -> Bool {
+  is_closed(rows, team_id, upstream) and every id in ids { not upstream.has(id) }
+}
+
+proof fn makes_no_loop(
+  before: ItemRows,
+  after: ItemRows,
+  team_id: Text,
+  new_id: Text,
+  earlier_ids: [Text],
+  later_ids: [Text],
+) {
+  require before.row((team_id, new_id)) is none
+  require are_apart(before, team_id, earlier_ids, later_ids)
+  require every key: (Text, Text) {
+    every it: Text {
+      if comes_after(after, key.0, key.1, it) {
+        if key == (team_id, new_id) {
+          earlier_ids.has(it)
+        } else {
+          comes_after(before, key.0, key.1, it)
+            or (key.0 == team_id and later_ids.has(key.1) and it == new_id)
+        }
+      }
+    }
+  }
+
+  claim if form_no_loop(before) { form_no_loop(after) }
+
+  // A loop without the new item was there before.
+  prove every team: Text {
+    every ids: List<Text> {
+      if is_loop(after, team, ids) and not (team == team_id and ids.has(new_id)) {
+        is_loop(before, team, ids)
+      }
+    }
+  }
+
+  // One with it goes on to an earlier item, and never leaves what's before that.
+  prove every ids: List<Text> {
+    every upstream: List<Text> {
+      if is_loop(after, team_id, ids)
+          and leaves_out(before, team_id, upstream, later_ids)
+          and any id in ids { upstream.has(id) } {
+        is_loop(before, team_id, ids.filter(it => upstream.has(it)))
+      }
+    }
+  }
 }
