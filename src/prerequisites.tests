@@ -2,7 +2,7 @@ import tasks
 import test_tabs { BrowserTab, css }
 import server/scenarios { TestClient, becomes_true, wait }
 import ../share/item { Title }
-import ./crew { Crew, gift_crew, new_crew }
+import ./crew { Crew, gift_crew, new_crew, verdicts_in }
 import ./main { play }
 import ./planning
 
@@ -183,6 +183,26 @@ test "any member finds a prerequisite by typing, and removes one" with scenarios
     wait(10ms)
     expect tab.texts(css(".prerequisite"))[0] == "Waiting for “Dark mode”, which is ranked below it"
     expect crew.prerequisites_of("Gift screen") == ["Dark mode"]
+  })
+}
+
+test "Backspace in the search removes no prerequisite, but keys can on purpose"
+    with scenarios, test_tabs {
+  play(() => {
+    crew = gift_crew()
+    crew.bo.send(crew.withdrawing("Gift email"))
+    tab = choosing_for(crew, crew.bo, "Gift screen")
+    tab.type("Find an item", "ref")
+    for _ in 0..10 { tab.press("backspace") }
+    wait(2s)
+    expect tab.value("Find an item") == "" and crew.prerequisites_of("Gift screen") == ["Ledger"]
+    expect verdicts_in(tab) == ["Taken", "Backend short by 1 day", "Waiting", "Taken"]
+
+    tab.press("left")
+    tab.press(each("enter", "space", "backspace", "delete"))
+    wait(2s)
+    expect verdicts_in(tab)
+      == ["Taken", "Backend short by 1 day", "Taken", "Frontend short by 1 day"]
   })
 }
 
