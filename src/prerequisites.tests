@@ -206,6 +206,40 @@ test "Backspace in the search removes no prerequisite, but keys can on purpose"
   })
 }
 
+const editing_keys: List<Text> = [
+  "backspace", "shift+backspace", "ctrl+backspace", "delete", "home", "end", "ctrl+a", "ctrl+x",
+  "ctrl+z", "space", "tab",
+]
+
+test "nothing that's done to the text of a search changes the plan" with scenarios, test_tabs {
+  set_time_limit(2m)
+  play(() => {
+    crew = gift_crew()
+    crew.bo.send(crew.linking("Gift screen", "Dark mode"))
+    (before, tab) = (crew.plan(), choosing_for(crew, crew.bo, "Gift screen"))
+
+    // These include whole labels, and what would end a tag in another kind of field.
+    text = each("", "ref", "1. Refund API", "2. Ledger", "dark, refund;")
+    is_pasted = each(false, true)
+    for key in editing_keys {
+      tab.type("Find an item", if is_pasted { "" } else { text })
+      if is_pasted { tab.paste("Find an item", text) }
+      for _ in 0..4 { tab.press_in("Find an item", key) }
+      wait(1s)
+      expect (key, crew.plan() == before, tab.count(css(".chip"))) == (key, true, 2)
+    }
+  })
+}
+
+test "a tap removes a prerequisite" with scenarios, test_tabs {
+  play(() => {
+    crew = gift_crew()
+    tab = choosing_for(crew, crew.bo, "Gift screen")
+    tab.tap("Remove: 2. Ledger")
+    expect becomes_true(2s, () => crew.prerequisites_of("Gift screen").is_empty())
+  })
+}
+
 test "the dialog says why a prerequisite is refused, until the next is chosen"
     with scenarios, test_tabs {
   play(() => {
