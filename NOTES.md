@@ -16,6 +16,7 @@ None.
 - The app walks down the ranking, and takes each item that still fits, unless it's on hold or waiting.
 - No item is ever taken while it's on hold, or unless each of its prerequisites is taken above it.
 - Prerequisites are always items in the same team's list, and never form a loop.
+- Nothing done to the text of a search changes the plan.
 - Only the product owner puts an item on hold or releases it.
 - An item is taken whole or skipped. Only taken items use up days.
 - The chosen items never need more days of a specialty than are available.
@@ -58,6 +59,7 @@ None.
 - Nothing reorders itself, and no move is refused because of a prerequisite.
 - An item comes after up to 10 others. An eleventh is refused, and so are the item itself and one that isn't in the list. A loop of any length is refused with "“B” already comes after “A”, so that would make a loop.", where A is the item being changed, even if B would also be an eleventh.
 - Prerequisites are added and removed one at a time, so two people who add different ones at once both keep theirs. Adding one that's already there, or removing one that isn't, changes nothing.
+- A prerequisite is removed by its ×. By keys, Left in the empty search moves to that, and then Enter, Space, Backspace or Delete removes it.
 - Withdrawing an item that others come after is refused with "“B” comes after this, so it has to stay.", which names the highest ranked of those that have it as their own prerequisite.
 - A hold has a reason of up to 120 characters that isn't blank. The item keeps its rank and estimate, and stays on hold through commits and handovers. Holding it again replaces the reason, and a release is refused if the reason isn't the one that was shown.
 - A hold stops no other change, so the item's author can still withdraw it, even from a screen that doesn't show the hold yet.

@@ -56,6 +56,10 @@ pub view PrerequisitesDialog(team_id: Text, shown: Item, ranked: List<Item>, on.
       chosen={@chosen}
       options={@others.filter(it => text_search.contains(it.label, @typed.trim()))}
       on.search={@typed = value}
+      on.keydown={
+        // In an empty search, the MultiSelect would take this to remove the last prerequisite.
+        if event.key == "Backspace" { event.stop_propagation() }
+      }
       on.change={
         @refusal = none
         save(@chosen, value)
