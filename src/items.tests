@@ -179,6 +179,33 @@ test "a form with a removed specialty saves no days of it, and loses nobody's es
   })
 }
 
+test "a new item's days of a removed specialty stay in the form, until they're taken out"
+    with scenarios, test_tabs {
+  play(() => {
+    crew = new_crew()
+    crew.give(crew.cy, "Frontend", 6)
+    (tab, has_design) = (crew.bo.open_tab("/teams/{crew.id}"), each(true, false))
+    tab.click("Propose an item")
+    tab.type("Title", "Logo")
+    if has_design { tab.type("Design", "2") }
+    tab.type("Frontend", "1")
+    crew.ann.send(Server.specialties.remove(crew.id, Seen.of(crew.specialty("Design"))))
+    wait(2s)
+    expect tab.is_visible("Removed specialty") == has_design and tab.value("Frontend") == "1"
+    if has_design {
+      tab.click("Propose")
+      expect tab.is_visible("That specialty has been removed.") and crew.titles().is_empty()
+      expect tab.value("Removed specialty") == "2"
+      tab.type("Removed specialty", "")
+    }
+
+    tab.click("Propose")
+    wait(2s)
+    expect crew.titles() == ["Logo"] and tab.texts(css(".needs")) == ["Frontend 1"]
+    expect not tab.screen().contains("You had typed")
+  })
+}
+
 type Fate = kept | renamed | removed
 data FieldStory { is_typed_in: Bool, fate: Fate }
 
