@@ -1,4 +1,4 @@
-import test_tabs { css }
+import test_tabs { BrowserTab, css }
 import server/scenarios { kill, start, wait }
 import ./crew { new_crew, verdicts_in }
 import ./main { play }
@@ -209,15 +209,23 @@ test "a new item's days of a removed specialty stay in the form, until they're t
 type Fate = kept | renamed | removed
 data FieldStory { is_typed_in: Bool, fate: Fate }
 
-test "every field has a label and keeps its typing, whatever happens to the specialties" (
+// Each form that saves an item's days.
+table DaysForm | opener: Str       | accept: Str {
+  propose      | "Propose an item" | "Propose"
+  estimate     | "Estimate Logo"   | "Save estimate"
+}
+
+test "no form drops days that were typed in it, whatever happens to the specialties" (
+  kind: DaysForm,
   stories: [FieldStory; 3],
 ) with scenarios, test_tabs {
   set_time_limit(5m)
   play(() => {
     crew = new_crew()
-    crew.propose("Logo", [])
+    if kind is :estimate { crew.propose("Logo", []) }
     (tab, first) = (crew.bo.open_tab("/teams/{crew.id}"), crew.plan().specialties)
-    tab.click("Estimate Logo")
+    tab.click(kind.opener)
+    if kind is :propose { tab.type("Title", "Logo") }
     var expected = List<(Text, Text)>()
     for i, story in stories[..] + [FieldStory { is_typed_in: true, fate: :kept }] {
       (one, typed) = (first[i], if story.is_typed_in { "{i + 1}" } else { "" })
@@ -237,13 +245,32 @@ test "every field has a label and keeps its typing, whatever happens to the spec
       wait(2s)
     }
 
-    shown = List.filled_by(
-      tab.count(css("dialog input")),
-      i => (
-        tab.texts(css("dialog label"))[i],
-        tab.value(css("dialog .field-grid > :nth-child({i + 1}) input")),
-      ),
-    )
-    expect shown == expected
+    labels = tab.texts(css("dialog fieldset label"))
+    expect tab.count(css("dialog fieldset input:not([type=hidden])")) == labels.size
+    expect List.filled_by(labels.size, i => (labels[i], tab.value(days_field(i)))) == expected
+
+    // It's refused for as long as any days can't be saved, and then saves all of the rest.
+    before = crew.plan()
+    for i, (label, _) in expected {
+      if label != "Removed specialty" { continue }
+      save(tab, kind)
+      expect tab.is_visible("That specialty has been removed.") and crew.plan() == before
+      tab.type(days_field(i), "")
+    }
+
+    save(tab, kind)
+    kept = expected.filter(((label, typed)) => label != "Removed specialty" and typed != "")
+    expect tab.texts(css(".needs")) == [kept.map(((label, typed)) => "{label} {typed}").join(" ")]
   })
+}
+
+fn days_field(at: Int) -> Text {
+  css("dialog .field-grid > :nth-child({at + 1}) input:not([type=hidden])")
+}
+
+// An estimate's first save is stopped if its fields have changed.
+fn save(tab: BrowserTab, kind: DaysForm) {
+  tab.click(kind.accept)
+  wait(1s)
+  if tab.count(css("dialog"), showing: "changed") > 0 { tab.click(kind.accept) }
 }
