@@ -29,6 +29,7 @@ None.
 - A commit takes exactly the chosen items off the list, and out of the others' prerequisites. It leaves the others as they were in every other way.
 - Every estimate and everyone's days name a specialty that the team has.
 - No account commits more than 20 plans in any 24 hours, across all teams.
+- No form that saves an item drops days that were typed in it.
 - A committed plan never changes, and only goes if its team is deleted.
 - When an item and its own prerequisite are both back from one sprint, the link comes back with the second of them, unless an earlier release brought the first back.
 - Proposing an item again changes no other item, except to make it come after that one.
@@ -86,7 +87,7 @@ None.
 - If a sprint is changed to start later or end sooner, even by a day, everyone is asked for their days again.
 - A sprint may overlap a committed one, so someone can give the same days to both.
 - A team starts with Design, Frontend, Backend and QA. A specialty can't be removed while an estimate needs it or someone gives days of it.
-- If a specialty is removed after someone has typed in its field of an item's estimate, the field stays, as "Removed specialty", with all that they typed. They can save once it has no days.
+- If a specialty is removed after someone has typed in its field, whether to propose an item or to estimate one, the field stays, as "Removed specialty", with all that they typed. They can save once it has no days.
 - Disabling an account clears its days in every team, which stops a commit of a plan that showed them. The person stays in their teams, with their specialties, and the plan waits for their days as it does anyone's. Enabling them doesn't bring the days back.
 - Someone who leaves or is removed takes their days, and their items stay. Either turns off the invitation link, and a removal does so even if they had just left. The question before leaving says so, and a leave that's refused ends nothing.
 - An invitation link has no time limit.

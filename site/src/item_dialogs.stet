@@ -12,6 +12,9 @@ import ./layout { DialogButtons, Field }
 import ./specialty_label { SpecialtyLabel }
 
 pub view ProposeDialog(team_id: Text, specialties: List<Specialty>, on.close) {
+  // A field that's been typed in stays if its specialty is removed, so its days aren't dropped.
+  var typed_ids = Set<Text>()
+
   <dialog.Dialog aria-label="Propose work" on.close={on.close()}>
     <h2>"Propose work"</h2>
     // allow(unchecked-edit): The hidden fields only say which specialty each amount is for.
@@ -27,12 +30,17 @@ pub view ProposeDialog(team_id: Text, specialties: List<Specialty>, on.close) {
       <fieldset>
         <legend>"Days needed"</legend>
         <div class="field-grid">
-          for i, one in specialties {
+          for i, need in fields_for(Map(), specialties, @typed_ids) {
             <div>
-              <input type="hidden" name="needs[{i}].specialty_id" value={one.id}/>
+              <input type="hidden" name="needs[{i}].specialty_id" value={need.specialty_id}/>
               <label>
-                <SpecialtyLabel specialties={specialties} id={one.id}/>
-                <input name="needs[{i}].days" inputmode="decimal" autocomplete="off"/>
+                <SpecialtyLabel specialties={specialties} id={need.specialty_id}/>
+                <input
+                  name="needs[{i}].days"
+                  on.input={@typed_ids.add(need.specialty_id)}
+                  inputmode="decimal"
+                  autocomplete="off"
+                />
               </label>
             </div>
           }
