@@ -88,6 +88,7 @@ None.
 - A sprint may overlap a committed one, so someone can give the same days to both.
 - A team starts with Design, Frontend, Backend and QA. A specialty can't be removed while an estimate needs it or someone gives days of it.
 - If a specialty is removed after someone has typed in its field, whether to propose an item or to estimate one, the field stays, as "Removed specialty", with all that they typed. They can save once it has no days.
+- A click outside a dialog that has a form leaves it open and as it was. Cancel or Escape closes it, and saves nothing. A dialog with no form, such as "What if?" or "Prerequisites", closes on a click outside.
 - Disabling an account clears its days in every team, which stops a commit of a plan that showed them. The person stays in their teams, with their specialties, and the plan waits for their days as it does anyone's. Enabling them doesn't bring the days back.
 - Someone who leaves or is removed takes their days, and their items stay. Either turns off the invitation link, and a removal does so even if they had just left. The question before leaving says so, and a leave that's refused ends nothing.
 - An invitation link has no time limit.

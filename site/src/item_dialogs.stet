@@ -2,20 +2,19 @@
 import calls { Edit }
 import editing { Draft }
 import form_state
-import widgets/dialog
 import widgets/toasts
 import ../../share/item { Estimate, Item, Need, needs_of }
 import ../../share/specialty { Specialty }
 import ../../src/holds
 import ../../src/items
-import ./layout { DialogButtons, Field }
+import ./layout { DialogButtons, Field, FormDialog }
 import ./specialty_label { SpecialtyLabel }
 
 pub view ProposeDialog(team_id: Text, specialties: List<Specialty>, on.close) {
   // A field that's been typed in stays if its specialty is removed, so its days aren't dropped.
   var typed_ids = Set<Text>()
 
-  <dialog.Dialog aria-label="Propose work" on.close={on.close()}>
+  <FormDialog aria-label="Propose work" on.close={on.close()}>
     <h2>"Propose work"</h2>
     // allow(unchecked-edit): The hidden fields only say which specialty each amount is for.
     <form
@@ -49,7 +48,7 @@ pub view ProposeDialog(team_id: Text, specialties: List<Specialty>, on.close) {
       </fieldset>
       <DialogButtons accept="Propose" on.cancel={on.close()}/>
     </form>
-  </dialog.Dialog>
+  </FormDialog>
 }
 
 // Each need has a key, so two people who estimate different specialties at once both keep theirs.
@@ -66,7 +65,7 @@ pub view EstimateDialog(team_id: Text, shown: Item, specialties: List<Specialty>
     await Server.items.set_estimate(team_id, shown.id, sent)
   }
 
-  <dialog.Dialog aria-label="Estimate an item" on.close={on.close()}>
+  <FormDialog aria-label="Estimate an item" on.close={on.close()}>
     <hgroup>
       <h2>{shown.wording.title}</h2>
       <p>"Proposed by {shown.author}"</p>
@@ -101,7 +100,7 @@ pub view EstimateDialog(team_id: Text, shown: Item, specialties: List<Specialty>
       </fieldset>
       <DialogButtons accept="Save estimate" on.cancel={on.close()}/>
     </form>
-  </dialog.Dialog>
+  </FormDialog>
 }
 
 // Specialties are in the order of their ids, so one that's removed keeps its place.
@@ -117,7 +116,7 @@ fn fields_for(estimate: Estimate, specialties: [Specialty], typed_ids: Set<Text>
 pub view RewordDialog(team_id: Text, shown: Item, on.close) {
   var draft = Draft.of(shown.wording)
 
-  <dialog.Dialog aria-label="Reword an item" on.close={on.close()}>
+  <FormDialog aria-label="Reword an item" on.close={on.close()}>
     <h2>"Reword an item"</h2>
     <form
       edits={edit @draft}
@@ -131,11 +130,11 @@ pub view RewordDialog(team_id: Text, shown: Item, on.close) {
       <label>"Notes" <textarea value={edit @draft.notes}></textarea></label>
       <DialogButtons accept="Save" on.cancel={on.close()}/>
     </form>
-  </dialog.Dialog>
+  </FormDialog>
 }
 
 pub view HoldDialog(team_id: Text, shown: Item, on.close) {
-  <dialog.Dialog aria-label="Put an item on hold" on.close={on.close()}>
+  <FormDialog aria-label="Put an item on hold" on.close={on.close()}>
     <hgroup>
       <h2>"Put “{shown.wording.title}” on hold"</h2>
       <p>"It keeps its rank and its estimate, but isn't taken until you release it."</p>
@@ -150,5 +149,5 @@ pub view HoldDialog(team_id: Text, shown: Item, on.close) {
       <Field label="Reason" name="reason" required autocomplete="off" autofocus/>
       <DialogButtons accept="Hold it" on.cancel={on.close()}/>
     </form>
-  </dialog.Dialog>
+  </FormDialog>
 }

@@ -59,6 +59,11 @@ pub view AccountMenu(name: Str) {
 // the div.
 pub view Field(label: Str, ...input) {<div><label>{label} <input .../></label></div>}
 
+// A click outside would close a plain Dialog, and throw away what was typed in it.
+pub view FormDialog(on.close, children: view(), ...dialog) {
+  <dialog.AlertDialog role="dialog" on.close={on.close()} ...>children()</dialog.AlertDialog>
+}
+
 pub view DialogButtons(accept: Str, on.cancel) {
   <footer>
     <button type="button" on.click={on.cancel()}>"Cancel"</button>

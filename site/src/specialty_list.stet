@@ -2,10 +2,9 @@
 import calls
 import editing { Draft }
 import icons { Icon }
-import widgets/dialog
 import ../../share/specialty { Specialty }
 import ../../src/specialties
-import ./layout { DialogButtons, Field }
+import ./layout { DialogButtons, Field, FormDialog }
 import ./specialty_label { SpecialtyLabel }
 
 pub view SpecialtyList(team_id: Text, all: List<Specialty>, is_owner: Bool) {
@@ -71,7 +70,7 @@ view OwnerButtons(team_id: Text, shown: Specialty) {
 view RenameDialog(team_id: Text, shown: Specialty, on.close) {
   var draft = Draft.of(shown.name)
 
-  <dialog.Dialog aria-label="Rename a specialty" on.close={on.close()}>
+  <FormDialog aria-label="Rename a specialty" on.close={on.close()}>
     <h2>"Rename a specialty"</h2>
     <form
       edits={edit @draft}
@@ -84,5 +83,5 @@ view RenameDialog(team_id: Text, shown: Specialty, on.close) {
       <Field label="Name" value={edit @draft} required autofocus/>
       <DialogButtons accept="Save" on.cancel={on.close()}/>
     </form>
-  </dialog.Dialog>
+  </FormDialog>
 }

@@ -1,14 +1,13 @@
 // Where the product owner sets the next sprint's goal and dates.
 import editing { Draft }
-import widgets/dialog
 import ../../share/sprint { Sprint }
 import ../../src/sprints
-import ./layout { DialogButtons, Field }
+import ./layout { DialogButtons, Field, FormDialog }
 
 pub view SprintDialog(team_id: Text, sprint: Sprint, on.close) {
   var draft = Draft.of(sprint)
 
-  <dialog.Dialog aria-label="Edit sprint {sprint.number}" on.close={on.close()}>
+  <FormDialog aria-label="Edit sprint {sprint.number}" on.close={on.close()}>
     <h2>"Edit sprint {sprint.number}"</h2>
     <form
       edits={edit @draft}
@@ -33,5 +32,5 @@ pub view SprintDialog(team_id: Text, sprint: Sprint, on.close) {
       </small>
       <DialogButtons accept="Save sprint" on.cancel={on.close()}/>
     </form>
-  </dialog.Dialog>
+  </FormDialog>
 }
