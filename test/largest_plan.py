@@ -6,47 +6,14 @@ after the ten above it. Last, it times proposing again an item that all the othe
 that all the others would come before.
 """
 import contextlib
-import http.cookiejar
-import json
-import os
-import subprocess
 import tempfile
 import time
 import urllib.error
-import urllib.request
-import uuid
 
-URL = os.environ["URL"]
-EMAIL, PASSWORD = "admin@example.com", "a-long-test-password"
+from built_server import call, server
+
 WIDEST = "\x01"  # This takes six bytes in JSON, and a commit sends the whole plan.
 WORDING = {"title": "x" + WIDEST * 119, "notes": WIDEST * 1000}
-
-browser = urllib.request.build_opener(
-    urllib.request.ProxyHandler({}), urllib.request.HTTPCookieProcessor(http.cookiejar.CookieJar())
-)
-
-
-def call(export, **arguments):
-    headers = {"Content-Type": "application/json", "Origin": URL, "Idempotency-Key": uuid.uuid4().hex}
-    request = urllib.request.Request(f"{URL}/_calls/{export}", json.dumps(arguments).encode(), headers)
-    with browser.open(request, timeout=30) as reply:
-        return json.load(reply)
-
-
-@contextlib.contextmanager
-def server(folder):
-    settings = {"DATA": f"{folder}/data", "ADMIN_EMAIL": EMAIL, "ADMIN_PASSWORD": PASSWORD}
-    process = subprocess.Popen([os.environ["PROGRAM"]], env=os.environ | settings)
-    try:
-        for _ in range(300):
-            with contextlib.suppress(OSError), browser.open(f"{URL}/healthz", timeout=5):
-                break
-            time.sleep(0.1)
-        call("account/sign_in", email=EMAIL, password=PASSWORD)
-        yield
-    finally:
-        process.kill()
-        process.wait()
 
 
 def expect_refusal(message, export, **arguments):
