@@ -78,6 +78,27 @@ test "each meter shows a specialty's days, who gives them and what uses them"
   })
 }
 
+// test/bars.py reads the colors.
+test "large items are blocks that cover their share of the bar, each with its own tip"
+    with scenarios, test_tabs {
+  play(() => {
+    crew = new_crew()
+    for member in [copy crew.ann, copy crew.bo, copy crew.cy] { crew.give(member, "QA", 10) }
+    crew.propose("Audit", [("QA", 18)])
+    crew.propose("Smoke tests", [("QA", 6)])
+    tab = crew.cy.open_tab("/teams/{crew.id}")
+    tab.resize(each(1280, 390), 800)
+    bar = tab.bounding_box(css(".bar:has(span)"))
+    for (tip, start, share) in [("Audit: 18 days", 0.0, 0.6), ("Smoke tests: 6 days", 0.6, 0.2)] {
+      block = tab.bounding_box(css("[data-tip='{tip}']"))
+      expect (block.x - bar.x - start * bar.width).abs() < 1.0
+      expect (block.width - share * bar.width).abs() < 1.0
+      tab.hover(css("[data-tip='{tip}']"))
+      expect becomes_true(3s, () => tab.texts(css("[role=tooltip]")) == [tip])
+    }
+  })
+}
+
 test "the plan says whose days are still missing" with scenarios, test_tabs {
   play(() => {
     crew = new_crew()

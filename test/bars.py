@@ -1,6 +1,8 @@
 #!/usr/bin/env python3
 """Reads the pixels of a specialty's bar, on the plan and on the committed sprint, at two widths."""
 import datetime
+import itertools
+import random
 import tempfile
 
 import chromium
@@ -54,6 +56,23 @@ def check_bar(bar, available, amounts):
     used = bar.rstrip(".")
     assert abs(len(used) - sum(amounts) * scale) <= 2, "the used part is the wrong length"
     assert used.count("#") >= 0.7 * len(used), "the used part isn't plainly in the specialty's color"
+    for before, after, end in zip(amounts, amounts[1:], itertools.accumulate(amounts)):
+        if max(before, after) * scale >= 10:
+            edge = round(end * scale)
+            assert " " in bar[max(0, edge - 2) : edge + 2], "a large item isn't a separate block"
+
+
+def drawn_plans(count):
+    """Yields plans of up to 200 items that all fit, and are tiny, large or a mix of sizes."""
+    draw = random.Random(1)
+    for _ in range(count):
+        available = draw.randint(10, 420)
+        sizes = draw.choice([[1], [1, 2, 3], range(4, 15), [1] * 20 + [available // 4], range(1, available)])
+        left, amounts = draw.randint(available // 2, available), []
+        while left and len(amounts) < 200:
+            amounts.append(min(left, draw.choice(sizes)))
+            left -= amounts[-1]
+        yield available, amounts
 
 
 def check_plan(tab, available, amounts):
@@ -76,3 +95,7 @@ with tempfile.TemporaryDirectory(ignore_cleanup_errors=True) as folder, server(f
         tab.send("Network.setCookie", name=cookie.name, value=cookie.value, url=URL)
     check_plan(tab, 300, [180, 60])
     check_plan(tab, 300, [1] * 150)
+    check_plan(tab, 200, [1] * 200)
+    check_plan(tab, 420, [1])
+    for plan in drawn_plans(15):  # An account may only commit 20.
+        check_plan(tab, *plan)
