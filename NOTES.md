@@ -54,6 +54,7 @@ None.
 - The cutoff falls after the last item that's taken, so nothing below it is in the sprint. A skipped item above it is marked where it stands.
 - A shortfall is what the item needs, less what the items taken above it have left.
 - A specialty "ran out" if it fell short for any item, even if it has a few days left. The cutoff names up to three, in the order in which they did, and in the team's order if that's a tie. With more, it names the first and counts the rest.
+- A specialty's bar has its color for the share of its days that's planned, and is gray for the rest. An item that's at least 8 pixels wide there is set apart as a block, and smaller ones run together.
 - A waiting item that wouldn't fit anyway shows its shortfalls, which count toward "ran out" and "holds back". One that's on hold shows none.
 - If no specialty ran out, but an item is waiting or on hold, the cutoff says "Some work is waiting or on hold".
 - A row names all of its prerequisites, in rank order. A waiting row says which it's waiting for, and which of those are ranked below it. Each of those offers the product owner "Move it above", which puts it directly above the waiting item.

@@ -68,7 +68,8 @@ Before any change is saved, the server checks it against the rules in src/state.
 - That only staff set someone else's name.
 
 ## What's only tested
-- All that the page draws and sends, including the cutoff, the shortfalls, "What if?", the marks on prerequisites that are ranked below, and that they have room on a phone.
+- All that the page draws and sends, including the cutoff, the shortfalls, "What if?", the marks on prerequisites that are ranked below, and that they have room on a phone. test/bars.py reads the pixels of a specialty's bar.
+- That editing a search changes nothing in the plan, that no form drops days that were typed in it, and that a click outside a form leaves it open.
 - That days, estimates, proposals, prerequisites and holds are saved as they were entered, and that a committed sprint is read back as it was saved. src/model.tests compares the server with a plain model, on generated actions.
 - That a refusal changes nothing, which refusal comes first, what the messages say, and people's names.
 - That a person's own teams show nothing of any other, that disabling someone shows staff nothing of their teams, and that only the product owner sees the link. The compiler also limits which code can read items, committed plans and links.

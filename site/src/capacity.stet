@@ -1,5 +1,5 @@
 // How much of each specialty's days a plan uses.
-import ../../share/cutoff { need }
+import ../../share/cutoff { Line, need }
 import ../../share/days { Days, figure, in_words }
 import ../../share/outcome { Outcome }
 import ./specialty_label { SpecialtyLabel, color_of }
@@ -29,7 +29,7 @@ view Meter(shown: Outcome, id: Text) {
       <strong><SpecialtyLabel specialties={shown.specialties} id={id}/></strong>
       <span class="usage">"{figure(@planned)} of {in_words(@available)}"</span>
     </p>
-    <Bar shown={shown} id={id} available={@available}/>
+    <Bar shown={shown} id={id} available={@available} planned={@planned}/>
     <p>
       <small class="givers">
         if @givers.is_empty() { "Nobody" } else { {@givers.join(", ")} }
@@ -44,17 +44,37 @@ view Meter(shown: Outcome, id: Text) {
   </div>
 }
 
-// Each item that's taken has a block, as wide as its share of the days.
-view Bar(shown: Outcome, id: Text, available: Days) {
+// The used part is painted in one piece, since a block may be narrower than a pixel. Each item
+// that's taken has a block over that, as wide as its share of the days.
+view Bar(shown: Outcome, id: Text, available: Days, planned: Days) {
   <div class="bar color-{color_of(shown.specialties, id)}" aria-hidden="true">
-    for line in shown.lines key line.item.id {
-      amount = need(line.item.estimate, id)
-      if line.verdict is :taken and amount > 0 {
-        <span
-          style.width="{(F64(amount) * 100.0 / F64(available)).round_to(2)}%"
-          data-tip="{line.item.wording.title}: {in_words(amount)}"
-        ></span>
-      }
+    if planned > 0 {
+      <div class="used" style.width="{percent(planned, available)}%"></div>
+    }
+    for block in blocks_of(shown.lines, id) {
+      <span
+        style.inset-inline-start="{percent(block.start, available)}%"
+        style.width="{percent(block.amount, available)}%"
+        data-tip="{block.title}: {in_words(block.amount)}"
+      ></span>
     }
   </div>
 }
+
+// Each has its own start, so that rounding their widths can't push the later ones out of place.
+data Block { key item_id: Text, title: Text, start: Days, amount: Days }
+
+fn blocks_of(lines: [Line], specialty_id: Str) -> List<Block> {
+  var blocks = List<Block>(), start = Days(0)
+  for line in lines {
+    amount = need(line.item.estimate, specialty_id)
+    if line.verdict is :taken and amount > 0 {
+      blocks.push(Block { item_id: line.item.id, title: line.item.wording.title, start, amount })
+      start += amount
+    }
+  }
+
+  blocks
+}
+
+fn percent(part: Days, whole: Days) -> F64 { (F64(part) * 100.0 / F64(whole)).round_to(2) }
