@@ -87,8 +87,9 @@ test "large items are blocks that cover their share of the bar, each with its ow
     crew.propose("Audit", [("QA", 18)])
     crew.propose("Smoke tests", [("QA", 6)])
     tab = crew.cy.open_tab("/teams/{crew.id}")
-    tab.resize(each(1280, 390), 800)
+    tab.resize(each(1280, 390), 1200)
     bar = tab.bounding_box(css(".bar:has(span)"))
+    expect bar.y + bar.height < 1200.0  // Otherwise hovering would scroll, which hides a tip.
     for (tip, start, share) in [("Audit: 18 days", 0.0, 0.6), ("Smoke tests: 6 days", 0.6, 0.2)] {
       block = tab.bounding_box(css("[data-tip='{tip}']"))
       expect (block.x - bar.x - start * bar.width).abs() < 1.0
