@@ -181,8 +181,8 @@ fn busy_crew(owner: TestClient, name: Str) -> Crew {
   crew.give(crew.ann, "QA", 3)
 
   (two, design) = (crew.item("{name} two"), crew.specialty("Design"))
-  crew.ann.send(Server.planning.move(crew.id, crew.item("{name} three").id, two.id))
-  crew.ann.send(Server.items.withdraw(crew.id, Seen.of(crew.item("{name} four"))))
+  crew.ann.send(crew.moving_above("{name} three", "{name} two"))
+  crew.ann.send(crew.withdrawing("{name} four"))
   _ = crew.ann.send(crew.estimating("{name} two", [("QA", 2)]))
   _ = crew.ann.send(Server.items.reword(crew.id, two.id, Edit.of(two.wording, two.wording)))
   crew.ann.send(crew.linking("{name} three", "{name} two"))

@@ -4,7 +4,6 @@ import server/scenarios { becomes_true, wait }
 import ../share/sprint { dates }
 import ./crew { new_crew, planning_crew }
 import ./main { play }
-import ./sprints { rescheduling }
 
 test "a commit takes the chosen items off the list, and opens the following sprint" with scenarios {
   play(() => {
@@ -63,9 +62,9 @@ test "a commit fails if the ranking or the dates have changed in another tab" wi
     crew = planning_crew()
     late = crew.committing()
     if each(false, true) {
-      crew.ann.send(Server.planning.move(crew.id, crew.item("Refunds").id, none))
+      crew.ann.send(crew.moving_to_end("Refunds"))
     } else {
-      _ = crew.ann.send(rescheduling(crew, "2027-03-15", "2027-03-26"))
+      _ = crew.ann.send(crew.rescheduling("2027-03-15", "2027-03-26"))
     }
 
     expect crew.ann.send(late) fails e and e.code == "changed_elsewhere"
@@ -97,7 +96,7 @@ test "a plan with made-up days can't be committed" with scenarios {
 test "a plan can't be committed if nothing fits, or once its dates have passed" with scenarios {
   play(() => {
     crew = new_crew()
-    _ = crew.ann.send(rescheduling(crew, "2027-03-01", "2027-03-01"))
+    _ = crew.ann.send(crew.rescheduling("2027-03-01", "2027-03-01"))
     crew.propose("Refunds", [("QA", 1)])
     expect crew.ann.send(crew.committing()) fails e and e.message.starts_with("No item fits")
     crew.give(crew.bo, "QA", 1)

@@ -7,6 +7,7 @@ import ../share/item { HoldReason, Item, Need, Title, Wording, needs_of }
 import ../share/outcome { Outcome }
 import ../share/plan { Plan }
 import ../share/specialty { Specialty, SpecialtyName }
+import ../share/sprint { Sprint, dates }
 import ./account { joined }
 import ./availability { Entry }
 import ./commitments
@@ -18,6 +19,7 @@ import ./planning
 import ./prerequisites
 import ./roster
 import ./specialties
+import ./sprints
 import ./teams
 import ./unfinished
 
@@ -61,7 +63,16 @@ pub fn Crew.specialty(self, name: Str) -> Specialty {
   all.first_where(it => it.name == name) else panic("the team has no such specialty")
 }
 
+pub fn Crew.removing_specialty(self, name: Str) -> ExportCall<()> {
+  Server.specialties.remove(@id, Seen.of(@specialty(name)))
+}
+
 pub fn Crew.plan(self) -> Plan { @ann.send(Server.planning.current(@id)) }
+
+pub fn Crew.rescheduling(self, starts: Str, ends: Str) -> ExportCall<Sprint> {
+  was = @plan().sprint
+  Server.sprints.reschedule(@id, Edit.of(was, Sprint { ..was, dates: dates(starts, ends) }))
+}
 
 pub fn Crew.give(self, member: TestClient, specialty_name: Str, given: EnteredDays) {
   was = member.send(Server.availability.mine(@id))
@@ -89,6 +100,14 @@ pub fn Crew.estimating(self, title: Str, amounts: [(Str, EnteredDays)]) -> Expor
   found = @item(title)
   was = needs_of(found.estimate, @plan().specialties)
   Server.items.set_estimate(@id, found.id, Edit.of(was, @needs(amounts)))
+}
+
+pub fn Crew.moving_above(self, title: Str, other: Str) -> ExportCall<()> {
+  Server.planning.move(@id, @item(title).id, @item(other).id)
+}
+
+pub fn Crew.moving_to_end(self, title: Str) -> ExportCall<()> {
+  Server.planning.move(@id, @item(title).id, none)
 }
 
 // The call that makes the first item come after the second.

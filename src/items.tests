@@ -31,7 +31,7 @@ test "only its author or the product owner rewords or withdraws an item" with sc
     expect allowed.send(Server.items.changeable_ids(crew.id)) == [seen.id]
     _ = allowed.send(rewording)
     expect allowed.send(withdrawing) fails e and e.code == "changed_elsewhere"
-    allowed.send(Server.items.withdraw(crew.id, Seen.of(crew.item("Returns"))))
+    allowed.send(crew.withdrawing("Returns"))
     expect crew.titles().is_empty()
   })
 }
@@ -40,11 +40,11 @@ test "an estimate only ever has specialties that the team has" with scenarios {
   play(() => {
     crew = new_crew()
     crew.propose("Refunds", [("QA", 1)])
-    expect crew.ann.send(Server.specialties.remove(crew.id, Seen.of(crew.specialty("QA")))) fails e
+    expect crew.ann.send(crew.removing_specialty("QA")) fails e
       and e.message == "“Refunds” needs that specialty, so it has to stay."
 
     late = Server.items.propose(crew.id, Wording { title: "Logo" }, crew.needs([("Design", 1)]))
-    crew.ann.send(Server.specialties.remove(crew.id, Seen.of(crew.specialty("Design"))))
+    crew.ann.send(crew.removing_specialty("Design"))
     expect crew.bo.send(late) fails e and e.message == "That specialty has been removed."
   })
 }
@@ -140,7 +140,7 @@ test "a field whose specialty is removed keeps a label, and all that was typed"
     tab.click("Estimate Logo")
     tab.type("Design", "2")
     tab.type("QA", "1")
-    crew.ann.send(Server.specialties.remove(crew.id, Seen.of(crew.specialty("Design"))))
+    crew.ann.send(crew.removing_specialty("Design"))
     wait(2s)
     expect tab.texts(css("dialog label")) == ["Removed specialty", "Frontend", "Backend", "QA"]
     expect tab.value("Removed specialty") == "2" and tab.value("QA") == "1"
@@ -161,7 +161,7 @@ test "a form with a removed specialty saves no days of it, and loses nobody's es
     tab.click("Estimate Logo")
     tab.type("Design", "2")
     tab.type("QA", "1")
-    crew.ann.send(Server.specialties.remove(crew.id, Seen.of(crew.specialty("Design"))))
+    crew.ann.send(crew.removing_specialty("Design"))
     wait(2s)
     tab.click("Save estimate")
     expect tab.is_visible("That specialty has been removed.")
@@ -189,7 +189,7 @@ test "a new item's days of a removed specialty stay in the form, until they're t
     tab.type("Title", "Logo")
     if has_design { tab.type("Design", "2") }
     tab.type("Frontend", "1")
-    crew.ann.send(Server.specialties.remove(crew.id, Seen.of(crew.specialty("Design"))))
+    crew.ann.send(crew.removing_specialty("Design"))
     wait(2s)
     expect tab.is_visible("Removed specialty") == has_design and tab.value("Frontend") == "1"
     if has_design {
@@ -237,7 +237,7 @@ test "no form drops days that were typed in it, whatever happens to the specialt
           expected.push((crew.ann.send(renaming), typed))
         }
         :removed => {
-          crew.ann.send(Server.specialties.remove(crew.id, Seen.of(one)))
+          crew.ann.send(crew.removing_specialty(one.name))
           if story.is_typed_in { expected.push(("Removed specialty", typed)) }
         }
       }

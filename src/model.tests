@@ -10,7 +10,6 @@ import ./history
 import ./invitations
 import ./main { play }
 import ./people
-import ./planning
 import ./roster
 
 // With so few of each, items often compete for the same days.
@@ -284,8 +283,11 @@ fn check_against_model(actions: [Action]) {
         }
         :move(from, to) => if from < model.ranked.size {
           work = model.ranked.remove(from)
-          before = model.ranked.get(to).map(next => crew.item(next.title).id)
-          crew.ann.send(Server.planning.move(crew.id, crew.item(work.title).id, before))
+          crew.ann.send(match model.ranked.get(to) {
+            some(next) => crew.moving_above(work.title, next.title)
+            none => crew.moving_to_end(work.title)
+          })
+
           model.ranked.insert(min(to, model.ranked.size), work)
         }
         :leave_and_rejoin => {

@@ -229,7 +229,7 @@ test "a member can't reorder the list" with scenarios, test_tabs {
     tab = crew.bo.open_tab("/teams/{crew.id}")
     tab.click("More for Wallet")
     expect not tab.is_visible("Move to the top")
-    expect crew.bo.send(Server.planning.move(crew.id, crew.item("Wallet").id, none)) fails e
+    expect crew.bo.send(crew.moving_to_end("Wallet")) fails e
       and e.message == "Only the product owner can reorder the plan."
   })
 }
@@ -237,8 +237,8 @@ test "a member can't reorder the list" with scenarios, test_tabs {
 test "an item can't be moved next to one that has been withdrawn" with scenarios {
   play(() => {
     crew = planning_crew()
-    late = Server.planning.move(crew.id, crew.item("Wallet").id, crew.item("Refunds").id)
-    crew.bo.send(Server.items.withdraw(crew.id, Seen.of(crew.item("Refunds"))))
+    late = crew.moving_above("Wallet", "Refunds")
+    crew.bo.send(crew.withdrawing("Refunds"))
     expect crew.ann.send(late) fails e and e.message.starts_with("The list changed")
   })
 }

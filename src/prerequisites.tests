@@ -4,7 +4,6 @@ import server/scenarios { TestClient, becomes_true, wait }
 import ../share/item { Title }
 import ./crew { Crew, gift_crew, new_crew, verdicts_in }
 import ./main { play }
-import ./planning
 
 test "any member adds and removes a prerequisite, and rewording keeps it" with scenarios {
   play(() => {
@@ -125,7 +124,7 @@ test "that refusal names the highest ranked, and not the oldest" with scenarios 
   play(() => {
     crew = gift_crew()
     crew.bo.send(crew.linking("Dark mode", "Ledger"))
-    crew.ann.send(Server.planning.move(crew.id, crew.item("Dark mode").id, crew.item("Ledger").id))
+    crew.ann.send(crew.moving_above("Dark mode", "Ledger"))
     expect crew.ann.send(crew.withdrawing("Ledger")) fails e
       and e.message == staying_for("Dark mode")
   })

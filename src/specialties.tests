@@ -39,19 +39,16 @@ test "only the product owner renames or removes a specialty" with scenarios {
     qa = crew.specialty("QA")
     expect crew.bo.send(Server.specialties.rename(crew.id, qa.id, Edit.of("QA", "Art"))) fails e
       and e.kind is :forbidden
-    expect crew.bo.send(Server.specialties.remove(crew.id, Seen.of(qa))) fails e
-      and e.kind is :forbidden
+    expect crew.bo.send(crew.removing_specialty("QA")) fails e and e.kind is :forbidden
   })
 }
 
 test "a team has from one to twelve specialties" with scenarios {
   play(() => {
     crew = new_crew()
-    for name in ["Design", "Frontend", "Backend"] {
-      crew.ann.send(Server.specialties.remove(crew.id, Seen.of(crew.specialty(name))))
-    }
+    for name in ["Design", "Frontend", "Backend"] { crew.ann.send(crew.removing_specialty(name)) }
 
-    expect crew.ann.send(Server.specialties.remove(crew.id, Seen.of(crew.specialty("QA")))) fails e
+    expect crew.ann.send(crew.removing_specialty("QA")) fails e
       and e.message == "A team needs at least one specialty."
     for number in 2..=12 {
       crew.bo.send(Server.specialties.add(crew.id, "Craft {number}"))

@@ -1,14 +1,7 @@
-import calls { ExportCall }
 import test_tabs
 import server/scenarios
-import ../share/sprint { dates }
-import ./crew { Crew, new_crew }
+import ./crew { new_crew }
 import ./main { play }
-
-pub fn rescheduling(crew: Crew, starts: Str, ends: Str) -> ExportCall<Sprint> {
-  was = crew.plan().sprint
-  Server.sprints.reschedule(crew.id, Edit.of(was, Sprint { ..was, dates: dates(starts, ends) }))
-}
 
 test "the product owner sets the sprint's goal and dates" with scenarios, test_tabs {
   play(() => {
@@ -29,9 +22,9 @@ test "the product owner sets the sprint's goal and dates" with scenarios, test_t
 test "a sprint can't be in the past, or years away" with scenarios {
   play(() => {
     crew = new_crew()
-    expect crew.ann.send(rescheduling(crew, "2027-02-15", "2027-02-26")) fails e
+    expect crew.ann.send(crew.rescheduling("2027-02-15", "2027-02-26")) fails e
       and e.message == "Those dates have already passed."
-    expect crew.ann.send(rescheduling(crew, "9999-12-20", "9999-12-31")) fails e
+    expect crew.ann.send(crew.rescheduling("9999-12-20", "9999-12-31")) fails e
       and e.message == "The next sprint has to start within a year."
   })
 }
@@ -40,7 +33,7 @@ test "a member can't edit the sprint" with scenarios, test_tabs {
   play(() => {
     crew = new_crew()
     expect not crew.bo.open_tab("/teams/{crew.id}").is_visible("Edit sprint")
-    expect crew.bo.send(rescheduling(crew, "2027-03-08", "2027-03-12")) fails e
+    expect crew.bo.send(crew.rescheduling("2027-03-08", "2027-03-12")) fails e
       and e.kind is :forbidden
   })
 }

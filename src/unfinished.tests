@@ -7,7 +7,6 @@ import ./account { joined }
 import ./crew { Crew, new_crew, verdicts_in }
 import ./main { play }
 import ./specialties
-import ./planning
 
 // Sprint 1 took Ledger and Dark mode. In it, Gift screen and Gift report came after Ledger, and
 // Gift email after Gift screen. Sprint 2 has the days for those three.
@@ -66,7 +65,7 @@ test "an item comes back without its old rank, or a prerequisite that was finish
     crew.give(crew.bo, "QA", 2)
     for title in ["Later", "Base", "Top"] { crew.propose(title, [("QA", 1)]) }
     crew.bo.send(crew.linking("Top", "Base"))
-    crew.ann.send(Server.planning.move(crew.id, crew.item("Later").id, none))
+    crew.ann.send(crew.moving_to_end("Later"))
     crew.ann.send(crew.committing())
     _ = crew.cy.send(crew.proposing_again(1, "Top"))
     expect crew.plan().items.all(it => it.prerequisites.is_empty() and it.hold is none)
@@ -81,9 +80,7 @@ test "the days of a removed specialty stay out, and the message names it"
     crew = second_sprint_crew()
     for title in ["Gift screen", "Gift email"] { _ = crew.cy.send(crew.estimating(title, [])) }
     crew.give(crew.cy, "Backend", 1)
-    for name in ["Frontend", "QA"] {
-      crew.ann.send(Server.specialties.remove(crew.id, Seen.of(crew.specialty(name))))
-    }
+    for name in ["Frontend", "QA"] { crew.ann.send(crew.removing_specialty(name)) }
 
     backend_id = crew.specialty("Backend").id
     _ = crew.ann.send(Server.specialties.rename(crew.id, backend_id, Edit.of("Backend", "Server")))

@@ -2,18 +2,13 @@
 import test_tabs { BrowserTab, css }
 import server/scenarios { becomes_true, wait }
 import ../share/item { HoldReason, Title }
-import ./crew { Crew, gift_crew, ranking_in, verdicts_in }
+import ./crew { gift_crew, ranking_in, verdicts_in }
 import ./main { play }
-import ./planning
 
 const cut = "The sprint ends here"
 
 fn prerequisites_in(tab: BrowserTab) -> List<Text> { tab.texts(css(".prerequisite")) }
 fn cutoff_in(tab: BrowserTab) -> List<Text> { tab.texts(css(".cutoff span")) }
-
-fn move_to_end(crew: Crew, title: Str) {
-  crew.ann.send(Server.planning.move(crew.id, crew.item(title).id, none))
-}
 
 test "an item waits for one that's skipped, in What if too" with scenarios, test_tabs {
   play(() => {
@@ -66,7 +61,7 @@ test "the product owner is offered to move a prerequisite that's ranked below"
     crew = gift_crew()
     first_order = crew.titles()
     crew.ann.send(crew.holding("Refund API", "Waiting for the bank"))
-    move_to_end(crew, "Ledger")
+    crew.ann.send(crew.moving_to_end("Ledger"))
     (ann, bo) = (crew.ann.open_tab("/teams/{crew.id}"), crew.bo.open_tab("/teams/{crew.id}"))
     for tab in [ann, bo] {
       expect ranking_in(tab)
@@ -87,7 +82,7 @@ test "a committed sprint keeps what an item was waiting for, under the old title
   play(() => {
     crew = gift_crew()
     crew.ann.send(crew.holding("Refund API", "Waiting for the bank"))
-    move_to_end(crew, "Ledger")
+    crew.ann.send(crew.moving_to_end("Ledger"))
     crew.ann.send(crew.committing())
     _ = crew.ann.send(crew.rewording("Gift screen", "Gift page"))
     expect crew.prerequisites_of("Gift page").is_empty()
