@@ -1,4 +1,4 @@
-// A team for scenes to start from.
+// A team for scenes to start from, the calls that it makes, and ways to read its plan's screen.
 import calls { Edit, ExportCall, Seen }
 import test_tabs { BrowserTab, css }
 import server/scenarios { TestClient }
@@ -207,7 +207,25 @@ pub fn gift_crew() -> Crew {
   crew
 }
 
-// Each title on the screen, with the cutoff where it's drawn.
+// ## Reading the screen
+
+pub const cut = "The sprint ends here"
+
+// Each title on the screen, with `cut` where the cutoff is drawn.
 pub fn ranking_in(tab: BrowserTab) -> List<Text> { tab.texts(css(".line h3, .cutoff strong")) }
 
 pub fn verdicts_in(tab: BrowserTab) -> List<Text> { tab.texts(css(".verdict > *")) }
+
+pub fn cutoff_in(tab: BrowserTab) -> List<Text> { tab.texts(css(".cutoff span")) }
+
+const drawn_parts =
+  ".rank, .line h3, .needs > *, .prerequisite, .hold, .verdict > *, .line button, .cutoff > *"
+
+// No part of the ranked list sticks out of it, or overlaps another.
+pub fn expect_parts_have_room(tab: BrowserTab) {
+  (list, parts) = (tab.bounding_box(css(".plan-list")), tab.bounding_boxes(css(drawn_parts)))
+  for i, part in parts {
+    expect list.x <= part.x and part.x + part.width <= list.x + list.width
+    expect not parts[..i].any(it => it.overlaps(part))
+  }
+}

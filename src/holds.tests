@@ -1,6 +1,6 @@
 import test_tabs { css }
 import server/scenarios { kill, start, wait }
-import ./crew { new_crew, planning_crew, verdicts_in }
+import ./crew { cutoff_in, new_crew, planning_crew, verdicts_in }
 import ./main { play }
 import ./roster
 
@@ -68,7 +68,7 @@ test "a row shows its hold, and the cutoff says so even if nothing is estimated"
     crew.ann.send(crew.holding("Refunds", "No budget"))
     tab = crew.cy.open_tab("/teams/{crew.id}")
     expect verdicts_in(tab) == ["On hold"] and tab.texts(css(".hold")) == ["On hold: No budget"]
-    expect tab.texts(css(".cutoff span")) == ["Some work is waiting or on hold"]
+    expect cutoff_in(tab) == ["Some work is waiting or on hold"]
   })
 }
 

@@ -1,11 +1,10 @@
-import calls { Seen }
 import test_tabs { css }
 import server/scenarios { becomes_true, kill, start, wait }
 import ../share/specialty { SpecialtyName }
-import ./crew { new_crew, planning_crew, ranking_in, verdicts_in }
+import ./crew {
+  cut, cutoff_in, expect_parts_have_room, new_crew, planning_crew, ranking_in, verdicts_in,
+}
 import ./main { play }
-
-const cut = "The sprint ends here"
 
 test "the list shows what's taken, what fell short, and where the sprint ends"
     with scenarios, test_tabs {
@@ -14,7 +13,7 @@ test "the list shows what's taken, what fell short, and where the sprint ends"
     tab = crew.cy.open_tab("/teams/{crew.id}")
     expect ranking_in(tab) == ["Refunds", "Gift cards", "Receipts", cut, "Wallet", "Dark mode"]
     expect tab.texts(css(".rank")) == ["1", "2", "3", "4", "5"]
-    expect tab.texts(css(".cutoff span")) == ["Backend and Design ran out"]
+    expect cutoff_in(tab) == ["Backend and Design ran out"]
     expect tab.texts(css(".needs b")) == ["1", "6", "3", "5.5", "2", "4", "2", "2"]
     expect tab.texts(css(".needs .specialty"))[..2] == ["Design", "Backend"]
     expect verdicts_in(tab) == [
@@ -37,7 +36,7 @@ test "the cutoff moves on everyone's screen as people give more days" with scena
     crew.give(crew.cy, "Backend", 10)
     crew.give(crew.ann, "Design", 8)
     expect becomes_true(5s, () => ranking_in(tab)[4] == cut)
-    expect tab.texts(css(".cutoff span")) == ["Everything that's estimated fits"]
+    expect cutoff_in(tab) == ["Everything that's estimated fits"]
   })
 }
 
@@ -139,8 +138,6 @@ test "on a phone, no shortfall runs under a button" with scenarios, test_tabs {
   })
 }
 
-const drawn_parts = ".rank, .line h3, .needs > *, .verdict > *, .buttons > button, .cutoff > *"
-
 test "every part of the list has its own space, whatever the names and the width"
     with scenarios, test_tabs {
   set_time_limit(3m)
@@ -159,11 +156,7 @@ test "every part of the list has its own space, whatever the names and the width
       tab = person.open_tab("/teams/{crew.id}")
       for width in [320, 390, 640, 960, 1280] {
         tab.resize(width, 800)
-        (list, parts) = (tab.bounding_box(css(".plan-list")), tab.bounding_boxes(css(drawn_parts)))
-        for i, part in parts {
-          expect list.x <= part.x and part.x + part.width <= list.x + list.width
-          expect not parts[..i].any(it => it.overlaps(part))
-        }
+        expect_parts_have_room(tab)
       }
     }
   })
@@ -182,7 +175,7 @@ test "the product owner reorders the list, and the cutoff follows" with scenario
 
     tab.click("More for Refunds")
     tab.click("Move to the bottom")
-    expect tab.texts(css(".cutoff span")) == ["Design and Backend ran out"]
+    expect cutoff_in(tab) == ["Design and Backend ran out"]
     kill()
     start([])
     crew.propose("Coupons", [])

@@ -2,13 +2,10 @@
 import test_tabs { BrowserTab, css }
 import server/scenarios { becomes_true, wait }
 import ../share/item { HoldReason, Title }
-import ./crew { gift_crew, ranking_in, verdicts_in }
+import ./crew { cut, cutoff_in, expect_parts_have_room, gift_crew, ranking_in, verdicts_in }
 import ./main { play }
 
-const cut = "The sprint ends here"
-
 fn prerequisites_in(tab: BrowserTab) -> List<Text> { tab.texts(css(".prerequisite")) }
-fn cutoff_in(tab: BrowserTab) -> List<Text> { tab.texts(css(".cutoff span")) }
 
 test "an item waits for one that's skipped, in What if too" with scenarios, test_tabs {
   play(() => {
@@ -172,8 +169,6 @@ test "a change to a prerequisite or a hold stops a commit even if it's undone, b
   })
 }
 
-const drawn_parts = ".rank, .line h3, .prerequisite, .hold, .verdict > *, .line button, .cutoff > *"
-
 test "on a phone, the longest titles and reasons have room in the rows and the dialogs"
     with scenarios, test_tabs {
   set_time_limit(3m)
@@ -195,12 +190,7 @@ test "on a phone, the longest titles and reasons have room in the rows and the d
     tab = crew.ann.open_tab("/teams/{crew.id}")
     for width in [1280, 640, 390, 320] {
       tab.resize(width, 800)
-      (list, parts) = (tab.bounding_box(css(".plan-list")), tab.bounding_boxes(css(drawn_parts)))
-      for i, part in parts {
-        expect list.x <= part.x and part.x + part.width <= list.x + list.width
-        expect not parts[..i].any(it => it.overlaps(part))
-      }
-
+      expect_parts_have_room(tab)
       expect not tab.overflows_horizontally(css(".plan-list"))
     }
 
