@@ -2,8 +2,8 @@ import ../share/days { Days }
 import ../share/item { HoldReason, Prerequisites }
 import ../share/sprint { dates }
 import ./state {
-  Ranking, put_commitment, put_item, refusal_in, sample_item, sample_line, sample_outcome,
-  sample_state, set_commit_times, set_days, set_sprint_number,
+  Ranking, commit_by_hand, put_commitment, put_item, refusal_in, sample_item, sample_line,
+  sample_outcome, sample_state, set_commit_times, set_days, set_sprint_number,
 }
 
 // Design has Bo's 8 days and Cy's 1. The poster and the logo are ranked, and the others are new.
@@ -37,19 +37,11 @@ fn true_outcome() -> Outcome {
   agreed
 }
 
-fn commit_by_hand(edit db: State, agreed: Outcome) {
-  put_commitment(edit db, 2, agreed)
-  for id in ["poster", "logo"] { db.items.remove(("t", id)) }
-  for id in ["bo", "cy"] { set_days(edit db, id, none) }
-  set_sprint_number(edit db, 3)
-  set_commit_times(edit db, "ann", [Moment.epoch()])
-}
-
 // Returns the rule that stops Ann from saving the true outcome with this slip in it.
 fn saving(slip: fn(edit Outcome)) -> Text? {
   var agreed = true_outcome()
   slip(edit agreed)
-  refusal_in(planned_state(), "ann", db => commit_by_hand(edit db, agreed))
+  leaving(db => put_commitment(edit db, 2, agreed))
 }
 
 // The same, for a slip in the rows that a true commit leaves.

@@ -1,5 +1,7 @@
 import server/saved_state
-import ./state { force_commit, refusal_for, refusal_in, sample_state, set_commit_times }
+import ./state {
+  commit_by_hand, refusal_for, refusal_in, sample_outcome, sample_state, set_commit_times,
+}
 
 const over_limit = "no account commits more than 20 plans in 24 hours"
 const not_a_commit = "only an account's own commit changes its count"
@@ -12,7 +14,7 @@ fn committing_after(earlier: List<Moment>, saved: List<Moment>) -> Text? {
   var before = sample_state()
   set_commit_times(edit before, "ann", earlier)
   refusal_in(before, "ann", db => {
-    force_commit(edit db, 2, 3)
+    commit_by_hand(edit db, sample_outcome(2, 3))
     set_commit_times(edit db, "ann", saved)
   })
 }
@@ -35,10 +37,10 @@ test "a commit is counted at its true time, beside those that still count" {
 
 test "two commits can't be counted as one" {
   var after = sample_state()
-  force_commit(edit after, 2, 3)
+  commit_by_hand(edit after, sample_outcome(2, 3))
   tx = saved_state.fake_tx("ann", now)
   expect commits_are_within_limit(sample_state(), after, tx)
-  force_commit(edit after, 3, 3)
+  commit_by_hand(edit after, sample_outcome(3, 3))
   expect not commits_are_within_limit(sample_state(), after, tx)
 }
 
@@ -53,7 +55,7 @@ test "only an account's own commit changes its count" {
   }) == not_a_commit
 
   expect refusal_for("ann", db => {
-    force_commit(edit db, 2, 3)
+    commit_by_hand(edit db, sample_outcome(2, 3))
     set_commit_times(edit db, "bo", [now])
   }) == not_a_commit
 }

@@ -1,10 +1,9 @@
-import server/members
 import server/saved_state
 import ../share/days { EnteredDays }
 import ../share/sprint { dates }
 import ./state {
-  Origin, NextSprint, Ranking, add_member, database, first_broken_rule, force_commit, put_item,
-  refusal_for, refusal_in, sample_item, sample_state, set_days, shut_out, who_may,
+  Origin, NextSprint, Ranking, add_di, commit_by_hand, first_broken_rule, put_item, refusal_for,
+  refusal_in, sample_item, sample_outcome, sample_state, set_days, shut_out, who_may,
 }
 
 fn who_may_offer(member_id: Str, specialty_id: Str, given: EnteredDays?) -> List<Text> {
@@ -19,19 +18,14 @@ test "nobody enters someone else's days" {
   expect who_may_offer("bo", "backend", none) == ["bo"]
 }
 
-// Returns whether Mal, who isn't in the team, may replace the 3 days of Di, who has an account.
+// Returns whether Mal, who isn't in the team, may replace the 3 days of Di.
 fn may_replace_days_of_di(role: Role, is_disabled: Bool, offer: Offer?) -> Bool {
   var before = sample_state(), tx = saved_state.fake_tx("mal", Moment.epoch(), role.rank())
-  di = members.add_account(edit tx, "di", members.no_password(), database)
-  if is_disabled {
-    members.disable(edit tx, di.id, members.allowed_by_app(), database)
-  }
-
-  add_member(edit before, "t", di.id)
-  set_days(edit before, di.id, 3)
+  di = add_di(edit before, edit tx, is_disabled)
+  set_days(edit before, di, 3)
   first_broken_rule(before, edit tx, db => match offer {
-    some(row) => db.offers.put(("t", di.id), row)
-    none => db.offers.remove(("t", di.id))
+    some(row) => db.offers.put(("t", di), row)
+    none => db.offers.remove(("t", di))
   }) is none
 }
 
@@ -162,19 +156,19 @@ test "only the product owner can reorder the plan" {
 }
 
 test "only the product owner can commit the plan, and it then never changes" {
-  expect who_may(db => force_commit(edit db, 2, 3)) == ["ann"]
-  expect who_may(db => force_commit(edit db, 1, 4)).is_empty()
+  expect who_may(db => commit_by_hand(edit db, sample_outcome(2, 3))) == ["ann"]
+  expect who_may(db => commit_by_hand(edit db, sample_outcome(1, 4))).is_empty()
   expect who_may(db => db.commitments.remove(("t", 1))).is_empty()
 
   // Other rules refuse that rewrite too, so this names the one that's meant to.
-  expect refusal_for("ann", db => force_commit(edit db, 1, 4))
+  expect refusal_for("ann", db => commit_by_hand(edit db, sample_outcome(1, 4)))
     == "only the product owner can commit the plan, and it then never changes"
 }
 
 fn committing_to(design_days: EnteredDays) -> Text? {
   var before = sample_state()
   put_item(edit before, "logo", sample_item("bo", design_days))
-  refusal_in(before, "ann", db => force_commit(edit db, 2, design_days))
+  refusal_in(before, "ann", db => commit_by_hand(edit db, sample_outcome(2, design_days)))
 }
 
 test "the chosen items never need more days of a specialty than are available" {

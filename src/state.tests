@@ -33,12 +33,15 @@ pub fn put_item(edit db: State, id: Str, saved: SavedItem) {
   db.items.put(("t", id), Private("t", saved))
 }
 
-// Commits to the sample's item, without any of the mutation's checks. Design has 8 days.
-pub fn force_commit(edit db: State, number: Int, design_days: EnteredDays) {
-  put_commitment(edit db, number, sample_outcome(number, design_days))
-  db.items.remove(("t", "logo"))
-  set_days(edit db, "bo", none)
-  set_sprint_number(edit db, number + 1)
+// Makes all the edits of Ann's commit of this outcome, without any of the mutation's checks.
+pub fn commit_by_hand(edit db: State, agreed: Outcome) {
+  put_commitment(edit db, agreed.sprint.number, agreed)
+  for line in agreed.lines {
+    if line.verdict is :taken { db.items.remove(("t", line.item.id)) }
+  }
+
+  for one in agreed.contributions { set_days(edit db, one.person_id, none) }
+  set_sprint_number(edit db, agreed.sprint.number + 1)
   set_commit_times(edit db, "ann", [Moment.epoch()])
 }
 
@@ -54,6 +57,7 @@ pub fn set_sprint_number(edit db: State, number: Int) {
   _ = db.next_sprints.update("t", next => { next.number = number })
 }
 
+// This takes the sample's item. Design has 8 days.
 pub fn sample_outcome(number: Int, design_days: EnteredDays) -> Outcome {
   Outcome {
     sprint: Sprint { number, goal: "", dates: dates("2027-03-08", "2027-03-19") },
@@ -78,6 +82,18 @@ pub fn put_commitment(edit db: State, number: Int, chosen: Outcome) {
 
 pub fn add_member(edit db: State, team_id: Str, user_id: Str) {
   db.memberships.put((team_id, user_id), Member { joined_at: Moment.epoch() })
+}
+
+// Gives Di an account, adds her to the team, and returns her id. The sample's people have none, so
+// only she can be disabled.
+pub fn add_di(edit db: State, edit tx: saved_state.Tx, is_disabled: Bool) -> Text {
+  di = members.add_account(edit tx, "di", members.no_password(), database)
+  if is_disabled {
+    members.disable(edit tx, di.id, members.allowed_by_app(), database)
+  }
+
+  add_member(edit db, "t", di.id)
+  di.id
 }
 
 pub fn shut_out(edit db: State, member_id: Str) {

@@ -1,8 +1,7 @@
-import server/members
 import server/private_rows { Private }
 import server/saved_state
 import ./state {
-  add_member, database, first_broken_rule, refusal_for, sample_state, shut_out, who_may,
+  add_di, add_member, first_broken_rule, refusal_for, sample_state, shut_out, who_may,
 }
 
 test "only its product owner can change a team" {
@@ -23,18 +22,13 @@ test "someone who leaves can't put in a link of their own" {
   expect refusal == "only its product owner can change a team"
 }
 
-// Returns who may make this edit once the team's product owner is Di, who has an account.
+// Returns who may make this edit once the team's product owner is Di.
 fn who_may_without_owner(is_disabled: Bool = true, make_edit: fn(edit State)) -> List<Text> {
   others: List<Text> = ["bo", "cy", "mal"]
   others.filter(id => {
     var before = sample_state(), tx = saved_state.fake_tx(id, Moment.epoch())
-    di = members.add_account(edit tx, "di", members.no_password(), database)
-    if is_disabled {
-      members.disable(edit tx, di.id, members.allowed_by_app(), database)
-    }
-
-    add_member(edit before, "t", di.id)
-    set_team(edit before, "Checkout", di.id)
+    di = add_di(edit before, edit tx, is_disabled)
+    set_team(edit before, "Checkout", di)
     first_broken_rule(before, edit tx, db => make_edit(edit db)) is none
   })
 }
@@ -85,17 +79,11 @@ test "the invitation link ends when anyone leaves or is removed" {
     == "the invitation link ends when anyone leaves or is removed"
 }
 
-// Returns the rule that stops this edit once Di, who has an account, is a member. It's given her
-// id.
+// Returns the rule that stops this edit once Di is a member. The edit is given her id.
 fn refusal_beside_di(user_id: Str, is_disabled: Bool, make_edit: fn(edit State, Str)) -> Text? {
   var before = sample_state(), tx = saved_state.fake_tx(user_id, Moment.epoch())
-  di = members.add_account(edit tx, "di", members.no_password(), database)
-  if is_disabled {
-    members.disable(edit tx, di.id, members.allowed_by_app(), database)
-  }
-
-  add_member(edit before, "t", di.id)
-  first_broken_rule(before, edit tx, db => make_edit(edit db, di.id))
+  di = add_di(edit before, edit tx, is_disabled)
+  first_broken_rule(before, edit tx, db => make_edit(edit db, di))
 }
 
 test "nobody joins a team that has a disabled member" {
