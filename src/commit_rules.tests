@@ -132,7 +132,7 @@ fn leaving_icon_with(prerequisites: Prerequisites, hold: HoldReason?) -> Text? {
   })
 }
 
-test "an item that stays keeps its hold, and just the prerequisites that weren't taken" {
+test "an item that a commit leaves keeps its hold, and just the prerequisites that weren't taken" {
   expect leaving_icon_with(["banner"], "No budget") is none
   expect leaving_icon_with(["banner"], none) == wrong_list
   expect leaving_icon_with([], "No budget") == wrong_list

@@ -6,7 +6,7 @@ import ./roster
 
 const not_owner = "Only the product owner can put an item on hold or release it."
 
-test "a reason has up to 120 characters, and isn't blank" {
+test "a hold's reason has up to 120 characters, and isn't blank" {
   expect HoldReason.of("é".repeat(120)) is not none
   expect HoldReason.of(each("", " \n", "é".repeat(121))) is none
 }

@@ -80,7 +80,7 @@ test "someone who has been disabled can't come back by their link, with a new ac
   })
 }
 
-test "the product owner is told whom to remove, and then only a new link works"
+test "the product owner is told to remove a disabled member, and then only a new link works"
     with scenarios, test_tabs {
   play(() => {
     (crew, di) = (new_crew(), joined("Di"))

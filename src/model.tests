@@ -357,7 +357,8 @@ const with_links: List<Action> = [
   :propose(1, 0), :propose(1, 1), :link(3, 1), :link(4, 3), :link(4, 0), :review,
 ]
 
-test "it also agrees on a list that has prerequisites" (actions: Actions) with scenarios {
+test "the server agrees with the model on a list that has prerequisites" (actions: Actions)
+    with scenarios {
   set_time_limit(5m)
   check_against_model(opening + with_links + actions)
 }
@@ -367,7 +368,8 @@ const with_a_commit: List<Action> = [
   :link(1, 2), :link(2, 0), :review_and_commit, :give(:bo, :design, 6), :give(:cy, :qa, 6), :review,
 ]
 
-test "it also agrees once there's work to propose again" (actions: Actions) with scenarios {
+test "the server agrees with the model once there's work to propose again" (actions: Actions)
+    with scenarios {
   set_time_limit(5m)
   check_against_model(opening + with_links + with_a_commit + actions)
 }
@@ -390,8 +392,9 @@ const with_a_linked_commit: List<Action> = [
 
 type Returns = List<(Position, Action)> where it.size <= 10
 
-test "it also agrees as linked items come back, whatever happens in between" (returns: Returns)
-    with scenarios {
+test "the server agrees with the model as linked items come back, whatever happens in between" (
+  returns: Returns,
+) with scenarios {
   set_time_limit(5m)
   actions = returns.flat_map(((at, action)) => [Action.propose_again(0, at), action])
   check_against_model(with_a_linked_commit + actions)

@@ -138,7 +138,7 @@ test "disabling clears someone's days in every team, and enabling doesn't bring 
   })
 }
 
-test "days that are entered as someone is disabled don't count either" with scenarios {
+test "days that are entered just as someone is disabled don't count" with scenarios {
   play(() => {
     (crew, admin) = (new_crew(), signed_in("admin"))
     change = Edit.of(

@@ -18,7 +18,8 @@ test "any member adds and removes a prerequisite, and rewording keeps it" with s
   })
 }
 
-test "adding one that's there, or removing one that isn't, changes nothing" with scenarios {
+test "adding a prerequisite that's there, or removing one that isn't, changes nothing"
+    with scenarios {
   play(() => {
     crew = gift_crew()
     before = crew.plan()
@@ -28,7 +29,8 @@ test "adding one that's there, or removing one that isn't, changes nothing" with
   })
 }
 
-test "a loop, the item itself, a withdrawn item and another team's are all refused" with scenarios {
+test "a prerequisite can't make a loop, or be the item itself, a withdrawn one or another team's"
+    with scenarios {
   play(() => {
     crew = gift_crew()
     other = crew.with_new_team("Search")
@@ -52,7 +54,7 @@ test "a loop, the item itself, a withdrawn item and another team's are all refus
   })
 }
 
-test "an eleventh is refused, and one that would also make a loop says that" with scenarios {
+test "an eleventh prerequisite is refused, and as a loop if it would also make one" with scenarios {
   play(() => {
     crew = new_crew()
     titles = List.filled_by(13, i => Title("Item {i}"))
@@ -120,7 +122,8 @@ test "an item can't be withdrawn while others come after it" with scenarios {
   })
 }
 
-test "that refusal names the highest ranked, and not the oldest" with scenarios {
+test "a refused withdrawal names the highest ranked item that comes after, and not the oldest"
+    with scenarios {
   play(() => {
     crew = gift_crew()
     crew.bo.send(crew.linking("Dark mode", "Ledger"))
@@ -254,7 +257,7 @@ test "the dialog says why a prerequisite is refused, until the next is chosen"
   })
 }
 
-test "a choice that's slow to arrive undoes nobody else's, and none of their own"
+test "a prerequisite that's slow to arrive undoes no other change, whoever made it"
     with scenarios, test_tabs {
   play(() => {
     crew = gift_crew()
@@ -270,7 +273,8 @@ test "a choice that's slow to arrive undoes nobody else's, and none of their own
   })
 }
 
-test "a refusal that comes after the dialog has closed is still shown" with scenarios, test_tabs {
+test "a prerequisite's refusal is still shown if it comes after the dialog has closed"
+    with scenarios, test_tabs {
   play(() => {
     crew = gift_crew()
     tab = choosing_for(crew, crew.bo, "Ledger")
@@ -294,7 +298,8 @@ test "the page says why an item can't be withdrawn" with scenarios, test_tabs {
   })
 }
 
-test "a search isn't taken for typing that has been lost" with scenarios, test_tabs {
+test "a search for a prerequisite isn't taken for typing that has been lost"
+    with scenarios, test_tabs {
   play(() => {
     crew = gift_crew()
     tab = choosing_for(crew, crew.bo, "Ledger")

@@ -26,7 +26,7 @@ test "someone who is removed takes their days, and can't see the team or come ba
   })
 }
 
-test "someone who leaves just before they're removed can't come back either"
+test "someone who leaves just before they're removed can't come back by a newer link"
     with scenarios, test_tabs {
   play(() => {
     crew = planning_crew()

@@ -74,7 +74,7 @@ test "an item comes back without its old rank, or a prerequisite that was finish
   })
 }
 
-test "the days of a removed specialty stay out, and the message names it"
+test "an item comes back without a removed specialty's days, and the message names that"
     with scenarios, test_tabs {
   play(() => {
     crew = second_sprint_crew()
@@ -99,9 +99,9 @@ test "the days of a removed specialty stay out, and the message names it"
   })
 }
 
-// ## What came after it
+// ## What came after an item that's back
 
-test "what came after an item waits for it again, until it's moved above"
+test "what came after a returned item waits for it again, until that's moved above"
     with scenarios, test_tabs {
   play(() => {
     crew = second_sprint_crew()
@@ -126,7 +126,7 @@ test "what came after an item waits for it again, until it's moved above"
   })
 }
 
-test "that includes one that's reworded or on hold, but not a new one with an old title"
+test "a reworded or held item waits for its returned prerequisite, but a new namesake doesn't"
     with scenarios {
   play(() => {
     crew = second_sprint_crew()
@@ -144,7 +144,7 @@ test "that includes one that's reworded or on hold, but not a new one with an ol
   })
 }
 
-test "they keep their newer prerequisites, and an item that none came after changes none"
+test "proposing again keeps others' newer prerequisites, and leaves unlinked items alone"
     with scenarios {
   play(() => {
     crew = second_sprint_crew()
@@ -161,7 +161,7 @@ test "they keep their newer prerequisites, and an item that none came after chan
   })
 }
 
-test "it stops a commit of the plan that was shown, and can come back a second time"
+test "a returned item stops a commit of the plan from before, and can come back a second time"
     with scenarios, test_tabs {
   play(() => {
     crew = second_sprint_crew()
@@ -182,7 +182,8 @@ test "it stops a commit of the plan that was shown, and can come back a second t
   })
 }
 
-test "it's saved whole or not at all, even if the server crashes or its disk fails" with scenarios {
+test "proposing again is saved whole or not at all, even if the server or its disk fails"
+    with scenarios {
   play(() => {
     crew = second_sprint_crew()
     call = crew.proposing_again(1, "Ledger")
@@ -227,7 +228,7 @@ fn links_in(crew: Crew) -> List<Text> {
     .sorted()
 }
 
-test "an item waits for its prerequisite again, whichever came back first"
+test "a returned item waits for its returned prerequisite, whichever came back first"
     with scenarios, test_tabs {
   play(() => {
     (crew, is_gift_first) = (chain_crew(), each(true, false))
@@ -244,7 +245,8 @@ test "an item waits for its prerequisite again, whichever came back first"
   })
 }
 
-test "it does so after being reworded, held and passed over, and after a restart" with scenarios {
+test "a returned item gets its link back after a rewording, a hold, a commit and a restart"
+    with scenarios {
   play(() => {
     crew = chain_crew()
     bring(crew, ["Gift screen"])
@@ -260,7 +262,7 @@ test "it does so after being reworded, held and passed over, and after a restart
   })
 }
 
-test "an item that only has the same title isn't linked" with scenarios {
+test "a returned item isn't linked to one that only has its prerequisite's title" with scenarios {
   play(() => {
     crew = chain_crew()
     crew.propose("Ledger", [])
@@ -269,7 +271,7 @@ test "an item that only has the same title isn't linked" with scenarios {
   })
 }
 
-test "each copy of an item counts, but not one that came back from another sprint" with scenarios {
+test "each returned copy of an item is linked, but not one from another sprint" with scenarios {
   play(() => {
     crew = chain_crew()
     bring(crew, ["Schema"])
@@ -319,7 +321,8 @@ test "copies can't give an item an eleventh prerequisite, whichever comes back l
   })
 }
 
-test "a loop through other items is refused, by the titles that they have now" with scenarios {
+test "a return that would loop through other items is refused, by the titles that they have now"
+    with scenarios {
   play(() => {
     crew = chain_crew()
     bring(crew, ["Schema", "Gift screen"])
@@ -332,7 +335,7 @@ test "a loop through other items is refused, by the titles that they have now" w
   })
 }
 
-test "links that would make a loop are refused, and nothing changes" with scenarios {
+test "a return whose links would make a loop is refused, and changes nothing" with scenarios {
   play(() => {
     crew = chain_crew()
     bring(crew, ["Schema", "Gift screen"])
@@ -391,7 +394,8 @@ test "of two people who propose an item again at once, the second is refused" wi
   })
 }
 
-test "the page says why, though the button has gone by then" with scenarios, test_tabs {
+test "the page says why an item can't be proposed again, though its button has gone by then"
+    with scenarios, test_tabs {
   play(() => {
     crew = second_sprint_crew()
     tab = crew.cy.open_tab("/teams/{crew.id}/sprints/1")
@@ -404,7 +408,8 @@ test "the page says why, though the button has gone by then" with scenarios, tes
   })
 }
 
-test "a full list refuses it, and a plan that was shown can still be committed" with scenarios {
+test "nothing comes back to a full list, and a plan that was shown can still be committed"
+    with scenarios {
   set_time_limit(2m)
   play(() => {
     crew = second_sprint_crew()

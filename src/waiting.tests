@@ -7,7 +7,8 @@ import ./main { play }
 
 fn prerequisites_in(tab: BrowserTab) -> List<Text> { tab.texts(css(".prerequisite")) }
 
-test "an item waits for one that's skipped, in What if too" with scenarios, test_tabs {
+test "an item waits for one that's skipped, both on the plan and in What if"
+    with scenarios, test_tabs {
   play(() => {
     crew = gift_crew()
     tab = crew.cy.open_tab("/teams/{crew.id}")
