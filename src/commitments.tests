@@ -155,6 +155,26 @@ test "the product owner reviews the plan and commits it, even if the reply is lo
   })
 }
 
+test "someone whose specialty is removed is waited for, and the plan can still be committed"
+    with scenarios, test_tabs {
+  play(() => {
+    crew = new_crew()
+    crew.give(crew.bo, "QA", 2)
+    crew.give(crew.cy, "Design", 0)
+    crew.propose("Fix", [("QA", 1)])
+    tab = crew.ann.open_tab("/teams/{crew.id}")
+    expect not tab.screen().contains("Waiting for days")
+    crew.ann.send(crew.removing_specialty("Design"))
+    expect becomes_true(5s, () => tab.is_visible("Waiting for days from Cy."))
+
+    tab.click("Commit plan")
+    expect tab.is_visible("That uses 1 of 2 days. Everything that's estimated fits.")
+    expect tab.is_visible("This has no days from Cy yet.")
+    tab.click("Commit")
+    expect tab.address() == "/teams/{crew.id}/sprints/1" and crew.plan().sprint.number == 2
+  })
+}
+
 test "a plan that changes during its review has to be looked at again" with scenarios, test_tabs {
   play(() => {
     crew = planning_crew()

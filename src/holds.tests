@@ -58,6 +58,26 @@ test "a late release doesn't undo a hold that has another reason" with scenarios
   })
 }
 
+test "holding an item again replaces its reason, and only a new reason stops a commit"
+    with scenarios {
+  play(() => {
+    crew = new_crew()
+    crew.give(crew.bo, "QA", 2)
+    for title in ["Fix", "Audit"] { crew.propose(title, [("QA", 1)]) }
+    crew.ann.send(crew.holding("Audit", "No budget"))
+    late = crew.committing()
+    crew.ann.send(crew.holding("Audit", "With the lawyers"))
+    expect crew.item("Audit").hold == "With the lawyers"
+    expect crew.ann.send(late) fails e
+      and e.message == "Something has changed since this plan was shown, so it can't be committed."
+
+    committing = crew.committing()
+    crew.ann.send(crew.holding("Audit", "With the lawyers"))
+    crew.ann.send(committing)
+    expect crew.titles() == ["Audit"]
+  })
+}
+
 // ## Through the page
 
 test "a row shows its hold, and the cutoff says so even if nothing is estimated"

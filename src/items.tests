@@ -206,6 +206,25 @@ test "a new item's days of a removed specialty stay in the form, until they're t
   })
 }
 
+test "a new item's form gains a field for a new specialty, and saves it at the first press"
+    with scenarios, test_tabs {
+  play(() => {
+    crew = new_crew()
+    tab = crew.bo.open_tab("/teams/{crew.id}")
+    tab.click("Propose an item")
+    tab.type("Title", "Report")
+    tab.type("QA", "1")
+    crew.cy.send(Server.specialties.add(crew.id, "Data"))
+    wait(2s)
+    expect tab.texts(css("dialog fieldset label"))
+      == ["Design", "Frontend", "Backend", "QA", "Data"]
+    expect tab.value("QA") == "1"
+    tab.type("Data", "2")
+    tab.click("Propose")
+    expect crew.titles() == ["Report"] and tab.texts(css(".needs")) == ["QA 1 Data 2"]
+  })
+}
+
 type Fate = kept | renamed | removed
 data FieldStory { is_typed_in: Bool, fate: Fate }
 

@@ -54,6 +54,20 @@ test "with no items there's no cutoff, and with no days it's at the top" with sc
   })
 }
 
+test "the cutoff says when nothing is estimated, and names three specialties as they ran out"
+    with scenarios, test_tabs {
+  play(() => {
+    crew = new_crew()
+    crew.propose("Logo", [])
+    tab = crew.ann.open_tab("/teams/{crew.id}")
+    expect ranking_in(tab) == [cut, "Logo"] and cutoff_in(tab) == ["Nothing is estimated yet"]
+    expect tab.is_disabled("Commit plan")
+    _ = crew.bo.send(crew.estimating("Logo", [("QA", 1)]))
+    crew.propose("Wallet", [("Backend", 1), ("Design", 1)])
+    expect becomes_true(5s, () => cutoff_in(tab) == ["QA, Design, and Backend ran out"])
+  })
+}
+
 test "each meter shows a specialty's days, who gives them and what uses them"
     with scenarios, test_tabs {
   play(() => {

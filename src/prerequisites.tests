@@ -4,6 +4,7 @@ import server/scenarios { TestClient, becomes_true, wait }
 import ../share/item { Title }
 import ./crew { Crew, gift_crew, new_crew, verdicts_in }
 import ./main { play }
+import ./roster
 
 test "any member adds and removes a prerequisite, and rewording keeps it" with scenarios {
   play(() => {
@@ -185,6 +186,21 @@ test "any member finds a prerequisite by typing, and removes one" with scenarios
     wait(10ms)
     expect tab.texts(css(".prerequisite"))[0] == "Waiting for “Dark mode”, which is ranked below it"
     expect crew.prerequisites_of("Gift screen") == ["Dark mode"]
+  })
+}
+
+test "the prerequisites dialog stays open through a move and a handover, and has the new ranks"
+    with scenarios, test_tabs {
+  play(() => {
+    crew = new_crew()
+    for title in ["Logo", "Wallet"] { crew.propose(title, []) }
+    tab = choosing_for(crew, crew.cy, "Wallet")
+    crew.ann.send(crew.moving_to_end("Logo"))
+    crew.ann.send(Server.roster.hand_over(crew.id, crew.id_of("Cy")))
+    expect becomes_true(5s, () => tab.screen().contains("Drag to reorder."))
+    expect tab.texts(css("dialog h2")) == ["“Wallet” comes after"]
+    tab.type("Find an item", "lo")
+    expect tab.texts(css("[role=option]")) == ["2. Logo"]
   })
 }
 

@@ -357,21 +357,27 @@ test "a return whose links would make a loop is refused, and changes nothing" wi
 
 // ## Refusals
 
+// They're called "Item 0" to "Item 9".
+fn put_after_ten_new_items(crew: Crew, titles: [Str]) {
+  for earlier in List.filled_by(10, i => Title("Item {i}")) {
+    crew.propose(earlier, [])
+    for title in titles { crew.bo.send(crew.linking(title, earlier)) }
+  }
+}
+
+fn has_ten(title: Str) -> Text {
+  "“{title}” has to come after this, but already comes after 10 others. Remove one of those first."
+}
+
 test "nothing comes back if that would give another item an eleventh prerequisite"
     with scenarios, test_tabs {
   play(() => {
     crew = second_sprint_crew()
-    for title in List.filled_by(10, i => Title("Item {i}")) {
-      crew.propose(title, [])
-      crew.bo.send(crew.linking("Gift report", title))
-    }
-
+    put_after_ten_new_items(crew, ["Gift report"])
     _ = crew.bo.send(crew.rewording("Gift report", "Gift totals"))
     (before, tab) = (crew.plan(), crew.cy.open_tab("/teams/{crew.id}/sprints/1"))
     tab.click("Propose again: Ledger")
-    expect tab.is_visible(
-      "“Gift totals” has to come after this, but already comes after 10 others. Remove one of those first."
-    )
+    expect tab.is_visible(has_ten("Gift totals"))
     expect crew.plan() == before
 
     crew.bo.send(crew.unlinking("Gift totals", "Item 0"))
@@ -428,6 +434,53 @@ test "nothing comes back to a full list, and a plan that was shown can still be 
     _ = crew.bo.send(crew.proposing_again(1, "Ledger"))
     expect crew.titles().size == 200
     expect crew.cy.send(crew.proposing_again(1, "Ledger")) fails e and e.message == is_listed
+  })
+}
+
+test "a return is refused for a full list, then for a loop, and then for an eleventh prerequisite"
+    with scenarios {
+  set_time_limit(2m)
+  play(() => {
+    crew = chain_crew()
+    bring(crew, ["Schema", "Gift screen"])
+    crew.bo.send(crew.linking("Schema", "Gift screen"))
+    put_after_ten_new_items(crew, ["Gift screen"])
+    for i in 12..200 { crew.propose("Spare {i}", []) }
+    returning = crew.proposing_again(1, "Ledger")
+    expect crew.bo.send(returning) fails e
+      and e.message == "The list is full, with 200 items. Withdraw one first."
+
+    crew.bo.send(crew.withdrawing("Spare 12"))
+    expect crew.bo.send(returning) fails e
+      and e.message == "“Schema” already comes after “Gift screen”, so that would make a loop."
+
+    crew.bo.send(crew.unlinking("Schema", "Gift screen"))
+    expect crew.bo.send(returning) fails e and e.message == has_ten("Gift screen")
+
+    crew.bo.send(crew.unlinking("Gift screen", "Item 0"))
+    _ = crew.bo.send(returning)
+    expect crew.prerequisites_of("Ledger") == ["Schema"]
+    expect crew.prerequisites_of("Gift screen")[9..] == ["Ledger"]
+  })
+}
+
+test "a refused return names an item by its sprint's ranking, and a refused withdrawal by today's"
+    with scenarios {
+  play(() => {
+    crew = new_crew()
+    crew.give(crew.bo, "QA", 1)
+    for title in ["Ledger", "Gift screen", "Gift report"] { crew.propose(title, [("QA", 1)]) }
+    for title in ["Gift screen", "Gift report"] { crew.bo.send(crew.linking(title, "Ledger")) }
+    crew.ann.send(crew.moving_above("Gift report", "Ledger"))
+    crew.ann.send(crew.committing())
+    expect crew.titles() == ["Gift report", "Gift screen"]
+
+    crew.ann.send(crew.moving_above("Gift screen", "Gift report"))
+    put_after_ten_new_items(crew, ["Gift screen", "Gift report"])
+    expect crew.bo.send(crew.proposing_again(1, "Ledger")) fails e
+      and e.message == has_ten("Gift report")
+    expect crew.bo.send(crew.withdrawing("Item 0")) fails e
+      and e.message == "“Gift screen” comes after this, so it has to stay."
   })
 }
 
