@@ -1,6 +1,7 @@
 // Plays generated actions on the real server and on a plain model of NOTES.md, which shares no code
 // with it. This covers what the proofs leave out, such as that a mutation saves what was asked for.
-import server/scenarios { kill, start }
+import calls { ExportCall }
+import server/scenarios { TestClient, kill, start }
 import ../share/days { Days, EnteredDays }
 import ../share/item { Title }
 import ../share/outcome { Outcome, outcome_of }
@@ -44,6 +45,8 @@ type Action =
 
 type Actions = List<Action> where it.size <= 20
 
+// ## The model
+
 // An item that's proposed again has its old title, so `step` tells the two apart.
 data Work {
   step: Int,
@@ -57,12 +60,12 @@ data Work {
 type Fate = on_hold | unestimated | waiting | taken | skipped
 data Row { title: Text, fate: Fate, short: List<Int>, after: List<Text>, awaited: List<Text> }
 data Answer { rows: List<Row> = [], cutoff: Int = 0, ran_out: List<Text> = [] }
+data PastSprint { ranked: List<Work>, answer: Answer }
 
 data Model {
   given: Map<Person, (Craft, HalfDays)> = Map(),
   ranked: List<Work> = [],
-  committed: List<Answer> = [],
-  committed_lists: List<List<Work>> = [],
+  committed: List<PastSprint> = [],
   reviewed_titles: List<Title> = [],
   is_edited_since_review: Bool = false,
 }
@@ -83,22 +86,6 @@ fn Model.comes_after(self, title: Str, earlier: Str) -> Bool {
   @ranked.any(
     work => work.title == title and work.after.any(it => it == earlier or @comes_after(it, earlier))
   )
-}
-
-// Returns the refusal, if there is one.
-fn Model.link(edit self, at: Int, earlier: Text) -> Text? {
-  title = copy @ranked[at].title
-  if title == earlier { return "An item can't come after itself." }
-  if @comes_after(earlier, title) {
-    return "“{earlier}” already comes after “{title}”, so that would make a loop."
-  }
-
-  if not @ranked[at].after.has(earlier) {
-    @ranked[at].after.push(earlier)
-    @is_edited_since_review = true
-  }
-
-  none
 }
 
 fn Model.answer(self) -> Answer {
@@ -123,29 +110,103 @@ fn Model.answer(self) -> Answer {
   found
 }
 
+fn Model.give(edit self, person: Person, craft: Craft, amount: HalfDays) {
+  if @given.get(person) != (craft, amount) { @is_edited_since_review = true }
+  @given[person] = (craft, amount)
+}
+
+fn Model.clear_days_of(edit self, person: Person) {
+  if @given.swap_remove(person) is not none { @is_edited_since_review = true }
+}
+
+fn Model.propose(edit self, work: Work) {
+  @ranked.push(work)
+  @is_edited_since_review = true
+}
+
+fn Model.estimate(edit self, at: Int, needs: [HalfDays; 2]) {
+  if @ranked[at].needs != needs { @is_edited_since_review = true }
+  @ranked[at].needs = needs
+}
+
+fn Model.reword(edit self, at: Int, title: Title) {
+  was = replace(edit @ranked[at].title, title)
+  for edit other in @ranked {
+    other.after = other.after.map(it => if it == was { Text(title) } else { it })
+  }
+
+  @is_edited_since_review = true
+}
+
+// Returns the refusal, if there is one.
+fn Model.withdraw(edit self, at: Int) -> Text? {
+  if @ranked.first_where(it => it.after.has(@ranked[at].title)) is some(later) {
+    return "“{later.title}” comes after this, so it has to stay."
+  }
+
+  @ranked.remove(at)
+  @is_edited_since_review = true
+  none
+}
+
+fn Model.move(edit self, from: Int, to: Int) {
+  work = @ranked.remove(from)
+  @ranked.insert(min(to, @ranked.size), work)
+}
+
+// Returns the refusal, if there is one.
+fn Model.link(edit self, at: Int, earlier: Text) -> Text? {
+  title = copy @ranked[at].title
+  if title == earlier { return "An item can't come after itself." }
+  if @comes_after(earlier, title) {
+    return "“{earlier}” already comes after “{title}”, so that would make a loop."
+  }
+
+  if not @ranked[at].after.has(earlier) {
+    @ranked[at].after.push(earlier)
+    @is_edited_since_review = true
+  }
+
+  none
+}
+
+fn Model.unlink(edit self, at: Int, earlier: Str) {
+  if @ranked[at].after.has(earlier) { @is_edited_since_review = true }
+  @ranked[at].after.retain(title => title != earlier)
+}
+
+fn Model.hold_or_release(edit self, at: Int) {
+  @ranked[at].is_held = not @ranked[at].is_held
+  @is_edited_since_review = true
+}
+
+fn Model.review(edit self) {
+  @reviewed_titles = @ranked.map(it => it.title)
+  @is_edited_since_review = false
+}
+
 // Returns whether the commit is accepted.
 fn Model.commit(edit self) -> Bool {
   agreed = @answer()
   is_stale = @is_edited_since_review or @reviewed_titles != @ranked.map(it => it.title)
   if is_stale or agreed.cutoff == 0 { return false }
-  @committed_lists.push(@ranked)
+  @committed.push(PastSprint { ranked: @ranked, answer: agreed })
   @ranked.retain(work => not agreed.takes(work.title))
   for edit work in @ranked { work.after.retain(title => not agreed.takes(title)) }
   @given.clear()
-  @committed.push(agreed)
   @is_edited_since_review = true
   true
 }
 
 // Returns the refusal, if there is one.
 fn Model.propose_again(edit self, number: Int, was: Work, step: Int) -> Text? {
-  if not @committed[number - 1].takes(was.title) {
+  if not @committed[number - 1].answer.takes(was.title) {
     return "Sprint {number} didn't take that item, so it can't be proposed again."
   }
 
   if @ranked.any(it => it.title == was.title) { return "“{was.title}” is already in the list." }
   var earlier = List<Text>(), later = List<Text>()
-  for other in @committed_lists[number - 1] {
+  for other in @committed[number - 1].ranked {
     listed = @ranked.filter(it => it.step == other.step or it.back_from == (number, other.step))
     titles = listed.sorted_by(it => it.step).map(it => Text(it.title))
     if was.after.has(other.title) { earlier += titles }
@@ -163,10 +224,11 @@ fn Model.propose_again(edit self, number: Int, was: Work, step: Int) -> Text? {
   }
 
   back_from = (number, was.step)
-  @ranked.push(Work { step, title: was.title, needs: was.needs, after: earlier, back_from })
-  @is_edited_since_review = true
+  @propose(Work { step, title: was.title, needs: was.needs, after: earlier, back_from })
   none
 }
+
+// ## Playing an action on both
 
 fn answer_in(shown: Outcome) -> Answer {
   ids = Craft.all.map(
@@ -197,143 +259,166 @@ fn answer_in(shown: Outcome) -> Answer {
 
 fn in_days(amount: HalfDays) -> EnteredDays { Days.units(amount * 5) }
 
+fn amounts(design: HalfDays, qa: HalfDays) -> List<(Str, EnteredDays)> {
+  [("Design", in_days(design)), ("QA", in_days(qa))]
+}
+
+// `committing` is the call that commits the plan as it was last reviewed.
+data Trial { crew: Crew, committing: ExportCall<()>, model: Model = Model {} }
+
+// An action that names a position which the list doesn't have does nothing.
+fn Trial.apply(edit self, step: Int, action: Action) {
+  match action {
+    :give(person, craft, amount) => @give(person, craft, amount)
+    :propose(design, qa) => @propose(step, design, qa)
+    :estimate(at, design, qa) => @estimate(at, design, qa)
+    :reword(at) => @reword(at, "Item {step}")
+    :withdraw(at) => @withdraw(at)
+    :move(from, to) => @move(from, to)
+    :link(at, other) => @link(at, other)
+    :unlink(at, other) => @unlink(at, other)
+    :hold_or_release(at) => @hold_or_release(at)
+    :propose_again(back, at) => @propose_again(step, @model.committed.size - back, at)
+    :leave_and_rejoin => @leave_and_rejoin()
+    :disable_and_enable => @disable_and_enable()
+    :review => @review()
+    :commit_reviewed => @commit()
+    :review_and_commit => {
+      @review()
+      @commit()
+    }
+    :crash => {
+      kill()
+      start([])
+    }
+  }
+}
+
+fn Trial.title_at(self, at: Int) -> Title? { @model.ranked.get(at)?.title }
+
+fn Trial.give(edit self, person: Person, craft: Craft, amount: HalfDays) {
+  everyone = [copy @crew.ann, copy @crew.bo, copy @crew.cy]
+  @crew.give(everyone[Int(person)], craft.title, in_days(amount))
+  @model.give(person, craft, amount)
+}
+
+fn Trial.propose(edit self, step: Int, design: HalfDays, qa: HalfDays) {
+  title: Title = "Item {step}"
+  @crew.propose(title, amounts(design, qa))
+  @model.propose(Work { step, title, needs: [design, qa] })
+}
+
+fn Trial.estimate(edit self, at: Int, design: HalfDays, qa: HalfDays) {
+  title = @title_at(at) else return
+  _ = @crew.cy.send(@crew.estimating(title, amounts(design, qa)))
+  @model.estimate(at, [design, qa])
+}
+
+fn Trial.reword(edit self, at: Int, new_title: Title) {
+  title = @title_at(at) else return
+  _ = @crew.ann.send(@crew.rewording(title, new_title))
+  @model.reword(at, new_title)
+}
+
+fn Trial.withdraw(edit self, at: Int) {
+  title = @title_at(at) else return
+  refusal = @model.withdraw(at)
+  send_expecting(@crew.bo, @crew.withdrawing(title), refusal)
+}
+
+fn Trial.move(edit self, from: Int, to: Int) {
+  title = @title_at(from) else return
+  @model.move(from, to)
+  @crew.ann.send(match @title_at(to + 1) {
+    some(next) => @crew.moving_above(title, next)
+    none => @crew.moving_to_end(title)
+  })
+}
+
+fn Trial.link(edit self, at: Int, other: Int) {
+  (some(title), some(earlier)) = (@title_at(at), @title_at(other)) else return
+  refusal = @model.link(at, earlier)
+  send_expecting(@crew.cy, @crew.linking(title, earlier), refusal)
+}
+
+fn Trial.unlink(edit self, at: Int, other: Int) {
+  (some(title), some(earlier)) = (@title_at(at), @title_at(other)) else return
+  @crew.cy.send(@crew.unlinking(title, earlier))
+  @model.unlink(at, earlier)
+}
+
+fn Trial.hold_or_release(edit self, at: Int) {
+  title = @title_at(at) else return
+  is_held = @model.ranked[at].is_held
+  @crew.ann.send(if is_held { @crew.releasing(title) } else { @crew.holding(title, "No budget") })
+  @model.hold_or_release(at)
+}
+
+fn Trial.propose_again(edit self, step: Int, number: Int, at: Int) {
+  was = @model.committed.get(number - 1)?.ranked.get(at) else return
+  proposing = @crew.proposing_again(number, was.title)
+  if @model.propose_again(number, was, step) is some(refusal) {
+    expect @crew.bo.send(proposing) fails e and e.message == refusal
+  } else {
+    expect @crew.bo.send(proposing).is_empty()
+  }
+}
+
+fn Trial.leave_and_rejoin(edit self) {
+  @crew.cy.send(Server.roster.leave(@crew.id))
+  @crew.ann.send(Server.invitations.make_link(@crew.id))
+  @crew.cy.send(Server.invitations.accept(@crew.id, @crew.code()))
+  @model.clear_days_of(:cy)
+}
+
+fn Trial.disable_and_enable(edit self) {
+  admin = signed_in("admin")
+  for is_disabled in [true, false] {
+    admin.send(Server.people.set_disabled(@crew.id_of("Bo"), is_disabled))
+  }
+
+  @crew.bo = signed_in("Bo")
+  @model.clear_days_of(:bo)
+}
+
+fn Trial.review(edit self) {
+  @committing = @crew.committing()
+  @model.review()
+}
+
+fn Trial.commit(edit self) {
+  if @model.commit() {
+    @crew.ann.send(@committing)
+  } else {
+    expect @crew.ann.send(@committing) fails e
+      and (e.code == "changed_elsewhere" or e.message.starts_with("No item fits"))
+  }
+}
+
+fn send_expecting(member: TestClient, call: ExportCall<()>, refusal: Text?) {
+  if refusal is some(message) {
+    expect member.send(call) fails e and e.message == message
+  } else {
+    member.send(call)
+  }
+}
+
+// ## The tests
+
 fn check_against_model(actions: [Action]) {
   play(() => {
-    var crew = new_crew()
-    var model = Model {}, committing = crew.committing()
+    crew = new_crew()
+    var trial = Trial { crew, committing: crew.committing() }
     for step, action in actions {
-      match action {
-        :give(person, craft, amount) => {
-          everyone = [copy crew.ann, copy crew.bo, copy crew.cy]
-          crew.give(everyone[Int(person)], craft.title, in_days(amount))
-          if model.given.get(person) != (craft, amount) { model.is_edited_since_review = true }
-          model.given[person] = (craft, amount)
-        }
-        :propose(design, qa) => {
-          title: Title = "Item {step}"
-          crew.propose(title, [("Design", in_days(design)), ("QA", in_days(qa))])
-          model.ranked.push(Work { step, title, needs: [design, qa] })
-          model.is_edited_since_review = true
-        }
-        :estimate(at, design, qa) => if model.ranked.get(at) is some(work) {
-          _ = crew.cy.send(crew.estimating(work.title, [
-            ("Design", in_days(design)),
-            ("QA", in_days(qa)),
-          ]))
-          if work.needs != [design, qa] { model.is_edited_since_review = true }
-          model.ranked[at].needs = [design, qa]
-        }
-        :reword(at) => if model.ranked.get(at) is some(work) {
-          (was, title) = (copy work.title, Title("Item {step}"))
-          _ = crew.ann.send(crew.rewording(was, title))
-          model.ranked[at].title = title
-          for edit other in model.ranked {
-            other.after = other.after.map(it => if it == was { Text(title) } else { it })
-          }
-
-          model.is_edited_since_review = true
-        }
-        :withdraw(at) => if model.ranked.get(at) is some(work) {
-          withdrawing = crew.withdrawing(work.title)
-          if model.ranked.first_where(it => it.after.has(work.title)) is some(later) {
-            expect crew.bo.send(withdrawing) fails e
-              and e.message == "“{later.title}” comes after this, so it has to stay."
-          } else {
-            crew.bo.send(withdrawing)
-            model.ranked.remove(at)
-            model.is_edited_since_review = true
-          }
-        }
-        :link(at, other) => if max(at, other) < model.ranked.size {
-          earlier = copy model.ranked[other].title
-          linking = crew.linking(model.ranked[at].title, earlier)
-          if model.link(at, earlier) is some(refusal) {
-            expect crew.cy.send(linking) fails e and e.message == refusal
-          } else {
-            crew.cy.send(linking)
-          }
-        }
-        :unlink(at, other) => if max(at, other) < model.ranked.size {
-          earlier = copy model.ranked[other].title
-          crew.cy.send(crew.unlinking(model.ranked[at].title, earlier))
-          if model.ranked[at].after.has(earlier) { model.is_edited_since_review = true }
-          model.ranked[at].after.retain(title => title != earlier)
-        }
-        :hold_or_release(at) => if model.ranked.get(at) is some(work) {
-          crew.ann.send(
-            if work.is_held {
-              crew.releasing(work.title)
-            } else {
-              crew.holding(work.title, "No budget")
-            }
-          )
-          model.ranked[at].is_held = not work.is_held
-          model.is_edited_since_review = true
-        }
-        :propose_again(back, at) => {
-          number = model.committed.size - back
-          if model.committed_lists.get(number - 1)?.get(at) is some(was) {
-            proposing = crew.proposing_again(number, was.title)
-            if model.propose_again(number, was, step) is some(refusal) {
-              expect crew.bo.send(proposing) fails e and e.message == refusal
-            } else {
-              expect crew.bo.send(proposing).is_empty()
-            }
-          }
-        }
-        :move(from, to) => if from < model.ranked.size {
-          work = model.ranked.remove(from)
-          crew.ann.send(match model.ranked.get(to) {
-            some(next) => crew.moving_above(work.title, next.title)
-            none => crew.moving_to_end(work.title)
-          })
-
-          model.ranked.insert(min(to, model.ranked.size), work)
-        }
-        :leave_and_rejoin => {
-          crew.cy.send(Server.roster.leave(crew.id))
-          crew.ann.send(Server.invitations.make_link(crew.id))
-          crew.cy.send(Server.invitations.accept(crew.id, crew.code()))
-          if model.given.swap_remove(:cy) is not none { model.is_edited_since_review = true }
-        }
-        :disable_and_enable => {
-          admin = signed_in("admin")
-          for is_disabled in [true, false] {
-            admin.send(Server.people.set_disabled(crew.id_of("Bo"), is_disabled))
-          }
-
-          crew.bo = signed_in("Bo")
-          if model.given.swap_remove(:bo) is not none { model.is_edited_since_review = true }
-        }
-        :review | :commit_reviewed | :review_and_commit => {
-          if action is not :commit_reviewed {
-            committing = crew.committing()
-            model.reviewed_titles = model.ranked.map(it => it.title)
-            model.is_edited_since_review = false
-          }
-
-          if action is not :review {
-            if model.commit() {
-              crew.ann.send(committing)
-            } else {
-              expect crew.ann.send(committing) fails e
-                and (e.code == "changed_elsewhere" or e.message.starts_with("No item fits"))
-            }
-          }
-        }
-        :crash => {
-          kill()
-          start([])
-        }
-      }
-
-      expect answer_in(outcome_of(crew.plan())) == model.answer()
-      expect crew.plan().sprint.number == model.committed.size + 1
+      trial.apply(step, action)
+      expect answer_in(outcome_of(crew.plan())) == trial.model.answer()
+      expect crew.plan().sprint.number == trial.model.committed.size + 1
     }
 
-    saved =
-      List.filled_by(model.committed.size, i => crew.bo.send(Server.history.one(crew.id, i + 1)))
-    expect saved.map(it => answer_in(it.outcome)) == model.committed
+    for i, past in trial.model.committed {
+      saved = trial.crew.bo.send(Server.history.one(crew.id, i + 1))
+      expect answer_in(saved.outcome) == past.answer
+    }
   })
 }
 
