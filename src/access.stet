@@ -4,8 +4,7 @@ import calls
 import sha256
 import server/backend { Tx, User }
 import server/private_rows { Private, Reader }
-import ./plan_rules { inside }
-import ./state { Commitment, SavedItem, State, Team }
+import ./state { Commitment, SavedItem, State, Team, inside }
 
 pub type Action = take_part | rank | hold | commit | manage
 

@@ -1,5 +1,6 @@
-// The rules that tie a commit to the team's saved rows. `State.rules` names them, and runs them
-// after every change. They don't call the code that gathers a plan, which is proved against them.
+// The rules about who may commit, what a commit saves and what it leaves. `State.rules` names them,
+// and runs them after every change. They don't call the code that gathers a plan, which is proved
+// against them.
 import server/private_rows { Private }
 import ../share/cutoff { Line }
 import ../share/item { Item }
@@ -7,13 +8,37 @@ import ../share/outcome { Outcome }
 import ../share/plan { Contribution, Plan }
 import ../share/specialty { Specialty }
 import ../share/sprint { Sprint }
-import ./plan_rules { inside }
-import ./state { ItemRows, NextSprint, Offer, SavedItem, State }
+import ./day_rules { has_no_days }
+import ./state { ItemRows, NextSprint, Offer, SavedItem, State, inside }
+
+// A commitment only goes when its whole team does.
+pub fn only_owner_commits(before: State, after: State, user_id: Str) -> Bool {
+  after.commitments.all_changes(before.commitments, ((team_id, _), old_row, new_row) => {
+    before.is_owner(team_id, user_id)
+      and (old_row is none or (new_row is none and not after.teams.has(team_id)))
+  })
+}
+
+// If one went back, a plan that was shown before a change could be committed after it.
+pub fn revisions_only_rise(before: State, after: State) -> Bool {
+  after.revisions.all_changes(before.revisions, (team_id, was, now) => {
+    not after.teams.has(team_id) or (now else 0) > (was else 0)
+  })
+}
+
+// ## What a commit saves
 
 pub fn copies_the_rows(before: State, after: State) -> Bool {
   after.commitments.all_changes(before.commitments, ((team_id, number), _, new_row) => {
     saved = inside(new_row) else return true
     saved.outcome.sprint.number == number and is_copy_of_rows(before, team_id, saved.outcome)
+  })
+}
+
+pub fn commitments_fit(before: State, after: State) -> Bool {
+  after.commitments.all_changes(before.commitments, ((team_id, _), _, new_row) => {
+    stored = new_row else return true
+    stored.owner == team_id and inside(stored) is some(saved) and saved.outcome.is_within_days()
   })
 }
 
@@ -89,12 +114,6 @@ pub fn clears_the_days(before: State, after: State) -> Bool {
   after.commitments.all_changes(before.commitments, ((team_id, _), _, new_row) => {
     new_row is none or has_no_days(after, team_id)
   })
-}
-
-pub fn has_no_days(db: State, team_id: Str) -> Bool {
-  claim result == every key: (Text, Text) { key.0 != team_id or db.offers.row(key)?.days is none }
-
-  db.offers.keys_in(:under(team_id)).all(key => db.offers.get(key)?.days is none)
 }
 
 pub fn moves_on_one_sprint(before: State, after: State) -> Bool {

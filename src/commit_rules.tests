@@ -1,9 +1,9 @@
-import ../share/days { Days }
+import ../share/days { Days, EnteredDays }
 import ../share/item { HoldReason, Prerequisites }
 import ../share/sprint { dates }
 import ./state {
-  Ranking, commit_by_hand, put_commitment, put_item, refusal_in, sample_item, sample_line,
-  sample_outcome, sample_state, set_commit_times, set_days, set_sprint_number,
+  Ranking, commit_by_hand, put_commitment, put_item, refusal_for, refusal_in, sample_item,
+  sample_line, sample_outcome, sample_state, set_days, set_sprint_number, who_may,
 }
 
 // Design has Bo's 8 days and Cy's 1. The poster and the logo are ranked, and the others are new.
@@ -58,6 +58,25 @@ test "a true commit is accepted" {
   expect saving(_ => {}) is none
 }
 
+test "only the product owner can commit the plan, and it then never changes" {
+  expect who_may(db => commit_by_hand(edit db, sample_outcome(2, 3))) == ["ann"]
+  expect who_may(db => commit_by_hand(edit db, sample_outcome(1, 4))).is_empty()
+  expect who_may(db => db.commitments.remove(("t", 1))).is_empty()
+
+  // Other rules refuse that rewrite too, so this names the one that's meant to.
+  expect refusal_for("ann", db => commit_by_hand(edit db, sample_outcome(1, 4)))
+    == "only the product owner can commit the plan, and it then never changes"
+}
+
+test "a plan's revision never goes back" {
+  var before = sample_state()
+  before.revisions.put("t", 5)
+  went_back = "a plan's revision never goes back"
+  expect refusal_in(before, "ann", db => db.revisions.put("t", 6)) is none
+  expect refusal_in(before, "ann", db => db.revisions.put("t", 4)) == went_back
+  expect refusal_in(before, "ann", db => db.revisions.remove("t")) == went_back
+}
+
 test "a commit has the team's sprint and specialties" {
   expect saving(it => { it.sprint.number = 3 }) == not_a_copy
   expect saving(it => { it.sprint.goal = "Ship" }) == not_a_copy
@@ -91,6 +110,18 @@ test "a commit has every item once, with its saved estimate and rank" {
 
   // That's two ranked items, a ranked one and a new one, and two new ones.
   for at in 0..3 { expect saving(it => it.lines.swap(at, at + 1)) == not_a_copy }
+}
+
+fn committing_to(design_days: EnteredDays) -> Text? {
+  var before = sample_state()
+  put_item(edit before, "logo", sample_item("bo", design_days))
+  refusal_in(before, "ann", db => commit_by_hand(edit db, sample_outcome(2, design_days)))
+}
+
+test "the chosen items never need more days of a specialty than are available" {
+  expect committing_to(8) is none
+  expect committing_to(8.1)
+    == "the chosen items never need more days of a specialty than are available"
 }
 
 test "a commit takes each item that still fits, and has the others' shortfalls" {

@@ -11,16 +11,15 @@ import ./account
 import ./availability
 import ./commit_limit
 import ./commit_rules
-import ./plan_rules
 import ./planning
 import ./prerequisite_rules { are_listed, form_no_loop, prerequisites_in }
 import ./references
-import ./state { Commitment, ItemRows, NextSprint, SavedItem, State }
+import ./state { Commitment, ItemRows, NextSprint, SavedItem, State, inside }
 
 // `seen` comes from the browser, so it's only compared. What's saved is worked out from the rows.
 export mutation commit(user: User, edit db: State, edit tx: Tx, team_id: Text, seen: Seen<Plan>) {
   claim if succeeds {
-    plan_rules.inside(db.commitments.row((team_id, seen.value.sprint.number))) is some(kept)
+    inside(db.commitments.row((team_id, seen.value.sprint.number))) is some(kept)
       and commit_rules.is_copy_of_rows(old db, team_id, kept.outcome)
       and is_as_shown(kept.outcome, seen.value)
       and kept.outcome.follows_the_walk()
@@ -29,7 +28,7 @@ export mutation commit(user: User, edit db: State, edit tx: Tx, team_id: Text, s
   }
 
   claim if succeeds
-      and plan_rules.inside(db.commitments.row((team_id, seen.value.sprint.number))) is some(kept) {
+      and inside(db.commitments.row((team_id, seen.value.sprint.number))) is some(kept) {
     commit_rules.is_without_taken(db.items, (old db).items, team_id, kept.outcome.lines)
   }
 
@@ -52,7 +51,7 @@ export mutation commit(user: User, edit db: State, edit tx: Tx, team_id: Text, s
   open_following_sprint(edit db, viewer, agreed)
   prove seen.value.sprint.number == agreed.sprint.number
   prove (old db).commitments.row((team_id, agreed.sprint.number)) is none
-  prove plan_rules.inside(db.commitments.row((team_id, agreed.sprint.number))) is some(kept)
+  prove inside(db.commitments.row((team_id, agreed.sprint.number))) is some(kept)
     and identical(kept.outcome.lines, agreed.lines)
   prove commit_rules.is_without_taken(db.items, (old db).items, team_id, agreed.lines)
 }
@@ -185,7 +184,7 @@ spec fn only_drops(rows: ItemRows, old_rows: ItemRows, team_id: Str) -> Bool {
 // The row has gone, or at most it has lost some prerequisites.
 spec fn is_trimmed(row: Private<SavedItem>?, old_row: Private<SavedItem>?, team_id: Str) -> Bool {
   if row is none or identical(row, old_row) { return true }
-  (some(now), some(was)) = (plan_rules.inside(row), plan_rules.inside(old_row)) else return false
+  (some(now), some(was)) = (inside(row), inside(old_row)) else return false
   row?.owner == team_id
     and identical(now, SavedItem { ..was, prerequisites: now.prerequisites })
     and every id in now.prerequisites { was.prerequisites.has(id) }

@@ -2,8 +2,7 @@
 // and on all the rows when a new release starts.
 import server/private_rows { Private }
 import ../share/item { Prerequisites }
-import ./plan_rules { inside }
-import ./state { ItemRows, SavedItem, State }
+import ./state { ItemRows, SavedItem, State, inside }
 
 pub fn prerequisites_in(row: Private<SavedItem>?) -> Prerequisites {
   inside(row)?.prerequisites else []

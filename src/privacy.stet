@@ -15,13 +15,12 @@ import ./history
 import ./holds
 import ./invitations
 import ./items
-import ./plan_rules { inside }
 import ./planning
 import ./prerequisites
 import ./roster
 import ./specialties
 import ./sprints
-import ./state { State, TeamName }
+import ./state { State, TeamName, inside }
 import ./teams
 import ./unfinished
 

@@ -2,8 +2,7 @@
 // on all the rows when a new release starts. Each has two halves, since a reference can be broken
 // by saving a row, or by removing what it names.
 import server/private_rows { Private }
-import ./plan_rules { inside }
-import ./state { SavedItem, State }
+import ./state { SavedItem, State, inside }
 
 pub spec fn are_sound(db: State) -> Bool {
   every_need_is_listed(db) and every_offer_is_listed(db) and every_offer_has_a_member(db)

@@ -11,10 +11,12 @@ import ../share/specialty { SpecialtyName }
 import ../share/sprint { Dates, Goal }
 import ./access { Invited }
 import ./commit_rules
+import ./day_rules
+import ./item_rules
 import ./limit_rules
-import ./plan_rules
 import ./prerequisite_rules
 import ./references
+import ./revisions
 import ./roles { Role }
 import ./team_rules
 
@@ -62,6 +64,13 @@ pub data SavedItem {
 }
 
 pub type ItemRows = store.Table<(Text, Text), Private<SavedItem>>
+
+// How the rules and the claims look inside a private row. A claim never runs, and main.stet stops
+// any other code from calling this, so an export has to use `Viewer.open`.
+pub fn inside<T: Copy + Owned>(row: Private<T>?) -> T? {
+  stored = try row
+  stored.read(private_rows.read_as(stored.owner))
+}
 
 // A committed plan keeps its own copy of every name and figure, so later edits can't change it.
 pub data Commitment { outcome: Outcome, committed_by: Text, committed_at: Moment }
@@ -119,10 +128,7 @@ pub State is saved_state.Stored {
 
   // Raising a team's revision here means that no mutation can forget to.
   fn add_to_change(before: State, edit after: State, edit _tx: saved_state.Tx) {
-    for team_id in plan_rules.teams_with_new_inputs(before, after) {
-      if not after.teams.has(team_id) { continue }
-      after.revisions.put(team_id, (before.revisions.get(team_id) else 0) + 1)
-    }
+    revisions.raise(before, edit after)
   }
 
   // This runs after every change, whichever mutation, job or sign-up made it. If a rule is broken,
@@ -190,39 +196,37 @@ pub State is saved_state.Stored {
     )
     proved require kept_specialties
 
-    kept_offers = tx.keeps_rule(
-      "nobody enters someone else's days",
-      plan_rules.only_own_days(before, after, tx),
-    )
+    kept_offers =
+      tx.keeps_rule("nobody enters someone else's days", day_rules.only_own_days(before, after, tx))
     proved require kept_offers
 
     kept_items = tx.keeps_rule(
       "members propose and estimate, and only an item's author or the product owner does more",
-      plan_rules.only_members_change_items(before, after, tx.user_id),
+      item_rules.only_members_change_items(before, after, tx.user_id),
     )
     proved require kept_items
 
     kept_holds = tx.keeps_rule(
       "only the product owner puts an item on hold or releases it",
-      plan_rules.only_owner_holds(before, after, tx.user_id),
+      item_rules.only_owner_holds(before, after, tx.user_id),
     )
     proved require kept_holds
 
     kept_origins = tx.keeps_rule(
       "nothing changes where a listed item came back from",
-      plan_rules.items_keep_their_origins(before, after),
+      item_rules.items_keep_their_origins(before, after),
     )
     proved require kept_origins
 
     kept_rankings = tx.keeps_rule(
       "only the product owner can reorder the plan",
-      plan_rules.only_owner_ranks(before, after, tx.user_id),
+      item_rules.only_owner_ranks(before, after, tx.user_id),
     )
     proved require kept_rankings
 
     kept_commitments = tx.keeps_rule(
       "only the product owner can commit the plan, and it then never changes",
-      plan_rules.only_owner_commits(before, after, tx.user_id),
+      commit_rules.only_owner_commits(before, after, tx.user_id),
     )
     proved require kept_commitments
 
@@ -235,7 +239,7 @@ pub State is saved_state.Stored {
     // `commit` claims these two. The guards are for any other way of saving a commitment.
     tx.guard_rule(
       "the chosen items never need more days of a specialty than are available",
-      plan_rules.commitments_fit(before, after),
+      commit_rules.commitments_fit(before, after),
     )
 
     tx.guard_rule(
@@ -273,17 +277,17 @@ pub State is saved_state.Stored {
 
     kept_revisions = tx.keeps_rule(
       "a plan's revision never goes back",
-      plan_rules.revisions_only_rise(before, after),
+      commit_rules.revisions_only_rise(before, after),
     )
     proved require kept_revisions
 
-    days_fit = plan_rules.days_fit_sprint(before, after)
+    days_fit = day_rules.days_fit_sprint(before, after)
     tx.guard_rule("nobody gives more days than the sprint has", days_fit)
 
     // That guard and those in `invariants` only look at what changed. These are about all the rows.
     if not tx.skips_proof {
-      proved require if plan_rules.every_offer_fits(before) {
-        days_fit and plan_rules.every_offer_fits(after)
+      proved require if day_rules.every_offer_fits(before) {
+        days_fit and day_rules.every_offer_fits(after)
       }
 
       proved require if references.are_sound(before) { references.are_sound(after) }
@@ -298,13 +302,13 @@ pub State is saved_state.Stored {
 
     kept_dates = tx.keeps_rule(
       "days only count while the sprint has every date that they were given for",
-      plan_rules.days_keep_their_dates(before, after),
+      day_rules.days_keep_their_dates(before, after),
     )
     proved require kept_dates
 
     kept_days = tx.keeps_rule(
       "someone else's days only go with a cause",
-      plan_rules.days_only_go_with_cause(before, after, tx),
+      day_rules.days_only_go_with_cause(before, after, tx),
     )
     proved require kept_days
   }
@@ -343,7 +347,7 @@ pub State is saved_state.Stored {
 }
 
 pub proof fn a_new_server_is_valid() {
-  claim plan_rules.every_offer_fits(State {}) and references.are_sound(State {})
+  claim day_rules.every_offer_fits(State {}) and references.are_sound(State {})
   claim prerequisite_rules.are_listed(State {}.items)
     and prerequisite_rules.form_no_loop(State {}.items)
 }

@@ -8,10 +8,9 @@ import ../share/specialty { SpecialtyName }
 import ./access
 import ./access { Viewer }
 import ./items
-import ./plan_rules { inside }
 import ./prerequisite_rules { comes_after, form_no_loop, is_loop }
 import ./prerequisites { is_closed, loop_refusal, with_all_before }
-import ./state { ItemRows, Origin, SavedItem, State }
+import ./state { ItemRows, Origin, SavedItem, State, inside }
 
 // `id` is the item's id in that sprint. It comes back with a new one, since the saved ranking may
 // still have the old. Returns the specialties whose days it has lost, since they've been removed.

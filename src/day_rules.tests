@@ -2,8 +2,8 @@ import server/saved_state
 import ../share/days { EnteredDays }
 import ../share/sprint { dates }
 import ./state {
-  Origin, NextSprint, Ranking, add_di, commit_by_hand, first_broken_rule, put_item, refusal_for,
-  refusal_in, sample_item, sample_outcome, sample_state, set_days, shut_out, who_may,
+  Ranking, add_di, first_broken_rule, refusal_for, refusal_in, sample_state, set_days, shut_out,
+  who_may,
 }
 
 fn who_may_offer(member_id: Str, specialty_id: Str, given: EnteredDays?) -> List<Text> {
@@ -109,79 +109,4 @@ test "removing a specialty only drops an entry that has no days" {
   expect dropping_entry(0, true) is none and dropping_entry(none, true) is none
   expect dropping_entry(0.1, true) == no_cause
   expect dropping_entry(0, false) == no_cause
-}
-
-test "members propose and estimate, and only an item's author or the product owner does more" {
-  expect who_may(db => put_item(edit db, "icon", sample_item("cy"))) == ["cy"]
-  expect who_may(db => put_item(edit db, "icon", sample_item("mal"))).is_empty()
-  expect who_may(db => put_item(edit db, "logo", sample_item("bo", 5))) == ["ann", "bo", "cy"]
-  expect who_may(db => put_item(edit db, "logo", sample_item("cy"))).is_empty()
-  expect who_may(db => db.items.remove(("t", "logo"))) == ["ann", "bo"]
-
-  var reworded = sample_item("bo")
-  reworded.wording.notes = "In blue"
-  expect who_may(db => put_item(edit db, "logo", reworded)) == ["ann", "bo"]
-}
-
-test "only the product owner puts an item on hold or releases it" {
-  held = SavedItem { ..sample_item("bo"), hold: "No budget" }
-  expect who_may(db => put_item(edit db, "logo", held)) == ["ann"]
-  expect who_may(db => put_item(edit db, "icon", held)).is_empty()
-
-  var before = sample_state()
-  put_item(edit before, "logo", held)
-  changed = SavedItem { ..held, hold: each(none, "Another reason") }
-  expect refusal_in(before, "ann", db => put_item(edit db, "logo", changed)) is none
-  expect refusal_in(before, "bo", db => put_item(edit db, "logo", changed))
-    == "only the product owner puts an item on hold or releases it"
-}
-
-test "nobody changes where a listed item came back from" {
-  back = SavedItem { ..sample_item("bo"), origin: Origin { number: 1, item_id: "old" } }
-  expect who_may(db => put_item(edit db, "icon", back)) == ["bo"]
-  expect who_may(db => put_item(edit db, "logo", back)).is_empty()
-
-  var before = sample_state()
-  put_item(edit before, "logo", back)
-  expect refusal_in(before, "ann", db => put_item(edit db, "logo", sample_item("bo")))
-    == "nothing changes where a listed item came back from"
-}
-
-test "an item is private to the team that it's filed under" {
-  expect who_may(db => db.items.put(("t", "logo"), Private("u", sample_item("bo")))).is_empty()
-}
-
-test "only the product owner can reorder the plan" {
-  expect who_may(db => db.rankings.put("t", Ranking { item_ids: ["logo"] })) == ["ann"]
-}
-
-test "only the product owner can commit the plan, and it then never changes" {
-  expect who_may(db => commit_by_hand(edit db, sample_outcome(2, 3))) == ["ann"]
-  expect who_may(db => commit_by_hand(edit db, sample_outcome(1, 4))).is_empty()
-  expect who_may(db => db.commitments.remove(("t", 1))).is_empty()
-
-  // Other rules refuse that rewrite too, so this names the one that's meant to.
-  expect refusal_for("ann", db => commit_by_hand(edit db, sample_outcome(1, 4)))
-    == "only the product owner can commit the plan, and it then never changes"
-}
-
-fn committing_to(design_days: EnteredDays) -> Text? {
-  var before = sample_state()
-  put_item(edit before, "logo", sample_item("bo", design_days))
-  refusal_in(before, "ann", db => commit_by_hand(edit db, sample_outcome(2, design_days)))
-}
-
-test "the chosen items never need more days of a specialty than are available" {
-  expect committing_to(8) is none
-  expect committing_to(8.1)
-    == "the chosen items never need more days of a specialty than are available"
-}
-
-test "a plan's revision never goes back" {
-  var before = sample_state()
-  before.revisions.put("t", 5)
-  went_back = "a plan's revision never goes back"
-  expect refusal_in(before, "ann", db => db.revisions.put("t", 6)) is none
-  expect refusal_in(before, "ann", db => db.revisions.put("t", 4)) == went_back
-  expect refusal_in(before, "ann", db => db.revisions.remove("t")) == went_back
 }
