@@ -1,7 +1,7 @@
-// The rules about who may commit, what a commit saves and what it leaves. `State.rules` names them,
-// and runs them after every change. They don't call the code that gathers a plan, which is proved
-// against them.
+// The rules about who may commit, what a commit saves and what it leaves. `State.rules` runs them
+// after every change. They don't call the code that gathers a plan, which is proved against them.
 import server/private_rows { Private }
+import server/saved_state { Tx }
 import ../share/cutoff { Line }
 import ../share/item { Item }
 import ../share/outcome { Outcome }
@@ -11,8 +11,52 @@ import ../share/sprint { Sprint }
 import ./day_rules { has_no_days }
 import ./state { ItemRows, NextSprint, Offer, SavedItem, State, inside }
 
+pub fn enforce(before: State, after: State, edit tx: Tx) {
+  kept_commitments = tx.keeps_rule(
+    "only the product owner can commit the plan, and it then never changes",
+    only_owner_commits(before, after, tx.user_id),
+  )
+  proved require kept_commitments
+
+  kept_revisions =
+    tx.keeps_rule("a plan's revision never goes back", revisions_only_rise(before, after))
+  proved require kept_revisions
+
+  kept_copies = tx.keeps_rule(
+    "a commit has the team's saved sprint, specialties, days, estimates and order",
+    copies_the_rows(before, after),
+  )
+  proved require kept_copies
+
+  // `commit` claims these two. The guards are for any other way of saving a commitment.
+  tx.guard_rule(
+    "the chosen items never need more days of a specialty than are available",
+    commitments_fit(before, after),
+  )
+
+  tx.guard_rule(
+    "a commit takes each item that still fits, and has the others' shortfalls",
+    has_the_walks_verdicts(before, after),
+  )
+
+  kept_list = tx.keeps_rule(
+    "a commit removes just the taken items, from the list and from its prerequisites",
+    removes_just_what_is_taken(before, after),
+  )
+  proved require kept_list
+
+  kept_clearing = tx.keeps_rule("a commit clears everyone's days", clears_the_days(before, after))
+  proved require kept_clearing
+
+  kept_numbers = tx.keeps_rule(
+    "a commit opens the following sprint, and nothing else does",
+    moves_on_one_sprint(before, after),
+  )
+  proved require kept_numbers
+}
+
 // A commitment only goes when its whole team does.
-pub fn only_owner_commits(before: State, after: State, user_id: Str) -> Bool {
+fn only_owner_commits(before: State, after: State, user_id: Str) -> Bool {
   after.commitments.all_changes(before.commitments, ((team_id, _), old_row, new_row) => {
     before.is_owner(team_id, user_id)
       and (old_row is none or (new_row is none and not after.teams.has(team_id)))
@@ -20,7 +64,7 @@ pub fn only_owner_commits(before: State, after: State, user_id: Str) -> Bool {
 }
 
 // If one went back, a plan that was shown before a change could be committed after it.
-pub fn revisions_only_rise(before: State, after: State) -> Bool {
+fn revisions_only_rise(before: State, after: State) -> Bool {
   after.revisions.all_changes(before.revisions, (team_id, was, now) => {
     not after.teams.has(team_id) or (now else 0) > (was else 0)
   })
@@ -28,21 +72,21 @@ pub fn revisions_only_rise(before: State, after: State) -> Bool {
 
 // ## What a commit saves
 
-pub fn copies_the_rows(before: State, after: State) -> Bool {
+fn copies_the_rows(before: State, after: State) -> Bool {
   after.commitments.all_changes(before.commitments, ((team_id, number), _, new_row) => {
     saved = inside(new_row) else return true
     saved.outcome.sprint.number == number and is_copy_of_rows(before, team_id, saved.outcome)
   })
 }
 
-pub fn commitments_fit(before: State, after: State) -> Bool {
+fn commitments_fit(before: State, after: State) -> Bool {
   after.commitments.all_changes(before.commitments, ((team_id, _), _, new_row) => {
     stored = new_row else return true
     stored.owner == team_id and inside(stored) is some(saved) and saved.outcome.is_within_days()
   })
 }
 
-pub fn has_the_walks_verdicts(before: State, after: State) -> Bool {
+fn has_the_walks_verdicts(before: State, after: State) -> Bool {
   after.commitments.all_changes(before.commitments, (_, _, new_row) => {
     saved = inside(new_row) else return true
     saved.outcome.follows_the_walk()
@@ -51,7 +95,7 @@ pub fn has_the_walks_verdicts(before: State, after: State) -> Bool {
 
 // ## What a commit leaves behind
 
-pub fn removes_just_what_is_taken(before: State, after: State) -> Bool {
+fn removes_just_what_is_taken(before: State, after: State) -> Bool {
   after.commitments.all_changes(before.commitments, ((team_id, _), _, new_row) => {
     saved = inside(new_row) else return true
     has_lost_just_the_taken(before, after, team_id, saved.outcome.lines)
@@ -110,13 +154,13 @@ pub fn takes(lines: [Line], item_id: Str) -> Bool {
 }
 
 // Days that were left would be promised to a sprint that nobody gave them for.
-pub fn clears_the_days(before: State, after: State) -> Bool {
+fn clears_the_days(before: State, after: State) -> Bool {
   after.commitments.all_changes(before.commitments, ((team_id, _), _, new_row) => {
     new_row is none or has_no_days(after, team_id)
   })
 }
 
-pub fn moves_on_one_sprint(before: State, after: State) -> Bool {
+fn moves_on_one_sprint(before: State, after: State) -> Bool {
   after.commitments.all_changes(before.commitments, ((team_id, number), _, new_row) => {
     new_row is none
       or (after.next_sprints.get(team_id) is some(next) and number.checked_add(1) == next.number)

@@ -1,10 +1,24 @@
-// The rules about how many plans one account may commit. `State.rules` names them, and runs them
-// after every change. They have their own figures, so a slip in the code's can't change them.
+// The rules about how many plans one account may commit. `State.rules` runs them after every
+// change. They have their own figures, so a slip in the code's can't change them.
 import server/saved_state { Tx }
 import ./state { State }
 
+pub fn enforce(before: State, after: State, edit tx: Tx) {
+  kept_limit = tx.keeps_rule(
+    "no account commits more than 20 plans in 24 hours",
+    commits_are_within_limit(before, after, tx),
+  )
+  proved require kept_limit
+
+  kept_counts = tx.keeps_rule(
+    "only an account's own commit changes its count",
+    only_commits_are_counted(before, after, tx.user_id),
+  )
+  proved require kept_counts
+}
+
 // A commit has to be its account's 20th in 24 hours at most, and has to be saved with the others.
-pub fn commits_are_within_limit(before: State, after: State, tx: Tx) -> Bool {
+fn commits_are_within_limit(before: State, after: State, tx: Tx) -> Bool {
   after.commitments.all_changes(before.commitments, (key, _, new_row) => {
     if new_row is none { return true }
     earlier = within_a_day(before.recent_commits.get(tx.user_id)?.times else [], tx.now)
@@ -19,7 +33,7 @@ fn is_only_commit(before: State, after: State, key: (Text, Int)) -> Bool {
   after.commitments.all_changes(before.commitments, (other, _, row) => row is none or other == key)
 }
 
-pub fn only_commits_are_counted(before: State, after: State, user_id: Str) -> Bool {
+fn only_commits_are_counted(before: State, after: State, user_id: Str) -> Bool {
   after.recent_commits.all_changes(before.recent_commits, (id, _, _) => {
     id == user_id
       and not after.commitments.all_changes(before.commitments, (_, _, row) => row is none)

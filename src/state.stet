@@ -156,140 +156,14 @@ pub State is saved_state.Stored {
       only_own_name or tx.role >= Role.staff.rank(),
     )
 
-    kept_teams = tx.keeps_rule(
-      "only its product owner can change a team",
-      team_rules.only_owner_changes_team(before, after, tx),
-    )
-    proved require kept_teams
+    team_rules.enforce(before, after, edit tx)
+    item_rules.enforce(before, after, edit tx)
+    commit_rules.enforce(before, after, edit tx)
+    limit_rules.enforce(before, after, edit tx)
+    day_rules.enforce(before, after, edit tx)
 
-    kept_memberships = tx.keeps_rule(
-      "people join by invitation, and only the product owner can remove someone else",
-      team_rules.only_self_joins(before, after, tx.user_id),
-    )
-    proved require kept_memberships
-
-    kept_out = tx.keeps_rule(
-      "the invitation link ends when anyone leaves or is removed",
-      team_rules.going_ends_link(before, after),
-    )
-    proved require kept_out
-
-    kept_closed = tx.keeps_rule(
-      "nobody joins a team that has a disabled member",
-      team_rules.none_join_beside_disabled(before, after, tx),
-    )
-    proved require kept_closed
-
-    kept_owner =
-      tx.keeps_rule("a team's product owner is a member", team_rules.owner_is_member(before, after))
-    proved require kept_owner
-
-    kept_successor = tx.keeps_rule(
-      "nobody passes a team to someone who is disabled",
-      team_rules.none_passed_to_disabled(before, after, tx),
-    )
-    proved require kept_successor
-
-    kept_specialties = tx.keeps_rule(
-      "members add specialties, and only the product owner can rename or remove one",
-      team_rules.only_members_add_specialties(before, after, tx.user_id),
-    )
-    proved require kept_specialties
-
-    kept_offers =
-      tx.keeps_rule("nobody enters someone else's days", day_rules.only_own_days(before, after, tx))
-    proved require kept_offers
-
-    kept_items = tx.keeps_rule(
-      "members propose and estimate, and only an item's author or the product owner does more",
-      item_rules.only_members_change_items(before, after, tx.user_id),
-    )
-    proved require kept_items
-
-    kept_holds = tx.keeps_rule(
-      "only the product owner puts an item on hold or releases it",
-      item_rules.only_owner_holds(before, after, tx.user_id),
-    )
-    proved require kept_holds
-
-    kept_origins = tx.keeps_rule(
-      "nothing changes where a listed item came back from",
-      item_rules.items_keep_their_origins(before, after),
-    )
-    proved require kept_origins
-
-    kept_rankings = tx.keeps_rule(
-      "only the product owner can reorder the plan",
-      item_rules.only_owner_ranks(before, after, tx.user_id),
-    )
-    proved require kept_rankings
-
-    kept_commitments = tx.keeps_rule(
-      "only the product owner can commit the plan, and it then never changes",
-      commit_rules.only_owner_commits(before, after, tx.user_id),
-    )
-    proved require kept_commitments
-
-    kept_copies = tx.keeps_rule(
-      "a commit has the team's saved sprint, specialties, days, estimates and order",
-      commit_rules.copies_the_rows(before, after),
-    )
-    proved require kept_copies
-
-    // `commit` claims these two. The guards are for any other way of saving a commitment.
-    tx.guard_rule(
-      "the chosen items never need more days of a specialty than are available",
-      commit_rules.commitments_fit(before, after),
-    )
-
-    tx.guard_rule(
-      "a commit takes each item that still fits, and has the others' shortfalls",
-      commit_rules.has_the_walks_verdicts(before, after),
-    )
-
-    kept_list = tx.keeps_rule(
-      "a commit removes just the taken items, from the list and from its prerequisites",
-      commit_rules.removes_just_what_is_taken(before, after),
-    )
-    proved require kept_list
-
-    kept_clearing =
-      tx.keeps_rule("a commit clears everyone's days", commit_rules.clears_the_days(before, after))
-    proved require kept_clearing
-
-    kept_numbers = tx.keeps_rule(
-      "a commit opens the following sprint, and nothing else does",
-      commit_rules.moves_on_one_sprint(before, after),
-    )
-    proved require kept_numbers
-
-    kept_limit = tx.keeps_rule(
-      "no account commits more than 20 plans in 24 hours",
-      limit_rules.commits_are_within_limit(before, after, tx),
-    )
-    proved require kept_limit
-
-    kept_counts = tx.keeps_rule(
-      "only an account's own commit changes its count",
-      limit_rules.only_commits_are_counted(before, after, tx.user_id),
-    )
-    proved require kept_counts
-
-    kept_revisions = tx.keeps_rule(
-      "a plan's revision never goes back",
-      commit_rules.revisions_only_rise(before, after),
-    )
-    proved require kept_revisions
-
-    days_fit = day_rules.days_fit_sprint(before, after)
-    tx.guard_rule("nobody gives more days than the sprint has", days_fit)
-
-    // That guard and those in `invariants` only look at what changed. These are about all the rows.
+    // The guards in `invariants` only look at what changed. These are about all the rows.
     if not tx.skips_proof {
-      proved require if day_rules.every_offer_fits(before) {
-        days_fit and day_rules.every_offer_fits(after)
-      }
-
       proved require if references.are_sound(before) { references.are_sound(after) }
       proved require if prerequisite_rules.are_listed(before.items) {
         prerequisite_rules.are_listed(after.items)
@@ -299,18 +173,6 @@ pub State is saved_state.Stored {
         prerequisite_rules.form_no_loop(after.items)
       }
     }
-
-    kept_dates = tx.keeps_rule(
-      "days only count while the sprint has every date that they were given for",
-      day_rules.days_keep_their_dates(before, after),
-    )
-    proved require kept_dates
-
-    kept_days = tx.keeps_rule(
-      "someone else's days only go with a cause",
-      day_rules.days_only_go_with_cause(before, after, tx),
-    )
-    proved require kept_days
   }
 
   // These are true of all the rows, whichever release saved them, or the server doesn't start.

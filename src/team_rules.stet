@@ -1,10 +1,50 @@
-// The rules about a team and its people. `State.rules` names them, and runs them after every
-// change.
+// The rules about a team and its people. `State.rules` runs them after every change.
 import server/saved_state { Tx }
 import ./state { State, Team }
 
+pub fn enforce(before: State, after: State, edit tx: Tx) {
+  kept_teams = tx.keeps_rule(
+    "only its product owner can change a team",
+    only_owner_changes_team(before, after, tx),
+  )
+  proved require kept_teams
+
+  kept_memberships = tx.keeps_rule(
+    "people join by invitation, and only the product owner can remove someone else",
+    only_self_joins(before, after, tx.user_id),
+  )
+  proved require kept_memberships
+
+  kept_out = tx.keeps_rule(
+    "the invitation link ends when anyone leaves or is removed",
+    going_ends_link(before, after),
+  )
+  proved require kept_out
+
+  kept_closed = tx.keeps_rule(
+    "nobody joins a team that has a disabled member",
+    none_join_beside_disabled(before, after, tx),
+  )
+  proved require kept_closed
+
+  kept_owner = tx.keeps_rule("a team's product owner is a member", owner_is_member(before, after))
+  proved require kept_owner
+
+  kept_successor = tx.keeps_rule(
+    "nobody passes a team to someone who is disabled",
+    none_passed_to_disabled(before, after, tx),
+  )
+  proved require kept_successor
+
+  kept_specialties = tx.keeps_rule(
+    "members add specialties, and only the product owner can rename or remove one",
+    only_members_add_specialties(before, after, tx.user_id),
+  )
+  proved require kept_specialties
+}
+
 // Whether this user was the team's product owner, or has just started the team.
-pub fn acts_as_owner(before: State, after: State, team_id: Str, user_id: Str) -> Bool {
+fn acts_as_owner(before: State, after: State, team_id: Str, user_id: Str) -> Bool {
   if before.teams.has(team_id) {
     before.is_owner(team_id, user_id)
   } else {
@@ -14,7 +54,7 @@ pub fn acts_as_owner(before: State, after: State, team_id: Str, user_id: Str) ->
 
 // If that person's account is disabled, a member can take over, and change nothing else. A member
 // can only end the link, by leaving.
-pub fn only_owner_changes_team(before: State, after: State, tx: Tx) -> Bool {
+fn only_owner_changes_team(before: State, after: State, tx: Tx) -> Bool {
   user_id = tx.user_id
   after.teams.all_changes(before.teams, (id, old_team, new_team) => {
     if acts_as_owner(before, after, id, user_id) { return true }
@@ -34,7 +74,7 @@ pub fn only_owner_changes_team(before: State, after: State, tx: Tx) -> Bool {
 }
 
 // A rule can't see a call's arguments, so it's `State.add_membership` that needs the link's code.
-pub fn only_self_joins(before: State, after: State, user_id: Str) -> Bool {
+fn only_self_joins(before: State, after: State, user_id: Str) -> Bool {
   after.memberships.all_changes(before.memberships, ((team_id, member_id), _, member) => {
     if member is none {
       return member_id == user_id or before.is_owner(team_id, user_id)
@@ -46,20 +86,20 @@ pub fn only_self_joins(before: State, after: State, user_id: Str) -> Bool {
 }
 
 // Whoever has gone may still have the link, and could use it from any account.
-pub fn going_ends_link(before: State, after: State) -> Bool {
+fn going_ends_link(before: State, after: State) -> Bool {
   after.memberships.all_changes(before.memberships, ((team_id, _), _, member) => {
     member is not none or not after.invitation_codes.has(team_id)
   })
 }
 
 // A disabled member may still have the link, and could use it from a new account.
-pub fn none_join_beside_disabled(before: State, after: State, tx: Tx) -> Bool {
+fn none_join_beside_disabled(before: State, after: State, tx: Tx) -> Bool {
   after.memberships.all_changes(before.memberships, ((team_id, _), old_member, _) => {
     old_member is not none or not before.has_disabled_member(tx, team_id)
   })
 }
 
-pub fn owner_is_member(before: State, after: State) -> Bool {
+fn owner_is_member(before: State, after: State) -> Bool {
   after.teams.all_changes(before.teams, (id, old_team, new_team) => {
     team = new_team else return true
     old_team?.owner_id == team.owner_id or after.is_member(id, team.owner_id)
@@ -70,7 +110,7 @@ pub fn owner_is_member(before: State, after: State) -> Bool {
 }
 
 // Any member could then take the team over.
-pub fn none_passed_to_disabled(before: State, after: State, tx: Tx) -> Bool {
+fn none_passed_to_disabled(before: State, after: State, tx: Tx) -> Bool {
   after.teams.all_changes(before.teams, (_, old_team, new_team) => {
     team = new_team else return true
     old_team?.owner_id == team.owner_id
@@ -79,7 +119,7 @@ pub fn none_passed_to_disabled(before: State, after: State, tx: Tx) -> Bool {
   })
 }
 
-pub fn only_members_add_specialties(before: State, after: State, user_id: Str) -> Bool {
+fn only_members_add_specialties(before: State, after: State, user_id: Str) -> Bool {
   after.specialties.all_changes(before.specialties, ((team_id, _), old_name, _) => {
     if old_name is none {
       after.is_member(team_id, user_id)
