@@ -96,6 +96,16 @@ fn use_up(edit left: Map<Text, Days>, estimate: Estimate) {
   for specialty, days in estimate { left[specialty] = days_of(left, specialty) - days }
 }
 
+// Returns none unless these lines took that item.
+pub fn taken_item(lines: [Line], id: Str) -> read Item? {
+  claim (result is not none) == is_taken_in(lines, id)
+  claim if result is some(found) {
+    found.id == id and any line in lines { line.verdict is :taken and identical(line.item, found) }
+  }
+
+  lines.first_where(line => line.verdict is :taken and line.item.id == id)?.item
+}
+
 // ## What the walk is proved to do
 // These count in tenths of a day.
 

@@ -2,7 +2,7 @@
 // after every change. They don't call the code that gathers a plan, which is proved against them.
 import server/private_rows { Private }
 import server/saved_state { Tx }
-import ../share/cutoff { Line }
+import ../share/cutoff { Line, is_taken_in }
 import ../share/item { Item }
 import ../share/outcome { Outcome }
 import ../share/plan { Contribution, Plan }
@@ -149,7 +149,10 @@ fn is_left_over(row: Private<SavedItem>?, old_row: Private<SavedItem>?, lines: [
     and was.prerequisites.all(id => now.prerequisites.has(id) or takes(lines, id))
 }
 
-pub fn takes(lines: [Line], item_id: Str) -> Bool {
+// The rules keep their own version of `cutoff.taken_item`, so a slip in that can't change them too.
+fn takes(lines: [Line], item_id: Str) -> Bool {
+  claim result == is_taken_in(lines, item_id)
+
   lines.any(line => line.verdict is :taken and line.item.id == item_id)
 }
 

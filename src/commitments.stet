@@ -2,7 +2,7 @@
 import calls { Seen }
 import server/backend { Tx, User }
 import server/private_rows { Private }
-import ../share/cutoff { Line }
+import ../share/cutoff { Line, taken_item }
 import ../share/outcome { Outcome, outcome_of }
 import ../share/plan { Plan, describe_change }
 import ./access
@@ -155,18 +155,12 @@ fn settle(edit rows: ItemRows, viewer: Viewer, id: Text, lines: [Line]) {
 
   key = (copy viewer.team_id, copy id)
   saved = viewer.open(rows.get(key) else return)
-  if was_taken(lines, id) {
+  if taken_item(lines, id) is not none {
     rows.remove(key)
-  } else if saved.prerequisites.any(it => was_taken(lines, it)) {
-    prerequisites = saved.prerequisites.filter(it => not was_taken(lines, it))
+  } else if saved.prerequisites.any(it => taken_item(lines, it) is not none) {
+    prerequisites = saved.prerequisites.filter(it => taken_item(lines, it) is none)
     rows.put(key, Private(viewer.team_id, SavedItem { ..saved, prerequisites }))
   }
-}
-
-fn was_taken(lines: [Line], id: Str) -> Bool {
-  claim result == commit_rules.takes(lines, id)
-
-  lines.first_where(line => line.verdict is :taken and line.item.id == id) is not none
 }
 
 // ## What the rules need to know about the items that a commit leaves

@@ -2,7 +2,7 @@
 import calls
 import server/backend { Tx, User }
 import server/private_rows { Private }
-import ../share/cutoff { Line, is_taken_in }
+import ../share/cutoff { Line, taken_item }
 import ../share/item { Estimate, Item, Prerequisites, max_prerequisites }
 import ../share/specialty { SpecialtyName }
 import ./access
@@ -24,7 +24,7 @@ export mutation propose_again(
 ) -> List<SpecialtyName> {
   claim if succeeds {
     inside((old db).commitments.row((team_id, number))) is some(kept)
-      and taken_in(kept.outcome.lines, id) is some(was)
+      and taken_item(kept.outcome.lines, id) is some(was)
       and any new_id: Text {
         is_back(db, old db, team_id, user.id, number, kept.outcome.lines, was, new_id)
       }
@@ -37,7 +37,7 @@ export mutation propose_again(
 
   viewer = access.permit(db, user, team_id, :take_part)
   agreed = access.commitment(db, viewer, number).outcome
-  taken = taken_in(agreed.lines, id)
+  taken = taken_item(agreed.lines, id)
     else fail calls.invalid("Sprint {number} didn't take that item, so it can't be proposed again.")
 
   // This comes first, since making room wouldn't mend it.
@@ -66,15 +66,6 @@ export mutation propose_again(
   agreed.specialties
     .filter(it => taken.estimate.has(it.id) and not estimate.has(it.id))
     .map(it => it.name)
-}
-
-fn taken_in(lines: [Line], id: Str) -> Item? {
-  claim (result is not none) == is_taken_in(lines, id)
-  claim if result is some(found) {
-    found.id == id and any line in lines { line.verdict is :taken and identical(line.item, found) }
-  }
-
-  lines.first_where(line => line.verdict is :taken and line.item.id == id)?.item
 }
 
 fn check_title_is_free(db: State, viewer: Viewer, title: Str) {
