@@ -11,8 +11,9 @@ import ./account
 import ./availability
 import ./commit_limit
 import ./commit_rules
+import ./loops { form_no_loop }
 import ./planning
-import ./prerequisite_rules { are_listed, form_no_loop, prerequisites_in }
+import ./prerequisite_rules { are_listed, prerequisites_in }
 import ./references
 import ./state { Commitment, ItemRows, NextSprint, SavedItem, State, inside }
 

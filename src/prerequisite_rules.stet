@@ -18,19 +18,6 @@ pub spec fn are_listed(rows: ItemRows) -> Bool {
   }
 }
 
-// Each of these items comes after one of them, as those in a loop of any length would.
-pub spec fn is_loop(rows: ItemRows, team_id: Str, ids: List<Text>) -> Bool {
-  not ids.is_empty() and every id in ids {
-    any earlier_id in ids { comes_after(rows, team_id, id, earlier_id) }
-  }
-}
-
-pub spec fn form_no_loop(rows: ItemRows) -> Bool {
-  every team_id: Text {
-    every ids: List<Text> { not is_loop(rows, team_id, ids) }
-  }
-}
-
 pub fn stay_listed(before: State, after: State) -> Bool {
   after.items.all_changes(before.items, ((team_id, id), old_row, new_row) => {
     if new_row is none { return none_comes_after(after.items, team_id, id) }

@@ -6,9 +6,10 @@ import server/private_rows { Private }
 import ../share/item { Prerequisites, max_prerequisites }
 import ./access
 import ./access { Viewer }
-import ./prerequisite_rules { comes_after, form_no_loop, is_loop }
+import ./loops { form_no_loop, is_closed }
+import ./prerequisite_rules { comes_after }
 import ./references { needs }
-import ./state { ItemRows, SavedItem, State }
+import ./state { SavedItem, State }
 
 export mutation add(user: User, edit db: State, team_id: Text, id: Text, earlier_id: Text) {
   claim if succeeds and form_no_loop((old db).items) { form_no_loop(db.items) }
@@ -23,7 +24,14 @@ export mutation add(user: User, edit db: State, team_id: Text, id: Text, earlier
   prerequisites = Prerequisites.of(saved.prerequisites + [earlier_id])
     else fail calls.invalid("An item can come after {max_prerequisites} others at most.")
   db.items.put((team_id, id), Private(team_id, SavedItem { ..saved, prerequisites }))
-  proof makes_no_loop((old db).items, db.items, team_id, id, earlier_id, upstream)
+  proof loops.new_prerequisite_makes_none(
+    (old db).items,
+    db.items,
+    team_id,
+    id,
+    earlier_id,
+    upstream,
+  )
 
   // The rule about specialties needs to know that the estimate is as it was.
   prove every specialty_id: Text {
@@ -68,45 +76,4 @@ pub fn with_all_before(db: State, viewer: Viewer, id: Text) -> List<Text> {
   }
 
   found
-}
-
-// ## Why that check is enough
-
-// These items are listed, and whatever one of them comes after is among them.
-pub spec fn is_closed(rows: ItemRows, team_id: Str, ids: List<Text>) -> Bool {
-  every id in ids {
-    rows.row((team_id, id)) is not none and every earlier_id: Text {
-      if comes_after(rows, team_id, id, earlier_id) { ids.has(earlier_id) }
-    }
-  }
-}
-
-proof fn makes_no_loop(
-  before: ItemRows,
-  after: ItemRows,
-  team_id: Text,
-  id: Text,
-  earlier_id: Text,
-  upstream: List<Text>,
-) {
-  require is_closed(before, team_id, upstream) and upstream.has(earlier_id) and not upstream.has(id)
-  require every key: (Text, Text) {
-    every it: Text {
-      if comes_after(after, key.0, key.1, it) {
-        comes_after(before, key.0, key.1, it) or (key == (team_id, id) and it == earlier_id)
-      }
-    }
-  }
-
-  claim if form_no_loop(before) { form_no_loop(after) }
-
-  // A loop that enters `upstream` never leaves, so that part of it doesn't use the new
-  // prerequisite. Nor does a loop that stays outside.
-  prove every team: Text {
-    every ids: List<Text> {
-      if is_loop(after, team, ids) {
-        is_loop(before, team, ids) or is_loop(before, team, ids.filter(it => upstream.has(it)))
-      }
-    }
-  }
 }

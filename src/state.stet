@@ -14,6 +14,7 @@ import ./commit_rules
 import ./day_rules
 import ./item_rules
 import ./limit_rules
+import ./loops
 import ./prerequisite_rules
 import ./references
 import ./revisions
@@ -169,8 +170,8 @@ pub State is saved_state.Stored {
         prerequisite_rules.are_listed(after.items)
       }
 
-      proved require if prerequisite_rules.form_no_loop(before.items) {
-        prerequisite_rules.form_no_loop(after.items)
+      proved require if loops.form_no_loop(before.items) {
+        loops.form_no_loop(after.items)
       }
     }
   }
@@ -211,7 +212,7 @@ pub State is saved_state.Stored {
 pub proof fn a_new_server_is_valid() {
   claim day_rules.every_offer_fits(State {}) and references.are_sound(State {})
   claim prerequisite_rules.are_listed(State {}.items)
-    and prerequisite_rules.form_no_loop(State {}.items)
+    and loops.form_no_loop(State {}.items)
 }
 
 // The rules and the mutations both rely on these, so only their claims would notice a mistake.

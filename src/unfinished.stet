@@ -8,8 +8,9 @@ import ../share/specialty { SpecialtyName }
 import ./access
 import ./access { Viewer }
 import ./items
-import ./prerequisite_rules { comes_after, form_no_loop, is_loop }
-import ./prerequisites { is_closed, loop_refusal, with_all_before }
+import ./loops { are_apart, form_no_loop }
+import ./prerequisite_rules { comes_after }
+import ./prerequisites { loop_refusal, with_all_before }
 import ./state { ItemRows, Origin, SavedItem, State, inside }
 
 // `id` is the item's id in that sprint. It comes back with a new one, since the saved ranking may
@@ -61,7 +62,14 @@ export mutation propose_again(
 
   new_id = tx.new_id()
   bring_back(edit db.items, viewer, new_id, saved, later_ids)
-  proof makes_no_loop((old db).items, db.items, team_id, new_id, saved.prerequisites, later_ids)
+  proof loops.new_item_makes_none(
+    (old db).items,
+    db.items,
+    team_id,
+    new_id,
+    saved.prerequisites,
+    later_ids,
+  )
   prove is_back(db, old db, team_id, user.id, number, agreed.lines, taken, new_id)
   agreed.specialties
     .filter(it => taken.estimate.has(it.id) and not estimate.has(it.id))
@@ -335,67 +343,6 @@ spec fn links_only_listed(rows: ItemRows, old_rows: ItemRows) -> Bool {
     (old_rows.row(key) is none or rows.row(key) is not none) and every id: Text {
       if comes_after(rows, key.0, key.1, id) {
         comes_after(old_rows, key.0, key.1, id) or rows.row((key.0, id)) is not none
-      }
-    }
-  }
-}
-
-// ## Why that makes no loop
-
-// No earlier item comes after a later one, however indirectly.
-spec fn are_apart(rows: ItemRows, team_id: Str, earlier_ids: [Text], later_ids: [Text]) -> Bool {
-  every id in earlier_ids {
-    any upstream: List<Text> {
-      upstream.has(id) and leaves_out(rows, team_id, upstream, later_ids)
-    }
-  }
-}
-
-spec fn leaves_out(rows: ItemRows, team_id: Str, upstream: List<Text>, ids: [Text]) -> Bool {
-  is_closed(rows, team_id, upstream) and every id in ids { not upstream.has(id) }
-}
-
-proof fn makes_no_loop(
-  before: ItemRows,
-  after: ItemRows,
-  team_id: Text,
-  new_id: Text,
-  earlier_ids: [Text],
-  later_ids: [Text],
-) {
-  require before.row((team_id, new_id)) is none
-  require are_apart(before, team_id, earlier_ids, later_ids)
-  require every key: (Text, Text) {
-    every it: Text {
-      if comes_after(after, key.0, key.1, it) {
-        if key == (team_id, new_id) {
-          earlier_ids.has(it)
-        } else {
-          comes_after(before, key.0, key.1, it)
-            or (key.0 == team_id and later_ids.has(key.1) and it == new_id)
-        }
-      }
-    }
-  }
-
-  claim if form_no_loop(before) { form_no_loop(after) }
-
-  // A loop without the new item was there before.
-  prove every team: Text {
-    every ids: List<Text> {
-      if is_loop(after, team, ids) and not (team == team_id and ids.has(new_id)) {
-        is_loop(before, team, ids)
-      }
-    }
-  }
-
-  // One with it goes on to an earlier item, and never leaves what's before that.
-  prove every ids: List<Text> {
-    every upstream: List<Text> {
-      if is_loop(after, team_id, ids)
-          and leaves_out(before, team_id, upstream, later_ids)
-          and any id in ids { upstream.has(id) } {
-        is_loop(before, team_id, ids.filter(it => upstream.has(it)))
       }
     }
   }
