@@ -9,7 +9,8 @@ import ../share/plan { Contribution, Plan }
 import ../share/specialty { Specialty }
 import ../share/sprint { Sprint }
 import ./day_rules { has_no_days }
-import ./state { ItemRows, NextSprint, Offer, SavedItem, State, inside }
+import ./item_changes { is_without_taken }
+import ./state { NextSprint, Offer, SavedItem, State, inside }
 
 pub fn enforce(before: State, after: State, edit tx: Tx) {
   kept_commitments = tx.keeps_rule(
@@ -103,6 +104,8 @@ fn removes_just_what_is_taken(before: State, after: State) -> Bool {
   })
 }
 
+// `is_without_taken` says what a commit leaves, but can't run. This is the check that does, and its
+// claim shows that a commit passes it.
 fn has_lost_just_the_taken(before: State, after: State, team_id: Str, lines: [Line]) -> Bool {
   claim if is_without_taken(after.items, before.items, team_id, lines) { result }
 
@@ -110,39 +113,16 @@ fn has_lost_just_the_taken(before: State, after: State, team_id: Str, lines: [Li
     if takes(lines, key.1) {
       after.items.get(key) is none
     } else {
-      is_left_over(after.items.get(key), before.items.get(key), lines)
+      has_lost_just_taken_prerequisites(after.items.get(key), before.items.get(key), lines)
     }
   }) and after.items.keys_in(:under(team_id)).all(key => before.items.has(key))
 }
 
-pub spec fn is_without_taken(
-  rows: ItemRows,
-  old_rows: ItemRows,
-  team_id: Str,
-  lines: [Line],
-) -> Bool {
-  opaque
-  every key: (Text, Text) {
-    if key.0 == team_id {
-      is_settled(rows.row(key), old_rows.row(key), key.1, lines)
-    } else {
-      identical(rows.row(key), old_rows.row(key))
-    }
-  }
-}
-
-pub spec fn is_settled(
+fn has_lost_just_taken_prerequisites(
   row: Private<SavedItem>?,
   old_row: Private<SavedItem>?,
-  id: Str,
   lines: [Line],
 ) -> Bool {
-  opaque
-  if takes(lines, id) or old_row is none { row is none } else { is_left_over(row, old_row, lines) }
-}
-
-// An item that stays loses the prerequisites that were taken, and nothing else.
-fn is_left_over(row: Private<SavedItem>?, old_row: Private<SavedItem>?, lines: [Line]) -> Bool {
   (some(now), some(was)) = (inside(row), inside(old_row)) else return false
   now == SavedItem { ..was, prerequisites: now.prerequisites }
     and now.prerequisites.all(id => was.prerequisites.has(id) and not takes(lines, id))

@@ -11,9 +11,12 @@ import ./account
 import ./availability
 import ./commit_limit
 import ./commit_rules
+import ./item_changes {
+  adds_no_prerequisite, is_without_taken, orphans_nothing, row_is_without_taken,
+}
 import ./loops { form_no_loop }
 import ./planning
-import ./prerequisite_rules { are_listed, prerequisites_in }
+import ./prerequisite_rules { are_listed }
 import ./references
 import ./state { Commitment, ItemRows, NextSprint, SavedItem, State, inside }
 
@@ -30,7 +33,7 @@ export mutation commit(user: User, edit db: State, edit tx: Tx, team_id: Text, s
 
   claim if succeeds
       and inside(db.commitments.row((team_id, seen.value.sprint.number))) is some(kept) {
-    commit_rules.is_without_taken(db.items, (old db).items, team_id, kept.outcome.lines)
+    is_without_taken(db.items, (old db).items, team_id, kept.outcome.lines)
   }
 
   claim if succeeds {
@@ -54,7 +57,7 @@ export mutation commit(user: User, edit db: State, edit tx: Tx, team_id: Text, s
   prove (old db).commitments.row((team_id, agreed.sprint.number)) is none
   prove inside(db.commitments.row((team_id, agreed.sprint.number))) is some(kept)
     and identical(kept.outcome.lines, agreed.lines)
-  prove commit_rules.is_without_taken(db.items, (old db).items, team_id, agreed.lines)
+  prove is_without_taken(db.items, (old db).items, team_id, agreed.lines)
 }
 
 fn agreed_outcome(db: State, viewer: Viewer, seen: Seen<Plan>, now: Moment) -> Outcome {
@@ -106,8 +109,8 @@ fn outcome_to_commit(seen: Seen<Plan>, current: Plan, now: Moment) -> Outcome {
 
 // What wasn't taken stays in the list, in its order, and everyone is asked for their days again.
 fn open_following_sprint(edit db: State, viewer: Viewer, agreed: Outcome) {
-  claim commit_rules.is_without_taken(db.items, (old db).items, viewer.team_id, agreed.lines)
-  claim only_drops(db.items, (old db).items, viewer.team_id)
+  claim is_without_taken(db.items, (old db).items, viewer.team_id, agreed.lines)
+  claim adds_no_prerequisite(db.items, (old db).items)
   claim orphans_nothing(db.items, (old db).items)
   claim if are_listed((old db).items) { are_listed(db.items) }
   claim if form_no_loop((old db).items) { form_no_loop(db.items) }
@@ -128,16 +131,14 @@ fn open_following_sprint(edit db: State, viewer: Viewer, agreed: Outcome) {
 }
 
 fn remove_taken(edit rows: ItemRows, viewer: Viewer, lines: [Line]) {
-  claim commit_rules.is_without_taken(rows, old rows, viewer.team_id, lines)
-  claim only_drops(rows, old rows, viewer.team_id)
+  claim is_without_taken(rows, old rows, viewer.team_id, lines)
   claim orphans_nothing(rows, old rows)
 
   keys = rows.keys_in(:under(viewer.team_id))
   for done, key in keys {
     invariant every other: (Text, Text) {
       if keys[..done].has(other) {
-        commit_rules.is_settled(rows.row(other), (old rows).row(other), other.1, lines)
-          and is_trimmed(rows.row(other), (old rows).row(other), viewer.team_id)
+        row_is_without_taken(rows.row(other), (old rows).row(other), other, lines)
       } else {
         identical(rows.row(other), (old rows).row(other))
       }
@@ -151,8 +152,7 @@ fn remove_taken(edit rows: ItemRows, viewer: Viewer, lines: [Line]) {
 fn settle(edit rows: ItemRows, viewer: Viewer, id: Text, lines: [Line]) {
   spec at = (viewer.team_id, id)
   claim rows.differs_only_at(old rows, at)
-  claim commit_rules.is_settled(rows.row(at), (old rows).row(at), id, lines)
-  claim is_trimmed(rows.row(at), (old rows).row(at), viewer.team_id)
+  claim row_is_without_taken(rows.row(at), (old rows).row(at), at, lines)
 
   key = (copy viewer.team_id, copy id)
   saved = viewer.open(rows.get(key) else return)
@@ -161,35 +161,5 @@ fn settle(edit rows: ItemRows, viewer: Viewer, id: Text, lines: [Line]) {
   } else if saved.prerequisites.any(it => taken_item(lines, it) is not none) {
     prerequisites = saved.prerequisites.filter(it => taken_item(lines, it) is none)
     rows.put(key, Private(viewer.team_id, SavedItem { ..saved, prerequisites }))
-  }
-}
-
-// ## What the rules need to know about the items that a commit leaves
-
-spec fn only_drops(rows: ItemRows, old_rows: ItemRows, team_id: Str) -> Bool {
-  every key: (Text, Text) {
-    if key.0 == team_id {
-      is_trimmed(rows.row(key), old_rows.row(key), team_id)
-    } else {
-      identical(rows.row(key), old_rows.row(key))
-    }
-  }
-}
-
-// The row has gone, or at most it has lost some prerequisites.
-spec fn is_trimmed(row: Private<SavedItem>?, old_row: Private<SavedItem>?, team_id: Str) -> Bool {
-  if row is none or identical(row, old_row) { return true }
-  (some(now), some(was)) = (inside(row), inside(old_row)) else return false
-  row?.owner == team_id
-    and identical(now, SavedItem { ..was, prerequisites: now.prerequisites })
-    and every id in now.prerequisites { was.prerequisites.has(id) }
-}
-
-// No item still comes after one that has gone.
-spec fn orphans_nothing(rows: ItemRows, old_rows: ItemRows) -> Bool {
-  every key: (Text, Text) {
-    every id in prerequisites_in(rows.row(key)) {
-      rows.row((key.0, id)) is not none or old_rows.row((key.0, id)) is none
-    }
   }
 }

@@ -61,7 +61,12 @@ pub proof fn new_prerequisite_makes_none(
 // ## Proposing an item again
 
 // No earlier item comes after a later one, however indirectly.
-pub spec fn are_apart(rows: ItemRows, team_id: Str, earlier_ids: [Text], later_ids: [Text]) -> Bool {
+pub spec fn are_apart(
+  rows: ItemRows,
+  team_id: Str,
+  earlier_ids: [Text],
+  later_ids: [Text],
+) -> Bool {
   every id in earlier_ids {
     any upstream: List<Text> {
       upstream.has(id) and leaves_out(rows, team_id, upstream, later_ids)

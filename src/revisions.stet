@@ -1,17 +1,10 @@
 // A plan's revision goes up whenever one of its items or anyone's days change, so a commit can tell
-// that there has been a change even if it was undone.
+// that there has been a change even if it was undone. `State.add_to_change` raises it.
 import server/store
 import ./state { State }
 
-pub fn raise(before: State, edit after: State) {
-  for team_id in teams_with_new_inputs(before, after) {
-    if not after.teams.has(team_id) { continue }
-    after.revisions.put(team_id, (before.revisions.get(team_id) else 0) + 1)
-  }
-}
-
 // The teams in which this change has touched an item or someone's days.
-fn teams_with_new_inputs(before: State, after: State) -> Set<Text> {
+pub fn teams_with_new_inputs(before: State, after: State) -> Set<Text> {
   var team_ids = Set<Text>()
   add_changed_teams(edit team_ids, before.items, after.items)
   add_changed_teams(edit team_ids, before.offers, after.offers)

@@ -129,7 +129,10 @@ pub State is saved_state.Stored {
 
   // Raising a team's revision here means that no mutation can forget to.
   fn add_to_change(before: State, edit after: State, edit _tx: saved_state.Tx) {
-    revisions.raise(before, edit after)
+    for team_id in revisions.teams_with_new_inputs(before, after) {
+      if not after.teams.has(team_id) { continue }
+      after.revisions.put(team_id, (before.revisions.get(team_id) else 0) + 1)
+    }
   }
 
   // This runs after every change, whichever mutation, job or sign-up made it. If a rule is broken,
@@ -170,9 +173,7 @@ pub State is saved_state.Stored {
         prerequisite_rules.are_listed(after.items)
       }
 
-      proved require if loops.form_no_loop(before.items) {
-        loops.form_no_loop(after.items)
-      }
+      proved require if loops.form_no_loop(before.items) { loops.form_no_loop(after.items) }
     }
   }
 
@@ -211,8 +212,7 @@ pub State is saved_state.Stored {
 
 pub proof fn a_new_server_is_valid() {
   claim day_rules.every_offer_fits(State {}) and references.are_sound(State {})
-  claim prerequisite_rules.are_listed(State {}.items)
-    and loops.form_no_loop(State {}.items)
+  claim prerequisite_rules.are_listed(State {}.items) and loops.form_no_loop(State {}.items)
 }
 
 // The rules and the mutations both rely on these, so only their claims would notice a mistake.

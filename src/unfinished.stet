@@ -7,11 +7,12 @@ import ../share/item { Estimate, Item, Prerequisites, max_prerequisites }
 import ../share/specialty { SpecialtyName }
 import ./access
 import ./access { Viewer }
+import ./item_changes { gains_if, links_only_listed }
 import ./items
 import ./loops { are_apart, form_no_loop }
-import ./prerequisite_rules { comes_after }
 import ./prerequisites { loop_refusal, with_all_before }
 import ./state { ItemRows, Origin, SavedItem, State, inside }
+import ./unfinished_spec { has_no_title, is_back, stands_for }
 
 // `id` is the item's id in that sprint. It comes back with a new one, since the saved ranking may
 // still have the old. Returns the specialties whose days it has lost, since they've been removed.
@@ -180,13 +181,15 @@ fn bring_back(
 
   claim if succeeds {
     every key: (Text, Text) {
-      key == at or is_restored(rows, old rows, key, viewer.team_id, later_ids, new_id)
+      is_follower = key.0 == viewer.team_id and later_ids.has(key.1)
+      key == at or gains_if(is_follower, rows.row(key), (old rows).row(key), key, new_id)
     }
   }
 
   for done, id in later_ids {
     invariant every key: (Text, Text) {
-      is_restored(rows, old rows, key, viewer.team_id, later_ids[..done], new_id)
+      is_done = key.0 == viewer.team_id and later_ids[..done].has(key.1)
+      gains_if(is_done, rows.row(key), (old rows).row(key), key, new_id)
     }
 
     put_after(edit rows, viewer, id, new_id)
@@ -199,7 +202,7 @@ fn put_after(edit rows: ItemRows, viewer: Viewer, id: Text, new_id: Text) {
   spec at = (viewer.team_id, id)
   claim rows.differs_only_at(old rows, at)
   claim if succeeds {
-    only_gains(rows.row(at), (old rows).row(at), viewer.team_id, new_id)
+    gains_if(is_follower: true, rows.row(at), (old rows).row(at), at, new_id)
   }
 
   key = (copy viewer.team_id, copy id)
@@ -209,141 +212,4 @@ fn put_after(edit rows: ItemRows, viewer: Viewer, id: Text, new_id: Text) {
   )
 
   rows.put(key, Private(viewer.team_id, SavedItem { ..saved, prerequisites }))
-}
-
-// ## What it's proved to do
-
-spec fn is_back(
-  db: State,
-  before: State,
-  team_id: Str,
-  user_id: Str,
-  number: Int,
-  lines: [Line],
-  was: Item,
-  new_id: Text,
-) -> Bool {
-  at = (team_id, new_id)
-  before.items.row(at) is none
-    and has_no_title(before.items, team_id, was.wording.title)
-    and is_as_it_was(db.items.row(at), number, was, before, team_id, user_id)
-    and has_prerequisites(db.items, before.items, team_id, number, lines, was, new_id)
-    and has_followers(db.items, before.items, team_id, number, lines, was, new_id)
-}
-
-spec fn is_as_it_was(
-  row: Private<SavedItem>?,
-  number: Int,
-  was: Item,
-  db: State,
-  team_id: Str,
-  user_id: Str,
-) -> Bool {
-  now = inside(row) else return false
-  now.wording == was.wording
-    and now.author_id == user_id
-    and now.origin == Origin { number, item_id: was.id }
-    and now.hold is none
-    and every id: Text {
-      if db.specialties.row((team_id, id)) is none {
-        not now.estimate.has(id)
-      } else {
-        now.estimate.get(id) == was.estimate.get(id)
-      }
-    }
-}
-
-spec fn has_no_title(rows: ItemRows, team_id: Str, title: Str) -> Bool {
-  every key: (Text, Text) {
-    key.0 != team_id or inside(rows.row(key))?.wording.title != title
-  }
-}
-
-// This listed item was `was` in that sprint and has stayed, or is a copy that has come back from
-// it.
-spec fn stands_for(rows: ItemRows, key: (Text, Text), number: Int, was: Item) -> Bool {
-  now = inside(rows.row(key)) else return false
-  key.1 == was.id or now.origin == Origin { number, item_id: was.id }
-}
-
-// It comes after just the items that stand for its own prerequisites in that sprint.
-spec fn has_prerequisites(
-  rows: ItemRows,
-  old_rows: ItemRows,
-  team_id: Str,
-  number: Int,
-  lines: [Line],
-  was: Item,
-  new_id: Text,
-) -> Bool {
-  every id: Text {
-    comes_after(rows, team_id, new_id, id) == any line in lines {
-      was.prerequisites.has(line.item.id) and stands_for(old_rows, (team_id, id), number, line.item)
-    }
-  }
-}
-
-// An item that stands for one that came after it does so again, and any other is untouched.
-spec fn has_followers(
-  rows: ItemRows,
-  old_rows: ItemRows,
-  team_id: Str,
-  number: Int,
-  lines: [Line],
-  was: Item,
-  new_id: Text,
-) -> Bool {
-  every key: (Text, Text) {
-    came_after = any line in lines {
-      line.item.prerequisites.has(was.id) and stands_for(old_rows, key, number, line.item)
-    }
-
-    if key.0 == team_id and came_after {
-      only_gains(rows.row(key), old_rows.row(key), team_id, new_id)
-    } else {
-      key == (team_id, new_id) or identical(rows.row(key), old_rows.row(key))
-    }
-  }
-}
-
-spec fn is_restored(
-  rows: ItemRows,
-  old_rows: ItemRows,
-  key: (Text, Text),
-  team_id: Str,
-  later_ids: [Text],
-  new_id: Text,
-) -> Bool {
-  if key.0 == team_id and later_ids.has(key.1) {
-    only_gains(rows.row(key), old_rows.row(key), team_id, new_id)
-  } else {
-    identical(rows.row(key), old_rows.row(key))
-  }
-}
-
-// The row has gained that prerequisite and is otherwise as it was, unless it had gone.
-spec fn only_gains(
-  row: Private<SavedItem>?,
-  old_row: Private<SavedItem>?,
-  team_id: Str,
-  new_id: Text,
-) -> Bool {
-  if old_row is none { return row is none }
-  (some(now), some(was)) = (inside(row), inside(old_row)) else return false
-  row?.owner == team_id
-    and identical(now, SavedItem { ..was, prerequisites: now.prerequisites })
-    and every id: Text {
-      now.prerequisites.has(id) == (was.prerequisites.has(id) or id == new_id)
-    }
-}
-
-// No item has gone, and each new prerequisite is in the list.
-spec fn links_only_listed(rows: ItemRows, old_rows: ItemRows) -> Bool {
-  every key: (Text, Text) {
-    (old_rows.row(key) is none or rows.row(key) is not none) and every id: Text {
-      if comes_after(rows, key.0, key.1, id) {
-        comes_after(old_rows, key.0, key.1, id) or rows.row((key.0, id)) is not none
-      }
-    }
-  }
 }

@@ -33,7 +33,7 @@ fn second_sprint_crew() -> Crew {
 
 const gifts: List<Text> = ["Gift screen", "Gift email", "Gift report"]
 
-const is_back =
+const back_notice =
   "It's back in the plan with its old estimate. Lower that if some of the work is done."
 
 const is_listed = "“Ledger” is already in the list."
@@ -48,7 +48,7 @@ test "any member brings an item back, last, with its notes and estimate, and is 
     tab = crew.cy.open_tab("/teams/{crew.id}/sprints/1")
     tab.set_network(each(:ok, :lost_reply(1)))
     tab.click("Propose again: Ledger")
-    expect becomes_true(20s, () => tab.is_visible(is_back))
+    expect becomes_true(20s, () => tab.is_visible(back_notice))
     expect not tab.is_visible("Propose again: Ledger")
 
     tab.visit("/teams/{crew.id}")
@@ -409,7 +409,7 @@ test "the page says why an item can't be proposed again, though its button has g
     tab.click("Propose again: Ledger")
     _ = crew.bo.send(crew.proposing_again(1, "Ledger"))
     wait(4s)
-    expect tab.is_visible(is_listed) and not tab.is_visible(is_back)
+    expect tab.is_visible(is_listed) and not tab.is_visible(back_notice)
     expect not tab.is_visible("Propose again: Ledger")
   })
 }
