@@ -3,16 +3,15 @@ import calls { Edit }
 import editing { Draft }
 import form_state
 import widgets/toasts
-import ../../share/item { Estimate, Item, Need, needs_of }
+import ../../share/item { Item, Need, needs_of }
 import ../../share/specialty { Specialty }
 import ../../src/holds
 import ../../src/items
+import ./days_needed { DaysField, DaysNeeded, days_fields }
 import ./layout { DialogButtons, Field, FormDialog }
-import ./specialty_label { SpecialtyLabel }
 
 pub view ProposeDialog(team_id: Text, specialties: List<Specialty>, on.close) {
-  // A field that's been typed in stays if its specialty is removed, so its days aren't dropped.
-  var typed_ids = Set<Text>()
+  live fields = days_fields(Map(), specialties)
 
   <FormDialog aria-label="Propose work" on.close={on.close()}>
     <h2>"Propose work"</h2>
@@ -26,26 +25,13 @@ pub view ProposeDialog(team_id: Text, specialties: List<Specialty>, on.close) {
     >
       <Field label="Title" name="title" required autocomplete="off" autofocus/>
       <label>"Notes" <textarea name="notes"></textarea></label>
-      <fieldset>
-        <legend>"Days needed"</legend>
-        <div class="field-grid">
-          for i, need in fields_for(Map(), specialties, @typed_ids) {
-            <div>
-              <input type="hidden" name="needs[{i}].specialty_id" value={need.specialty_id}/>
-              <label>
-                <SpecialtyLabel specialties={specialties} id={need.specialty_id}/>
-                <input
-                  name="needs[{i}].days"
-                  on.input={@typed_ids.add(need.specialty_id)}
-                  inputmode="decimal"
-                  autocomplete="off"
-                />
-              </label>
-            </div>
-          }
-        </div>
-        <small class="muted">"Leave these blank to let the team estimate it later."</small>
-      </fieldset>
+      <DaysNeeded hint="Leave these blank to let the team estimate it later.">
+        for i, need in @fields.needs {
+          <DaysField fields={@fields} specialties={specialties} id={need.specialty_id} name="needs[{i}].days">
+            <input type="hidden" name="needs[{i}].specialty_id" value={need.specialty_id}/>
+          </DaysField>
+        }
+      </DaysNeeded>
       <DialogButtons accept="Propose" on.cancel={on.close()}/>
     </form>
   </FormDialog>
@@ -53,15 +39,16 @@ pub view ProposeDialog(team_id: Text, specialties: List<Specialty>, on.close) {
 
 // Each need has a key, so two people who estimate different specialties at once both keep theirs.
 pub view EstimateDialog(team_id: Text, shown: Item, specialties: List<Specialty>, on.close) {
-  // A field that's been typed in stays if its specialty is removed. Otherwise the form would take
-  // that for a clash, and refuse to save even once the field was empty.
-  var typed_ids = Set<Text>()
-  var draft = Draft.of(fields_for(shown.estimate, specialties, @typed_ids))
+  live fields = days_fields(shown.estimate, specialties)
+  var draft = Draft.of(@fields.needs)
 
-  // The server no longer has such a field, so the edit then has to start from the rest.
   fn save(change: Edit<List<Need>>) {
-    (saved, typed) = (needs_of(shown.estimate, specialties), form_state.typed(change))
-    sent = if typed.size > saved.size { Edit.of(saved, typed) } else { change }
+    typed = form_state.typed(change)
+    has_removed_specialty = typed.any(need => not specialties.any(it => it.id == need.specialty_id))
+
+    // The server no longer has that field, so the edit has to start from those that it does have.
+    saved = needs_of(shown.estimate, specialties)
+    sent = if has_removed_specialty { Edit.of(saved, typed) } else { change }
     await Server.items.set_estimate(team_id, shown.id, sent)
   }
 
@@ -79,38 +66,14 @@ pub view EstimateDialog(team_id: Text, shown: Item, specialties: List<Specialty>
         on.close()
       }
     >
-      <fieldset>
-        <legend>"Days needed"</legend>
-        <div class="field-grid">
-          for i, need in @draft {
-            <div>
-              <label>
-                <SpecialtyLabel specialties={specialties} id={need.specialty_id.text()}/>
-                <input
-                  value={edit @draft[i].days}
-                  on.input={@typed_ids.add(need.specialty_id.text())}
-                  inputmode="decimal"
-                  autocomplete="off"
-                />
-              </label>
-            </div>
-          }
-        </div>
-        <small class="muted">"Leave a specialty blank if this needs none of it."</small>
-      </fieldset>
+      <DaysNeeded hint="Leave a specialty blank if this needs none of it.">
+        for i, need in @draft {
+          <DaysField fields={@fields} specialties={specialties} id={need.specialty_id.text()} value={edit @draft[i].days}/>
+        }
+      </DaysNeeded>
       <DialogButtons accept="Save estimate" on.cancel={on.close()}/>
     </form>
   </FormDialog>
-}
-
-// Specialties are in the order of their ids, so one that's removed keeps its place.
-fn fields_for(estimate: Estimate, specialties: [Specialty], typed_ids: Set<Text>) -> List<Need> {
-  var fields = needs_of(estimate, specialties)
-  for id in typed_ids {
-    if not specialties.any(it => it.id == id) { fields.push(Need { specialty_id: id, days: none }) }
-  }
-
-  fields.sorted_by(it => it.specialty_id)
 }
 
 pub view RewordDialog(team_id: Text, shown: Item, on.close) {
