@@ -31,7 +31,13 @@ pub view DaysNeeded(hint: Str, children: view()) {
   </fieldset>
 }
 
-pub view DaysField(fields: days_fields, specialties: List<Specialty>, id: Text, children: view(), ...input) {
+pub view DaysField(
+  fields: days_fields,
+  specialties: List<Specialty>,
+  id: Text,
+  children: view(),
+  ...input,
+) {
   <div>
     children()
     <label>

@@ -11,13 +11,14 @@ import ./item_dialogs { EstimateDialog, HoldDialog, RewordDialog }
 
 type OpenDialog = estimate | reword | hold
 
-// `children` has more choices for the menu.
+// `children` has more choices for the menu. `RankedList` draws the "Prerequisites" dialog.
 pub view ItemButtons(
   team_id: Text,
   shown: Item,
   specialties: List<Specialty>,
   may_change: Bool,
-  may_hold: Bool,
+  is_owner: Bool,
+  on.choose_prerequisites,
   children: view(),
 ) {
   live title = shown.wording.title
@@ -48,9 +49,10 @@ pub view ItemButtons(
   <menus.Menu class="ghost icon small" aria-label="More for {@title}">
     view label() { <Icon name={icons.ellipsis}/> }
     children()
-    if may_hold and shown.hold is none {
+    <menus.MenuItem on.click={on.choose_prerequisites()}>"Prerequisites"</menus.MenuItem>
+    if is_owner and shown.hold is none {
       <menus.MenuItem on.click={@open = :hold}>"Put on hold"</menus.MenuItem>
-    } else if may_hold {
+    } else if is_owner {
       // allow(unchecked-edit): `deciding_on` would stop the first release of a hold from another tab.
       <menus.MenuItem on.click={Server.holds.release(team_id, shown.id, Seen.of(shown.hold))}>
         "Release the hold"

@@ -27,7 +27,12 @@ pub view ProposeDialog(team_id: Text, specialties: List<Specialty>, on.close) {
       <label>"Notes" <textarea name="notes"></textarea></label>
       <DaysNeeded hint="Leave these blank to let the team estimate it later.">
         for i, need in @fields.needs {
-          <DaysField fields={@fields} specialties={specialties} id={need.specialty_id} name="needs[{i}].days">
+          <DaysField
+            fields={@fields}
+            specialties={specialties}
+            id={need.specialty_id}
+            name="needs[{i}].days"
+          >
             <input type="hidden" name="needs[{i}].specialty_id" value={need.specialty_id}/>
           </DaysField>
         }
@@ -68,7 +73,12 @@ pub view EstimateDialog(team_id: Text, shown: Item, specialties: List<Specialty>
     >
       <DaysNeeded hint="Leave a specialty blank if this needs none of it.">
         for i, need in @draft {
-          <DaysField fields={@fields} specialties={specialties} id={need.specialty_id.text()} value={edit @draft[i].days}/>
+          <DaysField
+            fields={@fields}
+            specialties={specialties}
+            id={need.specialty_id.text()}
+            value={edit @draft[i].days}
+          />
         }
       </DaysNeeded>
       <DialogButtons accept="Save estimate" on.cancel={on.close()}/>

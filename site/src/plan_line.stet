@@ -43,11 +43,12 @@ pub fn cutoff_reason(shown: Outcome) -> Text {
   }
 }
 
-// `children` has the row's buttons.
+// `children` has the row's buttons. A committed sprint leaves out `is_owner`, since nothing in it
+// can be moved.
 pub view PlanLine(
   row: PlanRow,
   specialties: List<Specialty>,
-  may_rank: Bool = false,
+  is_owner: Bool = false,
   on.move_above: Text,
   children: view(),
 ) {
@@ -63,7 +64,7 @@ pub view PlanLine(
       <Needs estimate={row.line.item.estimate} specialties={specialties}/>
       <PrerequisiteNames
         listed={row.prerequisites}
-        may_rank={may_rank}
+        is_owner={is_owner}
         on.move_above={on.move_above(value)}
       />
       if row.line.item.hold is some(reason) { <p class="hold">"On hold: {reason}"</p> }

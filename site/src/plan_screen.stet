@@ -61,7 +61,7 @@ view PlanScreen(team_id: Text) at "/teams/{team_id}" in TeamLayout {
       team_id={team_id}
       shown={@shown}
       changeable_ids={@changeable_ids}
-      may_rank={@team.is_owner}
+      is_owner={@team.is_owner}
     />
     <aside class="stack">
       <Capacity shown={@shown}>

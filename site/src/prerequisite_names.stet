@@ -23,7 +23,7 @@ pub fn prerequisites_at(shown: Outcome, at: Int) -> List<Prerequisite> {
   })
 }
 
-pub view PrerequisiteNames(listed: List<Prerequisite>, may_rank: Bool, on.move_above: Text) {
+pub view PrerequisiteNames(listed: List<Prerequisite>, is_owner: Bool, on.move_above: Text) {
   if titles(listed, :not_awaited) is some(names) {
     <p class="prerequisite muted">"Comes after {names}"</p>
   }
@@ -33,7 +33,7 @@ pub view PrerequisiteNames(listed: List<Prerequisite>, may_rank: Bool, on.move_a
   for one in listed if one.standing is :awaited_below {
     <div class="below">
       <p class="prerequisite">"Waiting for “{one.title}”, which is ranked below it"</p>
-      if may_rank {
+      if is_owner {
         <button class="small" aria-description={one.title} on.click={on.move_above(one.id)}>
           <Icon name={icons.arrow_up}/>"Move it above"
         </button>

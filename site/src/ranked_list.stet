@@ -10,7 +10,7 @@ import ./item_dialogs { ProposeDialog }
 import ./plan_line { PlanLine, PlanRow, rows_of }
 import ./prerequisites_dialog { PrerequisitesDialog }
 
-pub view RankedList(team_id: Text, shown: Outcome, changeable_ids: List<Text>, may_rank: Bool) {
+pub view RankedList(team_id: Text, shown: Outcome, changeable_ids: List<Text>, is_owner: Bool) {
   live rows = rows_of(shown)
   live board = sortable.board(
     [@rows],
@@ -19,7 +19,10 @@ pub view RankedList(team_id: Text, shown: Outcome, changeable_ids: List<Text>, m
     on.move: Server.planning.move(team_id, value.id, value.before),
   )
   var is_proposing = false
-  var linking_id: Text? = none  // The item whose prerequisites are being chosen.
+
+  // The item whose "Prerequisites" dialog is open. A row draws its item's other dialogs, but this
+  // one needs the whole list, and it stays open when a handover replaces the rows.
+  var choosing_for_id: Text? = none
 
   <div class="stack">
     <div class="row">
@@ -27,7 +30,7 @@ pub view RankedList(team_id: Text, shown: Outcome, changeable_ids: List<Text>, m
         <h2>"Ranked work"</h2>
         <p>
           "Each item in turn is taken if all of it still fits, unless it's waiting or on hold."
-          if may_rank { " Drag to reorder." }
+          if is_owner { " Drag to reorder." }
         </p>
       </hgroup>
       <button class="end" on.click={@is_proposing = true}>
@@ -41,12 +44,12 @@ pub view RankedList(team_id: Text, shown: Outcome, changeable_ids: List<Text>, m
         on.close={@is_proposing = false}
       />
     }
-    if @linking_id is some(id) and @rows.first_where(it => it.id == id) is some(row) {
+    if @choosing_for_id is some(id) and @rows.first_where(it => it.id == id) is some(row) {
       <PrerequisitesDialog
         team_id={team_id}
         shown={row.line.item}
         ranked={shown.lines.map(line => line.item)}
-        on.close={@linking_id = none}
+        on.close={@choosing_for_id = none}
       />
     }
     if @rows.is_empty() {
@@ -55,7 +58,7 @@ pub view RankedList(team_id: Text, shown: Outcome, changeable_ids: List<Text>, m
         <h3>"No work has been proposed"</h3>
         <p>"Propose an item and estimate it, and you'll see whether it fits."</p>
       </div>
-    } else if may_rank {
+    } else if is_owner {
       <sortable.Column
         board={@board}
         index={0}
@@ -70,7 +73,7 @@ pub view RankedList(team_id: Text, shown: Outcome, changeable_ids: List<Text>, m
             specialties={shown.specialties}
             may_change={changeable_ids.has(row.id)}
             is_owner={true}
-            on.link={@linking_id = row.id}
+            on.choose_prerequisites={@choosing_for_id = row.id}
           >
             <MoveChoices
               team_id={team_id}
@@ -91,7 +94,7 @@ pub view RankedList(team_id: Text, shown: Outcome, changeable_ids: List<Text>, m
               specialties={shown.specialties}
               may_change={changeable_ids.has(row.id)}
               is_owner={false}
-              on.link={@linking_id = row.id}
+              on.choose_prerequisites={@choosing_for_id = row.id}
             />
           </li>
         }
@@ -107,13 +110,13 @@ view ItemRow(
   specialties: List<Specialty>,
   may_change: Bool,
   is_owner: Bool,
-  on.link,
+  on.choose_prerequisites,
   children: view(),
 ) {
   <PlanLine
     row={row}
     specialties={specialties}
-    may_rank={is_owner}
+    is_owner={is_owner}
     on.move_above={Server.planning.move(team_id, value, row.id)}
   >
     <ItemButtons
@@ -121,10 +124,10 @@ view ItemRow(
       shown={row.line.item}
       specialties={specialties}
       may_change={may_change}
-      may_hold={is_owner}
+      is_owner={is_owner}
+      on.choose_prerequisites={on.choose_prerequisites()}
     >
       children()
-      <menus.MenuItem on.click={on.link()}>"Prerequisites"</menus.MenuItem>
     </ItemButtons>
   </PlanLine>
 }
