@@ -19,8 +19,7 @@ import ./history
 import ./commitments
 
 // This fails if a user can see or change what's another's, or use what's only for staff. It finds
-// each export by itself. If the app is meant to share
-// something, list that here.
+// each export by itself. `shared_routes` lists those that are meant for everyone.
 test "each route keeps users apart" with scenarios {
   set_time_limit(5m)
   access_test.run(play, set_up_users, shared_routes())
@@ -52,9 +51,8 @@ fn shared_routes() -> List<access_test.Exception> {
   ]
 }
 
-// Those tests let a `:shared` route send anything. This one plays a scene twice, changing only
-// a secret, and fails if any route then sends an outsider something different. Copy it for each
-// thing that your app hides, such as a private title or a bid.
+// Those tests let a `:shared` route send anything. Each of the next three plays a scene twice,
+// changing only a secret, and fails if any route then sends an outsider something different.
 test "only staff can tell what a member's email address is" with scenarios {
   set_time_limit(5m)
   two_worlds.run(play, worlds => {
@@ -120,7 +118,7 @@ test "a stranger who knows a team's ids gets the same refusal as for no team" wi
   })
 }
 
-// List what a lower role may use after `except`, so that a route that's added later is refused too.
+// What a lower role may use follows `except`, so a route that's added later is refused too.
 const only_for_admins = """
   /_calls/people/* except /_calls/people/list /_calls/people/invite /_calls/people/withdraw
   /_calls/people/set_disabled

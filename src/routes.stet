@@ -20,7 +20,6 @@ import ./state { database }
 import ./teams
 import ./unfinished
 
-// To keep one user from filling the server, add `calls_per_tenant` (`stet doc OVERLOAD`).
 pub fn config() -> http.Config {
   http.Config {
     logged_params: ["id", "team_id"],  // The log shows these, so they mustn't be secrets.
