@@ -1,48 +1,68 @@
 # Where the Sprint Ends
 
-A planning list that draws a cutoff through ranked work, and names the specialty that ran out. It's a web page and its server, written in Stet.
+This is a web app in which a team decides what fits in its next sprint. It draws a cutoff through the ranked work, and names the specialty that ran out. The page and its server are written in Stet.
 
-Members enter their specialty and the days that they can give, and estimate each item by specialty. The product owner drags the items into order. The app takes each one that still fits, and shows what every skipped one is short of, on everyone's screen as they work. An item waits if something that it comes after isn't taken above it, and the product owner can put one on hold. Anyone can ask what more or fewer days would change. When the product owner commits the plan, it's kept as it was, and the next sprint opens. Work that wasn't finished can be proposed again, with its old estimate, and what came after it waits for it again. Items that come back from the same sprint get back the links between them.
+Members enter their specialty and the days that they can give, and estimate how many days of each specialty an item needs. The product owner drags the items into order. The app takes each one that still fits, and shows what every skipped one is short of, on everyone's screen as they work. When the product owner commits the plan, it's kept as it was, and the next sprint opens.
 
-    stet run --watch    # serves it at http://127.0.0.1:8081, and prints any mail
-    stet test           # with --scripts, also runs the built server
-    stet prove
+An item can also come after others, and then waits unless they're taken above it. The product owner can put an item on hold, and anyone can ask what more or fewer days would change. Work that wasn't finished can be proposed again, with its old estimate and its links to other items.
 
-Create an account with the code that's printed, start a team, and send the others its link from the Team screen. It needs Node 22.15 or later, and the tests need Chromium and Python 3.
+## Plan a first sprint
+You need Stet, and Node 22.15 or later. Start the server in this folder, and leave it running.
+
+    stet run --watch
+
+1. Open http://127.0.0.1:8081 and press **Create an account**. Enter ann@example.com, the name Ann and a password of your own, and press **Join**. The server prints the mail that it would have sent, so enter the code from that, and press **Join** again.
+2. Enter the team name Checkout, and press **Start team**. Ann is its product owner.
+3. Under "Your days", choose Backend, enter 8, and press **Save my days**.
+4. Go to **Team**, and press **Make a link** and then **Copy link**. Open that link in a private window, create an account for Bo in the same way, and press **Join the team**. As Bo, give 5 days of Frontend.
+5. As Ann, go back to **Plan**. For each row below, press **Propose an item**, enter its title and its days, and press **Propose**. The last column is what the plan then shows.
+
+| Title | Days needed | What the plan shows |
+|-|-|-|
+| Refunds | Backend 5 | Taken |
+| Ledger | Backend 4 | Backend short by 1 day |
+| Dark mode | Frontend 3 | Taken |
+| Gift cards | Frontend 4 | Frontend short by 2 days |
+
+Refunds leaves 3 of Backend's 8 days, so Ledger is skipped. Dark mode is lower, but it still fits, and leaves 2 of Frontend's 5. Just below it, the cutoff says "The sprint ends here" and "Backend and Frontend ran out".
+
+6. Press **Commit plan**. The dialog lists Refunds and Dark mode, and says "That uses 8 of 13 days. Backend and Frontend ran out." Press **Commit**.
+
+Sprint 1 is now kept under **Committed**. **Plan** has sprint 2, which still lists Ledger and Gift cards, and waits for Ann and Bo to give their days again.
 
 ## What's proved
-The proofs take Stet's store and sign-in on trust, and don't rule out a crash. They cover the server and the working out of a plan, but not the page: what it draws and what it sends are only tested. Most say what can't happen, so unless a rule below promises it, that a valid request is accepted is only tested too.
+`stet prove` shows that everything in this section is true of the server, and of the code that works out a plan. The proofs take Stet's store and sign-in on trust, and don't rule out a crash. Most of them say what can't happen, and only promise that a request is accepted where they say so.
 
 **What's taken**
 - Each item gets the first verdict that applies. It's on hold if it has a hold, not estimated if it needs no days, and waiting if one of its prerequisites wasn't taken above it. Otherwise it's taken if all of it fits in the days that are left, and skipped if not.
 - The chosen items never need more days of a specialty than its people have given.
 - No item is taken while it's on hold, or unless each of its prerequisites is taken above it.
-- A skipped or waiting item lists each specialty that's short, and by exactly how much.
+- A skipped or waiting item lists each specialty that's short, and by exactly how much. That's what it needs, less what the items taken above it have left.
 - An item lists exactly its own prerequisites, in rank order. If it's waiting, it's for just those that weren't taken above it.
 - The cutoff falls just after the last taken item, or at the top if there's none.
-- A specialty "ran out" exactly when an item that isn't on hold needed more of it than was left. They're listed in the order in which they ran out, each with the number of items that it holds back. The order of a tie is only tested.
+- A specialty "ran out" exactly when an item that isn't on hold needed more of it than was left, even if some is left. They're listed in the order in which they ran out, each with the number of items that it holds back.
 
 **Ranking and holds**
 - The plan has exactly the team's saved sprint, specialties, days and items, with their estimates, prerequisites and holds.
-- Items are in the product owner's order, and any that they haven't ranked yet come after those. That a new or returned item goes last is only tested.
+- Items are in the product owner's order, and any that they haven't ranked yet come after those.
 - Only the product owner changes that order. A move puts the item where they asked, loses none, and leaves the others in order. It's only refused if the item, or the one that it's put above, has gone, or if they're the same one.
-- Only the product owner puts an item on hold or releases it. Its author can still withdraw it, and propose it afresh with no hold.
+- Only the product owner puts an item on hold or releases it.
 - Prerequisites are always items in the same team's list, and never form a loop.
 
 **Committing**
 - Only the product owner commits a plan.
-- A commit fails unless the plan that the page sends matches what the team has saved. Two parts of this are only tested: that the page sends the plan that it showed, and that a change stops a commit even if it has been undone.
+- A commit fails unless the plan that the page sends matches what the team has saved.
 - The committed sprint has just that plan, with the verdicts above. It never changes, and only goes if its team is deleted.
 - A commit takes just the chosen items off the list, and out of the others' prerequisites. It clears everyone's days, and raises the sprint's number by one, which nothing else changes.
 - No account commits more than 20 plans in any 24 hours, unless the server's clock is set back. Only its own commits count, and the limit refuses none before the 21st.
 
 **Proposing an item again**
 - Only an item that the sprint took can come back, and only while no item in the list has exactly its title.
-- It has the title, notes and estimate that the sprint shows, less the days of any specialty that has been removed. It has no hold, and whoever proposed it again is its author.
-- It records the sprint and the item that it came back from, and nothing changes that while it's listed. That an item which is typed in has no such record, whatever its title, is only tested.
+- It's a new item, with the title, notes and estimate that the sprint shows, less the days of any specialty that has been removed. It has no hold, and whoever proposed it again is its author.
+- It records the sprint and the item that it came back from, and nothing changes that while it's listed.
 - It comes after just those listed items that were its own prerequisites in that sprint, and have come back from it.
 - Each item that came directly after it in that sprint comes after it again, if it has stayed in the list or come back from that sprint.
-- Both of those go by that record, so each copy counts, and an item that an earlier release brought back doesn't. That it's only refused for a loop when there would be one is only tested.
+- Both kinds of link go by that record, so each copy counts, and an item that an earlier release brought back doesn't.
 - Nothing else changes in any other item, the product owner's order or a committed sprint.
 
 **People's days**
@@ -51,34 +71,38 @@ The proofs take Stet's store and sign-in on trust, and don't rule out a crash. T
 - Only the product owner changes the sprint's dates, and dropping any date clears everyone's days.
 - Nobody gives more days than the sprint has, if that was true of the data that the server started with.
 - Every estimate and everyone's days are of a specialty that the team has.
-- Disabling an account always clears its days in every team, and changes nothing else there. Enabling it doesn't bring them back. That days which arrive just afterward are refused is only tested.
+- Disabling an account always clears its days in every team, and changes nothing else there. Enabling it doesn't bring them back.
 
 **Who is in a team**
 - Apart from whoever starts a team, nobody joins it without its current invitation link. A wrong link always gets the same refusal.
-- The link ends when anyone leaves or is removed. That the next one is different is only tested.
+- The link ends when anyone leaves or is removed.
 - The product owner can always remove any other member, who is then out of the team.
 - A team's product owner is always a member, and only they rename, hand over or delete it. If their account is disabled, a member can take over.
 - Nobody joins a team while one of its members is disabled, or hands one over to someone who is.
 - Nobody outside a team can change its items.
-- Whatever an outsider asks about a team, even if they're an admin, they get the same refusal as for a team that doesn't exist, though its timing may differ. That's proved for the requests in src/privacy.stet, and only tested for the other three: making a link, listing the disabled members, and asking whether one may take over.
+- An outsider who makes any of the requests in src/privacy.stet, even an admin, gets the same refusal as for a team that doesn't exist, though its timing may differ.
 
 ## What's checked as it runs
-Before any change is saved, the server checks it against the rules in src/state.stet, which include most of those above on who may do what. A new release won't start if the saved data breaks the rules on prerequisites, on specialties, or that only members give days. Two rules are checked on every change, but not proved:
-- That any other way of committing, if one is added, gives the right verdicts and fits the days.
-- That only staff set someone else's name.
+Before any change is saved, the server checks it against the rules that src/state.stet lists, which include most of those above on who may do what. A new release won't start if the saved data breaks the rules on prerequisites, on specialties, or that only members give days. Two rules are checked on every change, but aren't proved:
+- Any other way of committing, if one is added, has to give the right verdicts and fit the days.
+- Only staff set someone else's name.
 
 ## What's only tested
-- All that the page draws and sends, including the cutoff, the shortfalls, "What if?", the marks on prerequisites that are ranked below, and that they have room on a phone. test/bars.py reads the pixels of a specialty's bar.
-- That editing a search changes nothing in the plan, that no form drops days that were typed in it, and that a click outside a form leaves it open.
-- That days, estimates, proposals, prerequisites and holds are saved as they were entered, and that a committed sprint is read back as it was saved. src/model.tests compares the server with a plain model, on generated actions.
-- That a refusal changes nothing, which refusal comes first, what the messages say, and people's names.
-- That a person's own teams show nothing of any other, that disabling someone shows staff nothing of their teams, and that only the product owner sees the link. The compiler also limits which code can read items, committed plans and links.
-- All the sums on dates: how many days a sprint has, whether a change drops one, whether it's over, and when the next starts.
-- That a deleted team leaves nothing behind, and the limits on items, prerequisites, members, specialties and teams.
-- Screens that are out of date, people who act at once, lost replies, crashes and the longest allowed list.
+Nothing in this section is proved. `stet test` checks it, and `stet test --scripts` also runs the built server. The tests need Chromium and Python 3.
+
+- **The page.** Everything that it draws and sends is only tested, including the example above, the cutoff, the shortfalls, the bars, "What if?" and the room that they have on a phone. Tests also check that editing a search changes nothing in the plan, that no form drops days that were typed in it, and that a click outside a form leaves it open.
+- **Saving and refusing.** Tests check that valid requests are accepted, that days, estimates, proposals, prerequisites and holds are saved as they were entered, and that a committed sprint is read back as it was saved. src/model.tests compares the server with a plain model, on generated actions. Tests also check that a refusal changes nothing, which refusal comes first, what the messages say, and people's names.
+- **What's taken.** Tests check the order of two specialties that run out at the same item.
+- **Ranking and holds.** Tests check that a new or returned item goes last, and that an item's author can still withdraw it while it's on hold. They can then propose it afresh, with no hold.
+- **Committing.** Tests check that the page sends the plan that it showed, and that a change stops a commit even if it has been undone.
+- **Proposing an item again.** Tests check that an item which is typed in has no record of a sprint, whatever its title, and that a return is only refused for a loop when there would be one.
+- **People's days.** Tests check that days which arrive just after an account is disabled are refused. They also check all the sums on dates: how many days a sprint has, whether a change drops one, whether it's over, and when the next starts.
+- **Who is in a team.** Tests check that a new link differs from the last, that only the product owner sees it, and that a deleted team leaves nothing behind.
+- **Privacy.** Tests check that an outsider gets that same refusal for the three requests that src/privacy.stet leaves out: making a link, listing the disabled members, and asking whether one may take over. They also check that a person's own teams show nothing of any other, and that disabling someone shows staff nothing of their teams. The compiler limits which code can read items, committed plans and links.
+- **Limits and failures.** Tests check the limits on items, prerequisites, members, specialties and teams. They also try screens that are out of date, people who act at once, lost replies, crashes and the longest allowed list.
 
 ## Finding your way
-NOTES.md has the rules, and what was decided where the brief is silent. share/cutoff.stet is the walk down the ranking, which both the page and the server run. src/state.stet has the saved data and its rules, src/access.stet says who may do what, and site/src/plan_screen.stet is the main screen.
+NOTES.md has the rules that must always hold, and what was decided where the brief is silent. share/cutoff.stet is the walk down the ranking, which both the page and the server run. src/state.stet has the saved data, and names the file that has the rules on each subject. src/access.stet says who may do what, and site/src/plan_screen.stet is the main screen.
 
 The page uses Stet's look, sortable, data_table, dialog, menus, toasts, tooltips, avatar, icons, and combobox for finding prerequisites. A specialty is chosen with a plain select, which suits twelve at most. It leaves out tabs, since each screen has its own address, and shortcuts, since there are few commands and the list can already be sorted by keys. The ranked list isn't a data_table, whose rows can't be dragged.
 
